@@ -1,0 +1,91 @@
+// One line of a log, and how it's read.
+import time
+
+pub table Kind | has_value: Bool {
+  sensor       | true
+  rule         | false
+  command      | true
+  state        | true
+  press        | true
+}
+
+// What a line says about its own cause. `id` is written cause=ID and picks out one event. `name` is
+// written by=NAME, and only says which sensor, rule, device or switch it was.
+pub type Hint = nothing | id(Text) | name(Text)
+
+// Where an event was read. `log` is the log's position on the command line. `serial` counts lines
+// as `line` does, but doesn't start again when the log is rotated.
+pub data Source { log: Size, line: Size, serial: Size }
+
+pub data Event {
+  time: Moment,
+  kind: Kind,
+  name: Text,
+  value: Text,  // in lower case, and empty for a rule
+  id: Text?,
+  hint: Hint,
+  source: Source,
+}
+
+// Events happen in this order. Ties in time go by the order of the logs, and then of their lines.
+pub type Place = (Moment, Size, Size)
+
+pub fn Event.place(self) -> Place { (@time, @source.log, @source.serial) }
+
+pub table Problem | message: Str {
+  not_text        | "it isn't plain UTF-8 text"
+  bad_time        | "it doesn't begin with a time such as 2027-01-07T19:00:00Z"
+  bad_kind        | "the time isn't followed by sensor, rule, command, state or press"
+  no_name         | "it has no name"
+  no_value        | "it has no value"
+  bad_field       | "it ends in something other than id=ID, cause=ID or by=NAME"
+  repeated_field  | "it has two ids or two causes"
+}
+
+// Returns none for a blank line or a comment.
+pub fn parse(line: [u8], source: Source) -> Event? {
+  if line.trim().is_empty() or line.trim().starts_with("#") { return none }
+  text = line.utf8() else fail Problem.not_text
+  words = text.words().list()
+  for word in words {
+    for char in word.chars {
+      if char.is_unsafe_to_print() { fail Problem.not_text }
+    }
+  }
+
+  moment = time.parse(words[0]) else fail Problem.bad_time
+  kind = Kind.from_name(words.get(1) else fail Problem.bad_kind) else fail Problem.bad_kind
+  name = plain_word(words, 2) else fail Problem.no_name
+  value = if kind.has_value { plain_word(words, 3) else fail Problem.no_value } else { "" }
+
+  var event = Event {
+    time: moment,
+    kind,
+    name,
+    value: value.lower_ascii(),
+    id: none,
+    hint: :nothing,
+    source,
+  }
+
+  for field in words[if kind.has_value { 4 } else { 3 }..] { event.add_field(field) }
+  event
+}
+
+// Returns the word at this position, unless it's missing or is a field.
+fn plain_word(words: [Str], at: Size) -> Str? {
+  word = try words.get(at)
+  if word.has('=') { none } else { word }
+}
+
+fn Event.add_field(edit self, field: Str) {
+  (key, some(value)) = field.cut('=') else fail Problem.bad_field
+  if value.is_empty() { fail Problem.bad_field }
+  match key {
+    "id" if @id is none => @id = value
+    "cause" if @hint is :nothing => @hint = :id(value)
+    "by" if @hint is :nothing => @hint = :name(value)
+    "id" | "cause" | "by" => fail Problem.repeated_field
+    else => fail Problem.bad_field
+  }
+}

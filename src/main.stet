@@ -1,0 +1,50 @@
+// fightfinder LOG...
+//
+// Shows a home's logs on the terminal until the tester quits.
+import cli
+import io
+import screen_io { ScreenIo }
+import terminal
+import extra/term_ui as ui
+import ./app { App }
+import ./logs { Batch }
+import ./view
+
+// Follows a home's logs, traces changes back to their triggers, and finds rules that fight.
+data Options { logs: LogFiles }
+
+type LogFiles = List<cli.File> where it.size > 0
+
+Options is cli.Cli { logs as "LOG" }
+
+// How long the program has to finish after a signal such as SIGTERM.
+const time_to_stop = 5s
+
+// The history can be large, so the view works on it in place, and not on a copy for each key.
+fn run_on_screen(app: App) -> ui.Ending {
+  (ending, received) = terminal.full_screen(time_to_stop, screen => with ScreenIo = screen.io() {
+    ui.run_without_undo((edit provider) => with ui.View = edit provider { view.show(app) })
+  })
+
+  // If a signal stopped the program, it exits by that signal once main has returned.
+  if received is some(signal) { Signals.exit_with_signal(signal) }
+  ending
+}
+
+fn main() -> u8 {
+  options = cli.read<Options>("fightfinder") catch e { return cli.report(e) }
+  var app = App { log_names: options.logs.map(file => Text(file.text())) }, batch = Batch {}
+  for log, file in options.logs {
+    batch.read(file.path(), log) catch e { return io.report(1, "fightfinder: {e}") }
+  }
+
+  app.add(batch)
+  ending = run_on_screen(app) catch e {
+    return io.report(1, "fightfinder: can't use the terminal: {e}")
+  }
+
+  match ending {
+    :quit => 0
+    :interrupted => 130  // as a shell reports Ctrl-C
+  }
+}

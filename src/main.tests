@@ -1,0 +1,48 @@
+// These tests run the real main on a simulated machine, where waiting takes no time.
+import extra/tui
+import server/scenarios { HostProcess, becomes_true, run_command, start_command, write_file }
+
+fn screen(panel: HostProcess) -> Text {
+  var pane = tui.Pane.new(80, 24, 0)
+  _ = pane.push(panel.terminal_output().bytes)
+  pane.frame(0).text()
+}
+
+fn shows(panel: HostProcess, text: Str) -> Bool {
+  becomes_true(2s, () => screen(panel).contains(text))
+}
+
+test "the events of every log are shown, and q quits" with scenarios {
+  scenarios.run(main, autostart: false, () => {
+    write_file("hub.log", "2027-01-07T19:00:00Z command lamp on\nnonsense\n")
+    write_file("lamp.log", "2027-01-07T19:00:01Z state lamp on\n")
+    panel = start_command("lamp.log hub.log", has_terminal: true)
+    expect shows(panel, "lamp is told on") and shows(panel, "lamp reports on")
+    expect shows(panel, "1 line skipped")
+    panel.type_text("q")
+    expect panel.wait_for_exit(1s) == 0
+  })
+}
+
+test "Ctrl-C isn't a success" with scenarios {
+  scenarios.run(main, autostart: false, () => {
+    write_file("hub.log", "")
+    panel = start_command("hub.log", has_terminal: true)
+    expect shows(panel, "0 events")
+    panel.type_text("\x03")
+    expect panel.wait_for_exit(1s) == 130
+  })
+}
+
+test "it says why it can't start" with scenarios {
+  scenarios.run(main, autostart: false, () => {
+    write_file("hub.log", "")
+    expect run_command("").exit_code == 2
+
+    missing = run_command("hob.log", has_terminal: false)
+    expect missing.exit_code == 1 and missing.stderr.contains("no such file")
+
+    piped = run_command("hub.log", has_terminal: false)
+    expect piped.exit_code == 1 and piped.stderr.contains("can't use the terminal")
+  })
+}
