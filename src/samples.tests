@@ -1,0 +1,30 @@
+// Logs for tests. A line of a script is a log's line, with a number of seconds for its time.
+import time
+import ./event { Event, Source }
+
+pub fn moment(seconds: F64) -> Moment {
+  Moment.from_ms((seconds * 1000.0).round().to_int() else panic("that isn't a time"))
+}
+
+pub fn log_text(script: Str) -> Text {
+  var text = ""
+  for line in script.lines() {
+    (seconds, some(rest)) = line.trim().cut(' ') else continue
+    text.add("{time.format(moment(seconds.to_float() else panic("no time")))} {rest}\n")
+  }
+
+  text
+}
+
+pub fn events(script: Str, log: Size = 0) -> List<Event> {
+  var found = List<Event>()
+  for at, line in log_text(script).lines() {
+    parsed = event.parse(line, Source { log, line: at + 1, serial: at + 1 }) catch e {
+      panic("{line}: {e.message}")
+    }
+
+    found.push(parsed else panic("a blank line"))
+  }
+
+  found
+}

@@ -1,0 +1,108 @@
+// The events in the order that they happened, each linked to its cause. A step is worked out from
+// the steps before it alone, and other modules refer to it by its position.
+import ./event { Event, Kind }
+
+// How far back a guess looks. A hub reacts at once, but a device may be asleep.
+const reaction_time = 2s
+const obeying_time = 60s
+
+pub data Link { cause: Size, is_certain: Bool }
+
+pub data Step {
+  event: Event,
+  link: Link?,
+  is_repeat: Bool,  // a reading or a report that's the same as the one before it
+}
+
+// The kinds of step whose latest is worth remembering. A repeat is only remembered by its id.
+type Latest =
+  | with_id(Text)
+  | named(Text)                   // what by=NAME may mean, which is anything but a command
+  | of(Kind, Text)                // by kind and name
+  | with_value(Kind, Text, Text)  // by kind, name and value
+  | trigger                       // what may fire a rule
+  | sender                        // what may send a command
+
+pub type Timeline { pub readonly steps: List<Step> = [], latest: Map<Latest, Size> = Map() }
+
+pub fn Timeline.new() -> Timeline { Timeline {} }
+
+pub fn Timeline.push(edit self, take event: Event) {
+  require if @steps.last() is some(last) { last.event.time <= event.time }
+
+  is_repeat = event.kind is :sensor | :state and @value_of(event.kind, event.name) == event.value
+  link = @link_for(event, is_repeat)
+  step = Step { event, link, is_repeat }
+  for key in take keys_for(step) { @latest.put(key, @steps.size) }
+  @steps.push(step)
+}
+
+fn keys_for(step: Step) -> List<Latest> {
+  event = step.event
+  var keys = List<Latest>()
+  if event.id is some(id) { keys.push(:with_id(id)) }
+  if step.is_repeat { return keys }
+
+  keys.push(:of(event.kind, event.name))
+  if event.kind is not :command { keys.push(:named(event.name)) }
+  if event.kind is :command | :press | :state {
+    keys.push(:with_value(event.kind, event.name, event.value))
+  }
+
+  if event.kind is :sensor | :state | :press { keys.push(:trigger) }
+  if event.kind is :rule | :press { keys.push(:sender) }
+  keys
+}
+
+// The value that a sensor or a device last reported.
+fn Timeline.value_of(self, kind: Kind, name: Str) -> Str? {
+  @steps[try @latest.get(:of(kind, name))].event.value
+}
+
+fn Timeline.link_for(self, event: Event, is_repeat: Bool) -> Link? {
+  if event.kind is :press { return none }  // A person needs no reason.
+
+  // If the log names a cause that can't be found, a guess would only contradict it.
+  cause = try match event.hint {
+    :id(id) => @latest.get(:with_id(id))
+    :name(name) => @latest.get(:named(name))
+    :nothing => if is_repeat { none } else { @guess_cause(event) }
+  }
+
+  Link { cause, is_certain: event.hint is :id(id) and @steps[cause].event.id == id }
+}
+
+fn Timeline.guess_cause(self, event: Event) -> Size? {
+  match event.kind {
+    :rule => @recent(:trigger, event.time, reaction_time)
+    :command => @recent(:sender, event.time, reaction_time)
+
+    // If both a person and a rule asked for this state, the rule isn't blamed.
+    :state => @open_request(:press, event) else @open_request(:command, event)
+    :sensor | :press => none
+  }
+}
+
+fn Timeline.recent(self, key: Latest, now: Moment, limit: Duration) -> Size? {
+  at = try @latest.get(key)
+  if now - @steps[at].event.time <= limit { at } else { none }
+}
+
+// A recent press or command that asked for this report's state, and hasn't had it since.
+fn Timeline.open_request(self, kind: Kind, report: Event) -> Size? {
+  request = try @recent(:with_value(kind, report.name, report.value), report.time, obeying_time)
+  answer = @latest.get(:with_value(:state, report.name, report.value))
+  if answer is some(at) and at > request { none } else { request }
+}
+
+// The steps that led to this one, from its first trigger to itself.
+pub fn Timeline.chain(self, last: Size) -> List<Size> {
+  var chain: List<Size> = [last], at = last
+  while @steps[at].link is some(link) {
+    at = link.cause
+    chain.push(at)
+  }
+
+  chain.reverse()
+  chain
+}

@@ -1,0 +1,75 @@
+import ./samples
+
+fn timeline_of(script: Str) -> Timeline {
+  var timeline = Timeline.new()
+  for event in take samples.events(script) { timeline.push(event) }
+  timeline
+}
+
+// Each step's cause, with ? if it's uncertain, or - if it has none. A repeat begins with =.
+fn causes(script: Str) -> Text {
+  words = timeline_of(script).steps.map(step => {
+    repeat = if step.is_repeat { "=" } else { "" }
+    link = step.link else return "{repeat}-"
+    "{repeat}{link.cause}{if link.is_certain { "" } else { "?" }}"
+  })
+
+  words.join(" ")
+}
+
+test "causes that the log gives by id are certain, however long ago they were" {
+  script = """
+    0 sensor motion seen id=a
+    1 sensor door open
+    900 rule light id=b cause=a
+    901 command lamp on id=c cause=b
+    999 state lamp on cause=c
+    """
+  expect causes(script) == "- - 0 2 3"
+  expect timeline_of(script).chain(4) == [0, 2, 3, 4]
+}
+
+test "causes that are guessed from the timing are uncertain" {
+  expect causes("0 sensor motion seen\n2 rule light\n4 command lamp on\n64 state lamp on")
+    == "- 0? 1? 2?"
+  expect causes("0 sensor motion seen\n2.001 rule light\n4.002 command lamp on\n65 state lamp on")
+    == "- - - -"
+}
+
+test "a cause that's given by name is the latest of that name, and is uncertain" {
+  expect causes("0 sensor lux dark\n1 sensor lux dim\n2 sensor door open\n99 rule dusk by=lux")
+    == "- - - 1?"
+}
+
+test "a cause that comes later, or is the event itself, is no cause, and nothing is guessed" {
+  expect causes("0 rule other\n0 command lamp on cause=r\n1 rule light id=r") == "- - -"
+  expect causes("0 sensor motion seen\n0 rule light id=r cause=r") == "- -"
+  expect causes("0 sensor motion seen\n0 rule light by=timer") == "- -"
+}
+
+test "an id that's used again means its latest use" {
+  expect causes("0 rule a id=1\n1 rule b id=1\n2 command lamp on cause=1") == "- - 1"
+}
+
+test "a report is only matched to a request for that state of that device, and only once" {
+  expect causes("0 command lamp on\n1 state fan on\n2 state lamp dim\n3 state lamp on")
+    == "- - - 0?"
+  expect causes("0 command lamp on\n1 state lamp on\n2 state lamp off\n3 state lamp on")
+    == "- 0? - -"
+}
+
+test "a press has no cause, and is preferred to a command for the same state" {
+  expect causes("0 rule a id=r\n1 press lamp on cause=r") == "- -"
+  expect causes("0 press lamp on\n3 command lamp on\n4 state lamp on") == "- - 0?"
+}
+
+test "a repeat is never guessed to be a cause or an effect" {
+  expect causes("0 state lamp on\n8 command lamp on\n9 state lamp ON\n9 rule a\n9 rule b by=lamp")
+    == "- - =- - 0?"
+  expect causes("0 sensor lux dark\n1 sensor lux dark\n1 rule dusk") == "- =- 0?"
+}
+
+test "a repeat keeps the links that the log states" {
+  expect causes("0 state lamp on\n1 rule a id=r\n2 state lamp on id=s cause=r\n3 rule b cause=s")
+    == "- 0? =1 2"
+}
