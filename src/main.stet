@@ -21,9 +21,9 @@ Options is cli.Cli { logs as "LOG" }
 const time_to_stop = 5s
 
 // The history can be large, so the view works on it in place, and not on a copy for each key.
-fn run_on_screen(app: App) -> ui.Ending {
+fn run_on_screen(edit app: App) -> ui.Ending {
   (ending, received) = terminal.full_screen(time_to_stop, screen => with ScreenIo = screen.io() {
-    ui.run_without_undo((edit provider) => with ui.View = edit provider { view.show(app) })
+    ui.run_without_undo((edit provider) => with ui.View = edit provider { view.show(edit app) })
   })
 
   // If a signal stopped the program, it exits by that signal once main has returned.
@@ -39,7 +39,7 @@ fn main() -> u8 {
   }
 
   app.add(batch)
-  ending = run_on_screen(app) catch e {
+  ending = run_on_screen(edit app) catch e {
     return io.report(1, "fightfinder: can't use the terminal: {e}")
   }
 

@@ -1,6 +1,6 @@
 // The events in the order that they happened, each linked to its cause. A step is worked out from
 // the steps before it alone, and other modules refer to it by its position.
-import ./event { Event, Kind }
+import ./event { Event, Kind, Place }
 
 // How far back a guess looks. A hub reacts at once, but a device may be asleep.
 const reaction_time = 2s
@@ -105,4 +105,9 @@ pub fn Timeline.chain(self, last: Size) -> List<Size> {
 
   chain.reverse()
   chain
+}
+
+// How many steps come before this place, which is also the position of the step that's there.
+pub fn Timeline.count_before(self, place: Place) -> Size {
+  @steps.partition_point(step => step.event.place() < place)
 }

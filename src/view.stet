@@ -1,31 +1,96 @@
 // What the screen shows, and what each key does.
 import extra/term_ui as ui
 import extra/tui { Style }
-import ./app { App }
+import ./app { App, Page }
+import ./timeline { Step }
 import ./wording
 
 const alarm = Style { color: :red, bold: true }
+const doubtful = Style { color: :yellow }
+const quiet = Style { dim: true }
 
 // This runs again after every key or timer, so it changes the state only inside a handler.
-pub fn show(app: App) {
+pub fn show(edit app: App) {
   header(app)
-  ui.panel("Events (UTC)", () => {
-    ui.scroll_list("events", app.events.size, follows_end: true, row => {
-      event = app.events[row]
-      ui.label("{wording.clock(event.time)}  {wording.action(event)}")
-    })
-  })
-
+  event_panel(edit app)
   if ui.is_pressed(:char('q'), help: "quit") { ui.quit() }
   ui.key_help()
+  if app.page is not none { page_dialog(edit app) }
 }
 
 fn header(app: App) {
   ui.row(gap: 2, () => {
     ui.label("Fight Finder", style: Style { bold: true })
-    ui.label(app.events.size.with_noun("event", "events"))
+    ui.label(app.timeline.steps.size.with_noun("event", "events"))
     if not app.skipped.is_empty() {
       ui.label("{app.skipped.size.with_noun("line", "lines")} skipped", style: alarm)
     }
   })
+}
+
+fn step_style(step: Step) -> Style {
+  if step.event.kind is :press { Style { color: :cyan } } else { Style { dim: step.is_repeat } }
+}
+
+fn link_style(step: Step) -> Style {
+  if step.link is some(link) and link.is_certain { Style {} } else { doubtful }
+}
+
+const event_columns = [
+  ui.TableColumn { title: "Time (UTC)", width: :fixed(12) },
+  ui.TableColumn { title: "Event" },
+  ui.TableColumn { title: "Cause" },
+]
+
+fn event_panel(edit app: App) {
+  count = app.timeline.steps.size
+  title = if app.selected_event is none { "Events" } else { "Events (End follows the newest)" }
+  ui.panel(title, () => {
+    selected = ui.table_list("events", event_columns, count, app.event_row(), (row, column) => {
+      step = app.timeline.steps[row]
+      match column {
+        0 => ui.label(wording.clock(step.event.time), style: quiet)
+        1 => ui.label(wording.step_text(step), style: step_style(step))
+        else => ui.label(wording.cause_in_timeline(step, app.timeline), style: link_style(step))
+      }
+    })
+
+    app.select_event(selected)
+    if count > 0 and ui.is_pressed(:enter, help: "open chain") { app.open_chain(selected) }
+  })
+}
+
+const page_columns = [
+  ui.TableColumn { title: "#", width: :fit, align: :right },
+  ui.TableColumn { title: "Time", width: :fixed(12) },
+  ui.TableColumn { title: "Event", width: :weighted(5) },
+  ui.TableColumn { title: "Cause", width: :weighted(2) },
+]
+
+// A dialog leaves the panels behind it with their focus and their scroll positions.
+fn page_dialog(edit app: App) {
+  title = app.page?.excerpt.title else return
+  ui.dialog("page", title, width: :fill, height: :fill, () => {
+    if edit app.page is some(page) { page_steps(edit page, app.log_names) }
+    if ui.is_pressed(:escape, help: "back") { app.page = none }
+    if ui.is_pressed(:char('q'), help: "quit") { ui.quit() }
+    ui.key_help()
+  })
+}
+
+fn page_steps(edit page: Page, log_names: [Text]) {
+  rows = page.excerpt.rows
+  page.selected = ui.table_list("steps", page_columns, rows.size, page.selected, (at, column) => {
+    row = rows[at]
+    match column {
+      0 => ui.label("{at + 1}", align: :right)
+      1 => ui.label(wording.clock(row.step.event.time), style: quiet)
+      2 => ui.label(wording.step_text(row.step), style: step_style(row.step))
+      else => ui.label(wording.cause_in_excerpt(row), style: link_style(row.step))
+    }
+  })
+
+  event = rows[page.selected].step.event
+  ui.label("Logged for {event.time} at {wording.source(event.source, log_names)}")
+  ui.label(wording.legend, style: quiet)
 }

@@ -1,11 +1,15 @@
-// How events are put into words.
+// How events and their links are put into words.
 import time
-import ./event { Event }
+import ./event { Event, Source }
+import ./excerpt { Row }
+import ./timeline { Link, Step, Timeline }
 
 // The time of day in UTC, to the millisecond.
 pub fn clock(moment: Moment) -> Text { time.format_ms(moment)[11..23] }
 
-pub fn action(event: Event) -> Text {
+pub fn source(at: Source, log_names: [Text]) -> Text { "{log_names[at.log]}:{at.line}" }
+
+fn action(event: Event) -> Text {
   match event.kind {
     :sensor => "{event.name} senses {event.value}"
     :rule => "rule {event.name} fires"
@@ -14,3 +18,32 @@ pub fn action(event: Event) -> Text {
     :press => "a person presses {event.name} {event.value}"
   }
 }
+
+pub fn step_text(step: Step) -> Text {
+  if step.is_repeat { "{action(step.event)} (no change)" } else { action(step.event) }
+}
+
+// Every link is worded here. The mark comes first, so that a narrow screen doesn't cut it off.
+fn linked(link: Link, cause: Str) -> Text {
+  if link.is_certain { "← {cause}" } else { "?← {cause}" }
+}
+
+fn unlinked(event: Event) -> Text {
+  if event.kind is :press { return "" }
+  match event.hint {
+    :nothing => ""
+    :id(named) | :name(named) => "no earlier {named}"
+  }
+}
+
+pub fn cause_in_timeline(step: Step, timeline: Timeline) -> Text {
+  link = step.link else return unlinked(step.event)
+  linked(link, action(timeline.steps[link.cause].event))
+}
+
+pub fn cause_in_excerpt(row: Row) -> Text {
+  link = row.step.link else return unlinked(row.step.event)
+  linked(link, if row.cause_row is some(cause) { "step {cause + 1}" } else { "further back" })
+}
+
+pub const legend = "← is a cause that the log states, and ?← is uncertain. Times are in UTC."

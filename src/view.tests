@@ -1,0 +1,91 @@
+// A Session runs the view with no terminal.
+import extra/tui { Frame }
+import ./logs { Batch }
+import ./samples
+
+const up = "\x1b[A"
+const end = "\x1b[F"
+const escape = "\x1b"
+
+type Bench { app: App, session: ui.Session }
+
+fn Bench.new(script: Str, size: (Int, Int) = (80, 24)) -> Bench {
+  var bench = Bench { app: App { log_names: ["home.log"] }, session: ui.Session.new(size) }
+  bench.add(script)
+  bench
+}
+
+fn Bench.add(edit self, script: Str) { @app.add(Batch { events: samples.events(script) }) }
+
+fn Bench.frame(edit self, keys: Str) -> Frame {
+  @session.send_keys(keys)
+  @session.render((edit provider) => with ui.View = edit provider { show(edit @app) })
+}
+
+// The screen after these keys, with each run of spaces cut to one.
+fn Bench.screen(edit self, keys: Str = "") -> Text { squeezed(@frame(keys).text()) }
+
+fn Bench.selection(edit self, keys: Str = "") -> Text {
+  squeezed(ui.highlighted_text(@frame(keys)))
+}
+
+fn squeezed(text: Str) -> Text {
+  text.lines().map(line => line.words().list().join(" ")).join("\n")
+}
+
+const hallway = """
+  0 sensor motion seen id=m
+  1 rule light cause=m
+  2 command lamp on
+  3 state lamp on
+  9 state lamp on
+  9 rule night by=timer
+  """
+
+test "each event is listed with its cause, and uncertain links are marked" {
+  var bench = Bench.new(hallway, (80, 40))
+  screen = bench.screen()
+  expect screen.contains("00:00:01.000 rule light fires ← motion senses seen")
+  expect screen.contains("00:00:02.000 lamp is told on ?← rule light fires")
+  expect screen.contains("00:00:09.000 lamp reports on (no change)")
+  expect screen.contains("00:00:09.000 rule night fires no earlier timer")
+}
+
+test "Enter opens the chain from the trigger to the selected event, and Esc closes it" {
+  var bench = Bench.new(hallway)
+  screen = bench.screen("{up}{up}\r")
+  expect screen.contains("What led to: lamp reports on")
+  expect screen.contains("1 00:00:00.000 motion senses seen")
+  expect screen.contains("2 00:00:01.000 rule light fires ← step 1")
+  expect screen.contains("4 00:00:03.000 lamp reports on ?← step 3")
+  expect screen.contains("home.log:4") and not screen.contains("night")
+  expect bench.screen(up).contains("home.log:3")
+  expect bench.selection(escape).starts_with("00:00:03.000")
+}
+
+test "the selection follows new events, unless the tester has moved it" {
+  var bench = Bench.new(hallway)
+  bench.add("10 rule a")
+  expect bench.selection().contains("rule a")
+  expect bench.selection(up).contains("rule night")
+  bench.add("11 rule b")
+  expect bench.selection().contains("rule night")
+  _ = bench.screen(end)
+  bench.add("12 rule c")
+  expect bench.selection().contains("rule c")
+}
+
+test "no keys or clicks break a screen of any size" (
+  is_empty: Bool,
+  columns: u8,
+  rows: u8,
+  choices: List<u8>,
+) {
+  var bench = Bench.new(if is_empty { "" } else { hallway }, (Int(columns), Int(rows) / 4))
+  _ = bench.frame("")
+  for choice in choices.first_items(40) {
+    events = bench.session.active_events()
+    bench.session.send_event(events[choice % events.size])
+    _ = bench.frame("")
+  }
+}
