@@ -1,5 +1,6 @@
 // The events in the order that they happened, each linked to its cause. A step is worked out from
 // the steps before it alone, and other modules refer to it by its position.
+import ./bookmarks { Bookmarks }
 import ./event { Event, Kind, Place }
 
 // How far back a guess looks. A hub reacts at once, but a device may be asleep.
@@ -23,7 +24,10 @@ type Latest =
   | trigger                       // what may fire a rule
   | sender                        // what may send a command
 
-pub type Timeline { pub readonly steps: List<Step> = [], latest: Map<Latest, Size> = Map() }
+pub type Timeline {
+  pub readonly steps: List<Step> = [],
+  latest: Bookmarks<Latest> = Bookmarks.new(),
+}
 
 pub fn Timeline.new() -> Timeline { Timeline {} }
 
@@ -33,8 +37,16 @@ pub fn Timeline.push(edit self, take event: Event) {
   is_repeat = event.kind is :sensor | :state and @value_of(event.kind, event.name) == event.value
   link = @link_for(event, is_repeat)
   step = Step { event, link, is_repeat }
-  for key in take keys_for(step) { @latest.put(key, @steps.size) }
+  for key in keys_for(step) { @latest.mark(key, @steps.size) }
   @steps.push(step)
+}
+
+// Takes back all but the first `size` steps, and returns their events.
+pub fn Timeline.rewind(edit self, size: Size) -> List<Event> {
+  @latest.forget_from(size)
+  var events = List<Event>()
+  for step in take @steps.split_off(size) { events.push(take step.event) }
+  events
 }
 
 fn keys_for(step: Step) -> List<Latest> {

@@ -21,7 +21,7 @@ pub fn show(edit app: App) {
 fn header(app: App) {
   ui.row(gap: 2, () => {
     ui.label("Fight Finder", style: Style { bold: true })
-    ui.label(app.timeline.steps.size.with_noun("event", "events"))
+    ui.label(app.home.timeline.steps.size.with_noun("event", "events"))
     if not app.skipped.is_empty() {
       ui.label("{app.skipped.size.with_noun("line", "lines")} skipped", style: alarm)
     }
@@ -43,15 +43,16 @@ const event_columns = [
 ]
 
 fn event_panel(edit app: App) {
-  count = app.timeline.steps.size
+  count = app.home.timeline.steps.size
   title = if app.selected_event is none { "Events" } else { "Events (End follows the newest)" }
   ui.panel(title, () => {
     selected = ui.table_list("events", event_columns, count, app.event_row(), (row, column) => {
-      step = app.timeline.steps[row]
+      step = app.home.timeline.steps[row]
       match column {
         0 => ui.label(wording.clock(step.event.time), style: quiet)
         1 => ui.label(wording.step_text(step), style: step_style(step))
-        else => ui.label(wording.cause_in_timeline(step, app.timeline), style: link_style(step))
+        else =>
+          ui.label(wording.cause_in_timeline(step, app.home.timeline), style: link_style(step))
       }
     })
 
