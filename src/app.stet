@@ -12,6 +12,7 @@ pub data App {
   log_names: List<Text>,
   home: Home = Home.new(),
   skipped: List<SkippedLine> = [],
+  warnings: List<Text> = [],
   selected_event: Place? = none,  // If it's none, the selection follows the newest.
   page: Page? = none,
 }
@@ -19,6 +20,7 @@ pub data App {
 pub fn App.add(edit self, take batch: Batch) {
   @home.add(take batch.events)
   @skipped.append(take batch.skipped)
+  @warnings = take batch.warnings
 }
 
 pub fn App.event_row(self) -> Size {

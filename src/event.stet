@@ -40,6 +40,7 @@ pub table Problem | message: Str {
   no_value        | "it has no value"
   bad_field       | "it ends in something other than id=ID, cause=ID or by=NAME"
   repeated_field  | "it has two ids or two causes"
+  cut_short       | "the log was replaced before the line was finished"
 }
 
 // Returns none for a blank line or a comment.

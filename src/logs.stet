@@ -1,24 +1,111 @@
-// Reads the logs.
+// Follows the logs as they grow, and as they're rotated.
 import io
 import ./event { Event, Source }
 
 pub data SkippedLine { source: Source, problem: event.Problem }
 
-// What one look at the logs has found.
-pub data Batch { events: List<Event> = [], skipped: List<SkippedLine> = [] }
+// What one look at the logs has found. `warnings` are about how the logs stand now.
+pub data Batch {
+  events: List<Event> = [],
+  skipped: List<SkippedLine> = [],
+  warnings: List<Text> = [],
+}
 
 fn Batch.add_line(edit self, line: [u8], source: Source) {
-  parsed = event.parse(line, source) catch problem {
+  parsed = event.parse(line.strip_prefix("\u{feff}") else line, source) catch problem {
     return @skipped.push(SkippedLine { source, problem })
   }
 
   if parsed is some(found) { @events.push(found) }
 }
 
-pub fn Batch.read(edit self, path: Path, log: Size) {
-  var number = 0
-  io.open(path).each_line(line => {
-    number += 1
-    @add_line(line, Source { log, line: number, serial: number })
-  })
+// Enough for a few lines, whose times tell a log from the one that replaces it.
+const tail_size = 512
+
+pub type Log {
+  path: Path,
+  name: Text,
+  file: io.File,
+  next: Source,  // the line that's being read
+  offset: Size = 0,
+  tail: List<u8> = [],        // the bytes just before `offset`
+  unfinished: List<u8> = [],  // the start of a line whose end hasn't been written
+}
+
+pub fn Log.open(path: Path, name: Str, number: Size) -> Log {
+  Log { path, name, file: open_plain_file(path), next: Source { log: number, line: 1, serial: 1 } }
+}
+
+// Reading a pipe would hold up the screen.
+fn open_plain_file(path: Path) -> io.File {
+  file = io.open(path)
+  match file.stat().kind {
+    :file => file
+    :folder => fail file.error(:is_folder)
+    else => fail file.error(:not_file)
+  }
+}
+
+pub fn read_news(edit logs: [Log]) -> Batch {
+  var batch = Batch {}
+  for edit log in logs {
+    log.catch_up(edit batch) catch e { batch.warnings.push("Can't follow {e.unquoted()}") }
+    if not log.unfinished.is_empty() {
+      batch.warnings.push("Waiting for the end of line {log.next.line} of {log.name}")
+    }
+  }
+
+  batch
+}
+
+fn Log.catch_up(edit self, edit batch: Batch) {
+  // The open file goes first, since it may have had more lines before it was renamed.
+  if @carries_on_in(@file) { @read_to_end(edit batch) }
+
+  // Until its successor has something in it, the writer may still be using the old file.
+  current = open_plain_file(@path)
+  if current.size() == 0 { return }
+  if not @carries_on_in(current) { @start_again(edit batch) }
+  @file = current
+  @read_to_end(edit batch)
+}
+
+// This goes by the contents, so that a log which an editor has saved anew isn't read twice.
+fn Log.carries_on_in(self, file: io.File) -> Bool {
+  @tail.is_empty() or file.read_exact(@offset - @tail.size, @tail.size) == @tail
+}
+
+fn Log.start_again(edit self, edit batch: Batch) {
+  if not @unfinished.is_empty() {
+    batch.skipped.push(SkippedLine { source: @next, problem: :cut_short })
+  }
+
+  @next.line = 1
+  @offset = 0
+  @tail.clear()
+  @unfinished.clear()
+}
+
+fn Log.read_to_end(edit self, edit batch: Batch) {
+  var chunk = List<u8>()
+  while @file.read_more(@offset, edit chunk) {
+    @offset += chunk.size
+    @tail = concat([@tail, chunk.last_items(tail_size)]).last_items(tail_size)
+    @take_lines(chunk, edit batch)
+    chunk.clear()
+  }
+}
+
+fn Log.take_lines(edit self, chunk: [u8], edit batch: Batch) {
+  var rest = chunk
+  while rest.cut('\n') is (line_end, some(after)) {
+    @unfinished.extend(line_end)
+    batch.add_line(@unfinished, @next)
+    @unfinished.clear()
+    @next.line += 1
+    @next.serial += 1
+    rest = after
+  }
+
+  @unfinished.extend(rest)
 }

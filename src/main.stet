@@ -1,13 +1,14 @@
 // fightfinder LOG...
 //
-// Shows a home's logs on the terminal until the tester quits.
+// Follows a home's logs on the terminal until the tester quits.
 import cli
+import error
 import io
 import screen_io { ScreenIo }
 import terminal
 import extra/term_ui as ui
 import ./app { App }
-import ./logs { Batch }
+import ./logs { Log }
 import ./view
 
 // Follows a home's logs, traces changes back to their triggers, and finds rules that fight.
@@ -20,10 +21,15 @@ Options is cli.Cli { logs as "LOG" }
 // How long the program has to finish after a signal such as SIGTERM.
 const time_to_stop = 5s
 
+const poll_interval = 200ms
+
 // The history can be large, so the view works on it in place, and not on a copy for each key.
-fn run_on_screen(edit app: App) -> ui.Ending {
+fn run_on_screen(edit app: App, edit followed: [Log]) -> ui.Ending {
   (ending, received) = terminal.full_screen(time_to_stop, screen => with ScreenIo = screen.io() {
-    ui.run_without_undo((edit provider) => with ui.View = edit provider { view.show(edit app) })
+    ui.run_without_undo((edit provider) => with ui.View = edit provider {
+      if ui.every("logs", poll_interval) { app.add(logs.read_news(edit followed)) }
+      view.show(edit app)
+    })
   })
 
   // If a signal stopped the program, it exits by that signal once main has returned.
@@ -31,15 +37,26 @@ fn run_on_screen(edit app: App) -> ui.Ending {
   ending
 }
 
-fn main() -> u8 {
-  options = cli.read<Options>("fightfinder") catch e { return cli.report(e) }
-  var app = App { log_names: options.logs.map(file => Text(file.text())) }, batch = Batch {}
-  for log, file in options.logs {
-    batch.read(file.path(), log) catch e { return io.report(1, "fightfinder: {e}") }
+fn open_logs(files: [cli.File]) -> List<Log> {
+  var opened = List<Log>()
+  for number, file in files {
+    for earlier in files[..number] {
+      // Each of its events would count twice.
+      if io.is_same_file(earlier.path(), file.path()) { fail error.other("{file} is given twice") }
+    }
+
+    opened.push(Log.open(file.path(), file.text(), number))
   }
 
-  app.add(batch)
-  ending = run_on_screen(edit app) catch e {
+  opened
+}
+
+fn main() -> u8 {
+  options = cli.read<Options>("fightfinder") catch e { return cli.report(e) }
+  var followed = open_logs(options.logs) catch e { return io.report(1, "fightfinder: {e}") }
+  var app = App { log_names: options.logs.map(file => Text(file.text())) }
+  app.add(logs.read_news(edit followed))
+  ending = run_on_screen(edit app, edit followed) catch e {
     return io.report(1, "fightfinder: can't use the terminal: {e}")
   }
 

@@ -24,6 +24,17 @@ test "the events of every log are shown, and q quits" with scenarios {
   })
 }
 
+test "lines are shown as they're added" with scenarios {
+  scenarios.run(main, autostart: false, () => {
+    first = "2027-01-07T19:00:00Z command lamp on\n"
+    write_file("hub.log", first)
+    panel = start_command("hub.log", has_terminal: true)
+    expect shows(panel, "1 event")
+    write_file("hub.log", "{first}2027-01-07T19:00:01Z state lamp on\n")
+    expect shows(panel, "lamp reports on") and shows(panel, "2 events")
+  })
+}
+
 test "Ctrl-C isn't a success" with scenarios {
   scenarios.run(main, autostart: false, () => {
     write_file("hub.log", "")
@@ -41,6 +52,12 @@ test "it says why it can't start" with scenarios {
 
     missing = run_command("hob.log", has_terminal: false)
     expect missing.exit_code == 1 and missing.stderr.contains("no such file")
+
+    twice = run_command("hub.log ./hub.log")
+    expect twice.exit_code == 1 and twice.stderr.contains("given twice")
+
+    folder = run_command(".")
+    expect folder.exit_code == 1 and folder.stderr.contains("folder")
 
     piped = run_command("hub.log", has_terminal: false)
     expect piped.exit_code == 1 and piped.stderr.contains("can't use the terminal")

@@ -12,6 +12,7 @@ const quiet = Style { dim: true }
 // This runs again after every key or timer, so it changes the state only inside a handler.
 pub fn show(edit app: App) {
   header(app)
+  for warning in app.warnings { ui.label(warning, style: alarm) }
   event_panel(edit app)
   if ui.is_pressed(:char('q'), help: "quit") { ui.quit() }
   ui.key_help()

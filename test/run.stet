@@ -31,6 +31,8 @@ fn main() {
   terminal = Exec.stream(child, :input) else panic("it has no terminal")
   var screen = tui.Pane.new(80, 24, 0)
   wait_for(terminal, edit screen, "lamp is told on")
+  io.append_lines("home.log", "2027-01-07T19:00:01Z state lamp on\n")
+  wait_for(terminal, edit screen, "lamp reports on")
   terminal.add("q".bytes)
 
   // Read to the end, since it can't end while the terminal's buffer is full.

@@ -1,0 +1,74 @@
+import system { FakeDisk }
+import ./samples
+
+with Fs, Disk, FileInfo, FileControl = FakeDisk.new()
+
+fn rules(names: Str) -> Text {
+  samples.log_text(names.words().map(name => "0 rule {name}").join("\n"))
+}
+
+fn append(path: Path, bytes: [u8]) {
+  file = io.open_to_write(path)
+  file.write_at(file.size(), bytes)
+}
+
+fn follow(text: Str) -> List<Log> {
+  io.save("home.log", text)
+  [Log.open("home.log", "home.log", 0)]
+}
+
+// The name and line number of each new event.
+fn news(edit logs: [Log]) -> Text {
+  read_news(edit logs).events.map(event => "{event.name}:{event.source.line}").join(" ")
+}
+
+test "each line is read once, wherever its writes are cut" (cuts: List<u8>) {
+  run_as_written()
+  text = "\u{feff}{rules("a é")}# note\r\n{rules("c")}"
+  var logs = follow(""), seen = "", at = 0
+  for cut in cuts.first_items(20) + [u8(255)] {
+    end = min(at + cut, text.size)
+    append("home.log", text.bytes[at..end])
+    at = end
+    seen.add(" {news(edit logs)}")
+  }
+
+  expect seen.words().list().join(" ") == "a:1 é:2 c:4"
+}
+
+test "half a line is waited for, and is reported if its end never comes" {
+  var logs = follow("2027-01-07T19:00:00Z state lamp o")
+  expect read_news(edit logs) == Batch { warnings: ["Waiting for the end of line 1 of home.log"] }
+  io.save("home.log", rules("a"))
+  batch = read_news(edit logs)
+  expect batch.skipped.map(line => line.problem) == [:cut_short] and batch.events.size == 1
+}
+
+test "no line is lost when a log is renamed and a new one begun" {
+  var logs = follow(rules("a"))
+  expect news(edit logs) == "a:1"
+  io.rename("home.log", "old.log")
+  expect read_news(edit logs).warnings == ["Can't follow home.log: no such file or folder"]
+  io.save("home.log", "")
+  expect read_news(edit logs) == Batch {}
+  append("old.log", rules("b"))
+  append("home.log", rules("c"))
+  batch = read_news(edit logs)
+  expect batch.events.map(event => (event.source.line, event.source.serial)) == [(2, 2), (1, 3)]
+}
+
+test "a log that's emptied is read from its start, even if it has already grown again" {
+  var logs = follow(rules("a b"))
+  _ = news(edit logs)
+  io.open_to_write("home.log").resize(0)
+  (names, expected) = each(("c", "c:1"), ("c d", "c:1 d:2"), ("c d e", "c:1 d:2 e:3"))
+  append("home.log", rules(names))
+  expect news(edit logs) == expected
+}
+
+test "a log that's saved anew with more lines isn't read twice" {
+  var logs = follow(rules("a"))
+  _ = news(edit logs)
+  io.save("home.log", rules("a b"))
+  expect news(edit logs) == "b:2"
+}
