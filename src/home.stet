@@ -1,8 +1,16 @@
 // All that the logs have said about the home.
 import ./event { Event }
+import ./loops { Loop }
+import ./sightings { Sighting, Sightings }
 import ./timeline { Timeline }
 
-pub type Home { pub readonly timeline: Timeline = Timeline.new() }
+// Something that's worth a tester's attention.
+pub type Pattern = self_trigger(Loop)
+
+pub type Home {
+  pub readonly timeline: Timeline = Timeline.new(),
+  pub readonly seen: Map<Pattern, Sightings> = Map(),  // in the order that they were first seen
+}
 
 pub fn Home.new() -> Home { Home {} }
 
@@ -10,7 +18,26 @@ pub fn Home.new() -> Home { Home {} }
 // taken back to that point and worked out again, so the result is as if they had come on time.
 pub fn Home.add(edit self, take events: List<Event>) {
   earliest = events.min_by(event => event.place())?.place() else return
-  events.append(@timeline.rewind(@timeline.count_before(earliest)))
+  kept = @timeline.count_before(earliest)
+  if kept < @timeline.steps.size {
+    events.append(@timeline.rewind(kept))
+    @forget_from(kept)
+  }
+
   events.sort_by(event => event.place())
-  for event in take events { @timeline.push(event) }
+  for event in take events {
+    at = @timeline.steps.size
+    @timeline.push(event)
+    if loops.loop_at(@timeline, at) is some((found, seen)) { @note(:self_trigger(found), seen) }
+  }
+}
+
+fn Home.note(edit self, take pattern: Pattern, sighting: Sighting) {
+  if edit @seen.get(pattern) is some(seen) { return seen.add(sighting) }
+  @seen.put(pattern, Sightings.new(sighting))
+}
+
+fn Home.forget_from(edit self, first: Size) {
+  @seen.retain((_, seen) => seen.all[0].last < first)
+  for _, edit seen in @seen { seen.forget_from(first) }
 }

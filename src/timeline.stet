@@ -13,6 +13,13 @@ pub data Step {
   event: Event,
   link: Link?,
   is_repeat: Bool,  // a reading or a report that's the same as the one before it
+  depth: Size,      // how many links lead back from it to its first trigger
+  guesses: Size,    // how many of those are uncertain
+  firing: Size?,    // the nearest rule in its chain, which may be itself
+
+  // For a rule, the nearest firing of each rule in its chain, in order, so that finding a loop
+  // doesn't take a walk along a chain that may be hours long.
+  rules: List<Size>,
 }
 
 // The kinds of step whose latest is worth remembering. A repeat is only remembered by its id.
@@ -36,9 +43,29 @@ pub fn Timeline.push(edit self, take event: Event) {
 
   is_repeat = event.kind is :sensor | :state and @value_of(event.kind, event.name) == event.value
   link = @link_for(event, is_repeat)
-  step = Step { event, link, is_repeat }
-  for key in keys_for(step) { @latest.mark(key, @steps.size) }
+  at = @steps.size
+  var step = Step { event, link, is_repeat, depth: 0, guesses: 0, firing: none, rules: [] }
+  if link is some(found) {
+    cause = @steps[found.cause]
+    step.depth = cause.depth + 1
+    step.guesses = cause.guesses + if found.is_certain { 0 } else { 1 }
+    step.firing = cause.firing
+  }
+
+  if step.event.kind is :rule {
+    step.firing = at
+    step.rules = @rules_behind(link).filter(other => @steps[other].event.name != step.event.name)
+    step.rules.push(at)
+  }
+
+  for key in keys_for(step) { @latest.mark(key, at) }
   @steps.push(step)
+}
+
+// The nearest firing of each rule among the causes that this link leads to, in order.
+pub fn Timeline.rules_behind(self, link: Link?) -> [Size] {
+  cause = link?.cause else return []
+  @steps[@steps[cause].firing else return []].rules
 }
 
 // Takes back all but the first `size` steps, and returns their events.

@@ -1,0 +1,62 @@
+import ./home { Home }
+import ./samples
+
+// Each loop's rules, how often it was seen, and the steps of its shortest example.
+fn loops_in(script: Str) -> List<Text> {
+  var home = Home.new()
+  home.add(samples.events(script))
+  home.seen.filter_map((pattern, seen) => {
+    :self_trigger(found) = pattern else return none
+    mark = if seen.is_certain { "" } else { "?" }
+    "{found.rules.join(">")}{mark} x{seen.all.size} {example(home.timeline, seen.shortest)}"
+  })
+}
+
+test "a rule that triggers itself through a device and another rule is a loop" {
+  script = """
+    0 sensor motion seen id=0
+    1 rule wake id=1 cause=0
+    2 command lamp on id=2 cause=1
+    3 state lamp on id=3 cause=2
+    4 rule eco id=4 cause=3
+    5 sensor door open
+    6 rule wake cause=4
+    """
+  expect loops_in(script) == ["eco>wake x1 [1, 2, 3, 4, 6]"]
+  expect loops_in(script.replace("cause=2", "")) == ["eco>wake? x1 [1, 2, 3, 4, 6]"]
+  expect loops_in(script.replace("cause=0", "")) == ["eco>wake x1 [1, 2, 3, 4, 6]"]
+}
+
+test "a rule that fires twice for separate reasons isn't a loop" {
+  expect loops_in("0 sensor m on id=m\n1 rule a cause=m\n2 rule b by=a\n3 rule a cause=m") == []
+}
+
+test "a person who answers a rule doesn't close a loop" {
+  expect loops_in("0 rule a\n1 state lamp on by=a\n2 press lamp off by=lamp\n3 rule a by=lamp")
+    == []
+}
+
+test "a loop is the same wherever it's entered, but not backward" {
+  expect loops_in("0 rule b\n1 rule c by=b\n2 rule a by=c\n3 rule b by=a\n4 rule c by=b")
+    == ["a>b>c? x2 [0, 1, 2, 3]"]
+  expect loops_in("0 rule b\n1 rule a by=b\n2 rule c by=a\n3 rule b by=c")
+    == ["a>c>b? x1 [0, 1, 2, 3]"]
+}
+
+test "a loop is found around another, and so is a rule that triggers itself directly" {
+  expect loops_in("0 rule a\n1 rule b by=a\n2 rule b by=b\n3 rule a by=b")
+    == ["b? x1 [1, 2]", "a>b? x1 [0, 1, 2, 3]"]
+}
+
+test "the shortest example has the fewest events, and then takes the least time" {
+  expect loops_in("0 rule a\n0 state x on by=a\n0 rule a by=x\n9 rule a by=a\n10 rule a by=a")
+    == ["a? x3 [3, 4]"]
+}
+
+test "a late line can take a loop away" {
+  var home = Home.new()
+  home.add(samples.events("0 rule a\n1 state lamp on by=a\n2 rule a"))
+  expect home.seen.size == 1
+  home.add(samples.events("1.5 sensor door open", log: 1))
+  expect home.seen.is_empty()
+}
