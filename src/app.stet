@@ -2,11 +2,11 @@
 import ./event { Place }
 import ./excerpt { Excerpt }
 import ./logs { Batch, SkippedLine }
-import ./home { Home }
+import ./home { Finding, Home, Pattern }
 import ./wording
 
 // An excerpt that a tester has opened.
-pub data Page { excerpt: Excerpt, selected: Size }
+pub data Page { excerpt: Excerpt, selected: Size, is_example: Bool = false }
 
 pub data App {
   log_names: List<Text>,
@@ -14,7 +14,9 @@ pub data App {
   skipped: List<SkippedLine> = [],
   warnings: List<Text> = [],
   selected_event: Place? = none,  // If it's none, the selection follows the newest.
-  page: Page? = none,
+  selected_finding: Pattern? = none,
+  finding_row: Size = 0,   // where the selection stays if that finding goes away
+  pages: List<Page> = [],  // The last is on top.
 }
 
 pub fn App.add(edit self, take batch: Batch) {
@@ -36,5 +38,30 @@ pub fn App.select_event(edit self, row: Size) {
 pub fn App.open_chain(edit self, last: Size) {
   title = "What led to: {wording.step_text(@home.timeline.steps[last])}"
   chain = @home.timeline.chain(last)
-  @page = Page { excerpt: Excerpt.of(title, @home.timeline, chain), selected: chain.size - 1 }
+  @pages.push(Page { excerpt: Excerpt.of(title, @home.timeline, chain), selected: chain.size - 1 })
+}
+
+// The selection goes with its finding when others come and go.
+pub fn App.row_among(self, findings: [Finding]) -> Size {
+  findings.find_where(finding => finding.pattern == @selected_finding) else @finding_row
+}
+
+pub fn App.select_finding(edit self, findings: [Finding], row: Size) {
+  @selected_finding = findings.get(row)?.pattern
+  @finding_row = row
+}
+
+pub fn App.shortest_example(self, finding: Finding) -> Excerpt {
+  title = "{wording.label(finding)} {wording.summary(finding.pattern)}"
+  Excerpt.of(title, @home.timeline, @home.example(finding))
+}
+
+pub fn App.open_example(edit self, finding: Finding) {
+  @pages.push(Page { excerpt: @shortest_example(finding), selected: 0, is_example: true })
+}
+
+// Opens the whole chain behind the step that's selected on the top page.
+pub fn App.trace_selected_step(edit self) {
+  page = @pages.last() else return
+  @open_chain(@home.timeline.count_before(page.excerpt.rows[page.selected].step.event.place()))
 }

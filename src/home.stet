@@ -41,3 +41,29 @@ fn Home.forget_from(edit self, first: Size) {
   @seen.retain((_, seen) => seen.all[0].last < first)
   for _, edit seen in @seen { seen.forget_from(first) }
 }
+
+// A pattern as it stands now. `shortest` is its shortest example.
+pub data Finding {
+  pattern: Pattern,
+  count: Size,
+  latest: Moment,
+  is_certain: Bool,
+  shortest: Sighting,
+}
+
+pub fn Home.findings(self) -> List<Finding> {
+  @seen.map((pattern, seen) => Finding {
+    pattern,
+    count: seen.all.size,
+    latest: @timeline.steps[seen.latest().last].event.time,
+    is_certain: seen.is_certain,
+    shortest: seen.shortest,
+  })
+}
+
+// The steps of a finding's shortest example.
+pub fn Home.example(self, finding: Finding) -> List<Size> {
+  match finding.pattern {
+    :self_trigger(_) => loops.example(@timeline, finding.shortest)
+  }
+}

@@ -2,6 +2,7 @@
 import extra/term_ui as ui
 import extra/tui { Style }
 import ./app { App, Page }
+import ./home { Pattern }
 import ./timeline { Step }
 import ./wording
 
@@ -13,10 +14,17 @@ const quiet = Style { dim: true }
 pub fn show(edit app: App) {
   header(app)
   for warning in app.warnings { ui.label(warning, style: alarm) }
+  finding_panel(edit app)
   event_panel(edit app)
   if ui.is_pressed(:char('q'), help: "quit") { ui.quit() }
   ui.key_help()
-  if app.page is not none { page_dialog(edit app) }
+
+  // This isn't a `for`, since a key may open or close a page on the way.
+  var at = 0
+  while at < app.pages.size {
+    page_dialog(edit app, at)
+    at += 1
+  }
 }
 
 fn header(app: App) {
@@ -35,6 +43,37 @@ fn step_style(step: Step) -> Style {
 
 fn link_style(step: Step) -> Style {
   if step.link is some(link) and link.is_certain { Style {} } else { doubtful }
+}
+
+const finding_columns = [
+  ui.TableColumn { title: "Kind", width: :fixed(7) },
+  ui.TableColumn { title: "What" },
+  ui.TableColumn { title: "Seen", width: :fit, align: :right },
+  ui.TableColumn { title: "Latest", width: :fixed(12) },
+]
+
+table finding_style(pattern: Pattern) -> Style {
+  :self_trigger(_) => Style { color: :magenta, bold: true }
+}
+
+fn finding_panel(edit app: App) {
+  findings = app.home.findings()
+  ui.panel("Findings ({findings.size})", () => {
+    row = app.row_among(findings)
+    selected = ui.table_list("findings", finding_columns, findings.size, row, (at, column) => {
+      finding = findings[at]
+      match column {
+        0 => ui.label(wording.label(finding), style: finding_style(finding.pattern))
+        1 => ui.label(wording.summary(finding.pattern))
+        2 => ui.label("{finding.count}×", align: :right)
+        else => ui.label(wording.clock(finding.latest), style: quiet)
+      }
+    })
+
+    app.select_finding(findings, selected)
+    finding = findings.get(selected) else return
+    if ui.is_pressed(:enter, help: "open example") { app.open_example(finding) }
+  })
 }
 
 const event_columns = [
@@ -70,11 +109,14 @@ const page_columns = [
 ]
 
 // A dialog leaves the panels behind it with their focus and their scroll positions.
-fn page_dialog(edit app: App) {
-  title = app.page?.excerpt.title else return
-  ui.dialog("page", title, width: :fill, height: :fill, () => {
-    if edit app.page is some(page) { page_steps(edit page, app.log_names) }
-    if ui.is_pressed(:escape, help: "back") { app.page = none }
+fn page_dialog(edit app: App, at: Size) {
+  ui.dialog("page {at}", copy app.pages[at].excerpt.title, width: :fill, height: :fill, () => {
+    page_steps(edit app.pages[at], app.log_names)
+    if app.pages[at].is_example and ui.is_pressed(:enter, help: "trace this step back") {
+      app.trace_selected_step()
+    }
+
+    if ui.is_pressed(:escape, help: "back") { app.pages.truncate(at) }
     if ui.is_pressed(:char('q'), help: "quit") { ui.quit() }
     ui.key_help()
   })

@@ -4,6 +4,8 @@ import ./logs { Batch }
 import ./samples
 
 const up = "\x1b[A"
+const down = "\x1b[B"
+const shift_tab = "\x1b[Z"
 const end = "\x1b[F"
 const escape = "\x1b"
 
@@ -53,7 +55,7 @@ test "each event is listed with its cause, and uncertain links are marked" {
 
 test "Enter opens the chain from the trigger to the selected event, and Esc closes it" {
   var bench = Bench.new(hallway)
-  screen = bench.screen("{up}{up}\r")
+  screen = bench.screen("{shift_tab}{up}{up}\r")
   expect screen.contains("What led to: lamp reports on")
   expect screen.contains("1 00:00:00.000 motion senses seen")
   expect screen.contains("2 00:00:01.000 rule light fires ← step 1")
@@ -66,7 +68,7 @@ test "Enter opens the chain from the trigger to the selected event, and Esc clos
 test "the selection follows new events, unless the tester has moved it" {
   var bench = Bench.new(hallway)
   bench.add("10 rule a")
-  expect bench.selection().contains("rule a")
+  expect bench.selection(shift_tab).contains("rule a")
   expect bench.selection(up).contains("rule night")
   bench.add("11 rule b")
   expect bench.selection().contains("rule night")
@@ -75,13 +77,42 @@ test "the selection follows new events, unless the tester has moved it" {
   expect bench.selection().contains("rule c")
 }
 
+const circle = """
+  20 sensor door open id=d
+  21 rule wake id=w cause=d
+  22 rule eco id=e cause=w
+  23 rule wake cause=e
+  """
+
+test "a loop opens at its shortest example, whose steps can be traced further back" {
+  var bench = Bench.new(circle)
+  expect bench.selection() == "Loop eco → wake → eco 1× 00:00:23.000"
+  example = bench.screen("\r")
+  expect example.contains("1 00:00:21.000 rule wake fires ← further back")
+  expect example.contains("3 00:00:23.000 rule wake fires ← step 2")
+  expect bench.screen("{down}\r").contains("1 00:00:20.000 door senses open")
+  expect bench.screen(escape).contains("further back")
+  expect bench.screen(escape).contains("Findings (1)")
+}
+
+test "the selection and an open example stay put when a late line adds a finding above" {
+  var bench = Bench.new(circle)
+  _ = bench.screen("\r")
+  bench.add("1 rule x\n2 rule x by=x")
+  expect bench.screen("\r").contains("What led to: rule wake fires")
+  _ = bench.screen(escape)
+  expect bench.screen(escape).contains("Loop? x → x")
+  expect bench.selection().contains("eco → wake")
+}
+
 test "no keys or clicks break a screen of any size" (
   is_empty: Bool,
   columns: u8,
   rows: u8,
   choices: List<u8>,
 ) {
-  var bench = Bench.new(if is_empty { "" } else { hallway }, (Int(columns), Int(rows) / 4))
+  var bench =
+    Bench.new(if is_empty { "" } else { "{hallway}\n{circle}" }, (Int(columns), Int(rows) / 4))
   _ = bench.frame("")
   for choice in choices.first_items(40) {
     events = bench.session.active_events()

@@ -1,7 +1,8 @@
-// How events and their links are put into words.
+// How events, links and findings are put into words.
 import time
 import ./event { Event, Source }
 import ./excerpt { Row }
+import ./home { Finding, Pattern }
 import ./timeline { Link, Step, Timeline }
 
 // The time of day in UTC, to the millisecond.
@@ -44,6 +45,20 @@ pub fn cause_in_timeline(step: Step, timeline: Timeline) -> Text {
 pub fn cause_in_excerpt(row: Row) -> Text {
   link = row.step.link else return unlinked(row.step.event)
   linked(link, if row.cause_row is some(cause) { "step {cause + 1}" } else { "further back" })
+}
+
+pub fn label(finding: Finding) -> Text {
+  word = match finding.pattern {
+    :self_trigger(_) => "Loop"
+  }
+
+  if finding.is_certain { word } else { "{word}?" }
+}
+
+pub fn summary(pattern: Pattern) -> Text {
+  match pattern {
+    :self_trigger(found) => "{found.rules.join(" → ")} → {found.rules[0]}"
+  }
 }
 
 pub const legend = "← is a cause that the log states, and ?← is uncertain. Times are in UTC."
