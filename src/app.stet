@@ -10,7 +10,7 @@ pub data Page { excerpt: Excerpt, selected: Size, is_example: Bool = false }
 
 pub data App {
   log_names: List<Text>,
-  home: Home = Home.new(),
+  home: Home,
   skipped: List<SkippedLine> = [],
   warnings: List<Text> = [],
   selected_event: Place? = none,  // If it's none, the selection follows the newest.

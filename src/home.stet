@@ -1,18 +1,20 @@
 // All that the logs have said about the home.
 import ./event { Event }
+import ./fights { Fight }
 import ./loops { Loop }
 import ./sightings { Sighting, Sightings }
 import ./timeline { Timeline }
 
 // Something that's worth a tester's attention.
-pub type Pattern = self_trigger(Loop)
+pub type Pattern = fight(Fight) | self_trigger(Loop)
 
 pub type Home {
+  longest_gap: Duration,  // between two changes of a fight
   pub readonly timeline: Timeline = Timeline.new(),
   pub readonly seen: Map<Pattern, Sightings> = Map(),  // in the order that they were first seen
 }
 
-pub fn Home.new() -> Home { Home {} }
+pub fn Home.new(longest_gap: Duration) -> Home { Home { longest_gap } }
 
 // Events may come in any order. If some belong before those that are already here, the history is
 // taken back to that point and worked out again, so the result is as if they had come on time.
@@ -29,6 +31,9 @@ pub fn Home.add(edit self, take events: List<Event>) {
     at = @timeline.steps.size
     @timeline.push(event)
     if loops.loop_at(@timeline, at) is some((found, seen)) { @note(:self_trigger(found), seen) }
+    if fights.fight_at(@timeline, at, @longest_gap) is some((found, seen)) {
+      @note(:fight(found), seen)
+    }
   }
 }
 
@@ -51,19 +56,24 @@ pub data Finding {
   shortest: Sighting,
 }
 
+// Fights come first, and each kind is in the order that it was first seen.
 pub fn Home.findings(self) -> List<Finding> {
-  @seen.map((pattern, seen) => Finding {
+  var findings = @seen.map((pattern, seen) => Finding {
     pattern,
     count: seen.all.size,
     latest: @timeline.steps[seen.latest().last].event.time,
     is_certain: seen.is_certain,
     shortest: seen.shortest,
   })
+
+  findings.sort_by(finding => finding.pattern is not :fight(_))
+  findings
 }
 
 // The steps of a finding's shortest example.
 pub fn Home.example(self, finding: Finding) -> List<Size> {
   match finding.pattern {
+    :fight(_) => fights.example(@timeline, finding.shortest.last)
     :self_trigger(_) => loops.example(@timeline, finding.shortest)
   }
 }

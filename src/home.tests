@@ -1,7 +1,7 @@
 import ./samples
 
 test "a cause that's read after its effect is linked to it" {
-  var home = Home.new()
+  var home = Home.new(longest_gap: 5m)
   home.add(samples.events("2 state lamp on cause=c\n3 state lamp on", log: 1))
   expect home.timeline.steps[0].link is none
   home.add(samples.events("1 command lamp on id=c"))
@@ -9,14 +9,14 @@ test "a cause that's read after its effect is linked to it" {
 }
 
 test "a late report can turn a repeat into a change" {
-  var home = Home.new()
+  var home = Home.new(longest_gap: 5m)
   home.add(samples.events("1 state lamp on\n3 state lamp on"))
   home.add(samples.events("2 state lamp off", log: 1))
   expect home.timeline.steps.all(step => not step.is_repeat)
 }
 
 test "events with the same time go in the order of their logs, and then of their lines" {
-  var home = Home.new()
+  var home = Home.new(longest_gap: 5m)
   home.add(samples.events("1 rule d\n1 rule c", log: 1))
   home.add(samples.events("1 rule b\n1 rule a", log: 0))
   expect home.timeline.steps.map(step => step.event.name).join("") == "badc"

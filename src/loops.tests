@@ -3,7 +3,7 @@ import ./samples
 
 // Each loop's rules, how often it was seen, and the steps of its shortest example.
 fn loops_in(script: Str) -> List<Text> {
-  var home = Home.new()
+  var home = Home.new(longest_gap: 5m)
   home.add(samples.events(script))
   home.seen.filter_map((pattern, seen) => {
     :self_trigger(found) = pattern else return none
@@ -54,7 +54,7 @@ test "the shortest example has the fewest events, and then takes the least time"
 }
 
 test "a late line can take a loop away" {
-  var home = Home.new()
+  var home = Home.new(longest_gap: 5m)
   home.add(samples.events("0 rule a\n1 state lamp on by=a\n2 rule a"))
   expect home.seen.size == 1
   home.add(samples.events("1.5 sensor door open", log: 1))

@@ -8,15 +8,20 @@ import screen_io { ScreenIo }
 import terminal
 import extra/term_ui as ui
 import ./app { App }
+import ./home { Home }
 import ./logs { Log }
 import ./view
 
 // Follows a home's logs, traces changes back to their triggers, and finds rules that fight.
-data Options { logs: LogFiles }
+data Options {
+  logs: LogFiles,
+  within: Gap = 5m,  // the longest time between two changes of a fight
+}
 
+type Gap = Duration where it > 0s, "must be more than 0s"
 type LogFiles = List<cli.File> where it.size > 0
 
-Options is cli.Cli { logs as "LOG" }
+Options is cli.Cli { logs as "LOG", within as "--within TIME" }
 
 // How long the program has to finish after a signal such as SIGTERM.
 const time_to_stop = 5s
@@ -54,7 +59,11 @@ fn open_logs(files: [cli.File]) -> List<Log> {
 fn main() -> u8 {
   options = cli.read<Options>("fightfinder") catch e { return cli.report(e) }
   var followed = open_logs(options.logs) catch e { return io.report(1, "fightfinder: {e}") }
-  var app = App { log_names: options.logs.map(file => Text(file.text())) }
+  var app = App {
+    log_names: options.logs.map(file => Text(file.text())),
+    home: Home.new(options.within),
+  }
+
   app.add(logs.read_news(edit followed))
   ending = run_on_screen(edit app, edit followed) catch e {
     return io.report(1, "fightfinder: can't use the terminal: {e}")

@@ -12,15 +12,21 @@ pub data Link { cause: Size, is_certain: Bool }
 pub data Step {
   event: Event,
   link: Link?,
-  is_repeat: Bool,  // a reading or a report that's the same as the one before it
-  depth: Size,      // how many links lead back from it to its first trigger
-  guesses: Size,    // how many of those are uncertain
-  firing: Size?,    // the nearest rule in its chain, which may be itself
+  is_repeat: Bool,             // a reading or a report that's the same as the one before it
+  previous_change: Size?,      // the last change before it of the device that it names
+  root: Size,                  // the first trigger in its chain, which may be itself
+  depth: Size = 0,             // how many links lead back to the root
+  guesses: Size = 0,           // how many of those are uncertain
+  firing: Size? = none,        // the nearest rule in its chain, which may be itself
+  is_by_person: Bool = false,  // a change that a person made, directly or through rules
 
   // For a rule, the nearest firing of each rule in its chain, in order, so that finding a loop
   // doesn't take a walk along a chain that may be hours long.
-  rules: List<Size>,
+  rules: List<Size> = [],
 }
+
+// Whether a device reported a new state.
+pub fn Step.is_change(self) -> Bool { @event.kind is :state and not @is_repeat }
 
 // The kinds of step whose latest is worth remembering. A repeat is only remembered by its id.
 type Latest =
@@ -28,6 +34,7 @@ type Latest =
   | named(Text)                   // what by=NAME may mean, which is anything but a command
   | of(Kind, Text)                // by kind and name
   | with_value(Kind, Text, Text)  // by kind, name and value
+  | by_person(Size, Text)         // by the press, and the device that it changed
   | trigger                       // what may fire a rule
   | sender                        // what may send a command
 
@@ -44,9 +51,11 @@ pub fn Timeline.push(edit self, take event: Event) {
   is_repeat = event.kind is :sensor | :state and @value_of(event.kind, event.name) == event.value
   link = @link_for(event, is_repeat)
   at = @steps.size
-  var step = Step { event, link, is_repeat, depth: 0, guesses: 0, firing: none, rules: [] }
+  previous_change = @latest.get(:of(:state, event.name))
+  var step = Step { event, link, is_repeat, previous_change, root: at }
   if link is some(found) {
     cause = @steps[found.cause]
+    step.root = cause.root
     step.depth = cause.depth + 1
     step.guesses = cause.guesses + if found.is_certain { 0 } else { 1 }
     step.firing = cause.firing
@@ -58,8 +67,17 @@ pub fn Timeline.push(edit self, take event: Event) {
     step.rules.push(at)
   }
 
+  step.is_by_person = @is_by_person(step)
   for key in keys_for(step) { @latest.mark(key, at) }
   @steps.push(step)
+}
+
+// A press accounts for the first change that it leads to on each device, whatever rules pass it on.
+// If rules go on changing that device, it's their own doing.
+fn Timeline.is_by_person(self, step: Step) -> Bool {
+  if not step.is_change() or step.link is none { return false }
+  if @steps[step.root].event.kind is not :press { return false }
+  step.firing is none or @latest.get(:by_person(step.root, step.event.name)) is none
 }
 
 // The nearest firing of each rule among the causes that this link leads to, in order.
@@ -88,6 +106,7 @@ fn keys_for(step: Step) -> List<Latest> {
     keys.push(:with_value(event.kind, event.name, event.value))
   }
 
+  if step.is_by_person { keys.push(:by_person(step.root, event.name)) }
   if event.kind is :sensor | :state | :press { keys.push(:trigger) }
   if event.kind is :rule | :press { keys.push(:sender) }
   keys

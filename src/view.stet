@@ -53,6 +53,7 @@ const finding_columns = [
 ]
 
 table finding_style(pattern: Pattern) -> Style {
+  :fight(_)        => alarm
   :self_trigger(_) => Style { color: :magenta, bold: true }
 }
 

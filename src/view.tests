@@ -1,5 +1,6 @@
 // A Session runs the view with no terminal.
 import extra/tui { Frame }
+import ./home { Home }
 import ./logs { Batch }
 import ./samples
 
@@ -12,7 +13,8 @@ const escape = "\x1b"
 type Bench { app: App, session: ui.Session }
 
 fn Bench.new(script: Str, size: (Int, Int) = (80, 24)) -> Bench {
-  var bench = Bench { app: App { log_names: ["home.log"] }, session: ui.Session.new(size) }
+  app = App { log_names: ["home.log"], home: Home.new(longest_gap: 5m) }
+  var bench = Bench { app, session: ui.Session.new(size) }
   bench.add(script)
   bench
 }

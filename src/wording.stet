@@ -49,6 +49,7 @@ pub fn cause_in_excerpt(row: Row) -> Text {
 
 pub fn label(finding: Finding) -> Text {
   word = match finding.pattern {
+    :fight(_) => "Fight"
     :self_trigger(_) => "Loop"
   }
 
@@ -57,6 +58,7 @@ pub fn label(finding: Finding) -> Text {
 
 pub fn summary(pattern: Pattern) -> Text {
   match pattern {
+    :fight(found) => "{found.device}: {found.rules.0} ⇄ {found.rules.1}"
     :self_trigger(found) => "{found.rules.join(" → ")} → {found.rules[0]}"
   }
 }

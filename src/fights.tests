@@ -1,0 +1,84 @@
+import ./home { Home }
+import ./samples
+
+// Each fight's device and rules, how often it was seen, and its shortest example's steps.
+fn fights_in(script: Str) -> List<Text> {
+  var home = Home.new(longest_gap: 5m)
+  home.add(samples.events(script))
+  home.findings().filter_map(finding => {
+    :fight(found) = finding.pattern else return none
+    mark = if finding.is_certain { "" } else { "?" }
+    rules = "{found.rules.0}/{found.rules.1}"
+    "{found.device} {rules}{mark} x{finding.count} {home.example(finding).size} steps"
+  })
+}
+
+// A script in which the lamp changes every `gap` seconds. A turn such as a:on says who sets it to
+// what. That's a rule, or else `hand` for a press, `relay` for a rule that a press sets off, or
+// `nobody`.
+fn turns(words: Str, gap: F64 = 10.0) -> Text {
+  var script = ""
+  for turn, word in words.words().list() {
+    (who, some(value)) = word.cut(':') else panic("a turn has a colon")
+    at = F64(turn) * gap
+    script.add(match who {
+      "nobody" => ""
+      "hand" => "{at} press lamp {value} id={turn}\n"
+      "relay" => "{at} press wall up\n{at} state wall {value} by=wall\n{at} rule relay id={turn}\n"
+      else => "{at} rule {who} id={turn} by=timer\n"
+    })
+
+    script.add("{at} state lamp {value} cause={turn}\n")
+  }
+
+  script
+}
+
+test "two rules that each undo the other twice are fighting" {
+  expect fights_in(turns("b:on a:off b:on")) == []
+  expect fights_in(turns("b:on a:off b:on a:off")) == ["lamp a/b x1 8 steps"]
+  expect fights_in(turns("b:21 a:18 b:21 a:18 b:21")) == ["lamp a/b x2 8 steps"]
+}
+
+test "changes that aren't a pair's reversals are no fight" {
+  expect fights_in(
+    turns(
+      each(
+        "a:on a:off a:on a:off",
+        "a:10 b:20 a:30 b:40",
+        "a:10 b:20 a:10 b:30",
+        "a:on b:off c:on b:off",
+        "a:on b:off a:on c:off",
+        "a:on nobody:off a:on nobody:off",
+      )
+    )
+  ) == []
+}
+
+test "each change has to follow the last within the longest gap" {
+  expect fights_in(turns("a:on b:off a:on b:off", 300.0)).size == 1
+  expect fights_in(turns("a:on b:off a:on b:off", 300.001)) == []
+}
+
+test "a person is never a side, even through a rule that passes the press on" {
+  who = each("hand", "relay")
+  expect fights_in(turns("{who}:on a:off ".repeat(5))) == []
+  expect fights_in(turns("a:on b:off a:on {who}:off a:on b:off")) == []
+}
+
+test "a press can start a fight between two rules" {
+  start = "0 press lamp on\n0 state lamp on\n"
+  round = "1 rule eco\n1 command lamp off\n1 state lamp off\n1 rule wake\n1 command lamp on\n"
+  expect fights_in(start + "{round}1 state lamp on\n".repeat(2)) == ["lamp eco/wake? x1 13 steps"]
+}
+
+test "a repeated report neither makes a fight nor breaks one" {
+  expect fights_in(turns("a:on b:on a:on b:on a:on")) == []
+  expect fights_in(turns("a:on nobody:on b:off c:off a:on hand:on b:off b:off"))
+    == ["lamp a/b x1 8 steps"]
+}
+
+test "commands that the lamp never obeys are no fight" {
+  round = "1 rule a\n1 command lamp on\n1 rule b\n1 command lamp off\n"
+  expect fights_in(round.repeat(4)) == []
+}
