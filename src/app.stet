@@ -1,4 +1,5 @@
 // The state of the panel, and what a tester can do to it.
+import ./devices { Device }
 import ./event { Place }
 import ./excerpt { Excerpt }
 import ./logs { Batch, SkippedLine }
@@ -15,7 +16,8 @@ pub data App {
   warnings: List<Text> = [],
   selected_event: Place? = none,  // If it's none, the selection follows the newest.
   selected_finding: Pattern? = none,
-  finding_row: Size = 0,   // where the selection stays if that finding goes away
+  finding_row: Size = 0,  // where the selection stays if that finding goes away
+  selected_device: Text? = none,
   pages: List<Page> = [],  // The last is on top.
 }
 
@@ -39,6 +41,10 @@ pub fn App.open_chain(edit self, last: Size) {
   title = "What led to: {wording.step_text(@home.timeline.steps[last])}"
   chain = @home.timeline.chain(last)
   @pages.push(Page { excerpt: Excerpt.of(title, @home.timeline, chain), selected: chain.size - 1 })
+}
+
+pub fn App.device_row(self, devices: [Device]) -> Size {
+  devices.find_where(device => device.name == @selected_device) else 0
 }
 
 // The selection goes with its finding when others come and go.

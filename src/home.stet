@@ -1,15 +1,17 @@
 // All that the logs have said about the home.
+import ./devices { Device }
 import ./event { Event }
 import ./fights { Fight }
 import ./loops { Loop }
-import ./sightings { Sighting, Sightings }
+import ./sightings { Length, Sighting, Sightings }
 import ./timeline { Timeline }
 
 // Something that's worth a tester's attention.
-pub type Pattern = fight(Fight) | self_trigger(Loop)
+pub type Pattern = fight(Fight) | self_trigger(Loop) | waiting(device: Text)
 
 pub type Home {
   longest_gap: Duration,  // between two changes of a fight
+  device_names: Set<Text> = Set(),
   pub readonly timeline: Timeline = Timeline.new(),
   pub readonly seen: Map<Pattern, Sightings> = Map(),  // in the order that they were first seen
 }
@@ -29,6 +31,7 @@ pub fn Home.add(edit self, take events: List<Event>) {
   events.sort_by(event => event.place())
   for event in take events {
     at = @timeline.steps.size
+    if event.kind is :command | :state { @device_names.add(event.name) }
     @timeline.push(event)
     if loops.loop_at(@timeline, at) is some((found, seen)) { @note(:self_trigger(found), seen) }
     if fights.fight_at(@timeline, at, @longest_gap) is some((found, seen)) {
@@ -47,6 +50,10 @@ fn Home.forget_from(edit self, first: Size) {
   for _, edit seen in @seen { seen.forget_from(first) }
 }
 
+pub fn Home.devices(self) -> List<Device> {
+  @device_names.keys().sorted().map(name => Device.of(@timeline, name))
+}
+
 // A pattern as it stands now. `shortest` is its shortest example.
 pub data Finding {
   pattern: Pattern,
@@ -56,7 +63,8 @@ pub data Finding {
   shortest: Sighting,
 }
 
-// Fights come first, and each kind is in the order that it was first seen.
+// Fights and then loops are in the order that they were first seen. Devices that haven't obeyed
+// come and go quickly, so they're last, where they don't shift the others.
 pub fn Home.findings(self) -> List<Finding> {
   var findings = @seen.map((pattern, seen) => Finding {
     pattern,
@@ -67,7 +75,24 @@ pub fn Home.findings(self) -> List<Finding> {
   })
 
   findings.sort_by(finding => finding.pattern is not :fight(_))
-  findings
+  findings + @devices().filter_map(device => @waiting(device))
+}
+
+fn Home.waiting(self, device: Device) -> Finding? {
+  last = try device.unobeyed
+  command = @timeline.steps[last]
+  span = command.event.time - @timeline.steps[command.root].event.time
+  Finding {
+    pattern: :waiting(device.name),
+    count: 1,
+    latest: command.event.time,
+    is_certain: true,
+    shortest: Sighting {
+      last,
+      length: Length { events: command.depth + 1, span },
+      is_certain: true,
+    },
+  }
 }
 
 // The steps of a finding's shortest example.
@@ -75,5 +100,6 @@ pub fn Home.example(self, finding: Finding) -> List<Size> {
   match finding.pattern {
     :fight(_) => fights.example(@timeline, finding.shortest.last)
     :self_trigger(_) => loops.example(@timeline, finding.shortest)
+    :waiting(_) => @timeline.chain(finding.shortest.last)
   }
 }

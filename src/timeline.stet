@@ -51,7 +51,7 @@ pub fn Timeline.push(edit self, take event: Event) {
   is_repeat = event.kind is :sensor | :state and @value_of(event.kind, event.name) == event.value
   link = @link_for(event, is_repeat)
   at = @steps.size
-  previous_change = @latest.get(:of(:state, event.name))
+  previous_change = @latest_of(:state, event.name)
   var step = Step { event, link, is_repeat, previous_change, root: at }
   if link is some(found) {
     cause = @steps[found.cause]
@@ -112,9 +112,16 @@ fn keys_for(step: Step) -> List<Latest> {
   keys
 }
 
+// These two pass over repeats.
+pub fn Timeline.latest_of(self, kind: Kind, name: Str) -> Size? { @latest.get(:of(kind, name)) }
+
+pub fn Timeline.latest_change_to(self, device: Str, value: Str) -> Size? {
+  @latest.get(:with_value(:state, device, value))
+}
+
 // The value that a sensor or a device last reported.
 fn Timeline.value_of(self, kind: Kind, name: Str) -> Str? {
-  @steps[try @latest.get(:of(kind, name))].event.value
+  @steps[try @latest_of(kind, name)].event.value
 }
 
 fn Timeline.link_for(self, event: Event, is_repeat: Bool) -> Link? {
@@ -149,7 +156,7 @@ fn Timeline.recent(self, key: Latest, now: Moment, limit: Duration) -> Size? {
 // A recent press or command that asked for this report's state, and hasn't had it since.
 fn Timeline.open_request(self, kind: Kind, report: Event) -> Size? {
   request = try @recent(:with_value(kind, report.name, report.value), report.time, obeying_time)
-  answer = @latest.get(:with_value(:state, report.name, report.value))
+  answer = @latest_change_to(report.name, report.value)
   if answer is some(at) and at > request { none } else { request }
 }
 

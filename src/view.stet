@@ -2,8 +2,9 @@
 import extra/term_ui as ui
 import extra/tui { Style }
 import ./app { App, Page }
+import ./devices { Device }
 import ./home { Pattern }
-import ./timeline { Step }
+import ./timeline { Step, Timeline }
 import ./wording
 
 const alarm = Style { color: :red, bold: true }
@@ -15,6 +16,7 @@ pub fn show(edit app: App) {
   header(app)
   for warning in app.warnings { ui.label(warning, style: alarm) }
   finding_panel(edit app)
+  device_panel(edit app)
   event_panel(edit app)
   if ui.is_pressed(:char('q'), help: "quit") { ui.quit() }
   ui.key_help()
@@ -55,6 +57,7 @@ const finding_columns = [
 table finding_style(pattern: Pattern) -> Style {
   :fight(_)        => alarm
   :self_trigger(_) => Style { color: :magenta, bold: true }
+  :waiting(_)      => doubtful
 }
 
 fn finding_panel(edit app: App) {
@@ -75,6 +78,43 @@ fn finding_panel(edit app: App) {
     finding = findings.get(selected) else return
     if ui.is_pressed(:enter, help: "open example") { app.open_example(finding) }
   })
+}
+
+const device_columns = [
+  ui.TableColumn { title: "Device" },
+  ui.TableColumn { title: "State", width: :at_most(11) },
+  ui.TableColumn { title: "Since", width: :fixed(12) },
+  ui.TableColumn { title: "Changed by" },
+  ui.TableColumn { title: "Hasn't obeyed" },
+]
+
+fn device_panel(edit app: App) {
+  devices = app.home.devices()
+  ui.panel("Devices ({devices.size})", () => {
+    row = app.device_row(devices)
+    selected = ui.table_list("devices", device_columns, devices.size, row, (at, column) => {
+      device_cell(devices[at], column, app.home.timeline)
+    })
+
+    device = devices.get(selected) else return
+    app.selected_device = device.name
+    if ui.is_pressed(:enter, help: "open chain") {
+      app.open_chain(device.change else device.unobeyed else return)
+    }
+  })
+}
+
+fn device_cell(device: Device, column: Size, timeline: Timeline) {
+  steps = timeline.steps
+  match (column, device.change, device.unobeyed) {
+    (0, _, _) => ui.label(device.name)
+    (1, some(change), _) => ui.label(steps[change].event.value, style: Style { bold: true })
+    (1, none, _) => ui.label("unknown", style: quiet)
+    (2, some(change), _) => ui.label(wording.clock(steps[change].event.time), style: quiet)
+    (3, some(change), _) => ui.label(wording.author(steps[change], timeline))
+    (4, _, some(command)) => ui.label(steps[command].event.value, style: doubtful)
+    else => ui.label("")
+  }
 }
 
 const event_columns = [

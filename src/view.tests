@@ -107,6 +107,20 @@ test "the selection and an open example stay put when a late line adds a finding
   expect bench.selection().contains("eco → wake")
 }
 
+test "a device shows its state, who set it, and what it hasn't obeyed yet" {
+  var bench = Bench.new("{hallway}\n20 rule eco id=e\n21 command lamp off cause=e")
+  screen = bench.screen()
+  expect screen.contains("lamp on 00:00:03.000 ? light off")
+  expect bench.selection() == "Waiting lamp hasn't obeyed yet 1× 00:00:21.000"
+  expect bench.screen("\r").contains("2 00:00:21.000 lamp is told off ← step 1")
+  _ = bench.screen(escape)
+  expect bench.screen("\t\r").contains("What led to: lamp reports on")
+
+  bench.add("22 press lamp off id=p\n23 state lamp off cause=p")
+  expect bench.screen(escape).contains("lamp off 00:00:23.000 a person")
+  expect not bench.screen().contains("Waiting")
+}
+
 test "no keys or clicks break a screen of any size" (
   is_empty: Bool,
   columns: u8,

@@ -47,10 +47,19 @@ pub fn cause_in_excerpt(row: Row) -> Text {
   linked(link, if row.cause_row is some(cause) { "step {cause + 1}" } else { "further back" })
 }
 
+// Who changed a device, with a mark if that rests on an uncertain link.
+pub fn author(change: Step, timeline: Timeline) -> Text {
+  source =
+    timeline.steps[if change.is_by_person { change.root } else { change.firing else return "" }]
+  who = if change.is_by_person { "a person" } else { source.event.name }
+  if change.guesses == source.guesses { who } else { "? {who}" }
+}
+
 pub fn label(finding: Finding) -> Text {
   word = match finding.pattern {
     :fight(_) => "Fight"
     :self_trigger(_) => "Loop"
+    :waiting(_) => "Waiting"
   }
 
   if finding.is_certain { word } else { "{word}?" }
@@ -60,6 +69,7 @@ pub fn summary(pattern: Pattern) -> Text {
   match pattern {
     :fight(found) => "{found.device}: {found.rules.0} ⇄ {found.rules.1}"
     :self_trigger(found) => "{found.rules.join(" → ")} → {found.rules[0]}"
+    :waiting(device) => "{device} hasn't obeyed yet"
   }
 }
 

@@ -1,0 +1,32 @@
+// How each device stands, and whether it has obeyed.
+import ./timeline { Timeline }
+
+// These are steps of the timeline: its latest change, and the command that it hasn't obeyed yet.
+pub data Device { name: Text, change: Size?, unobeyed: Size? }
+
+pub fn Device.of(timeline: Timeline, name: Str) -> Device {
+  Device { name, change: timeline.latest_of(:state, name), unobeyed: unobeyed(timeline, name) }
+}
+
+// Only the latest command counts, since it replaces the earlier ones.
+fn unobeyed(timeline: Timeline, name: Str) -> Size? {
+  steps = timeline.steps
+  command = try timeline.latest_of(:command, name)
+  wanted = steps[command].event.value
+
+  // A person who asks for something else has taken over.
+  if timeline.latest_of(:press, name) is some(press) {
+    if press > command and steps[press].event.value != wanted { return none }
+  }
+
+  change = timeline.latest_of(:state, name) else return command
+  if steps[change].event.value == wanted { return none }
+
+  was_there = steps[command].previous_change is some(before) and steps[before].event.value == wanted
+  got_there = timeline.latest_change_to(name, wanted) is some(at) and at > command
+  if not was_there and not got_there { return command }
+
+  // It has obeyed and moved on, unless it left to carry out a command that this one had replaced.
+  cause = try steps[change].link?.cause
+  if cause < command and steps[cause].event.kind is :command { command } else { none }
+}
