@@ -1,0 +1,275 @@
+// Checks the home against a slow model, written from README.md and NOTES.md, that searches the
+// whole history for each answer. It shares nothing with the code but the type of an event.
+import ./event { Event, Kind, Source }
+import ./fights { Fight }
+import ./home { Home, Pattern }
+import ./loops { Loop }
+
+// With so few names, values and ids, random events often meet.
+type Name = lamp | fan | a | b | c
+type Value = on | off | dim
+type Pause = zero | second | two_seconds | minute | long
+type Hint = nothing | id(Value) | name(Name) | previous
+
+// Random single events seldom add up to a fight, so `duel` has two rules take turns.
+type Scene =
+  | single(Pause, Kind, Name, Value, id: Value?, hint: Hint, is_other_log: Bool)
+  | duel(Pause, Name, turns: u8, rule_hint: Hint, has_ids: Bool, has_commands: Bool)
+
+const longest_gap = 60s
+
+table pause_time(pause: Pause) -> Duration {
+  :zero        => 0s
+  :second      => 1s
+  :two_seconds => 2s
+  :minute      => 60s
+  :long        => 61s
+}
+
+fn add(edit events: List<Event>, pause: Pause, kind: Kind, name: Str, value: Str, hint: Hint) {
+  number = events.size
+  events.push(Event {
+    time: (events.last()?.time else Moment.epoch()) + pause_time(pause),
+    kind,
+    name,
+    value: if kind is :rule { "" } else { value },
+    id: "{number}",
+    hint: match hint {
+      :nothing => :nothing
+      :id(id) => :id(id.name)
+      :name(other) => :name(other.name)
+      :previous => :id("{number - 1}")
+    },
+    source: Source { log: 0, line: number, serial: number },
+  })
+}
+
+// The events, in the order that they happened.
+fn history(scenes: [Scene]) -> List<Event> {
+  var events = List<Event>()
+  for scene in scenes.first_items(16) {
+    match scene {
+      :single(pause, kind, name, value, id, hint, is_other_log) => {
+        add(edit events, pause, kind, name.name, value.name, hint)
+        edit added = events[events.size - 1]
+        if id is some(shared_id) { added.id = shared_id.name }
+        if is_other_log { added.source.log = 1 }
+      }
+      :duel(pause, rival, turns, rule_hint, has_ids, has_commands) => for turn in 0
+          ..Int(turns) % 7 {
+        (rule, value) = if turn % 2 == 0 { ("a", "on") } else { (rival.name, "off") }
+        hint: Hint = if has_ids { :previous } else { :nothing }
+        add(edit events, pause, :rule, rule, "", rule_hint)
+        if has_commands { add(edit events, :zero, :command, "lamp", value, hint) }
+        add(edit events, :zero, :state, "lamp", value, hint)
+      }
+    }
+  }
+
+  events.sorted_by(event => (event.time, event.source.log))
+}
+
+type Model { events: List<Event>, causes: List<Int?> = [] }
+
+fn Model.new(events: [Event]) -> Model {
+  var model = Model { events }
+  for at in 0..events.size { model.causes.push(model.find_cause(at)) }
+  model
+}
+
+fn Model.is_repeat(self, at: Int) -> Bool {
+  event = @events[at]
+  before = @events[..at].last_where(other => other.kind == event.kind and other.name == event.name)
+  event.kind is :sensor | :state and before?.value == event.value
+}
+
+// The latest event before this one that matches and isn't a repeat.
+fn Model.search(self, at: Int, limit: Duration, matches: fn(Event) -> Bool) -> Int? {
+  for earlier in reverse 0..at {
+    if @events[at].time - @events[earlier].time > limit { return none }
+    if matches(@events[earlier]) and not @is_repeat(earlier) { return earlier }
+  }
+
+  none
+}
+
+fn Model.find_cause(self, at: Int) -> Int? {
+  event = @events[at]
+  if event.kind is :press { return none }
+  if event.hint is :id(id) {
+    return @events[..at].find_last_where(other => other.id == id)
+  }
+
+  if event.hint is :name(name) {
+    return @search(at, forever, other => other.name == name and other.kind is not :command)
+  }
+
+  if @is_repeat(at) or event.kind is :sensor { return none }
+  if event.kind is :rule {
+    return @search(at, 2s, other => other.kind is :sensor | :state | :press)
+  }
+
+  if event.kind is :command {
+    return @search(at, 2s, other => other.kind is :rule | :press)
+  }
+
+  for kind in [Kind.press, Kind.command] {
+    found = @search(at, 60s, other => {
+      (other.kind == kind or other.kind is :state)
+        and (other.name, other.value) == (event.name, event.value)
+    })
+
+    if found is some(request) and @events[request].kind == kind { return request }
+  }
+
+  none
+}
+
+// The event and its causes, the nearest first.
+fn Model.ancestry(self, at: Int) -> List<Int> {
+  var found: List<Int> = [at]
+  while @causes[found[found.size - 1]] is some(cause) { found.push(cause) }
+  found
+}
+
+fn Model.changes(self, device: Str) -> List<Int> {
+  var found = List<Int>()
+  for at, event in @events {
+    if event.kind is :state and event.name == device and not @is_repeat(at) { found.push(at) }
+  }
+
+  found
+}
+
+fn Model.rule_to_blame(self, change: Int) -> Int? {
+  root = @ancestry(change).last() else panic("it has the change itself")
+  first = @changes(@events[change].name).first_where(other => @ancestry(other).has(root))
+  if @events[root].kind is :press and first == change { return none }
+  @ancestry(change).first_where(at => @events[at].kind is :rule)
+}
+
+// Every sighting of a fight or a loop, with the events of its example.
+fn Model.sightings(self) -> List<(Pattern, List<Int>)> {
+  var found = List<(Pattern, List<Int>)>()
+  for at, event in @events {
+    if event.kind is :rule and @loop_at(at) is some(sighting) { found.push(sighting) }
+    changes = @changes(event.name).filter(change => change <= at).last_items(4)
+    if changes.size == 4 and changes[3] == at and @fight_in(changes) is some(sighting) {
+      found.push(sighting)
+    }
+  }
+
+  found
+}
+
+fn Model.loop_at(self, at: Int) -> (Pattern, List<Int>)? {
+  ancestry = @ancestry(at)
+  is_again = ancestry.map(other => {
+    other != at and @events[other].kind is :rule and @events[other].name == @events[at].name
+  })
+
+  path = ancestry[..(try is_again.find(true)) + 1].reversed()
+  var rules = List<Text>()
+  for step in path[1..] {
+    if @events[step].kind is not :rule { continue }
+    rules.retain(name => name != @events[step].name)
+    rules.push(@events[step].name)
+  }
+
+  while rules.any(name => name < rules[0]) { rules.push(rules.remove(0)) }
+  (:self_trigger(Loop { rules }), path)
+}
+
+fn Model.fight_in(self, changes: [Int]) -> (Pattern, List<Int>)? {
+  var moves = List<(Text, Text)>(), shown = Set<Int>()
+  for turn, change in changes {
+    if turn > 0 and @events[change].time - @events[changes[turn - 1]].time > longest_gap {
+      return none
+    }
+
+    firing = try @rule_to_blame(change)
+    moves.push((@events[firing].name, @events[change].value))
+    shown.extend(@ancestry(change).filter(at => at >= firing or @causes[firing] == at))
+  }
+
+  if moves[..2] != moves[2..] or moves[0].0 == moves[1].0 { return none }
+  rules = moves[..2].map(move => move.0).sorted()
+  fight = Fight { device: @events[changes[0]].name, rules: (rules[0], rules[1]) }
+  (:fight(fight), shown.keys().sorted())
+}
+
+fn home_of(events: [Event]) -> Home {
+  var home = Home.new(longest_gap)
+  home.add(events)
+  home
+}
+
+test "links, fights, loops and shortest examples agree with the model" (scenes: List<Scene>) {
+  events = history(scenes)
+  home = home_of(events.reversed())
+  model = Model.new(events)
+  for at, step in home.timeline.steps {
+    expect step.event == events[at] and step.is_repeat == model.is_repeat(at)
+    expect step.link?.cause == model.causes[at]
+    if step.link is some(link) { expect link.is_certain == (events[at].hint is :id(_)) }
+  }
+
+  sightings = model.sightings()
+  findings = home.findings().filter(finding => finding.pattern is not :waiting(_))
+  expect findings.sum(finding => finding.count) == sightings.size
+  for finding in findings {
+    examples = sightings.filter(seen => seen.0 == finding.pattern).map(seen => seen.1)
+    shortest = examples.min_by(steps => {
+      (steps.size, events[steps[steps.size - 1]].time - events[steps[0]].time)
+    })
+
+    expect finding.count == examples.size and shortest == home.example(finding).map(at => Int(at))
+  }
+}
+
+test "it makes no difference when each line arrives" (scenes: List<Scene>, rounds: [u8; 23]) {
+  events = history(scenes)
+  var home = Home.new(longest_gap)
+  var arrived = List<Event>()
+  for round in 0..6 {
+    batch = events.filter(event => rounds[event.source.serial % 23] % 6 == round)
+    home.add(batch)
+    arrived.extend(batch)
+    on_time = home_of(arrived)
+    expect home.timeline.steps == on_time.timeline.steps
+    expect home.findings() == on_time.findings() and home.devices() == on_time.devices()
+  }
+}
+
+// What a tester is told, without the positions of steps.
+fn verdicts(home: Home) -> List<Text> {
+  home.findings().map(finding => {
+    "{finding.pattern} {finding.count} {finding.is_certain} {finding.shortest.length}"
+  })
+}
+
+test "repeated reports change no finding" (scenes: List<Scene>) {
+  var plain = history(scenes), chatty = List<Event>(), reported = Map<(Kind, Text), Event>()
+  for event in plain {
+    if event.kind is :sensor | :state { reported[(event.kind, event.name)] = event }
+    chatty.push(event)
+    for _, last in reported {
+      chatty.push(Event {
+        ..last,
+        time: event.time,
+        id: none,
+        hint: :nothing,
+        source: event.source,
+      })
+    }
+  }
+
+  for serial, edit event in chatty { event.source.serial = serial }
+  expect verdicts(home_of(chatty)) == verdicts(home_of(plain))
+}
+
+test "the generated histories can hold both a fight and a loop" {
+  model = Model.new(history([:duel(:second, :b, 4, :nothing, false, true)]))
+  expect model.sightings().any(seen => seen.0 is :fight(_))
+  expect model.sightings().any(seen => seen.0 is :self_trigger(_))
+}
