@@ -4,14 +4,22 @@ import ./event { Place }
 import ./excerpt { Excerpt }
 import ./logs { Batch, SkippedLine }
 import ./home { Finding, Home, Pattern }
+import ./notes
 import ./wording
 
 // An excerpt that a tester has opened.
 pub data Page { excerpt: Excerpt, selected: Size, is_example: Bool = false }
 
+// How the last thing that the tester asked for went.
+pub data Notice { text: Text, is_failure: Bool = false }
+
 pub data App {
   log_names: List<Text>,
+  notes_folder: Path,
   home: Home,
+  dismissed: List<Pattern> = [],
+  shows_dismissed: Bool = false,  // in place of the other findings
+  notice: Notice? = none,
   skipped: List<SkippedLine> = [],
   warnings: List<Text> = [],
   selected_event: Place? = none,  // If it's none, the selection follows the newest.
@@ -45,6 +53,29 @@ pub fn App.open_chain(edit self, last: Size) {
 
 pub fn App.device_row(self, devices: [Device]) -> Size {
   devices.find_where(device => device.name == @selected_device) else 0
+}
+
+// The findings that the list shows, and how many it leaves out.
+pub fn App.listed_findings(self) -> (List<Finding>, Size) {
+  all = @home.findings()
+  listed = all.filter(finding => @dismissed.has(finding.pattern) == @shows_dismissed)
+  (listed, all.size - listed.size)
+}
+
+pub fn App.switch_list(edit self) {
+  @shows_dismissed = not @shows_dismissed
+  @finding_row = 0
+}
+
+// A finding only moves to the other list once that has been saved.
+pub fn App.set_dismissed(edit self, pattern: Pattern, is_dismissed: Bool) {
+  verb = if is_dismissed { "dismissed" } else { "restored" }
+  @dismissed = notes.set_dismissed(@notes_folder, pattern, is_dismissed) catch e {
+    @notice = Notice { text: "Not {verb}: {e}", is_failure: true }
+    return
+  }
+
+  @notice = Notice { text: "You {verb} {wording.summary(pattern)}" }
 }
 
 // The selection goes with its finding when others come and go.

@@ -10,18 +10,22 @@ import extra/term_ui as ui
 import ./app { App }
 import ./home { Home }
 import ./logs { Log }
+import ./notes
 import ./view
 
 // Follows a home's logs, traces changes back to their triggers, and finds rules that fight.
 data Options {
   logs: LogFiles,
+  notes: cli.File?,  // the folder for dismissals and saved examples (default: fight-notes)
   within: Gap = 5m,  // the longest time between two changes of a fight
 }
 
 type Gap = Duration where it > 0s, "must be more than 0s"
 type LogFiles = List<cli.File> where it.size > 0
 
-Options is cli.Cli { logs as "LOG", within as "--within TIME" }
+Options is cli.Cli {
+  logs as "LOG", notes as "--notes DIR", within as "--within TIME"
+}
 
 // How long the program has to finish after a signal such as SIGTERM.
 const time_to_stop = 5s
@@ -59,9 +63,13 @@ fn open_logs(files: [cli.File]) -> List<Log> {
 fn main() -> u8 {
   options = cli.read<Options>("fightfinder") catch e { return cli.report(e) }
   var followed = open_logs(options.logs) catch e { return io.report(1, "fightfinder: {e}") }
+  notes_folder: Path = if options.notes is some(folder) { folder.path() } else { "fight-notes" }
+  dismissed = notes.dismissed(notes_folder) catch e { return io.report(1, "fightfinder: {e}") }
   var app = App {
     log_names: options.logs.map(file => Text(file.text())),
+    notes_folder,
     home: Home.new(options.within),
+    dismissed,
   }
 
   app.add(logs.read_news(edit followed))

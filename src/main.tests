@@ -35,6 +35,19 @@ test "lines are shown as they're added" with scenarios {
   })
 }
 
+test "a dismissal outlasts a power cut" with scenarios {
+  scenarios.run(main, autostart: false, () => {
+    write_file("hub.log", "2027-01-07T19:00:00Z command lamp on\n")
+    first = start_command("hub.log", has_terminal: true)
+    expect shows(first, "Findings (1)")
+    first.type_text("d")
+    expect shows(first, "You dismissed")
+    scenarios.power_loss()
+    expect shows(start_command("hub.log", has_terminal: true), "Findings (0, and 1 dismissed)")
+    expect shows(start_command("hub.log --notes mine", has_terminal: true), "Findings (1)")
+  })
+}
+
 test "Ctrl-C isn't a success" with scenarios {
   scenarios.run(main, autostart: false, () => {
     write_file("hub.log", "")
@@ -58,6 +71,10 @@ test "it says why it can't start" with scenarios {
 
     folder = run_command(".")
     expect folder.exit_code == 1 and folder.stderr.contains("folder")
+
+    write_file("mine/dismissed.json", "[oops")
+    damaged = run_command("hub.log --notes mine")
+    expect damaged.exit_code == 1 and damaged.stderr.contains("dismissed.json")
 
     piped = run_command("hub.log", has_terminal: false)
     expect piped.exit_code == 1 and piped.stderr.contains("can't use the terminal")

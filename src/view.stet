@@ -3,7 +3,7 @@ import extra/term_ui as ui
 import extra/tui { Style }
 import ./app { App, Page }
 import ./devices { Device }
-import ./home { Pattern }
+import ./home { Finding, Pattern }
 import ./timeline { Step, Timeline }
 import ./wording
 
@@ -13,11 +13,18 @@ const quiet = Style { dim: true }
 
 // This runs again after every key or timer, so it changes the state only inside a handler.
 pub fn show(edit app: App) {
+  // A notice stays until the next key, which goes on to do its usual work.
+  ui.intercept_keys(_ => {
+    app.notice = none
+    false
+  })
+
   header(app)
   for warning in app.warnings { ui.label(warning, style: alarm) }
   finding_panel(edit app)
   device_panel(edit app)
   event_panel(edit app)
+  notice(app)
   if ui.is_pressed(:char('q'), help: "quit") { ui.quit() }
   ui.key_help()
 
@@ -37,6 +44,11 @@ fn header(app: App) {
       ui.label("{app.skipped.size.with_noun("line", "lines")} skipped", style: alarm)
     }
   })
+}
+
+fn notice(app: App) {
+  shown = app.notice else return
+  ui.text(shown.text, style: if shown.is_failure { alarm } else { Style { color: :green } })
 }
 
 fn step_style(step: Step) -> Style {
@@ -61,8 +73,14 @@ table finding_style(pattern: Pattern) -> Style {
 }
 
 fn finding_panel(edit app: App) {
-  findings = app.home.findings()
-  ui.panel("Findings ({findings.size})", () => {
+  (findings, others) = app.listed_findings()
+  title = match (app.shows_dismissed, others) {
+    (true, _) => "Dismissed findings ({findings.size})"
+    (false, 0) => "Findings ({findings.size})"
+    (false, _) => "Findings ({findings.size}, and {others} dismissed)"
+  }
+
+  ui.panel(title, () => {
     row = app.row_among(findings)
     selected = ui.table_list("findings", finding_columns, findings.size, row, (at, column) => {
       finding = findings[at]
@@ -75,9 +93,20 @@ fn finding_panel(edit app: App) {
     })
 
     app.select_finding(findings, selected)
-    finding = findings.get(selected) else return
-    if ui.is_pressed(:enter, help: "open example") { app.open_example(finding) }
+    if findings.get(selected) is some(finding) { finding_keys(edit app, finding) }
+    if ui.is_pressed(:char('h'), help: if app.shows_dismissed { "active" } else { "hidden" }) {
+      app.switch_list()
+    }
   })
+}
+
+fn finding_keys(edit app: App, finding: Finding) {
+  if ui.is_pressed(:enter, help: "open") { app.open_example(finding) }
+  if app.shows_dismissed {
+    if ui.is_pressed(:char('r'), help: "restore") { app.set_dismissed(finding.pattern, false) }
+  } else if ui.is_pressed(:char('d'), help: "dismiss") {
+    app.set_dismissed(finding.pattern, true)
+  }
 }
 
 const device_columns = [

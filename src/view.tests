@@ -1,8 +1,11 @@
 // A Session runs the view with no terminal.
+import system { FakeDisk }
 import extra/tui { Frame }
 import ./home { Home }
 import ./logs { Batch }
 import ./samples
+
+with Fs, Disk, FileInfo, FileControl = FakeDisk.new()
 
 const up = "\x1b[A"
 const down = "\x1b[B"
@@ -13,7 +16,7 @@ const escape = "\x1b"
 type Bench { app: App, session: ui.Session }
 
 fn Bench.new(script: Str, size: (Int, Int) = (80, 24)) -> Bench {
-  app = App { log_names: ["home.log"], home: Home.new(longest_gap: 5m) }
+  app = App { log_names: ["home.log"], notes_folder: "notes", home: Home.new(longest_gap: 5m) }
   var bench = Bench { app, session: ui.Session.new(size) }
   bench.add(script)
   bench
@@ -119,6 +122,27 @@ test "a device shows its state, who set it, and what it hasn't obeyed yet" {
   bench.add("22 press lamp off id=p\n23 state lamp off cause=p")
   expect bench.screen(escape).contains("lamp off 00:00:23.000 a person")
   expect not bench.screen().contains("Waiting")
+}
+
+test "d dismisses just the selected finding, even if it's seen again, and r restores it" {
+  run_as_written()
+  var bench = Bench.new("{circle}\n24 command fan on")
+  screen = bench.screen("d")
+  expect screen.contains("Findings (1, and 1 dismissed)") and not screen.contains("Loop")
+  expect screen.contains("You dismissed eco → wake → eco")
+  bench.add("30 rule eco by=wake")
+  expect bench.selection().contains("fan hasn't obeyed") and not bench.screen().contains("Loop")
+  expect bench.selection("h").contains("Loop eco → wake → eco 2×")
+  expect not bench.screen().contains("You dismissed")
+  expect bench.screen("rh").contains("Findings (2)")
+}
+
+test "a dismissal that can't be saved says so, and hides nothing" {
+  run_as_written()
+  Fs.free_bytes = 0
+  var bench = Bench.new(circle)
+  screen = bench.screen("d")
+  expect screen.contains("Not dismissed") and screen.contains("Findings (1)")
 }
 
 test "no keys or clicks break a screen of any size" (
