@@ -5,10 +5,11 @@ import ./excerpt { Excerpt }
 import ./logs { Batch, SkippedLine }
 import ./home { Finding, Home, Pattern }
 import ./notes
+import ./report
 import ./wording
 
 // An excerpt that a tester has opened.
-pub data Page { excerpt: Excerpt, selected: Size, is_example: Bool = false }
+pub data Page { excerpt: Excerpt, selected: Size, example_of: Pattern? = none }
 
 // How the last thing that the tester asked for went.
 pub data Notice { text: Text, is_failure: Bool = false }
@@ -94,7 +95,33 @@ pub fn App.shortest_example(self, finding: Finding) -> Excerpt {
 }
 
 pub fn App.open_example(edit self, finding: Finding) {
-  @pages.push(Page { excerpt: @shortest_example(finding), selected: 0, is_example: true })
+  @pages.push(Page {
+    excerpt: @shortest_example(finding),
+    selected: 0,
+    example_of: finding.pattern,
+  })
+}
+
+// Saves the shortest example so far, which may have been seen since its page was opened.
+pub fn App.save_example(edit self, pattern: Pattern) {
+  findings = @home.findings()
+  finding = findings.first_where(each => each.pattern == pattern) else {
+    @notice = Notice { text: "Not saved: the logs no longer show this", is_failure: true }
+    return
+  }
+
+  length = finding.shortest.length
+  file = report.file_name(pattern)
+  text = report.text(@shortest_example(finding), length, @log_names)
+  is_saved = notes.save_example(@notes_folder, file, text, length) catch e {
+    @notice = Notice { text: "Not saved: {e}", is_failure: true }
+    return
+  }
+
+  place = "{@notes_folder.display()}/{file}"
+  @notice = Notice {
+    text: if is_saved { "Saved {place}" } else { "One at least as short is already in {place}" },
+  }
 }
 
 // Opens the whole chain behind the step that's selected on the top page.

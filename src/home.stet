@@ -1,4 +1,5 @@
 // All that the logs have said about the home.
+import json { Json }
 import ./devices { Device }
 import ./event { Event }
 import ./fights { Fight }
@@ -8,6 +9,8 @@ import ./timeline { Timeline }
 
 // Something that's worth a tester's attention.
 pub type Pattern = fight(Fight) | self_trigger(Loop) | waiting(device: Text)
+
+pub Pattern is Json
 
 pub type Home {
   longest_gap: Duration,  // between two changes of a fight

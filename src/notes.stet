@@ -2,6 +2,8 @@
 import io
 import json { Json }
 import ./home { Pattern }
+import ./report
+import ./sightings { Length }
 
 // How long a key may hold up the screen while another panel is writing.
 const longest_wait = 2s
@@ -49,4 +51,24 @@ pub fn set_dismissed(folder: Path, pattern: Pattern, is_dismissed: Bool) -> List
   })
 
   patterns
+}
+
+// Returns what an example's file should hold, given what it holds now, or none if that's not a
+// report.
+fn shorter_report(saved: [u8]?, offered: [u8], length: Length) -> List<u8>? {
+  existing = saved else return offered
+  if length < try report.length_in(existing) { offered } else { existing }
+}
+
+// Returns false if the file already had an example that's as short, and so was left as it was.
+pub fn save_example(folder: Path, file: Str, text: Str, length: Length) -> Bool {
+  io.make_folders(folder)
+  var is_saved = false
+  io.update("{folder}/{file}", wait: longest_wait, saved => {
+    kept = shorter_report(saved, text, length) else fail Damaged { file }
+    is_saved = kept == text
+    kept
+  })
+
+  is_saved
 }

@@ -39,3 +39,43 @@ test "a damaged file is reported and left alone" {
   expect set_dismissed("notes", lamp, true) fails Damaged { .. }
   expect Fs.files["notes/dismissed.json"] == "[oops"
 }
+
+// Saves an example with this many events.
+fn offer(events: Size, seconds: Int = 1) -> Bool {
+  text = "Length: {events} events in {seconds}.000000 seconds\n"
+  save_example("notes", "lamp.txt", text, Length { events, span: 1s * seconds })
+}
+
+fn saved_length() -> Length? { report.length_in(try Fs.files.get("notes/lamp.txt")) }
+
+test "a saved example is only replaced by a shorter one" {
+  run_as_written()
+  expect offer(9, 5) and not offer(10, 1) and not offer(9, 6)
+  expect saved_length() == Length { events: 9, span: 5s }
+  expect offer(9, 4) and offer(8, 60)
+  expect saved_length() == Length { events: 8, span: 60s }
+}
+
+test "a tester's remarks survive an example of the same length, and a foreign file any example" {
+  run_as_written()
+  Fs.write_file("notes/lamp.txt", "See bug 12.\nLength: 9 events in 1.000000 seconds\n")
+  expect not offer(9) and Fs.files["notes/lamp.txt"].starts_with("See bug 12.")
+  Fs.write_file("notes/lamp.txt", "See bug 12.")
+  expect offer(1) fails Damaged { file: "lamp.txt" }
+  expect Fs.files["notes/lamp.txt"] == "See bug 12."
+}
+
+test "when testers save at the same moment, the shortest example stays" {
+  simulate(() => {
+    worked = tasks.map([Size(9), 7, 8], events => {
+      _ = offer(events) catch _ { return none }
+      some(events)
+    })
+
+    for outcome in worked {
+      if outcome is some(events) {
+        expect saved_length() is some(kept) and kept.events <= events
+      }
+    }
+  })
+}

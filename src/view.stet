@@ -102,6 +102,7 @@ fn finding_panel(edit app: App) {
 
 fn finding_keys(edit app: App, finding: Finding) {
   if ui.is_pressed(:enter, help: "open") { app.open_example(finding) }
+  if ui.is_pressed(:char('s'), help: "save") { app.save_example(finding.pattern) }
   if app.shows_dismissed {
     if ui.is_pressed(:char('r'), help: "restore") { app.set_dismissed(finding.pattern, false) }
   } else if ui.is_pressed(:char('d'), help: "dismiss") {
@@ -182,8 +183,10 @@ const page_columns = [
 fn page_dialog(edit app: App, at: Size) {
   ui.dialog("page {at}", copy app.pages[at].excerpt.title, width: :fill, height: :fill, () => {
     page_steps(edit app.pages[at], app.log_names)
-    if app.pages[at].is_example and ui.is_pressed(:enter, help: "trace this step back") {
-      app.trace_selected_step()
+    notice(app)
+    if copy app.pages[at].example_of is some(pattern) {
+      if ui.is_pressed(:enter, help: "trace this step back") { app.trace_selected_step() }
+      if ui.is_pressed(:char('s'), help: "save") { app.save_example(pattern) }
     }
 
     if ui.is_pressed(:escape, help: "back") { app.pages.truncate(at) }

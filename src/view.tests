@@ -3,6 +3,8 @@ import system { FakeDisk }
 import extra/tui { Frame }
 import ./home { Home }
 import ./logs { Batch }
+import ./loops { Loop }
+import ./report
 import ./samples
 
 with Fs, Disk, FileInfo, FileControl = FakeDisk.new()
@@ -143,6 +145,41 @@ test "a dismissal that can't be saved says so, and hides nothing" {
   var bench = Bench.new(circle)
   screen = bench.screen("d")
   expect screen.contains("Not dismissed") and screen.contains("Findings (1)")
+}
+
+test "s saves the shortest example so far, with its uncertain links marked" {
+  run_as_written()
+  path = "notes/{report.file_name(:self_trigger(Loop { rules: ["eco", "wake"] }))}"
+  var bench = Bench.new(circle)
+  expect bench.screen("s").contains("Saved {path}")
+  expect Fs.files[path].contains("Length: 3 events in 2.000000 seconds")
+
+  _ = bench.screen("\r")
+  bench.add("30 rule wake by=door id=w\n30 rule eco cause=w\n30.5 rule wake by=eco")
+  expect bench.screen("s").contains("Saved {path}")
+  expected = """
+    Loop eco → wake → eco
+    Length: 3 events in 0.500000 seconds
+    ← is a cause that the log states, and ?← is uncertain. Times are in UTC.
+
+    1  1970-01-01T00:00:30.000Z  rule wake fires  ?← further back  home.log:1
+    2  1970-01-01T00:00:30.000Z  rule eco fires   ← step 1         home.log:2
+    3  1970-01-01T00:00:30.500Z  rule wake fires  ?← step 2        home.log:3
+
+    """
+  expect Fs.files[path].utf8() == expected
+
+  var next_day = Bench.new(circle)
+  expect next_day.screen("s").contains("already") and Fs.files[path].utf8() == expected
+}
+
+test "an example that can't be saved says so" {
+  run_as_written()
+  var bench = Bench.new("0 command fan on")
+  Fs.free_bytes = 0
+  expect bench.screen("\rs").contains("Not saved")
+  bench.add("1 state fan on")
+  expect bench.screen("s").contains("the logs no longer show this")
 }
 
 test "no keys or clicks break a screen of any size" (
