@@ -22,6 +22,7 @@ pub data App {
   shows_dismissed: Bool = false,  // in place of the other findings
   notice: Notice? = none,
   skipped: List<SkippedLine> = [],
+  shows_skipped: Bool = false,
   warnings: List<Text> = [],
   selected_event: Place? = none,  // If it's none, the selection follows the newest.
   selected_finding: Pattern? = none,

@@ -19,6 +19,8 @@ test "the events of every log are shown, and q quits" with scenarios {
     panel = start_command("lamp.log hub.log", has_terminal: true)
     expect shows(panel, "lamp is told on") and shows(panel, "lamp reports on")
     expect shows(panel, "1 line skipped")
+    panel.type_text("l")
+    expect shows(panel, "hub.log:2: it doesn't begin with a time")
     panel.type_text("q")
     expect panel.wait_for_exit(1s) == 0
   })

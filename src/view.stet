@@ -25,8 +25,13 @@ pub fn show(edit app: App) {
   device_panel(edit app)
   event_panel(edit app)
   notice(app)
+  if not app.skipped.is_empty() and ui.is_pressed(:char('l'), help: "skipped") {
+    app.shows_skipped = true
+  }
+
   if ui.is_pressed(:char('q'), help: "quit") { ui.quit() }
   ui.key_help()
+  if app.shows_skipped { skipped_dialog(edit app) }
 
   // This isn't a `for`, since a key may open or close a page on the way.
   var at = 0
@@ -169,6 +174,19 @@ fn event_panel(edit app: App) {
 
     app.select_event(selected)
     if count > 0 and ui.is_pressed(:enter, help: "open chain") { app.open_chain(selected) }
+  })
+}
+
+fn skipped_dialog(edit app: App) {
+  ui.dialog("skipped", "Lines that were skipped", width: :fill, height: :fill, () => {
+    ui.scroll_list("lines", app.skipped.size, at => {
+      line = app.skipped[at]
+      ui.text("{wording.source(line.source, app.log_names)}: {line.problem.message}")
+    })
+
+    if ui.is_pressed(:escape, help: "back") { app.shows_skipped = false }
+    if ui.is_pressed(:char('q'), help: "quit") { ui.quit() }
+    ui.key_help()
   })
 }
 
