@@ -1,6 +1,6 @@
 // What the screen shows, and what each key does.
 import extra/term_ui as ui
-import extra/tui { Style }
+import extra/tui { Run, Style }
 import ./app { App, Page }
 import ./devices { Device }
 import ./home { Finding, Pattern }
@@ -30,7 +30,14 @@ pub fn show(edit app: App) {
   }
 
   if ui.is_pressed(:char('q'), help: "quit") { ui.quit() }
-  ui.key_help()
+  ui.row(gap: 2, () => {
+    ui.styled_text(
+      [Run { text: "tab", style: Style { bold: true } }, Run { text: " next panel", style: quiet }],
+      wraps: false,
+    )
+    ui.key_help()
+  })
+
   if app.shows_skipped { skipped_dialog(edit app) }
 
   // This isn't a `for`, since a key may open or close a page on the way.

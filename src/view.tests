@@ -116,7 +116,7 @@ test "a device shows its state, who set it, and what it hasn't obeyed yet" {
   var bench = Bench.new("{hallway}\n20 rule eco id=e\n21 command lamp off cause=e")
   screen = bench.screen()
   expect screen.contains("lamp on 00:00:03.000 ? light off")
-  expect bench.selection() == "Waiting lamp hasn't obeyed yet 1× 00:00:21.000"
+  expect bench.selection() == "Waiting lamp: hasn't obeyed yet 1× 00:00:21.000"
   expect bench.screen("\r").contains("2 00:00:21.000 lamp is told off ← step 1")
   _ = bench.screen(escape)
   expect bench.screen("\t\r").contains("What led to: lamp reports on")
@@ -133,7 +133,7 @@ test "d dismisses just the selected finding, even if it's seen again, and r rest
   expect screen.contains("Findings (1, and 1 dismissed)") and not screen.contains("Loop")
   expect screen.contains("You dismissed eco → wake → eco")
   bench.add("30 rule eco by=wake")
-  expect bench.selection().contains("fan hasn't obeyed") and not bench.screen().contains("Loop")
+  expect bench.selection().contains("fan: hasn't obeyed") and not bench.screen().contains("Loop")
   expect bench.selection("h").contains("Loop eco → wake → eco 2×")
   expect not bench.screen().contains("You dismissed")
   expect bench.screen("rh").contains("Findings (2)")

@@ -69,7 +69,7 @@ pub fn summary(pattern: Pattern) -> Text {
   match pattern {
     :fight(found) => "{found.device}: {found.rules.0} ⇄ {found.rules.1}"
     :self_trigger(found) => "{found.rules.join(" → ")} → {found.rules[0]}"
-    :waiting(device) => "{device} hasn't obeyed yet"
+    :waiting(device) => "{device}: hasn't obeyed yet"
   }
 }
 

@@ -1,0 +1,93 @@
+#!/usr/bin/env python3
+"""Runs the built panel on the logs in examples/, and on a million events."""
+import datetime
+import fcntl
+import os
+import pathlib
+import pty
+import re
+import select
+import struct
+import subprocess
+import termios
+import time
+
+EXAMPLES = pathlib.Path(__file__).resolve().parent.parent / "examples"
+DOWN, END, REDRAW = "\x1b[B", "\x1b[F", "\x0c"
+
+
+def words(output):
+    """The panel may move the cursor in place of drawing spaces."""
+    return re.sub(r"(\x1b\[[0-9;?]*[a-zA-Z]|\s)+", " ", output.decode(errors="replace"))
+
+
+class Panel:
+    def __init__(self, *arguments):
+        self.terminal, other_end = pty.openpty()
+        fcntl.ioctl(other_end, termios.TIOCSWINSZ, struct.pack("HHHH", 30, 100, 0, 0))
+        self.process = subprocess.Popen(
+            [os.environ["PROGRAM"], *arguments], stdin=other_end, stdout=other_end,
+            env={**os.environ, "TERM": "xterm"})
+        os.close(other_end)
+
+    def __enter__(self):
+        return self
+
+    def __exit__(self, *_):
+        self.process.kill()
+        self.process.wait()
+
+    def expect(self, keys, *texts):
+        """Types the keys, and waits until each of the texts has been drawn."""
+        os.write(self.terminal, keys.encode())
+        output, start = b"", time.monotonic()
+        while not all(text in words(output) for text in texts):
+            assert time.monotonic() - start < 100, f"{texts} weren't in {words(output)[-3000:]}"
+            if select.select([self.terminal], [], [], 0.2)[0]:
+                output += os.read(self.terminal, 1 << 16)
+            elif output or keys:
+                os.write(self.terminal, REDRAW.encode())  # Otherwise only changes are sent.
+        print(f"{time.monotonic() - start:5.2f} s  {texts[0]}")
+
+
+def sample_home():
+    with Panel(EXAMPLES / "hub.log", EXAMPLES / "devices.log") as panel:
+        panel.expect("", "Findings (4)", "thermostat: comfort ⇄ eco", "lamp: daylight ⇄ dusk",
+                     "daylight → dusk → daylight", "blinds: hasn't obeyed yet")
+        panel.expect(DOWN + "s", "Saved fight-notes/fight-lamp-daylight-dusk-")
+        panel.expect("d", "Findings (3, and 1 dismissed)")
+    [saved] = pathlib.Path("fight-notes").glob("*.txt")
+    assert "Length: 16 events in 8.350000 seconds" in saved.read_text(encoding="utf-8")
+
+
+def line(second, text):
+    moment = datetime.datetime(2027, 1, 1) + datetime.timedelta(seconds=second)
+    return f"{moment.isoformat()}Z {text}\n"
+
+
+def million_events():
+    """One unbroken chain, from which a third rule branches off at every turn."""
+    with open("big-hub.log", "w") as hub, open("big-lamp.log", "w") as lamp:
+        for turn in range(250_000):
+            rule, value = [("wake", "on"), ("eco", "off")][turn % 2]
+            hub.write(line(turn, f"rule {rule} id=r{turn} cause=s{turn - 1}"))
+            hub.write(line(turn, f"command lamp {value} id=c{turn} cause=r{turn}"))
+            lamp.write(line(turn, f"state lamp {value} id=s{turn} cause=c{turn}"))
+            lamp.write(line(turn, f"rule notify cause=s{turn}"))
+
+    def append(text):
+        with open("big-hub.log", "a") as log:
+            log.write(text)
+
+    with Panel("big-hub.log", "big-lamp.log") as panel:
+        panel.expect("", "1,000,000 events", "249997×", "249998×")
+        panel.expect("s", "Saved fight-notes/fight-lamp-eco-wake-")
+        append(line(249_998, "sensor door open"))
+        panel.expect(END, "1,000,001 events")
+        append(line(-1, "sensor door shut"))  # All the rest has to be worked out again.
+        panel.expect(END, "1,000,002 events")
+        panel.expect("\t\r", "What led to: lamp reports off", "749999")
+
+
+sample_home()
+million_events()
