@@ -7,7 +7,7 @@ import ./loops { Loop }
 
 // With so few names, values and ids, random events often meet.
 type Name = lamp | fan | a | b | c
-type Value = on | off | dim
+type Value = on | off | toggle
 type Pause = zero | second | two_seconds | minute | long
 type Hint = nothing | id(Value) | name(Name) | previous
 
@@ -113,16 +113,19 @@ fn Model.find_cause(self, at: Int) -> Int? {
     return @search(at, 2s, other => other.kind is :rule | :press)
   }
 
-  for kind in [Kind.press, Kind.command] {
-    found = @search(at, 60s, other => {
-      (other.kind == kind or other.kind is :state)
-        and (other.name, other.value) == (event.name, event.value)
-    })
+  @request(at, :press, event.value, answered_by: event.value)
+    else @request(at, :press, "toggle", answered_by: none)
+    else @request(at, :command, event.value, answered_by: event.value)
+}
 
-    if found is some(request) and @events[request].kind == kind { return request }
-  }
+// A recent request, unless the device has since changed to `answered_by`, or at all if that's none.
+fn Model.request(self, at: Int, kind: Kind, value: Str, answered_by: Str?) -> Int? {
+  found = try @search(at, 60s, other => {
+    is_answer = other.kind is :state and (answered_by is none or answered_by == other.value)
+    other.name == @events[at].name and (is_answer or (other.kind == kind and other.value == value))
+  })
 
-  none
+  if @events[found].kind == kind { found } else { none }
 }
 
 // The event and its causes, the nearest first.

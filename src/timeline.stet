@@ -143,7 +143,8 @@ fn Timeline.guess_cause(self, event: Event) -> Size? {
     :command => @recent(:sender, event.time, reaction_time)
 
     // If both a person and a rule asked for this state, the rule isn't blamed.
-    :state => @open_request(:press, event) else @open_request(:command, event)
+    :state =>
+      @open_request(:press, event) else @open_toggle(event) else @open_request(:command, event)
     :sensor | :press => none
   }
 }
@@ -158,6 +159,12 @@ fn Timeline.open_request(self, kind: Kind, report: Event) -> Size? {
   request = try @recent(:with_value(kind, report.name, report.value), report.time, obeying_time)
   answer = @latest_change_to(report.name, report.value)
   if answer is some(at) and at > request { none } else { request }
+}
+
+// A button that toggles doesn't say which state it wants, so the device's next change answers it.
+fn Timeline.open_toggle(self, report: Event) -> Size? {
+  press = try @recent(:with_value(:press, report.name, "toggle"), report.time, obeying_time)
+  if @latest_of(:state, report.name) is some(at) and at > press { none } else { press }
 }
 
 // The steps that led to this one, from its first trigger to itself.

@@ -63,6 +63,11 @@ test "a press has no cause, and is preferred to a command for the same state" {
   expect causes("0 press lamp on\n3 command lamp on\n4 state lamp on") == "- - 0?"
 }
 
+test "a press that toggles accounts for the next change, even if a rule asked for it too" {
+  expect causes("0 command lamp on\n1 press lamp toggle\n2 state lamp on\n3 state lamp off")
+    == "- - 1? -"
+}
+
 test "a repeat is never guessed to be a cause or an effect" {
   expect causes("0 state lamp on\n8 command lamp on\n9 state lamp ON\n9 rule a\n9 rule b by=lamp")
     == "- - =- - 0?"
