@@ -66,6 +66,19 @@ test "a person is never a side, even through a rule that passes the press on" {
   expect fights_in(turns("a:on b:off a:on {who}:off a:on b:off")) == []
 }
 
+test "a busy sensor doesn't hide the person behind a rule" {
+  var script = ""
+  for round in 0..4 {
+    at = round * 20
+    script.add("{at} press wall up\n{at} sensor power {round}\n{at} rule relay\n")
+    script.add("{at} command lamp on\n{at} state lamp on\n")
+    script.add("{at + 10} rule eco\n{at + 10} command lamp off\n{at + 10} state lamp off\n")
+  }
+
+  expect fights_in(script) == []
+  expect fights_in(script.replace("press wall", "sensor wall")).size == 1
+}
+
 test "a press can start a fight between two rules" {
   start = "0 press lamp on\n0 state lamp on\n"
   round = "1 rule eco\n1 command lamp off\n1 state lamp off\n1 rule wake\n1 command lamp on\n"

@@ -105,12 +105,21 @@ fn Model.find_cause(self, at: Int) -> Int? {
   }
 
   if @is_repeat(at) or event.kind is :sensor { return none }
-  if event.kind is :rule {
-    return @search(at, 2s, other => other.kind is :sensor | :state | :press)
-  }
+  if event.kind is :rule | :command {
+    latest = try @search(at, 2s, other => {
+      if event.kind is :rule {
+        other.kind is :sensor | :state | :press
+      } else {
+        other.kind is :rule | :press
+      }
+    })
 
-  if event.kind is :command {
-    return @search(at, 2s, other => other.kind is :rule | :press)
+    press = @search(at, 2s, other => other.kind is :press)
+    return if press is some(pressed) and not @ancestry(latest).has(pressed) {
+      press
+    } else {
+      latest
+    }
   }
 
   @request(at, :press, event.value, answered_by: event.value)

@@ -35,8 +35,9 @@ type Latest =
   | of(Kind, Text)                // by kind and name
   | with_value(Kind, Text, Text)  // by kind, name and value
   | by_person(Size, Text)         // by the press, and the device that it changed
-  | trigger                       // what may fire a rule
-  | sender                        // what may send a command
+  | any_press
+  | trigger  // what may fire a rule
+  | sender   // what may send a command
 
 pub type Timeline {
   pub readonly steps: List<Step> = [],
@@ -108,6 +109,7 @@ fn keys_for(step: Step) -> List<Latest> {
 
   if step.is_by_person { keys.push(:by_person(step.root, event.name)) }
   if event.kind is :sensor | :state | :press { keys.push(:trigger) }
+  if event.kind is :press { keys.push(:any_press) }
   if event.kind is :rule | :press { keys.push(:sender) }
   keys
 }
@@ -139,14 +141,22 @@ fn Timeline.link_for(self, event: Event, is_repeat: Bool) -> Link? {
 
 fn Timeline.guess_cause(self, event: Event) -> Size? {
   match event.kind {
-    :rule => @recent(:trigger, event.time, reaction_time)
-    :command => @recent(:sender, event.time, reaction_time)
+    :rule => @prompt(:trigger, event.time)
+    :command => @prompt(:sender, event.time)
 
     // If both a person and a rule asked for this state, the rule isn't blamed.
     :state =>
       @open_request(:press, event) else @open_toggle(event) else @open_request(:command, event)
     :sensor | :press => none
   }
+}
+
+// What the hub is most likely reacting to. After a press, that's the press or something that it led
+// to, or else any busy sensor would hide the person.
+fn Timeline.prompt(self, key: Latest, now: Moment) -> Size? {
+  latest = try @recent(key, now, reaction_time)
+  press = @recent(:any_press, now, reaction_time) else return latest
+  if @steps[latest].root == press { latest } else { press }
 }
 
 fn Timeline.recent(self, key: Latest, now: Moment, limit: Duration) -> Size? {
