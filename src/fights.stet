@@ -24,6 +24,15 @@ fn rule_behind(steps: [Step], change: Size) -> Str? {
 
 // Two rules have to take turns, and each has to put back the state that the other undid.
 fn judge(steps: [Step], changes: Exchange, longest_gap: Duration) -> Fight? {
+  // None of the changes is a person's. Each was made by one of the two rules that are named.
+  claim if result is some(fight) {
+    fight.rules.0 != fight.rules.1 and every change in changes {
+      not steps[change].is_by_person
+        and steps[change].firing is some(firing)
+        and (steps[firing].event.name == fight.rules.0 or steps[firing].event.name == fight.rules.1)
+    }
+  }
+
   one = try rule_behind(steps, changes[0])
   other = try rule_behind(steps, changes[1])
   if one == other { return none }

@@ -32,14 +32,28 @@ pub fn Home.add(edit self, take events: List<Event>) {
   }
 
   events.sort_by(event => event.place())
-  for event in take events {
-    at = @timeline.steps.size
+  @extend(events)
+}
+
+fn Home.extend(edit self, take events: List<Event>) {
+  proved require every event in events { @timeline.is_ready_for(event.time) }
+  proved require every i in 1..events.size { events[i - 1].time <= events[i].time }
+
+  for i, event in take events {
+    invariant if i < (old events).size { @timeline.is_ready_for((old events)[i].time) }
+
     if event.kind is :command | :state { @device_names.add(event.name) }
     @timeline.push(event)
-    if loops.loop_at(@timeline, at) is some((found, seen)) { @note(:self_trigger(found), seen) }
-    if fights.fight_at(@timeline, at, @longest_gap) is some((found, seen)) {
-      @note(:fight(found), seen)
-    }
+    @look_at(@timeline.steps.size - 1)
+  }
+}
+
+fn Home.look_at(edit self, step: Size) {
+  claim identical(@timeline, old @timeline)
+
+  if loops.loop_at(@timeline, step) is some((found, seen)) { @note(:self_trigger(found), seen) }
+  if fights.fight_at(@timeline, step, @longest_gap) is some((found, seen)) {
+    @note(:fight(found), seen)
   }
 }
 

@@ -56,6 +56,11 @@ pub fn set_dismissed(folder: Path, pattern: Pattern, is_dismissed: Bool) -> List
 // Returns what an example's file should hold, given what it holds now, or none if that's not a
 // report.
 fn shorter_report(saved: [u8]?, offered: [u8], length: Length) -> List<u8>? {
+  claim if saved is none { result == offered }
+  claim if saved is some(existing) and result is some(kept) and kept != existing {
+    kept == offered and report.length_in(existing) is some(had) and length < had
+  }
+
   existing = saved else return offered
   if length < try report.length_in(existing) { offered } else { existing }
 }

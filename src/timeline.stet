@@ -43,11 +43,50 @@ pub type Timeline {
   pub readonly steps: List<Step> = [],
   latest: Bookmarks<Latest> = Bookmarks.new(),
 }
+  // Time never runs backward.
+  claim every later in 0..@steps.size {
+    every earlier in 0..later { @steps[earlier].event.time <= @steps[later].event.time }
+  }
+
+  // A cause comes before its effect.
+  claim every at, step in @steps {
+    if step.link is some(link) {
+      link.cause < at and @steps[link.cause].event.time <= step.event.time
+    }
+  }
+
+  // A link is certain only if the effect's line gave the id of that very cause.
+  claim every step in @steps {
+    if step.link is some(link) and link.is_certain {
+      step.event.hint is :id(id) and @steps[link.cause].event.id == id
+    }
+  }
+
+  // Nothing makes a person press a switch, and a change that a press caused is that person's.
+  claim every at, step in @steps {
+    if step.event.kind is :press {
+      step.link is none and step.root == at and step.firing is none
+    }
+  }
+  claim every step in @steps {
+    if step.event.kind is :state
+        and not step.is_repeat
+        and step.link is some(link)
+        and @steps[link.cause].event.kind is :press {
+      step.is_by_person
+    }
+  }
 
 pub fn Timeline.new() -> Timeline { Timeline {} }
 
+// Whether an event at this time can be the next step.
+pub spec fn Timeline.is_ready_for(self, time: Moment) -> Bool {
+  @steps.size == 0 or @steps[@steps.size - 1].event.time <= time
+}
+
 pub fn Timeline.push(edit self, take event: Event) {
-  require if @steps.last() is some(last) { last.event.time <= event.time }
+  proved require @is_ready_for(event.time)
+  claim @steps.size == old @steps.size + 1 and @steps[old @steps.size].event == old event
 
   is_repeat = event.kind is :sensor | :state and @value_of(event.kind, event.name) == event.value
   link = @link_for(event, is_repeat)
@@ -89,6 +128,9 @@ pub fn Timeline.rules_behind(self, link: Link?) -> [Size] {
 
 // Takes back all but the first `size` steps, and returns their events.
 pub fn Timeline.rewind(edit self, size: Size) -> List<Event> {
+  claim @steps == (old @steps)[..size]
+  claim result == (old @steps)[size..].map(step => step.event)
+
   @latest.forget_from(size)
   var events = List<Event>()
   for step in take @steps.split_off(size) { events.push(take step.event) }
@@ -191,5 +233,8 @@ pub fn Timeline.chain(self, last: Size) -> List<Size> {
 
 // How many steps come before this place, which is also the position of the step that's there.
 pub fn Timeline.count_before(self, place: Place) -> Size {
+  claim result <= @steps.size
+  claim if result > 0 { @steps[result - 1].event.time <= place.0 }
+
   @steps.partition_point(step => step.event.place() < place)
 }

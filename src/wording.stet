@@ -26,6 +26,8 @@ pub fn step_text(step: Step) -> Text {
 
 // Every link is worded here. The mark comes first, so that a narrow screen doesn't cut it off.
 fn linked(link: Link, cause: Str) -> Text {
+  claim result.starts_with("?") == not link.is_certain
+
   if link.is_certain { "← {cause}" } else { "?← {cause}" }
 }
 
