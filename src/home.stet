@@ -39,9 +39,7 @@ fn Home.extend(edit self, take events: List<Event>) {
   proved require every event in events { @timeline.is_ready_for(event.time) }
   proved require every i in 1..events.size { events[i - 1].time <= events[i].time }
 
-  for i, event in take events {
-    invariant if i < (old events).size { @timeline.is_ready_for((old events)[i].time) }
-
+  for event in take events {
     if event.kind is :command | :state { @device_names.add(event.name) }
     @timeline.push(event)
     @look_at(@timeline.steps.size - 1)
