@@ -1,6 +1,7 @@
 // These tests run the real main on a simulated machine, where waiting takes no time.
 import extra/tui
 import server/scenarios { HostProcess, becomes_true, run_command, start_command, write_file }
+import ./samples
 
 fn screen(panel: HostProcess) -> Text {
   var pane = tui.Pane.new(80, 24, 0)
@@ -47,6 +48,37 @@ test "a dismissal outlasts a power cut" with scenarios {
     scenarios.power_loss()
     expect shows(start_command("hub.log", has_terminal: true), "Findings (0, and 1 dismissed)")
     expect shows(start_command("hub.log --notes mine", has_terminal: true), "Findings (1)")
+  })
+}
+
+test "two panels that share their notes keep each other's dismissals" with scenarios {
+  scenarios.run(main, autostart: false, () => {
+    write_file("hub.log", samples.log_text("0 command fan on\n0 command lamp on"))
+    panels = [
+      start_command("hub.log", has_terminal: true),
+      start_command("hub.log", has_terminal: true),
+    ]
+    for panel in panels { expect shows(panel, "Findings (2)") }
+    panels[0].type_text("d")
+    panels[1].type_text("\x1b[Bd")
+    expect shows(panels[0], "You dismissed fan") and shows(panels[1], "You dismissed lamp")
+    expect shows(start_command("hub.log", has_terminal: true), "Findings (0, and 2 dismissed)")
+  })
+}
+
+test "--within sets how slow a fight may be" with scenarios {
+  scenarios.run(main, autostart: false, () => {
+    var script = ""
+    for turn in 0..4 {
+      script.add(
+        "{turn * 600} rule r{turn % 2}\n{turn * 600} state heater {turn % 2} by=r{turn % 2}\n"
+      )
+    }
+
+    write_file("hub.log", samples.log_text(script))
+    expect shows(start_command("hub.log", has_terminal: true), "Findings (0)")
+    expect shows(start_command("hub.log --within 10m", has_terminal: true), "heater: r0 ⇄ r1")
+    expect run_command("hub.log --within 0s").exit_code == 2
   })
 }
 
