@@ -21,3 +21,26 @@ SPEC.md is a short brief, so these were decided here. The owner may want them ot
 5. What I see depends on what the logs say, and not on when their lines reached the panel.
 6. The example that I save is the shortest seen, and never replaces a shorter one.
 7. Dismissing hides only what I chose, lasts until I restore it, and never undoes a colleague's.
+
+## Other rules
+- Events with the same time go in the order of the logs on the command line, and then of their lines.
+- A cause that's named but comes later, as when clocks disagree, isn't linked, and nothing is guessed
+  in its place. The event shows "no earlier ID".
+- For 2 s after a press, a rule or a command that names no cause is put down to that press, or to the
+  latest event if the press led to it.
+- A sensor's cause is never guessed. A loop through the room itself needs `by=` or `cause=`.
+- A device's first report is a change. Values are compared as text, ignoring ASCII case, so `21` and
+  `21.0` differ. Names are compared exactly.
+- A repeated reading or report is never taken for a cause, unless a line gives its id.
+- Any change by a person, a third rule or an unknown cause ends a run of reversals. That includes a
+  passing state such as `opening`. Each further turn of a fight counts as seeing it once more.
+- A fight is certain if each change is certainly its rule's, whatever triggered the rules.
+- A device that's already in the state that it's told has obeyed. A person who asks it for something
+  else ends the wait. If it then carries out an older command, it's waiting again.
+- The shortest example has the fewest events, then takes the least time, and then came first.
+- A finding has one example file. If that has lost its `Length:` line, or dismissed.json is damaged,
+  the panel says so and leaves the file alone. It doesn't start with a damaged dismissed.json.
+- Dismissing a waiting device hides its later waits too, but the list of devices still shows them.
+- A panel picks up other panels' dismissals when it starts, and when it dismisses or restores one.
+- A line isn't read until its line break is written, and one with an unknown field is skipped.
+- A log has to be a plain file that exists at the start, and can't be given twice.

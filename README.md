@@ -1,4 +1,82 @@
 # Fight Finder
 
 A terminal panel that follows a home's logs, traces changes back to their triggers, and spots
-automations that keep undoing each other.
+automations that keep undoing each other. Build it, and try it on the sample home:
+
+    stet build
+    tmp/main examples/hub.log examples/devices.log
+
+```text
+╭ Findings (4) ────────────────────────────────────────────────────────────────╮
+│Kind    What                                                Seen Latest       │
+│Fight   thermostat: comfort ⇄ eco                             1× 18:58:01.000 │
+│Fight?  lamp: daylight ⇄ dusk                                 2× 19:00:12.350 │
+│Loop?   daylight → dusk → daylight                            3× 19:00:12.040 │
+│Waiting blinds: hasn't obeyed yet                             1× 19:00:00.070 │
+╰──────────────────────────────────────────────────────────────────────────────╯
+```
+
+Below the findings are the devices and the events. The panel is live, so if you run this in another
+terminal, the blinds stop waiting:
+
+    echo '2027-01-06T19:00:20Z state blinds closed' >> examples/devices.log
+
+- A **fight** is four changes of a device in a row, in which two rules take turns and each puts back
+  its own state. Each change has to follow the last within 5 minutes, or what you give as
+  `--within 30s`. A person is never a side, and a repeated report is no change.
+- A **loop** is a rule that fires with an earlier firing of itself among its causes.
+- A device is **waiting** until it obeys its latest command.
+- A `?` marks a link that's uncertain, or a finding that has only been seen through such links.
+
+| Key | What it does |
+|-|-|
+| Tab, arrows, Page Up, Page Down, Home, End | Move between the panels and in them |
+| Enter | Opens a finding's shortest example, or the chain behind a device's state, an event or a step of an example |
+| s | Saves the finding's shortest example as a text file |
+| d, h, r | Dismisses a finding, shows the dismissed ones or goes back, and restores one |
+| l | Lists the lines that couldn't be read, if there are any |
+| Esc, q | Goes back, and quits |
+
+Dismissals and examples are kept in the folder fight-notes, or the one that you give as
+`--notes DIR`. Several panels can share it.
+
+## The logs
+Each line is an event, and begins with an RFC 3339 time. The logs are merged by time, and may be
+rotated. Blank lines and lines that begin with `#` are ignored.
+
+    2027-01-06T19:00:00.000Z sensor  lux dark  id=s1
+    2027-01-06T19:00:00.040Z rule    dusk      id=r1 cause=s1
+    2027-01-06T19:00:00.060Z command lamp on   by=dusk
+    2027-01-06T19:00:00.350Z state   lamp on
+    2027-01-06T19:00:09.000Z press   lamp off
+
+A `state` is what a device reports, and a `press` is a person asking for a state, or for `toggle`.
+Names and values are single words. The fields at the end are optional:
+
+| The line has | Its cause is | Shown as |
+|-|-|-|
+| `cause=ID` | the latest earlier line with `id=ID` | `←` |
+| `by=NAME` | the latest change, firing or press of that name. If there's none, as with `by=timer`, it has no cause | `?←` |
+| neither, and is a rule | the latest change or press in the last 2 s | `?←` |
+| neither, and is a command | the latest rule or press in the last 2 s | `?←` |
+| neither, and is a state | an unanswered press, or else command, for that state in the last minute | `?←` |
+
+The whole history stays in memory. A million events take about 2 s to load and 600 MB. A late line
+has everything after it worked out again, so one that's very late pauses the panel for as long.
+
+## What's proved
+- Events are kept in order of time, however they arrive, and no cause has a later time than its
+  effect. That a cause is an earlier event, and not the event itself, is checked on every link.
+- A link only counts as certain if its line gave the id of that very cause, and the wording of every
+  other link begins with `?`.
+- A press has no cause, a change that's linked straight to a press is the person's, and a person's
+  change is never one of a fight's four. Following a press through rules is only tested.
+- Of the times that a fight or a loop was seen, none is shorter than the one chosen as its example.
+  What's chosen to replace a saved example is shorter than the length written in that file.
+  Measuring an example and reading that length back are only tested.
+- The list of dismissals that's worked out for saving differs only in the finding that you chose.
+
+The rest is only tested. Links, repeats, fights and loops are compared with a slow model on generated
+histories, which also check that late lines and repeated reports change no finding. Saving is tested
+with failing disks and testers acting at once. Waiting devices, following logs and the screen have
+example tests, and the built program is run on the sample home and on a million events.
