@@ -34,6 +34,8 @@ SPEC.md is a short brief, so these were decided here. The owner may want them ot
 - A repeated reading or report is never taken for a cause, unless a line gives its id.
 - Any change by a person, a third rule or an unknown cause ends a run of reversals. That includes a
   passing state such as `opening`. Each further turn of a fight counts as seeing it once more.
+- A loop that takes more than 24 uncertain links to close is put down to coincidence, and isn't shown.
+  An uncertain loop that was only seen once is listed last.
 - A fight is certain if each change is certainly its rule's, whatever triggered the rules.
 - A device that's already in the state that it's told has obeyed. A person who asks it for something
   else ends the wait. If it then carries out an older command, it's waiting again.

@@ -24,7 +24,8 @@ terminal, the blinds stop waiting:
 - A **fight** is four changes of a device in a row, in which two rules take turns and each puts back
   its own state. Each change has to follow the last within 5 minutes, or what you give as
   `--within 30s`. A person is never a side, and a repeated report is no change.
-- A **loop** is a rule that fires with an earlier firing of itself among its causes.
+- A **loop** is a rule that fires with an earlier firing of itself among its causes. At most 24 of
+  the links between them may be uncertain.
 - A device is **waiting** until it obeys its latest command.
 - A `?` marks a link that's uncertain, or a finding that has only been seen through such links.
 

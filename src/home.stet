@@ -78,8 +78,18 @@ pub data Finding {
   shortest: Sighting,
 }
 
-// Fights and then loops are in the order that they were first seen. Devices that haven't obeyed
-// come and go quickly, so they're last, where they don't shift the others.
+// Devices that haven't obeyed come and go quickly, so they're below the findings that matter most.
+// An uncertain loop that was only seen once may well be a coincidence.
+fn Finding.rank(self) -> Int {
+  match @pattern {
+    :fight(_) => 0
+    :self_trigger(_) if @is_certain or @count > 1 => 1
+    :waiting(_) => 2
+    :self_trigger(_) => 3
+  }
+}
+
+// Within a rank, fights and loops are in the order that they were first seen.
 pub fn Home.findings(self) -> List<Finding> {
   var findings = @seen.map((pattern, seen) => Finding {
     pattern,
@@ -89,8 +99,9 @@ pub fn Home.findings(self) -> List<Finding> {
     shortest: seen.shortest,
   })
 
-  findings.sort_by(finding => finding.pattern is not :fight(_))
-  findings + @devices().filter_map(device => @waiting(device))
+  findings.append(@devices().filter_map(device => @waiting(device)))
+  findings.sort_by_int(finding => finding.rank())
+  findings
 }
 
 fn Home.waiting(self, device: Device) -> Finding? {

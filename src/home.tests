@@ -21,3 +21,11 @@ test "events with the same time go in the order of their logs, and then of their
   home.add(samples.events("1 rule b\n1 rule a", log: 0))
   expect home.timeline.steps.map(step => step.event.name).join("") == "badc"
 }
+
+test "a loop that may be a coincidence is listed last, until it's seen again" {
+  var home = Home.new(longest_gap: 5m)
+  home.add(samples.events("0 rule a\n1 rule a by=a\n2 command fan on"))
+  expect home.findings()[0].pattern == :waiting("fan")
+  home.add(samples.events("3 rule a by=a"))
+  expect home.findings()[0].pattern is :self_trigger(_)
+}

@@ -12,7 +12,7 @@ pub fn loop_at(timeline: Timeline, last: Size) -> (Loop, Sighting)? {
   end = steps[last]
   if end.event.kind is not :rule { return none }
 
-  upstream = timeline.rules_behind(end.link)
+  upstream = timeline.rules_behind(end)
   position = try upstream.find_where(at => steps[at].event.name == end.event.name)
   start = steps[upstream[position]]
   names = upstream[position..].map(at => steps[at].event.name)

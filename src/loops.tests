@@ -53,6 +53,21 @@ test "the shortest example has the fewest events, and then takes the least time"
     == ["a? x3 [3, 4]"]
 }
 
+// A loop of this many links, each of which is given by `field`.
+fn ring(size: Int, field: Str) -> Text {
+  var script = "0 rule r0 id=r0\n"
+  for at in 1..=size {
+    script.add("0 rule r{at % size} id=r{at} {field}=r{at - 1}\n")
+  }
+
+  script
+}
+
+test "a loop may have any number of certain links, but only 24 uncertain ones" {
+  expect loops_in(ring(200, "cause")).size == 1
+  expect loops_in(ring(24, "by")).size == 1 and loops_in(ring(25, "by")).is_empty()
+}
+
 test "a late line can take a loop away" {
   var home = Home.new(longest_gap: 5m)
   home.add(samples.events("0 rule a\n1 state lamp on by=a\n2 rule a"))

@@ -181,6 +181,8 @@ fn Model.loop_at(self, at: Int) -> (Pattern, List<Int>)? {
   })
 
   path = ancestry[..(try is_again.find(true)) + 1].reversed()
+  if path[1..].count(step => @events[step].hint is not :id(_)) > 24 { return none }
+
   var rules = List<Text>()
   for step in path[1..] {
     if @events[step].kind is not :rule { continue }

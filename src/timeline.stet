@@ -7,6 +7,10 @@ import ./event { Event, Kind, Place }
 const reaction_time = 2s
 const obeying_time = 60s
 
+// In a busy home, guesses join unrelated events into one endless chain, on which every rule turns
+// up again sooner or later. This many are enough for a loop of eight rules with no stated link.
+const most_guesses_in_a_loop = 24
+
 pub data Link { cause: Size, is_certain: Bool }
 
 pub data Step {
@@ -103,7 +107,7 @@ pub fn Timeline.push(edit self, take event: Event) {
 
   if step.event.kind is :rule {
     step.firing = at
-    step.rules = @rules_behind(link).filter(other => @steps[other].event.name != step.event.name)
+    step.rules = @rules_behind(step).filter(other => @steps[other].event.name != step.event.name)
     step.rules.push(at)
   }
 
@@ -120,10 +124,12 @@ fn Timeline.is_by_person(self, step: Step) -> Bool {
   step.firing is none or @latest.get(:by_person(step.root, step.event.name)) is none
 }
 
-// The nearest firing of each rule among the causes that this link leads to, in order.
-pub fn Timeline.rules_behind(self, link: Link?) -> [Size] {
-  cause = link?.cause else return []
-  @steps[@steps[cause].firing else return []].rules
+// The nearest firing of each rule among this step's causes, in order, unless it takes too many
+// guesses to reach.
+pub fn Timeline.rules_behind(self, step: Step) -> [Size] {
+  cause = step.link?.cause else return []
+  rules = @steps[@steps[cause].firing else return []].rules
+  rules[rules.partition_point(at => step.guesses - @steps[at].guesses > most_guesses_in_a_loop)..]
 }
 
 // Takes back all but the first `size` steps, and returns their events.

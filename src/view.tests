@@ -105,7 +105,7 @@ test "a loop opens at its shortest example, whose steps can be traced further ba
 test "the selection and an open example stay put when a late line adds a finding above" {
   var bench = Bench.new(circle)
   _ = bench.screen("\r")
-  bench.add("1 rule x\n2 rule x by=x")
+  bench.add("1 rule x\n2 rule x by=x\n3 rule x by=x")
   expect bench.screen("\r").contains("What led to: rule wake fires")
   _ = bench.screen(escape)
   expect bench.screen(escape).contains("Loop? x → x")

@@ -5,6 +5,7 @@ import fcntl
 import os
 import pathlib
 import pty
+import random
 import re
 import select
 import struct
@@ -89,5 +90,20 @@ def million_events():
         panel.expect("\t\r", "What led to: lamp reports off", "749999")
 
 
+def busy_home():
+    """Hundreds of unrelated rules, with no stated links, fire too often for any chain to end."""
+    chance = random.Random(1)
+    with open("busy.log", "w") as log:
+        for turn in range(100_000):
+            change = f"device{chance.randrange(500)} {turn}"
+            log.write(line(turn, f"rule rule{chance.randrange(300)}"))
+            log.write(line(turn, f"command {change}") + line(turn, f"state {change}"))
+
+    with Panel("busy.log") as panel:
+        panel.expect("", "300,000 events", "Devices (500)")
+        panel.expect(DOWN * 20 + "\r", "trace this step back")
+
+
 sample_home()
 million_events()
+busy_home()
