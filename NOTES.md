@@ -1,17 +1,7 @@
 # Notes
 
 ## Open questions
-SPEC.md is a short brief, so these were decided here. The owner may want them otherwise.
-
-- **What do the test home's logs look like?** No format is given, so the program has a plain one of
-  its own, with one event on a line. A real hub's log needs converting to it.
-- **How often is "repeatedly"?** A fight is four changes in a row of one device, made in turn by two
-  rules, in which each rule puts back its own state. Each change has to follow the last within five
-  minutes, unless the tester chooses another time.
-- **Is a rule that a switch sets off a person or an automation?** The first change that a press leads
-  to on each device is the person's, however many rules passed it on. Later ones are the rules' own,
-  so a press can start a fight without being a side of it.
-- **Is a rule that triggers itself with no other rule between a loop?** It's shown as one.
+There are none.
 
 ## Rules that must always hold
 1. I'm never shown a cause that came after its effect.
@@ -23,6 +13,12 @@ SPEC.md is a short brief, so these were decided here. The owner may want them ot
 7. Dismissing hides only what I chose, lasts until I restore it, and never undoes a colleague's.
 
 ## Other rules
+- The logs are in the program's own format, which README.md gives. A hub's log needs converting to it.
+- "Repeatedly" means four changes in a row of one device, made in turn by two rules, in which each rule
+  puts back its own state. Each has to follow the last within five minutes, or the tester's own time.
+- The first change that a press leads to on each device is the person's, however many rules passed it
+  on. Later ones are the rules' own, so a press can start a fight without being a side of it.
+- A rule that triggers itself with no other rule between is shown as a loop.
 - Events with the same time go in the order of the logs on the command line, and then of their lines.
 - A cause that's named but comes later, as when clocks disagree, isn't linked, and nothing is guessed
   in its place. The event shows "no earlier ID".
