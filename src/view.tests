@@ -126,6 +126,58 @@ test "a device shows its state, who set it, and what it hasn't obeyed yet" {
   expect not bench.screen().contains("Waiting")
 }
 
+// A timer keeps turning the lamp off, and a resident keeps pressing the wall switch to get it back.
+// The switch reports each press, `delay` seconds after it.
+fn wall_switch(delay: F64 = 0.02) -> Text {
+  var script = "0 state wall on\n"
+  for at in [10.0, 30.0, 50.0, 70.0] {
+    script.add("""
+      {at + 0.02 - delay} press wall on
+      {at + 0.02} state wall on id=w
+      {at + 0.05} rule follow id=r cause=w
+      {at + 0.1} command lamp on id=c cause=r
+      {at + 0.4} state lamp on cause=c
+      {at + 10.0} rule eco id=e by=timer
+      {at + 10.1} command lamp off id=d cause=e
+      {at + 10.4} state lamp off cause=d
+
+      """)
+  }
+
+  script
+}
+
+// A screen that's tall enough for all of the events.
+fn whole_screen(script: Str) -> Text {
+  var bench = Bench.new(script, (100, 120))
+  bench.screen()
+}
+
+test "a person isn't fighting when the switch's own report sets off the rule" {
+  screen = whole_screen(wall_switch())
+  expect screen.contains("Findings (0)") and screen.contains("wall on 00:00:00.000")
+  expect screen.count("wall reports on (no change) ?← a person presses wall on") == 4
+  expect whole_screen(wall_switch().replace("state wall", "sensor wall")).contains("Findings (0)")
+}
+
+test "a report only tells of a press of the same name, at most 2 s before" {
+  expect whole_screen(wall_switch(2.0)).contains("Findings (0)")
+  unrelated = each(wall_switch(2.001), wall_switch().replace("press wall", "press door"))
+  expect whole_screen(unrelated).contains("Fight lamp: eco ⇄ follow 5×")
+}
+
+test "a rule that undoes a press at once still gets the credit" {
+  screen = whole_screen("""
+    0 state lamp on
+    5 press lamp on
+    5.5 rule eco id=e by=timer
+    5.6 command lamp off cause=e
+    5.9 state lamp off
+    """)
+  expect screen.contains("lamp reports off ?← lamp is told off")
+  expect screen.contains("lamp off 00:00:05.900 ? eco")
+}
+
 test "d dismisses just the selected finding, even if it's seen again, and r restores it" {
   run_as_written()
   var bench = Bench.new("{circle}\n24 command fan on")
