@@ -66,6 +66,66 @@ test "a person is never a side, even through a rule that passes the press on" {
   expect fights_in(turns("a:on b:off a:on {who}:off a:on b:off")) == []
 }
 
+type Word = on | off | toggle
+type Way = by_id | by_name | by_timing
+type Delay = Int where 0 <= it <= 2000
+
+// One use of a wall switch, in any of the ways that a log may tell it.
+data Visit {
+  pressed: Word,
+  reported: Word,
+  is_sensor: Bool,
+  delay_ms: Delay,
+  to_rule: Way,
+  to_command: Way,
+  to_lamp: Way,
+}
+
+fn cause_field(way: Way, id: Str, name: Str) -> Text {
+  match way {
+    :by_id => "cause={id}"
+    :by_name => "by={name}"
+    :by_timing => ""
+  }
+}
+
+// Each visit turns the lamp on through a rule, and then a timer turns it off.
+fn visits_script(visits: [Visit]) -> Text {
+  var script = ""
+  for round, visit in visits {
+    start = F64(round) * 10.0
+    at = start + F64(visit.delay_ms) / 1000.0
+    script.add("""
+      {start} press wall {visit.pressed.name}
+      {at} {if visit.is_sensor { "sensor" } else { "state" }} wall {visit.reported.name} id=w
+      {at} rule follow id=r {cause_field(visit.to_rule, "w", "wall")}
+      {at} command lamp on id=c {cause_field(visit.to_command, "r", "follow")}
+      {at} state lamp on {cause_field(visit.to_lamp, "c", "follow")}
+      {start + 5.0} rule eco id=e by=timer
+      {start + 5.0} state lamp off cause=e
+
+      """)
+  }
+
+  script
+}
+
+test "what a person does at a switch is theirs, however it's logged" (visits: [Visit; 6]) {
+  script = visits_script(visits)
+  var home = Home.new(longest_gap: 5m)
+  home.add(samples.events(script))
+  for step in home.timeline.steps {
+    if step.is_change() and step.event.name == "lamp" {
+      expect step.is_by_person == (step.event.value == "on")
+    }
+  }
+
+  expect fights_in(script) == []
+
+  // With nobody at the switch, the same lines are a fight.
+  expect fights_in(script.replace("press wall", "sensor door")).size == 1
+}
+
 test "a busy sensor doesn't hide the person behind a rule" {
   var script = ""
   for round in 0..4 {

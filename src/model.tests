@@ -104,7 +104,7 @@ fn Model.find_cause(self, at: Int) -> Int? {
     return @search(at, forever, other => other.name == name and other.kind is not :command)
   }
 
-  if @is_repeat(at) or event.kind is :sensor { return none }
+  if @is_repeat(at) or event.kind is :sensor { return @own_press(at) }
   if event.kind is :rule | :command {
     latest = try @search(at, 2s, other => {
       if event.kind is :rule {
@@ -125,6 +125,11 @@ fn Model.find_cause(self, at: Int) -> Int? {
   @request(at, :press, event.value, answered_by: event.value)
     else @request(at, :press, "toggle", answered_by: none)
     else @request(at, :command, event.value, answered_by: event.value)
+    else @own_press(at)
+}
+
+fn Model.own_press(self, at: Int) -> Int? {
+  @search(at, 2s, other => other.kind is :press and other.name == @events[at].name)
 }
 
 // A recent request, unless the device has since changed to `answered_by`, or at all if that's none.
