@@ -6,7 +6,8 @@ There are none.
 ## Rules that must always hold
 1. I'm never shown a cause that came after its effect.
 2. A link that the log didn't state is always marked as uncertain.
-3. A person pressing a switch is never one side of a fight.
+3. A person pressing a switch is never one side of a fight, also when the switch's own report stands
+   between the press and the rule.
 4. A repeated report of the same state is no change: it doesn't make, break or hide a fight.
 5. What I see depends on what the logs say, and not on when their lines reached the panel.
 6. The example that I save is the shortest seen, and never replaces a shorter one.
@@ -24,7 +25,9 @@ There are none.
   in its place. The event shows "no earlier ID".
 - For 2 s after a press, a rule or a command that names no cause is put down to that press, or to the
   latest event if the press led to it.
-- A sensor's cause is never guessed. A loop through the room itself needs `by=` or `cause=`.
+- Only a press is guessed as a sensor's cause. A loop through the room itself needs `by=` or `cause=`.
+- A switch's report may be linked to an older press whose value it matches. If the switch was pressed
+  again in the 2 s before the report, the next change of each device is the person's once more.
 - A device's first report is a change. Values are compared as text, ignoring ASCII case, so `21` and
   `21.0` differ. Names are compared exactly.
 - A repeated reading or report is never taken for a cause, unless a line gives its id.

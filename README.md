@@ -61,6 +61,12 @@ Names and values are single words. The fields at the end are optional:
 | neither, and is a rule | the latest change or press in the last 2 s | `?←` |
 | neither, and is a command | the latest rule or press in the last 2 s | `?←` |
 | neither, and is a state | an unanswered press, or else command, for that state in the last minute | `?←` |
+| neither, and is a sensor, a repeat, or a state that nothing asked for | the latest press of that name in the last 2 s, whatever its value | `?←` |
+
+The log can't settle whether a switch's line tells of a press, so that last rule has limits. Any such
+line within 2 s is put down to the person, even if something else caused it. One that comes later, has
+another name than the press, or matches an unanswered command isn't, so the rule that it sets off may
+be shown as fighting. To be sure, give the press an `id=` and the report a `cause=`.
 
 The whole history stays in memory. A million events take about 2 s to load and 600 MB. A late line
 has everything after it worked out again, so one that's very late pauses the panel for as long.

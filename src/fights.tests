@@ -126,6 +126,27 @@ test "what a person does at a switch is theirs, however it's logged" (visits: [V
   expect fights_in(script.replace("press wall", "sensor door")).size == 1
 }
 
+test "a press is the person's even if the switch's report matches an earlier press" {
+  visits = [
+    (Word.on, Word.on),
+    (:on, :on),
+    (:toggle, :off),
+    (:off, :off),
+    (:toggle, :on),
+    (:toggle, :off),
+  ].map(((pressed, reported)) => Visit {
+    pressed,
+    reported,
+    is_sensor: false,
+    delay_ms: 20,
+    to_rule: :by_id,
+    to_command: :by_id,
+    to_lamp: :by_id,
+  })
+
+  expect fights_in(visits_script(visits)) == []
+}
+
 test "a busy sensor doesn't hide the person behind a rule" {
   var script = ""
   for round in 0..4 {

@@ -160,9 +160,23 @@ fn Model.changes(self, device: Str) -> List<Int> {
 
 fn Model.rule_to_blame(self, change: Int) -> Int? {
   root = @ancestry(change).last() else panic("it has the change itself")
-  first = @changes(@events[change].name).first_where(other => @ancestry(other).has(root))
-  if @events[root].kind is :press and first == change { return none }
+  if @events[root].kind is :press {
+    since = @press_reported(change) else root
+    is_spent = @changes(@events[change].name).any(other => {
+      since < other < change and @ancestry(other).has(root) and @rule_to_blame(other) is none
+    })
+
+    if not is_spent { return none }
+  }
+
   @ancestry(change).first_where(at => @events[at].kind is :rule)
+}
+
+// The last press before the switch's own report, if that's the second event of this one's chain.
+fn Model.press_reported(self, at: Int) -> Int? {
+  second = try @ancestry(at).reversed().get(1)
+  if @events[second].kind is not :state or @events[second].hint is not :nothing { return none }
+  @own_press(second)
 }
 
 // Every sighting of a fight or a loop, with the events of its example.

@@ -3,7 +3,7 @@
 import ./bookmarks { Bookmarks }
 import ./event { Event, Kind, Place }
 
-// How far back a guess looks. A hub reacts at once, but a device may be asleep.
+// How far back a guess looks. A hub or a switch reacts at once, but a device may be asleep.
 const reaction_time = 2s
 const obeying_time = 60s
 
@@ -23,6 +23,10 @@ pub data Step {
   guesses: Size = 0,           // how many of those are uncertain
   firing: Size? = none,        // the nearest rule in its chain, which may be itself
   is_by_person: Bool = false,  // a change that a person made, directly or through rules
+
+  // If its chain begins with a press and the switch's report, the last press just before that
+  // report. This may be later than the root, which is the press that the report's value matched.
+  last_press: Size? = none,
 
   // For a rule, the nearest firing of each rule in its chain, in order, so that finding a loop
   // doesn't take a walk along a chain that may be hours long.
@@ -103,6 +107,10 @@ pub fn Timeline.push(edit self, take event: Event) {
     step.depth = cause.depth + 1
     step.guesses = cause.guesses + if found.is_certain { 0 } else { 1 }
     step.firing = cause.firing
+    step.last_press = cause.last_press
+    if cause.event.kind is :press and step.is_change() and step.event.hint is :nothing {
+      step.last_press = @own_press(step.event)
+    }
   }
 
   if step.event.kind is :rule {
@@ -117,11 +125,13 @@ pub fn Timeline.push(edit self, take event: Event) {
 }
 
 // A press accounts for the first change that it leads to on each device, whatever rules pass it on.
-// If rules go on changing that device, it's their own doing.
+// If rules go on changing that device, it's their own doing, until the person presses again.
 fn Timeline.is_by_person(self, step: Step) -> Bool {
   if not step.is_change() or step.link is none { return false }
   if @steps[step.root].event.kind is not :press { return false }
-  step.firing is none or @latest.get(:by_person(step.root, step.event.name)) is none
+  if step.firing is none { return true }
+  credited = @latest.get(:by_person(step.root, step.event.name)) else return true
+  step.last_press is some(press) and press > credited
 }
 
 // The nearest firing of each rule among this step's causes, in order, unless it takes too many
@@ -181,7 +191,7 @@ fn Timeline.link_for(self, event: Event, is_repeat: Bool) -> Link? {
   cause = try match event.hint {
     :id(id) => @latest.get(:with_id(id))
     :name(name) => @latest.get(:named(name))
-    :nothing => if is_repeat { none } else { @guess_cause(event) }
+    :nothing => if is_repeat { @own_press(event) } else { @guess_cause(event) }
   }
 
   Link { cause, is_certain: event.hint is :id(id) and @steps[cause].event.id == id }
@@ -193,9 +203,12 @@ fn Timeline.guess_cause(self, event: Event) -> Size? {
     :command => @prompt(:sender, event.time)
 
     // If both a person and a rule asked for this state, the rule isn't blamed.
-    :state =>
-      @open_request(:press, event) else @open_toggle(event) else @open_request(:command, event)
-    :sensor | :press => none
+    :state => @open_request(:press, event)
+      else @open_toggle(event)
+      else @open_request(:command, event)
+      else @own_press(event)
+    :sensor => @own_press(event)
+    :press => none
   }
 }
 
@@ -210,6 +223,11 @@ fn Timeline.prompt(self, key: Latest, now: Moment) -> Size? {
 fn Timeline.recent(self, key: Latest, now: Moment, limit: Duration) -> Size? {
   at = try @latest.get(key)
   if now - @steps[at].event.time <= limit { at } else { none }
+}
+
+// A switch may send a report of its own when it's pressed, with any value.
+fn Timeline.own_press(self, report: Event) -> Size? {
+  @recent(:of(:press, report.name), report.time, reaction_time)
 }
 
 // A recent press or command that asked for this report's state, and hasn't had it since.

@@ -64,8 +64,22 @@ test "a press has no cause, and is preferred to a command for the same state" {
 }
 
 test "a press that toggles accounts for the next change, even if a rule asked for it too" {
-  expect causes("0 command lamp on\n1 press lamp toggle\n2 state lamp on\n3 state lamp off")
+  expect causes("0 command lamp on\n1 press lamp toggle\n2 state lamp on\n4 state lamp off")
     == "- - 1? -"
+}
+
+test "a report or a reading with no other cause is put down to its own switch's latest press" {
+  kind = each("state", "sensor")
+  expect causes("0 press wall up\n1 press wall up\n2 {kind} wall on\n3 {kind} wall on")
+    == "- - 1? =1?"
+  expect causes("0 press wall up\n2.001 {kind} wall on") == "- -"
+  expect causes("0 press door up\n1 {kind} wall on") == "- -"
+  expect causes("0 press wall up\n1 {kind} wall on by=timer\n1 {kind} wall off cause=x") == "- - -"
+}
+
+test "a repeat that tells of a press is still only a cause by its id" {
+  start = "0 state wall on\n5 press wall on\n7 state wall on id=w\n"
+  expect causes("{start}8 rule a\n8 rule b by=wall\n8 rule c cause=w") == "- - =1? - 1? 2"
 }
 
 test "a repeat is never guessed to be a cause or an effect" {
