@@ -178,6 +178,50 @@ test "a rule that undoes a press at once still gets the credit" {
   expect screen.contains("lamp off 00:00:05.900 ? eco")
 }
 
+const toggled = """
+  0 state lamp off
+  5 press button toggle
+  5.05 rule flip
+  5.1 command lamp toggle
+  """
+
+test "a lamp that's told to toggle has obeyed once it changes, and the person gets the credit" {
+  screen = whole_screen("{toggled}\n5.4 state lamp on")
+  expect screen.contains("Findings (0)") and screen.contains("lamp on 00:00:05.400 ? a person")
+  expect screen.contains("lamp reports on ?← lamp is told toggle")
+  expect whole_screen("{toggled}\n5.4 state lamp off").contains("Waiting lamp: hasn't obeyed yet")
+}
+
+test "a change obeys a toggle however late it is, but is only linked to it for a minute" {
+  in_time = whole_screen("{toggled}\n65.1 state lamp on")
+  expect in_time.contains("Findings (0)") and in_time.contains("reports on ?← lamp is told toggle")
+  late = whole_screen("{toggled}\n65.101 state lamp on")
+  expect late.contains("Findings (0)") and late.contains("00:01:05.101 lamp reports on │")
+}
+
+test "two rules that toggle a lamp back and forth are fighting" {
+  var script = "0 state lamp off\n"
+  for turn in 1..=8 {
+    (rule, value) = if turn % 2 == 1 { ("a", "on") } else { ("b", "off") }
+    at = turn * 10
+    script.add(
+      "{at} rule {rule} by=timer\n{at}.05 command lamp toggle\n{at}.4 state lamp {value}\n"
+    )
+  }
+
+  screen = whole_screen(script)
+  expect screen.contains("Findings (1)") and screen.contains("Fight? lamp: a ⇄ b 5×")
+}
+
+test "of a toggle and a command for that very state, the later is the cause" {
+  (first, second) = each(("on", "toggle"), ("toggle", "on"))
+  screen = whole_screen(
+    "0 state lamp off\n1 command lamp {first}\n2 command lamp {second}\n3 state lamp on"
+  )
+  expect screen.contains("lamp reports on ?← lamp is told {second}")
+  expect screen.contains("Findings (0)")
+}
+
 test "d dismisses just the selected finding, even if it's seen again, and r restores it" {
   run_as_written()
   var bench = Bench.new("{circle}\n24 command fan on")
