@@ -40,6 +40,42 @@ test "a person who asks for something else ends the wait" {
   expect awaited("state off, press off, command on") == "on"
 }
 
+type Order = on | off | toggle
+type Delay = Int where 0 <= it <= 60
+
+// The lamp does as it's told, `delay` seconds later. Before that it may repeat its old state.
+data Turn { order: Order, delay: Delay, repeats_first: Bool, gives_id: Bool }
+
+test "a lamp is waiting just until it does as it's told, and its command gets the credit" (
+  turns: List<Turn>,
+) {
+  var home = Home.new(longest_gap: 5m), state = "off"
+  home.add(samples.events("0 state lamp off"))
+  for number, turn in turns.first_items(12) {
+    at = (number + 1) * 70
+    wanted = match turn.order {
+      :toggle => if state == "on" { "off" } else { "on" }
+      else => turn.order.name
+    }
+
+    field = if turn.gives_id { "cause=c" } else { "" }
+    command = home.timeline.steps.size
+    repeat = if turn.repeats_first { "{at} state lamp {state} {field}" } else { "" }
+    home.add(samples.events("{at} command lamp {turn.order.name} id=c\n{repeat}"))
+    expect (home.devices()[0].unobeyed == command) == (wanted != state)
+
+    home.add(samples.events("{at + turn.delay} state lamp {wanted} {field}", log: 1))
+    lamp = home.devices()[0]
+    expect lamp.unobeyed is none
+    if wanted != state {
+      link = home.timeline.steps[lamp.change else panic("it has changed")].link
+      expect link?.cause == command and link?.is_certain == turn.gives_id
+    }
+
+    state = wanted
+  }
+}
+
 test "devices are listed by name, and sensors and switches aren't among them" {
   var home = Home.new(longest_gap: 5m)
   home.add(samples.events("0 state lamp on\n0 command fan on\n0 sensor lux 3\n0 press wall on"))

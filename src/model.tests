@@ -11,10 +11,12 @@ type Value = on | off | toggle
 type Pause = zero | second | two_seconds | minute | long
 type Hint = nothing | id(Value) | name(Name) | previous
 
-// Random single events seldom add up to a fight, so `duel` has two rules take turns.
+// Random single events seldom add up to a fight, so `duel` has two rules take turns. Nor do
+// they often meet on one device, so `lamp` is an event of the lamp that names no cause.
 type Scene =
   | single(Pause, Kind, Name, Value, id: Value?, hint: Hint, is_other_log: Bool)
   | duel(Pause, Name, turns: u8, rule_hint: Hint, has_ids: Bool, has_commands: Bool)
+  | lamp(Pause, Kind, Value)
 
 const longest_gap = 60s
 
@@ -63,6 +65,7 @@ fn history(scenes: [Scene]) -> List<Event> {
         if has_commands { add(edit events, :zero, :command, "lamp", value, hint) }
         add(edit events, :zero, :state, "lamp", value, hint)
       }
+      :lamp(pause, kind, value) => add(edit events, pause, kind, "lamp", value.name, :nothing)
     }
   }
 
@@ -124,8 +127,15 @@ fn Model.find_cause(self, at: Int) -> Int? {
 
   @request(at, :press, event.value, answered_by: event.value)
     else @request(at, :press, "toggle", answered_by: none)
-    else @request(at, :command, event.value, answered_by: event.value)
-    else @own_press(at)
+    else @command_or_own_press(at)
+}
+
+// A toggle competes with a command for that very state. By itself, it comes after a switch's press.
+fn Model.command_or_own_press(self, at: Int) -> Int? {
+  value = @events[at].value
+  toggle = @request(at, :command, "toggle", answered_by: none)
+  command = @request(at, :command, value, answered_by: value) else return @own_press(at) else toggle
+  if toggle is some(later) and later > command { later } else { command }
 }
 
 fn Model.own_press(self, at: Int) -> Int? {
@@ -156,6 +166,26 @@ fn Model.changes(self, device: Str) -> List<Int> {
   }
 
   found
+}
+
+// The command that a device hasn't obeyed yet.
+fn Model.unobeyed(self, device: Str) -> Int? {
+  command = try @events.find_last_where(event => event.kind is :command and event.name == device)
+  wanted = @events[command].value
+  press = @events[command..].last_where(event => event.kind is :press and event.name == device)
+  if press is some(pressed) and pressed.value != wanted { return none }
+
+  changes = @changes(device)
+  since = changes.filter(change => change > command)
+  if wanted == "toggle" {
+    return if since.is_empty() { command } else { none }
+  }
+
+  states = changes.last_items(since.size + 1).map(change => @events[change].value)
+  if not states.has(wanted) { return command }
+  if states.last() == wanted { return none }
+  cause = try @causes[changes[changes.size - 1]]
+  if cause < command and @events[cause].kind is :command { command } else { none }
 }
 
 fn Model.rule_to_blame(self, change: Int) -> Int? {
@@ -258,6 +288,12 @@ test "links, fights, loops and shortest examples agree with the model" (scenes: 
 
     expect finding.count == examples.size and shortest == home.example(finding).map(at => Int(at))
   }
+}
+
+test "waiting devices agree with the model" (scenes: List<Scene>) {
+  events = history(scenes)
+  model = Model.new(events)
+  for device in home_of(events).devices() { expect device.unobeyed == model.unobeyed(device.name) }
 }
 
 test "it makes no difference when each line arrives" (scenes: List<Scene>, rounds: [u8; 23]) {
