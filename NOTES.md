@@ -1,14 +1,18 @@
 # Notes
 
 ## Open questions
-There are none.
+- **Is a change within 2 s of a press of that name the person's, if a `toggle` command is unanswered
+  too?** The rules for a switch's own report and for a toggle both fit it. It's put down to the press,
+  so that a person is never blamed as a rule. A rule that toggles a lamp just after a press of it then
+  goes uncredited. If a command for that very state is unanswered as well, the later command wins.
 
 ## Rules that must always hold
 1. I'm never shown a cause that came after its effect.
 2. A link that the log didn't state is always marked as uncertain.
 3. A person pressing a switch is never one side of a fight, also when the switch's own report stands
    between the press and the rule.
-4. A repeated report of the same state is no change: it doesn't make, break or hide a fight.
+4. A repeated report of the same state is no change: it obeys no toggle, and doesn't make, break or
+   hide a fight.
 5. What I see depends on what the logs say, and not on when their lines reached the panel.
 6. The example that I save is the shortest seen, and never replaces a shorter one.
 7. Dismissing hides only what I chose, lasts until I restore it, and never undoes a colleague's.
@@ -37,7 +41,8 @@ There are none.
   An uncertain loop that was only seen once is listed last.
 - A fight is certain if each change is certainly its rule's, whatever triggered the rules.
 - A device that's already in the state that it's told has obeyed. A person who asks it for something
-  else ends the wait. If it then carries out an older command, it's waiting again.
+  else ends the wait. If it then carries out an older command, even a toggle, it's waiting again,
+  unless its latest command was a toggle.
 - The shortest example has the fewest events, then takes the least time, and then came first.
 - A finding has one example file. If that has lost its `Length:` line, or dismissed.json is damaged,
   the panel says so and leaves the file alone. It doesn't start with a damaged dismissed.json.

@@ -26,7 +26,8 @@ terminal, the blinds stop waiting:
   `--within 30s`. A person is never a side, and a repeated report is no change.
 - A **loop** is a rule that fires with an earlier firing of itself among its causes. At most 24 of
   the links between them may be uncertain.
-- A device is **waiting** until it obeys its latest command.
+- A device is **waiting** until it obeys its latest command. It has obeyed a `toggle` once it reports
+  any change after it, however late and whatever the cause.
 - A `?` marks a link that's uncertain, or a finding that has only been seen through such links.
 
 | Key | What it does |
@@ -51,8 +52,9 @@ rotated. Blank lines and lines that begin with `#` are ignored.
     2027-01-06T19:00:00.350Z state   lamp on
     2027-01-06T19:00:09.000Z press   lamp off
 
-A `state` is what a device reports, and a `press` is a person asking for a state, or for `toggle`.
-Names and values are single words. The fields at the end are optional:
+A `state` is what a device reports, and a `press` is a person asking for a state. A press or a
+command may also ask for `toggle`. Names and values are single words. The fields at the end are
+optional:
 
 | The line has | Its cause is | Shown as |
 |-|-|-|
@@ -60,11 +62,19 @@ Names and values are single words. The fields at the end are optional:
 | `by=NAME` | the latest change, firing or press of that name. If there's none, as with `by=timer`, it has no cause | `?←` |
 | neither, and is a rule | the latest change or press in the last 2 s | `?←` |
 | neither, and is a command | the latest rule or press in the last 2 s | `?←` |
-| neither, and is a state | an unanswered press, or else command, for that state in the last minute | `?←` |
-| neither, and is a sensor, a repeat, or a state that nothing asked for | the latest press of that name in the last 2 s, whatever its value | `?←` |
+| neither, and is a change of state | the first of the four below that there is | `?←` |
+| neither, and is a sensor or a repeated report | the latest press of that name in the last 2 s, whatever its value | `?←` |
 
-The log can't settle whether a switch's line tells of a press, so that last rule has limits. Any such
-line within 2 s is put down to the person, even if something else caused it. One that comes later, has
+1. An unanswered press in the last minute, for that state or else for `toggle`.
+2. An unanswered command for that state in the last minute, or an unanswered `toggle` if that's later.
+3. The latest press of that name in the last 2 s, whatever its value.
+4. An unanswered `toggle` command in the last minute.
+
+Any change answers a toggle. So of two toggles that are sent before the device reports, only the later
+is linked.
+
+The log can't settle whether a switch's line tells of a press, so the rule of 2 s has limits. A line
+that's in time is put down to the person, even if something else caused it. One that comes later, has
 another name than the press, or matches an unanswered command isn't, so the rule that it sets off may
 be shown as fighting. To be sure, give the press an `id=` and the report a `cause=`.
 
@@ -83,7 +93,9 @@ has everything after it worked out again, so one that's very late pauses the pan
   Measuring an example and reading that length back are only tested.
 - The list of dismissals that's worked out for saving differs only in the finding that you chose.
 
-The rest is only tested. Links, repeats, fights and loops are compared with a slow model on generated
-histories, which also check that late lines and repeated reports change no finding. Saving is tested
-with failing disks and testers acting at once. Waiting devices, following logs and the screen have
-example tests, and the built program is run on the sample home and on a million events.
+The rest is only tested, which includes finding the press or the toggle that a report tells of. Links,
+repeats, fights, loops and waiting devices are compared with a slow model on generated histories, which
+also check that late lines and repeated reports change no finding. Generated uses of a wall switch are
+never a fight, and a generated lamp waits just until it obeys. Saving is tested with failing disks and
+testers acting at once. Following logs and the screen have example tests, and the built program is run
+on the sample home and on a million events.

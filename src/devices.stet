@@ -1,4 +1,5 @@
 // How each device stands, and whether it has obeyed.
+import ./event { toggle }
 import ./timeline { Timeline }
 
 // These are steps of the timeline: its latest change, and the command that it hasn't obeyed yet.
@@ -20,6 +21,10 @@ fn unobeyed(timeline: Timeline, name: Str) -> Size? {
   }
 
   change = timeline.latest_of(:state, name) else return command
+  if wanted == toggle {
+    return if change > command { none } else { command }
+  }
+
   if steps[change].event.value == wanted { return none }
 
   was_there = steps[command].previous_change is some(before) and steps[before].event.value == wanted

@@ -40,6 +40,21 @@ test "a person who asks for something else ends the wait" {
   expect awaited("state off, press off, command on") == "on"
 }
 
+test "any change obeys a toggle for good, and a repeat doesn't" {
+  expect awaited("command toggle") == "toggle"
+  expect awaited("command toggle, state off") is none
+  expect awaited("state off, command toggle, state off") == "toggle"
+  expect awaited("state off, command on, command toggle, state dim, state on") is none
+  expect awaited("state off, command toggle, state on, command toggle") == "toggle"
+}
+
+test "a toggle is replaced or taken over like any other command" {
+  expect awaited("state on, command toggle, command on") is none
+  expect awaited("state on, command toggle, command on, state off") == "on"
+  expect awaited("state off, command toggle, press off") is none
+  expect awaited("state off, command toggle, press toggle") == "toggle"
+}
+
 type Order = on | off | toggle
 type Delay = Int where 0 <= it <= 60
 

@@ -9,6 +9,9 @@ pub table Kind | has_value: Bool {
   press        | true
 }
 
+// The value of a press or a command that asks for any change, and not for one state.
+pub const toggle = "toggle"
+
 // What a line says about its own cause. `id` is written cause=ID and picks out one event. `name` is
 // written by=NAME, and only says which sensor, rule, device or switch it was.
 pub type Hint = nothing | id(Text) | name(Text)

@@ -1,7 +1,7 @@
 // The events in the order that they happened, each linked to its cause. A step is worked out from
 // the steps before it alone, and other modules refer to it by its position.
 import ./bookmarks { Bookmarks }
-import ./event { Event, Kind, Place }
+import ./event { Event, Kind, Place, toggle }
 
 // How far back a guess looks. A hub or a switch reacts at once, but a device may be asleep.
 const reaction_time = 2s
@@ -201,15 +201,22 @@ fn Timeline.guess_cause(self, event: Event) -> Size? {
   match event.kind {
     :rule => @prompt(:trigger, event.time)
     :command => @prompt(:sender, event.time)
-
-    // If both a person and a rule asked for this state, the rule isn't blamed.
-    :state => @open_request(:press, event)
-      else @open_toggle(event)
-      else @open_request(:command, event)
-      else @own_press(event)
+    :state => @guess_for_change(event)
     :sensor => @own_press(event)
     :press => none
   }
+}
+
+// If both a person and a rule asked for this state, the rule isn't blamed. Nor is one that only
+// sent a toggle, if the device was just pressed.
+fn Timeline.guess_for_change(self, report: Event) -> Size? {
+  if (@open_request(:press, report) else @open_toggle(:press, report)) is some(press) {
+    return press
+  }
+
+  toggled = @open_toggle(:command, report)
+  command = @open_request(:command, report) else return @own_press(report) else toggled
+  if toggled is some(at) and at > command { at } else { command }
 }
 
 // What the hub is most likely reacting to. After a press, that's the press or something that it led
@@ -237,10 +244,10 @@ fn Timeline.open_request(self, kind: Kind, report: Event) -> Size? {
   if answer is some(at) and at > request { none } else { request }
 }
 
-// A button that toggles doesn't say which state it wants, so the device's next change answers it.
-fn Timeline.open_toggle(self, report: Event) -> Size? {
-  press = try @recent(:with_value(:press, report.name, "toggle"), report.time, obeying_time)
-  if @latest_of(:state, report.name) is some(at) and at > press { none } else { press }
+// A toggle doesn't say which state it wants, so the device's next change answers it.
+fn Timeline.open_toggle(self, kind: Kind, report: Event) -> Size? {
+  request = try @recent(:with_value(kind, report.name, toggle), report.time, obeying_time)
+  if @latest_of(:state, report.name) is some(at) and at > request { none } else { request }
 }
 
 // The steps that led to this one, from its first trigger to itself.

@@ -68,6 +68,20 @@ test "a press that toggles accounts for the next change, even if a rule asked fo
     == "- - 1? -"
 }
 
+test "only the later of two toggles is linked, and only to a change" {
+  expect causes("0 command lamp toggle\n1 command lamp toggle\n2 state lamp on\n3 state lamp off")
+    == "- - 1? -"
+  expect causes("0 state lamp on\n1 command lamp toggle\n2 state lamp on\n3 state lamp off")
+    == "- - =- 1?"
+}
+
+test "a press comes before a toggle command, if it's unanswered or was just made" {
+  expect causes("0 press lamp {each("on", "toggle")}\n3 command lamp toggle\n4 state lamp on")
+    == "- - 0?"
+  expect causes("0 command lamp toggle\n1 press lamp up\n3 state lamp on") == "- - 1?"
+  expect causes("0 command lamp toggle\n1 press lamp up\n3.001 state lamp on") == "- - 0?"
+}
+
 test "a report or a reading with no other cause is put down to its own switch's latest press" {
   kind = each("state", "sensor")
   expect causes("0 press wall up\n1 press wall up\n2 {kind} wall on\n3 {kind} wall on")
