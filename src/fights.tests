@@ -40,6 +40,21 @@ test "two rules that each undo the other twice are fighting" {
   expect fights_in(turns("b:21 a:18 b:21 a:18 b:21")) == ["lamp a/b x2 8 steps"]
 }
 
+test "one guess between a rule and any of the four changes makes a fight uncertain" {
+  turn = each(0..4)
+  rule = if turn % 2 == 0 { "b" } else { "a" }
+  script = turns("b:on a:off b:on a:off").replace("cause={turn}", "by={rule}")
+  expect fights_in(script) == ["lamp a/b? x1 8 steps"]
+}
+
+test "a fight is certain once one sighting is, whatever set its rules off" {
+  script = turns("b:on a:off b:on a:off b:on")
+  expect fights_in(script.replace("cause=0", "by=b")) == ["lamp a/b x2 8 steps"]
+  expect fights_in(script.replace("cause=4", "by=b")) == ["lamp a/b x2 8 steps"]
+  expect fights_in(script.replace("cause=2", "by=b")) == ["lamp a/b? x2 8 steps"]
+  expect fights_in(script.replace("by=timer", "by=lamp")) == ["lamp a/b x2 8 steps"]
+}
+
 test "changes that aren't a pair's reversals are no fight" {
   expect fights_in(
     turns(

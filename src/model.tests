@@ -4,6 +4,7 @@ import ./event { Event, Kind, Source }
 import ./fights { Fight }
 import ./home { Home, Pattern }
 import ./loops { Loop }
+import ./wording
 
 // With so few names, values and ids, random events often meet.
 type Name = lamp | fan | a | b | c
@@ -12,11 +13,13 @@ type Pause = zero | second | two_seconds | minute | long
 type Hint = nothing | id(Value) | name(Name) | previous
 
 // Random single events seldom add up to a fight, so `duel` has two rules take turns. Nor do
-// they often meet on one device, so `lamp` is an event of the lamp that names no cause.
+// they often meet on one device, so `lamp` is an event of the lamp that names no cause. `lapse`
+// takes the cause off a recent event, which leaves just one guess among stated links.
 type Scene =
   | single(Pause, Kind, Name, Value, id: Value?, hint: Hint, is_other_log: Bool)
   | duel(Pause, Name, turns: u8, rule_hint: Hint, has_ids: Bool, has_commands: Bool)
   | lamp(Pause, Kind, Value)
+  | lapse(events_back: u8)
 
 const longest_gap = 60s
 
@@ -66,6 +69,9 @@ fn history(scenes: [Scene]) -> List<Event> {
         add(edit events, :zero, :state, "lamp", value, hint)
       }
       :lamp(pause, kind, value) => add(edit events, pause, kind, "lamp", value.name, :nothing)
+      :lapse(events_back) => if edit events.get(events.size - 1 - events_back % 12) is some(event) {
+        event.hint = :nothing
+      }
     }
   }
 
@@ -209,9 +215,28 @@ fn Model.press_reported(self, at: Int) -> Int? {
   @own_press(second)
 }
 
-// Every sighting of a fight or a loop, with the events of its example.
-fn Model.sightings(self) -> List<(Pattern, List<Int>)> {
-  var found = List<(Pattern, List<Int>)>()
+// Whether each line from `effect` back to `cause` gave the id of the one before it.
+fn Model.is_stated(self, effect: Int, cause: Int) -> Bool {
+  @ancestry(effect).all(at => at <= cause or @events[at].hint is :id(_))
+}
+
+// What "Changed by" says of a change.
+fn Model.author(self, change: Int) -> Text {
+  root = @ancestry(change).last() else panic("it has the change itself")
+  (source, who) = match @rule_to_blame(change) {
+    some(firing) => (firing, @events[firing].name)
+    none if @events[root].kind is :press => (root, "a person")
+    none => return ""
+  }
+
+  if @is_stated(change, source) { who } else { "? {who}" }
+}
+
+// One sighting of a fight or a loop, with the events of its example.
+data Seen { pattern: Pattern, steps: List<Int>, is_certain: Bool }
+
+fn Model.sightings(self) -> List<Seen> {
+  var found = List<Seen>()
   for at, event in @events {
     if event.kind is :rule and @loop_at(at) is some(sighting) { found.push(sighting) }
     changes = @changes(event.name).filter(change => change <= at).last_items(4)
@@ -223,7 +248,7 @@ fn Model.sightings(self) -> List<(Pattern, List<Int>)> {
   found
 }
 
-fn Model.loop_at(self, at: Int) -> (Pattern, List<Int>)? {
+fn Model.loop_at(self, at: Int) -> Seen? {
   ancestry = @ancestry(at)
   is_again = ancestry.map(other => {
     other != at and @events[other].kind is :rule and @events[other].name == @events[at].name
@@ -240,11 +265,11 @@ fn Model.loop_at(self, at: Int) -> (Pattern, List<Int>)? {
   }
 
   while rules.any(name => name < rules[0]) { rules.push(rules.remove(0)) }
-  (:self_trigger(Loop { rules }), path)
+  Seen { pattern: :self_trigger(Loop { rules }), steps: path, is_certain: @is_stated(at, path[0]) }
 }
 
-fn Model.fight_in(self, changes: [Int]) -> (Pattern, List<Int>)? {
-  var moves = List<(Text, Text)>(), shown = Set<Int>()
+fn Model.fight_in(self, changes: [Int]) -> Seen? {
+  var moves = List<(Text, Text)>(), shown = Set<Int>(), is_certain = true
   for turn, change in changes {
     if turn > 0 and @events[change].time - @events[changes[turn - 1]].time > longest_gap {
       return none
@@ -252,13 +277,14 @@ fn Model.fight_in(self, changes: [Int]) -> (Pattern, List<Int>)? {
 
     firing = try @rule_to_blame(change)
     moves.push((@events[firing].name, @events[change].value))
+    if not @is_stated(change, firing) { is_certain = false }
     shown.extend(@ancestry(change).filter(at => at >= firing or @causes[firing] == at))
   }
 
   if moves[..2] != moves[2..] or moves[0].0 == moves[1].0 { return none }
   rules = moves[..2].map(move => move.0).sorted()
   fight = Fight { device: @events[changes[0]].name, rules: (rules[0], rules[1]) }
-  (:fight(fight), shown.keys().sorted())
+  Seen { pattern: :fight(fight), steps: shown.keys().sorted(), is_certain }
 }
 
 fn home_of(events: [Event]) -> Home {
@@ -281,12 +307,39 @@ test "links, fights, loops and shortest examples agree with the model" (scenes: 
   findings = home.findings().filter(finding => finding.pattern is not :waiting(_))
   expect findings.sum(finding => finding.count) == sightings.size
   for finding in findings {
-    examples = sightings.filter(seen => seen.0 == finding.pattern).map(seen => seen.1)
+    examples = sightings.filter(seen => seen.pattern == finding.pattern).map(seen => seen.steps)
     shortest = examples.min_by(steps => {
       (steps.size, events[steps[steps.size - 1]].time - events[steps[0]].time)
     })
 
     expect finding.count == examples.size and shortest == home.example(finding).map(at => Int(at))
+  }
+}
+
+test "each ? of a finding and of \"Changed by\" agrees with the model" (scenes: List<Scene>) {
+  events = history(scenes)
+  home = home_of(events)
+  model = Model.new(events)
+  for at, step in home.timeline.steps {
+    if step.is_change() {
+      expect wording.author(step, home.timeline) == model.author(at)
+    }
+  }
+
+  sightings = model.sightings()
+  for pattern, seen in home.seen {
+    expected = sightings.filter(other => other.pattern == pattern).map(other => other.is_certain)
+    expect seen.all.map(sighting => sighting.is_certain) == expected
+  }
+
+  for finding in home.findings() {
+    is_certain = sightings.any(seen => seen.pattern == finding.pattern and seen.is_certain)
+    mark = if is_certain { "" } else { "?" }
+    expect wording.label(finding) == match finding.pattern {
+      :fight(_) => "Fight{mark}"
+      :self_trigger(_) => "Loop{mark}"
+      :waiting(_) => "Waiting"
+    }
   }
 }
 
@@ -337,8 +390,11 @@ test "repeated reports change no finding" (scenes: List<Scene>) {
   expect verdicts(home_of(chatty)) == verdicts(home_of(plain))
 }
 
-test "the generated histories can hold both a fight and a loop" {
-  model = Model.new(history([:duel(:second, :b, 4, :nothing, false, true)]))
-  expect model.sightings().any(seen => seen.0 is :fight(_))
-  expect model.sightings().any(seen => seen.0 is :self_trigger(_))
+test "the generated histories can hold both a fight and a loop, certain or not" {
+  is_stated = each(false, true)
+  rule_hint: Hint = if is_stated { :previous } else { :nothing }
+  model = Model.new(history([:duel(:second, :b, 4, rule_hint, is_stated, true)]))
+  expect model.sightings().any(seen => seen.pattern is :fight(_))
+  expect model.sightings().any(seen => seen.pattern is :self_trigger(_))
+  expect model.sightings().all(seen => seen.is_certain == is_stated)
 }
