@@ -31,6 +31,15 @@ table pause_time(pause: Pause) -> Duration {
   :long        => 61s
 }
 
+fn written(hint: Hint, previous_id: Str) -> event.Hint {
+  match hint {
+    :nothing => :nothing
+    :id(id) => :id(id.name)
+    :name(other) => :name(other.name)
+    :previous => :id(previous_id)
+  }
+}
+
 fn add(edit events: List<Event>, pause: Pause, kind: Kind, name: Str, value: Str, hint: Hint) {
   number = events.size
   events.push(Event {
@@ -39,12 +48,7 @@ fn add(edit events: List<Event>, pause: Pause, kind: Kind, name: Str, value: Str
     name,
     value: if kind is :rule { "" } else { value },
     id: "{number}",
-    hint: match hint {
-      :nothing => :nothing
-      :id(id) => :id(id.name)
-      :name(other) => :name(other.name)
-      :previous => :id("{number - 1}")
-    },
+    hint: written(hint, previous_id: "{number - 1}"),
     source: Source { log: 0, line: number, serial: number },
   })
 }
@@ -365,29 +369,80 @@ test "it makes no difference when each line arrives" (scenes: List<Scene>, round
 
 // What a tester is told, without the positions of steps.
 fn verdicts(home: Home) -> List<Text> {
-  home.findings().map(finding => {
+  findings = home.findings().map(finding => {
     "{finding.pattern} {finding.count} {finding.is_certain} {finding.shortest.length}"
   })
+
+  changes = home.timeline.steps.filter(step => step.is_change()).map(step => {
+    "{step.event.time} {wording.step_text(step)} by {wording.author(step, home.timeline)}"
+  })
+
+  findings + changes
 }
 
-test "repeated reports change no finding" (scenes: List<Scene>) {
-  var plain = history(scenes), chatty = List<Event>(), reported = Map<(Kind, Text), Event>()
-  for event in plain {
+// The fields of a repeated report. It may have the id of any line that no later one gives as its
+// cause, since a line that gives a repeat's id does mean the repeat.
+data Echo { id: EchoId, hint: Hint }
+type EchoId = nothing | own | original
+
+// After each event, every sensor and device says again what it last said.
+fn with_echoes(plain: [Event], echoes: [Echo]) -> List<Event> {
+  var chatty = List<Event>(), reported = Map<(Kind, Text), Event>()
+  for at, event in plain {
     if event.kind is :sensor | :state { reported[(event.kind, event.name)] = event }
     chatty.push(event)
     for _, last in reported {
+      echo = echoes[chatty.size % echoes.size]
+      is_named = plain[at + 1..].any(later => later.hint is :id(id) and last.id == id)
       chatty.push(Event {
         ..last,
         time: event.time,
-        id: none,
-        hint: :nothing,
+        id: match echo.id {
+          :nothing => none
+          :original if not is_named => last.id
+          :own | :original => "echo{chatty.size}"
+        },
+        hint: written(echo.hint, previous_id: chatty[chatty.size - 1].id else "none"),
         source: event.source,
       })
     }
   }
 
   for serial, edit event in chatty { event.source.serial = serial }
+  chatty
+}
+
+test "repeated reports change no finding" (scenes: List<Scene>) {
+  plain = history(scenes)
+  chatty = with_echoes(plain, [Echo { id: :nothing, hint: :nothing }])
   expect verdicts(home_of(chatty)) == verdicts(home_of(plain))
+}
+
+test "repeated reports with ids and causes change no finding" (
+  scenes: List<Scene>,
+  echoes: [Echo; 7],
+) {
+  plain = history(scenes)
+  expect verdicts(home_of(with_echoes(plain, echoes))) == verdicts(home_of(plain))
+}
+
+// Here later lines do give the repeat's id, so their chains go through it.
+test "a report that gives its cause's id may be delivered twice" (scenes: List<Scene>) {
+  var plain = history(scenes), doubled = List<Event>()
+  for event in plain {
+    doubled.push(event)
+    if event.kind is :sensor | :state and event.hint is :id(id) and event.id != id {
+      doubled.push(event)
+    }
+  }
+
+  for serial, edit event in doubled { event.source.serial = serial }
+  expect counts(home_of(doubled)) == counts(home_of(plain))
+}
+
+// An example may show both copies of a line, so this leaves out its length.
+fn counts(home: Home) -> List<(Pattern, Size, Bool)> {
+  home.findings().map(finding => (finding.pattern, finding.count, finding.is_certain))
 }
 
 test "the generated histories can hold both a fight and a loop, certain or not" {
