@@ -1,0 +1,205 @@
+// Acts out a busy home, and checks the panel against who really made each change. Unlike the slow
+// model, this knows nothing of how lines are linked or presses are followed.
+import ./fights { Fight }
+import ./home { Home }
+import ./samples
+import ./wording
+
+type Switch = hall | porch
+type Device = lamp | fan
+type Word = on | off | toggle
+type Report = nothing | state(Word) | sensor(Word)
+type Automation = eco | wake | night
+
+// An automation that's set off by a `change` undoes or repeats the device's latest one.
+type Trigger = timer | motion | change
+
+// A wall switch has a rule for each of its buttons, which may pass the press on to a scene's rule.
+type Deed =
+  | wall(Switch, Word, Report, has_scene: Bool, sets_both: Bool)
+  | by_hand(Word)
+  | automation(Automation, Trigger, Word)
+  | noise
+
+// How a line tells of its cause.
+type Way = by_id | by_name | by_timing
+
+// Times are in tenths of a second. Each line of an act follows the last by its lag, so acts
+// overlap, and one may overtake another.
+type Pause = Int where 0 <= it <= 30
+type Lag = Int where 0 <= it <= 100
+data Act { pause: Pause, deed: Deed, device: Device, lags: [Lag; 5], ways: [Way; 5] }
+
+// `cause` is the id and the name of the line that it really follows from.
+data Line {
+  time: Int,
+  kind: Text,
+  name: Text,
+  value: Text,
+  id: Text,
+  cause: (Text, Text)?,
+  way: Way,
+  actor: Text,
+  watches: Text? = none,  // a device whose latest change is the cause
+}
+
+const person = "a person"
+
+// The lines of one act, each of which follows from the one before.
+fn lines_of(act: Act, number: Int, start: Int) -> List<Line> {
+  device = act.device.name
+  var chain = List<(Text, Text, Text)>(), actor = Text(person)
+  match act.deed {
+    :wall(switch, word, report, has_scene, _) => {
+      chain.push(("press", switch.name, word.name))
+      if report is :state(said) { chain.push(("state", switch.name, said.name)) }
+      if report is :sensor(said) { chain.push(("sensor", switch.name, said.name)) }
+      chain.push(("rule", "{switch.name}_{word.name}", ""))
+      if has_scene { chain.push(("rule", "scene_{word.name}", "")) }
+      chain.append([("command", device, word.name), ("state", device, word.name)])
+    }
+    :by_hand(word) => chain.append([("press", device, word.name), ("state", device, word.name)])
+    :automation(rule, trigger, word) => {
+      actor = rule.name
+      if trigger is :motion { chain.push(("sensor", "motion", "{number}")) }
+      chain.push(("rule", rule.name, ""))
+      chain.append([("command", device, word.name), ("state", device, word.name)])
+    }
+    :noise => chain.push(("sensor", "power", "{number}"))
+  }
+
+  var lines = List<Line>(), time = start, cause: (Text, Text)? = none
+  for at, (kind, name, value) in chain {
+    if at > 0 { time += act.lags[at - 1] }
+    id = "{number}.{at}"
+    way = act.ways[max(at - 1, 0)]
+    lines.push(Line { time, kind, name, value, id, cause, way, actor })
+
+    // A device's report names the rule, and not the command.
+    cause = (id, if kind == "command" { chain[at - 1].1 } else { name })
+  }
+
+  if act.deed is :automation(_, :timer, _) { lines[0].cause = ("timer", "timer") }
+  if act.deed is :automation(_, :change, _) { lines[0].watches = device }
+  if act.deed is :wall(_, _, _, _, true) { lines.extend(for_other_device(lines.last_items(2))) }
+  lines
+}
+
+// A second command and report from the same rule.
+fn for_other_device(pair: [Line]) -> List<Line> {
+  name = if pair[0].name == "lamp" { "fan" } else { "lamp" }
+  command = Line { ..pair[0], name, id: "{pair[0].id}b" }
+  rule = pair[1].cause else panic("a report follows its command")
+  [command, Line { ..pair[1], name, id: "{pair[1].id}b", cause: (command.id, rule.1) }]
+}
+
+// What really happened to a device. `id` is that of its line.
+data Change { id: Text, device: Text, value: Text, actor: Text }
+
+data Day { script: Text = "", changes: List<Change> = [] }
+
+// People and rules keep to their habits, so the acts are gone through four times.
+fn Day.new(acts: [Act]) -> Day {
+  var lines = List<Line>(), start = 0
+  for round in 0..4 {
+    for at, act in acts {
+      start += act.pause
+      lines.append(lines_of(act, round * acts.size + at, start))
+    }
+  }
+
+  var day = Day {}
+  for line in lines.sorted_by(line => line.time) { day.log(line) }
+  day
+}
+
+fn Day.latest(self, device: Str) -> Change? {
+  @changes.last_where(change => change.device == device)
+}
+
+fn Day.log(edit self, take line: Line) {
+  if line.watches is some(device) { line.cause = (@latest(device)?.id else "timer", device) }
+  if line.kind == "state" and Device.from_name(line.name) is not none {
+    was = @latest(line.name)?.value
+    if line.value == "toggle" {
+      line.value = if was == "on" { "off" } else { "on" }
+    }
+
+    if was != line.value {
+      @changes.push(Change { id: line.id, device: line.name, value: line.value, actor: line.actor })
+    }
+  }
+
+  field = match (line.way, line.cause) {
+    (:by_id, some((id, _))) => "cause={id}"
+    (:by_name, some((_, name))) => "by={name}"
+    else => ""
+  }
+
+  seconds = "{line.time / 10}.{line.time % 10}"
+  @script.add("{seconds} {line.kind} {line.name} {line.value} id={line.id} {field}\n")
+}
+
+// How often each pair of automations really undid each other twice running.
+fn Day.fights(self) -> Map<Fight, Int> {
+  var counts = Map<Fight, Int>()
+  for device in Device.all {
+    moves =
+      @changes.filter(each => each.device == device.name).map(each => (each.actor, each.value))
+    for at in 3..moves.size {
+      rules = [moves[at].0, moves[at - 1].0].sorted()
+      if moves[at - 3..at - 1] != moves[at - 1..at + 1] or rules[0] == rules[1] { continue }
+      if rules[0] == person or rules[1] == person { continue }
+      counts.increment(Fight { device: device.name, rules: (rules[0], rules[1]) })
+    }
+  }
+
+  counts
+}
+
+fn Day.home(self) -> Home {
+  var home = Home.new(longest_gap: 1h)
+  home.add(samples.events(@script))
+  home
+}
+
+fn fights_shown(home: Home) -> Map<Fight, Int> {
+  var counts = Map<Fight, Int>()
+  for finding in home.findings() {
+    if finding.pattern is :fight(fight) { counts[fight] = finding.count }
+  }
+
+  counts
+}
+
+// What "Changed by" says of this change.
+fn author_shown(home: Home, change: Change) -> Text {
+  step = home.timeline.steps.first_where(step => step.event.id == change.id)
+  wording.author(step else panic("it was logged"), home.timeline)
+}
+
+fn stated(act: Act) -> Act { Act { ..act, ways: [Way.by_id; 5] } }
+
+test "if every line gives its cause's id, the panel knows just who did what" (acts: List<Act>) {
+  day = Day.new(acts.first_items(6).map(act => stated(act)))
+  home = day.home()
+  for change in day.changes { expect author_shown(home, change) == change.actor }
+  expect fights_shown(home) == day.fights()
+  expect home.findings().all(finding => finding.is_certain)
+}
+
+fn act(pause: Pause, deed: Deed, device: Device = :lamp) -> Act {
+  Act { pause, deed, device, lags: [1; 5], ways: [Way.by_id; 5] }
+}
+
+test "a day can hold a fight over one device while people use the other" {
+  day = Day.new([
+    act(1, :automation(:wake, :motion, :on)),
+    act(1, :wall(:hall, :toggle, :state(:on), true, false), :fan),
+    act(9, :automation(:eco, :change, :off)),
+    act(9, :noise),
+  ])
+
+  expect day.changes.count(change => change.actor == person) == 4
+  expect day.fights() == Map.of_pairs([(Fight { device: "lamp", rules: ("eco", "wake") }, 5)])
+}
