@@ -23,6 +23,9 @@
   puts back its own state. Each has to follow the last within five minutes, or the tester's own time.
 - The first change that a press leads to on each device is the person's, however many rules passed it
   on. Later ones are the rules' own, so a press can start a fight without being a side of it.
+- Guesses can't tell apart a rush of presses, each within 2 s of the last. So if a press of a rush
+  leads to a rule that fires within 2 s of the latest, that rule's later changes are the person's too,
+  unless ids link both such a change and the person's last one to the press.
 - A rule that triggers itself with no other rule between is shown as a loop.
 - Events with the same time go in the order of the logs on the command line, and then of their lines.
 - A cause that's named but comes later, as when clocks disagree, isn't linked, and nothing is guessed

@@ -162,6 +162,59 @@ test "a press is the person's even if the switch's report matches an earlier pre
   expect fights_in(visits_script(visits)) == []
 }
 
+// Someone presses up and down in turn, `gap` seconds apart, and the hub is 1.5 s behind.
+fn drumming(gap: F64, field: Str) -> Text {
+  var script = ""
+  for turn in 0..5 {
+    (button, value) = if turn % 2 == 0 { ("up", "on") } else { ("down", "off") }
+    at = F64(turn) * gap
+    script.add("{at} press wall {button}\n{at + 1.5} rule {button} id=r{turn} {field}\n")
+    script.add("{at + 1.5} state lamp {value} cause=r{turn}\n")
+  }
+
+  script
+}
+
+test "a person who presses faster than the hub answers isn't fighting" {
+  script = drumming(each(0.0, 0.1, 0.3, 1.0, 3.0), each("", "by=wall"))
+  expect fights_in(script) == []
+  unmanned = fights_in(script.replace("press wall", "sensor wall"))
+  expect unmanned.size == 1 and unmanned[0].starts_with("lamp down/up x2 ")
+}
+
+test "a rule that one person's quick presses set off isn't fighting a timer" {
+  var script = "0 press wall on\n".repeat(3)
+  for turn in 1..=3 {
+    script.add("0.{turn} rule follow\n0.{turn} command lamp on\n0.{turn} state lamp on\n")
+    script.add("0.{turn} rule eco by=timer id=e\n0.{turn} state lamp off cause=e\n")
+  }
+
+  expect fights_in(script) == []
+}
+
+// After these presses, the lamp comes on at 5 s, and two rules take turns from `start`.
+fn duel_after(presses: Str, start: F64, field: Str) -> Text {
+  var script = "{presses} id=s\n5 state lamp on id=s cause=s\n"
+  for (rule, value) in [("eco", "off"), ("wake", "on"), ("eco", "off"), ("wake", "on")] {
+    script.add("{start} rule {rule} id=r {field}\n{start} state lamp {value} id=s cause=r\n")
+  }
+
+  script
+}
+
+test "a rush of presses only excuses uncertain chains, and only for 2 s" {
+  rush = "3 press door up\n5 press lamp on"
+  expect fights_in(duel_after(rush, 7.0, "by=lamp")) == []
+  expect fights_in(duel_after(rush, 7.001, "by=lamp")).size == 1
+  expect fights_in(duel_after(rush, 7.0, "cause=s")).size == 1
+  expect fights_in(duel_after("2.999 press door up\n5 press lamp on", 7.0, "by=lamp")).size == 1
+}
+
+test "a rush of presses doesn't excuse a fight that an earlier press started" {
+  script = duel_after("5 press lamp on", 11.0, "by=lamp") + "10 press door up\n10 press door up"
+  expect fights_in(script).size == 1
+}
+
 test "a busy sensor doesn't hide the person behind a rule" {
   var script = ""
   for round in 0..4 {

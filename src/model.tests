@@ -82,11 +82,15 @@ fn history(scenes: [Scene]) -> List<Event> {
   events.sorted_by(event => (event.time, event.source.log))
 }
 
-type Model { events: List<Event>, causes: List<Int?> = [] }
+type Model { events: List<Event>, causes: List<Int?> = [], blamed: List<Int?> = [] }
 
 fn Model.new(events: [Event]) -> Model {
   var model = Model { events }
-  for at in 0..events.size { model.causes.push(model.find_cause(at)) }
+  for at in 0..events.size {
+    model.causes.push(model.find_cause(at))
+    model.blamed.push(model.rule_to_blame(at))
+  }
+
   model
 }
 
@@ -200,16 +204,27 @@ fn Model.unobeyed(self, device: Str) -> Int? {
 
 fn Model.rule_to_blame(self, change: Int) -> Int? {
   root = @ancestry(change).last() else panic("it has the change itself")
-  if @events[root].kind is :press {
-    since = @press_reported(change) else root
-    is_spent = @changes(@events[change].name).any(other => {
-      since < other < change and @ancestry(other).has(root) and @rule_to_blame(other) is none
-    })
+  firing = try @ancestry(change).first_where(at => @events[at].kind is :rule)
+  if @events[root].kind is not :press { return firing }
 
-    if not is_spent { return none }
+  press = @press_reported(change) else root
+  spent_on = try @changes(@events[change].name).last_where(other => {
+    press < other < change and @ancestry(other).has(root) and @blamed[other] is none
+  })
+
+  is_sure = @is_stated(change, root) and @is_stated(spent_on, root)
+  rush = @rush_before(firing)
+  if rush.size > 1 and rush.has(press) and not is_sure { none } else { firing }
+}
+
+// The presses that lead up to this event with no gap of more than 2 s.
+fn Model.rush_before(self, event: Int) -> List<Int> {
+  var rush = List<Int>()
+  while @search(rush.last() else event, 2s, other => other.kind is :press) is some(press) {
+    rush.push(press)
   }
 
-  @ancestry(change).first_where(at => @events[at].kind is :rule)
+  rush
 }
 
 // The last press before the switch's own report, if that's the second event of this one's chain.
@@ -227,7 +242,7 @@ fn Model.is_stated(self, effect: Int, cause: Int) -> Bool {
 // What "Changed by" says of a change.
 fn Model.author(self, change: Int) -> Text {
   root = @ancestry(change).last() else panic("it has the change itself")
-  (source, who) = match @rule_to_blame(change) {
+  (source, who) = match @blamed[change] {
     some(firing) => (firing, @events[firing].name)
     none if @events[root].kind is :press => (root, "a person")
     none => return ""
@@ -279,7 +294,7 @@ fn Model.fight_in(self, changes: [Int]) -> Seen? {
       return none
     }
 
-    firing = try @rule_to_blame(change)
+    firing = try @blamed[change]
     moves.push((@events[firing].name, @events[change].value))
     if not @is_stated(change, firing) { is_certain = false }
     shown.extend(@ancestry(change).filter(at => at >= firing or @causes[firing] == at))

@@ -24,6 +24,10 @@ pub data Step {
   firing: Size? = none,        // the nearest rule in its chain, which may be itself
   is_by_person: Bool = false,  // a change that a person made, directly or through rules
 
+  // A rush is a run of presses, each within 2 s of the last. This is true of all but its first, and
+  // of a rule that one of them led to within 2 s of the latest.
+  is_in_rush: Bool = false,
+
   // If its chain begins with a press and the switch's report, the last press just before that
   // report. This may be later than the root, which is the press that the report's value matched.
   last_press: Size? = none,
@@ -44,8 +48,9 @@ type Latest =
   | with_value(Kind, Text, Text)  // by kind, name and value
   | by_person(Size, Text)         // by the press, and the device that it changed
   | any_press
-  | trigger  // what may fire a rule
-  | sender   // what may send a command
+  | calm_press  // one that begins a rush, or is by itself
+  | trigger     // what may fire a rule
+  | sender      // what may send a command
 
 pub type Timeline {
   pub readonly steps: List<Step> = [],
@@ -119,9 +124,19 @@ pub fn Timeline.push(edit self, take event: Event) {
     step.rules.push(at)
   }
 
+  step.is_in_rush = @is_in_rush(step)
   step.is_by_person = @is_by_person(step)
   for key in keys_for(step) { @latest.mark(key, at) }
   @steps.push(step)
+}
+
+fn Timeline.is_in_rush(self, step: Step) -> Bool {
+  if step.event.kind is not :press | :rule { return false }
+  press = @recent(:any_press, step.event.time, reaction_time) else return false
+  if step.event.kind is :press { return true }
+  @steps[press].is_in_rush
+    and @latest.get(:calm_press) is some(first)
+    and (step.last_press else step.root) >= first
 }
 
 // A press accounts for the first change that it leads to on each device, whatever rules pass it on.
@@ -129,9 +144,12 @@ pub fn Timeline.push(edit self, take event: Event) {
 fn Timeline.is_by_person(self, step: Step) -> Bool {
   if not step.is_change() or step.link is none { return false }
   if @steps[step.root].event.kind is not :press { return false }
-  if step.firing is none { return true }
+  firing = step.firing else return true
   credited = @latest.get(:by_person(step.root, step.event.name)) else return true
-  step.last_press is some(press) and press > credited
+  if step.last_press is some(press) and press > credited { return true }
+
+  // Guesses put all that a rush leads to down to its latest press, so this may be another's change.
+  @steps[firing].is_in_rush and (step.guesses > 0 or @steps[credited].guesses > 0)
 }
 
 // The nearest firing of each rule among this step's causes, in order, unless it takes too many
@@ -168,6 +186,7 @@ fn keys_for(step: Step) -> List<Latest> {
   if step.is_by_person { keys.push(:by_person(step.root, event.name)) }
   if event.kind is :sensor | :state | :press { keys.push(:trigger) }
   if event.kind is :press { keys.push(:any_press) }
+  if event.kind is :press and not step.is_in_rush { keys.push(:calm_press) }
   if event.kind is :rule | :press { keys.push(:sender) }
   keys
 }
