@@ -26,6 +26,8 @@
 - Guesses can't tell apart a rush of presses, each within 2 s of the last. So if a press of a rush
   leads to a rule that fires within 2 s of the latest, that rule's later changes are the person's too,
   unless ids link both such a change and the person's last one to the press.
+- If one firing that a press led to seems to set a device to the same state twice, and either link to
+  it is uncertain, the second change is the person's.
 - A rule that triggers itself with no other rule between is shown as a loop.
 - Events with the same time go in the order of the logs on the command line, and then of their lines.
 - A cause that's named but comes later, as when clocks disagree, isn't linked, and nothing is guessed

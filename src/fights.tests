@@ -215,6 +215,40 @@ test "a rush of presses doesn't excuse a fight that an earlier press started" {
   expect fights_in(script).size == 1
 }
 
+test "a person isn't fighting when a slow lamp names the rules that their presses set off" {
+  var script = ""
+  for turn in 0..6 {
+    (button, value) = if turn % 2 == 0 { ("up", "on") } else { ("down", "off") }
+    script.add("{turn * 3} press wall {button}\n{turn * 3} rule {button}\n")
+    script.add("{turn * 3 + 20} state lamp {value} by={button}\n")
+  }
+
+  expect fights_in(script) == []
+  expect fights_in(script.replace("press wall", "sensor wall")).size == 1
+}
+
+// Here `night` makes the first two changes, but the guesses give them to the press and its scene.
+test "other rules' changes that are guessed to be a press's don't make its rule a side" {
+  script = """
+    0 press wall on id=p
+    0 rule night
+    0 state lamp off by=night
+    0 rule night
+    0.1 rule scene id=s cause=p
+    0.2 command lamp on
+    0.2 state lamp on
+    0.3 rule eco id=e by=timer
+    0.3 state lamp off cause=e
+    0.4 state lamp on cause=s
+    0.5 state lamp off cause=e
+    """
+  expect fights_in(script) == []
+
+  // If ids show that the scene really did it twice, that's its own doing.
+  stated = script.replace("0.2 command lamp on\n0.2 state lamp on", "0.2 state lamp on cause=s")
+  expect fights_in(stated) == ["lamp eco/scene x1 7 steps"]
+}
+
 test "a busy sensor doesn't hide the person behind a rule" {
   var script = ""
   for round in 0..4 {

@@ -1,5 +1,6 @@
 // Acts out a busy home, and checks the panel against who really made each change. Unlike the slow
 // model, this knows nothing of how lines are linked or presses are followed.
+import arrays
 import ./fights { Fight }
 import ./home { Home }
 import ./samples
@@ -26,7 +27,14 @@ type Way = by_id | by_name | by_timing
 
 // Times are in tenths of a second. Each line of an act follows the last by its lag, so acts
 // overlap, and one may overtake another.
-type Pause = Int where 0 <= it <= 30
+table Pause | tenths: Int {
+  no_time   | 0
+  instant   | 1
+  moment    | 3
+  second    | 10
+  long      | 25
+}
+
 type Lag = Int where 0 <= it <= 100
 data Act { pause: Pause, deed: Deed, device: Device, lags: [Lag; 5], ways: [Way; 5] }
 
@@ -103,7 +111,7 @@ fn Day.new(acts: [Act]) -> Day {
   var lines = List<Line>(), start = 0
   for round in 0..4 {
     for at, act in acts {
-      start += act.pause
+      start += act.pause.tenths
       lines.append(lines_of(act, round * acts.size + at, start))
     }
   }
@@ -194,12 +202,45 @@ fn act(pause: Pause, deed: Deed, device: Device = :lamp) -> Act {
 
 test "a day can hold a fight over one device while people use the other" {
   day = Day.new([
-    act(1, :automation(:wake, :motion, :on)),
-    act(1, :wall(:hall, :toggle, :state(:on), true, false), :fan),
-    act(9, :automation(:eco, :change, :off)),
-    act(9, :noise),
+    act(:instant, :automation(:wake, :motion, :on)),
+    act(:instant, :wall(:hall, :toggle, :state(:on), true, false), :fan),
+    act(:second, :automation(:eco, :change, :off)),
+    act(:second, :noise),
   ])
 
   expect day.changes.count(change => change.actor == person) == 4
   expect day.fights() == Map.of_pairs([(Fight { device: "lamp", rules: ("eco", "wake") }, 5)])
+}
+
+// README.md only promises to follow a press without ids if it reaches the device within 2 s.
+fn prompt(act: Act) -> Act {
+  Act { ..act, lags: arrays.map(act.lags, lag => Lag(lag % 5)) }
+}
+
+test "a rule that only acts for people is never a side, however the lines are logged" (
+  acts: List<Act>,
+) {
+  home = Day.new(acts.first_items(6).map(act => prompt(act))).home()
+  for fight, _ in fights_shown(home) {
+    for rule in [fight.rules.0, fight.rules.1] { expect Automation.from_name(rule) is not none }
+  }
+}
+
+test "people's lines, however they're logged, don't hide a fight that the log states" (
+  acts: List<Act>,
+) {
+  // Each automation gets a trigger of its own, or it would share a chain with a person's change.
+  day = Day.new(acts.first_items(6).map(act => match act.deed {
+    :automation(rule, :change, word) => stated(Act { ..act, deed: :automation(rule, :timer, word) })
+    :automation(_, _, _) => stated(act)
+    else => act
+  }))
+
+  home = day.home()
+  for change in day.changes {
+    if change.actor != person { expect author_shown(home, change) == change.actor }
+  }
+
+  shown = fights_shown(home)
+  for fight, count in day.fights() { expect (shown.get(fight) else 0) >= count }
 }

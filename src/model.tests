@@ -214,7 +214,15 @@ fn Model.rule_to_blame(self, change: Int) -> Int? {
 
   is_sure = @is_stated(change, root) and @is_stated(spent_on, root)
   rush = @rush_before(firing)
-  if rush.size > 1 and rush.has(press) and not is_sure { none } else { firing }
+  if rush.size > 1 and rush.has(press) and not is_sure { return none }
+
+  same = @changes(@events[change].name).last_where(other => {
+    other < change and @events[other].value == @events[change].value
+  }) else return firing
+
+  is_twice = @ancestry(same).first_where(at => @events[at].kind is :rule) == firing
+  is_guessed = not @is_stated(same, firing) or not @is_stated(change, firing)
+  if is_twice and is_guessed { none } else { firing }
 }
 
 // The presses that lead up to this event with no gap of more than 2 s.

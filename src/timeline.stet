@@ -149,7 +149,13 @@ fn Timeline.is_by_person(self, step: Step) -> Bool {
   if step.last_press is some(press) and press > credited { return true }
 
   // Guesses put all that a rush leads to down to its latest press, so this may be another's change.
-  @steps[firing].is_in_rush and (step.guesses > 0 or @steps[credited].guesses > 0)
+  if @steps[firing].is_in_rush and (step.guesses > 0 or @steps[credited].guesses > 0) {
+    return true
+  }
+
+  // If one firing seems to set the same state twice, a guess has probably gone astray.
+  same = @steps[@latest_change_to(step.event.name, step.event.value) else return false]
+  same.firing == firing and max(step.guesses, same.guesses) > @steps[firing].guesses
 }
 
 // The nearest firing of each rule among this step's causes, in order, unless it takes too many
