@@ -90,6 +90,49 @@ pub type Timeline {
     }
   }
 
+  // A reading or a report is a repeat just if the last one of that name had the same value.
+  claim every at, step in @steps {
+    step.is_repeat
+      == (step.event.kind is :sensor | :state
+        and last_value(@steps[..at], step.event.kind, step.event.name) == step.event.value)
+  }
+
+  // `previous_change` passes over repeats and other devices, and over nothing else.
+  claim every at, step in @steps {
+    is_last_change(@steps, step.event.name, step.previous_change, at)
+  }
+
+  // The bookmarks agree with the steps.
+  claim every key: Latest, at: Size {
+    if @latest.has(key, at) { at < @steps.size }
+  }
+  claim every at, step in @steps {
+    every kind: Kind, name: Text {
+      @latest.has(:of(kind, name), at)
+        == (not step.is_repeat and step.event.kind == kind and step.event.name == name)
+    }
+  }
+
+// The value in the last line of this kind and name, whether or not that was a repeat.
+pub spec fn last_value(steps: [Step], kind: Kind, name: Str) -> Text? {
+  last = steps.last() else return none
+  if last.event.kind == kind and last.event.name == name { return last.event.value }
+  last_value(steps[..steps.size - 1], kind, name)
+}
+
+pub spec fn Step.changes(self, device: Str) -> Bool {
+  @event.kind is :state and not @is_repeat and @event.name == device
+}
+
+// Whether `found` is the device's last change before `end`, or is none if it has had none.
+pub spec fn is_last_change(steps: [Step], device: Str, found: Size?, end: Int) -> Bool {
+  0 <= end <= steps.size
+    and (if found is some(at) { at < end and steps[at].changes(device) })
+    and every other in 0..end {
+      if steps[other].changes(device) { found is some(at) and other <= at }
+    }
+}
+
 pub fn Timeline.new() -> Timeline { Timeline {} }
 
 // Whether an event at this time can be the next step.
@@ -126,7 +169,7 @@ pub fn Timeline.push(edit self, take event: Event) {
 
   step.is_in_rush = @is_in_rush(step)
   step.is_by_person = @is_by_person(step)
-  for key in keys_for(step) { @latest.mark(key, at) }
+  @latest.mark_all(keys_for(step), at)
   @steps.push(step)
 }
 
@@ -178,6 +221,11 @@ pub fn Timeline.rewind(edit self, size: Size) -> List<Event> {
 }
 
 fn keys_for(step: Step) -> List<Latest> {
+  claim every kind: Kind, name: Text {
+    result.has(:of(kind, name))
+      == (not step.is_repeat and step.event.kind == kind and step.event.name == name)
+  }
+
   event = step.event
   var keys = List<Latest>()
   if event.id is some(id) { keys.push(:with_id(id)) }
@@ -206,6 +254,8 @@ pub fn Timeline.latest_change_to(self, device: Str, value: Str) -> Size? {
 
 // The value that a sensor or a device last reported.
 fn Timeline.value_of(self, kind: Kind, name: Str) -> Str? {
+  claim result == last_value(@steps, kind, name)
+
   @steps[try @latest_of(kind, name)].event.value
 }
 
