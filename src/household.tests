@@ -182,8 +182,8 @@ fn fights_shown(home: Home) -> Map<Fight, Int> {
 
 // What "Changed by" says of this change.
 fn author_shown(home: Home, change: Change) -> Text {
-  step = home.timeline.steps.first_where(step => step.event.id == change.id)
-  wording.author(step else panic("it was logged"), home.timeline)
+  at = home.timeline.steps.find_where(step => step.event.id == change.id)
+  wording.author(at else panic("it was logged"), home.timeline)
 }
 
 fn stated(act: Act) -> Act { Act { ..act, ways: [Way.by_id; 5] } }

@@ -348,9 +348,7 @@ test "each ? of a finding and of \"Changed by\" agrees with the model" (scenes: 
   home = home_of(events)
   model = Model.new(events)
   for at, step in home.timeline.steps {
-    if step.is_change() {
-      expect wording.author(step, home.timeline) == model.author(at)
-    }
+    if step.is_change() { expect wording.author(at, home.timeline) == model.author(at) }
   }
 
   sightings = model.sightings()
@@ -392,15 +390,16 @@ test "it makes no difference when each line arrives" (scenes: List<Scene>, round
 
 // What a tester is told, without the positions of steps.
 fn verdicts(home: Home) -> List<Text> {
-  findings = home.findings().map(finding => {
+  var told = home.findings().map(finding => {
     "{finding.pattern} {finding.count} {finding.is_certain} {finding.shortest.length}"
   })
 
-  changes = home.timeline.steps.filter(step => step.is_change()).map(step => {
-    "{step.event.time} {wording.step_text(step)} by {wording.author(step, home.timeline)}"
-  })
+  for at, step in home.timeline.steps {
+    if not step.is_change() { continue }
+    told.push("{step.event.time} {wording.step_text(step)} by {wording.author(at, home.timeline)}")
+  }
 
-  findings + changes
+  told
 }
 
 // The fields of a repeated report. It may have the id of any line that no later one gives as its

@@ -1,6 +1,7 @@
 // The events in the order that they happened, each linked to its cause. A step is worked out from
 // the steps before it alone, and other modules refer to it by its position.
 import ./bookmarks { Bookmarks }
+import ./chains
 import ./event { Event, Kind, Place, toggle }
 
 // How far back a guess looks. A hub or a switch reacts at once, but a device may be asleep.
@@ -89,6 +90,9 @@ pub type Timeline {
       step.is_by_person
     }
   }
+
+  // Each step's root, firing and count of guesses are those of its chain.
+  claim chains.are_linked(@steps)
 
   // A reading or a report is a repeat just if the last one of that name had the same value.
   claim every at, step in @steps {

@@ -153,7 +153,7 @@ fn device_cell(device: Device, column: Size, timeline: Timeline) {
     (1, some(change), _) => ui.label(steps[change].event.value, style: Style { bold: true })
     (1, none, _) => ui.label("unknown", style: quiet)
     (2, some(change), _) => ui.label(wording.clock(steps[change].event.time), style: quiet)
-    (3, some(change), _) => ui.label(wording.author(steps[change], timeline))
+    (3, some(change), _) => ui.label(wording.author(change, timeline))
     (4, _, some(command)) => ui.label(steps[command].event.value, style: doubtful)
     else => ui.label("")
   }

@@ -1,5 +1,6 @@
 // How events, links and findings are put into words.
 import time
+import ./chains { certainly_leads_to, first_trigger, nearest_rule }
 import ./event { Event, Source }
 import ./excerpt { Row }
 import ./home { Finding, Pattern }
@@ -50,14 +51,33 @@ pub fn cause_in_excerpt(row: Row) -> Text {
 }
 
 // Who changed a device, with a mark if that rests on an uncertain link.
-pub fn author(change: Step, timeline: Timeline) -> Text {
-  source =
-    timeline.steps[if change.is_by_person { change.root } else { change.firing else return "" }]
+pub fn author(at: Size, timeline: Timeline) -> Text {
+  spec steps = timeline.steps
+  claim if steps[at].is_by_person {
+    result
+      == if certainly_leads_to(steps, first_trigger(steps, at), at) {
+        "a person"
+      } else {
+        "? a person"
+      }
+  } else if nearest_rule(steps, at) is some(rule) {
+    result == (if certainly_leads_to(steps, rule, at) { "" } else { "? " }) + steps[rule].event.name
+  } else {
+    result == ""
+  }
+
+  change = timeline.steps[at]
+  proof chains.notes_are_right(steps, at)
+  origin = if change.is_by_person { change.root } else { change.firing else return "" }
+  source = timeline.steps[origin]
   who = if change.is_by_person { "a person" } else { source.event.name }
+  proof chains.guesses_tell(steps, origin, at)
   if change.guesses == source.guesses { who } else { "? {who}" }
 }
 
 pub fn label(finding: Finding) -> Text {
+  claim result.ends_with("?") == not finding.is_certain
+
   word = match finding.pattern {
     :fight(_) => "Fight"
     :self_trigger(_) => "Loop"
