@@ -93,6 +93,13 @@ pub type Timeline {
 
   // Each step's root, firing and count of guesses are those of its chain.
   claim chains.are_linked(@steps)
+  claim every at, step in @steps {
+    if step.firing is some(rule) { rule <= at and @steps[rule].root == step.root }
+  }
+
+  // Each change is fairly put down to a person, or not.
+  claim every at, step in @steps { is_fair(@steps[..at], step, step.is_by_person) }
+  claim every step in @steps { step.last_press is none or step.guesses > 0 }
 
   // A reading or a report is a repeat just if the last one of that name had the same value.
   claim every at, step in @steps {
@@ -116,6 +123,39 @@ pub type Timeline {
         == (not step.is_repeat and step.event.kind == kind and step.event.name == name)
     }
   }
+  claim every at, step in @steps {
+    every press: Size, device: Text {
+      @latest.has(:by_person(press, device), at)
+        == (step.is_by_person and step.root == press and step.event.name == device)
+    }
+  }
+  claim every at, step in @steps {
+    every device: Text, value: Text {
+      if @latest.has(:with_value(:state, device, value), at) { step.changes(device) }
+    }
+  }
+
+// Whether this is a change of the same device as `step`, with the same first trigger.
+pub spec fn Step.is_like(self, step: Step) -> Bool {
+  @changes(step.event.name) and @root == step.root
+}
+
+// Whether `is_by_person` is a fair verdict on a step that follows `before`.
+pub spec fn is_fair(before: [Step], step: Step, is_by_person: Bool) -> Bool {
+  // Only a change that a press led to is a person's.
+  if not step.changes(step.event.name) or before.get(step.root)?.event.kind != :press {
+    return not is_by_person
+  }
+
+  // It is if no rule passed it on, or if the press hasn't yet had a change of that device.
+  is_spent = any earlier in before { earlier.is_like(step) and earlier.is_by_person }
+  if step.firing is none or not is_spent { return is_by_person }
+
+  // After that, only a guess in one of their chains can excuse the rule.
+  not is_by_person
+    or step.guesses > 0
+    or any earlier in before { earlier.is_like(step) and earlier.guesses > 0 }
+}
 
 // The value in the last line of this kind and name, whether or not that was a repeat.
 pub spec fn last_value(steps: [Step], kind: Kind, name: Str) -> Text? {
@@ -189,6 +229,14 @@ fn Timeline.is_in_rush(self, step: Step) -> Bool {
 // A press accounts for the first change that it leads to on each device, whatever rules pass it on.
 // If rules go on changing that device, it's their own doing, until the person presses again.
 fn Timeline.is_by_person(self, step: Step) -> Bool {
+  proved require step.link is not none or step.root == @steps.size
+  proved require if step.is_change() and step.firing is some(rule) {
+    @steps.get(rule)?.root == step.root
+  }
+
+  proved require step.last_press is none or step.guesses > 0
+  claim is_fair(@steps, step, result)
+
   if not step.is_change() or step.link is none { return false }
   if @steps[step.root].event.kind is not :press { return false }
   firing = step.firing else return true
@@ -228,6 +276,18 @@ fn keys_for(step: Step) -> List<Latest> {
   claim every kind: Kind, name: Text {
     result.has(:of(kind, name))
       == (not step.is_repeat and step.event.kind == kind and step.event.name == name)
+  }
+
+  claim every press: Size, device: Text {
+    result.has(:by_person(press, device))
+      == (step.is_by_person
+        and not step.is_repeat
+        and step.root == press
+        and step.event.name == device)
+  }
+
+  claim every device: Text, value: Text {
+    if result.has(:with_value(:state, device, value)) { step.changes(device) }
   }
 
   event = step.event
