@@ -1,12 +1,96 @@
 // Finds pairs of rules that keep undoing each other.
+import ./chains { certainly_leads_to, first_trigger, nearest_rule }
 import ./sightings { Length, Sighting }
-import ./timeline { Step, Timeline }
+import ./timeline { Step, Timeline, is_last_change, last_value }
 
 // The two rules are in alphabetical order.
 pub data Fight { device: Text, rules: (Text, Text) }
 
 // Four changes of one device in a row, as positions in the timeline.
-type Exchange = [Size; 4]
+pub type Exchange = [Size; 4]
+
+// Whether these are all changes of the device, with no other change of it between them.
+pub spec fn are_in_a_row(steps: [Step], changes: Exchange, device: Str) -> Bool {
+  steps.get(changes[3]) is some(last)
+    and last.changes(device)
+    and is_last_change(steps, device, changes[2], changes[3])
+    and is_last_change(steps, device, changes[1], changes[2])
+    and is_last_change(steps, device, changes[0], changes[1])
+}
+
+// Whether this rule made the change, and not for a person.
+pub spec fn is_made_by(steps: [Step], change: Size, rule: Str) -> Bool {
+  steps.get(change)?.is_by_person == false
+    and nearest_rule(steps, change) is some(firing)
+    and steps[firing].event.name == rule
+}
+
+// Whether one rule made both changes, and the second put back the state of the first.
+pub spec fn insists(steps: [Step], first: Size, second: Size, rule: Str) -> Bool {
+  is_made_by(steps, first, rule)
+    and is_made_by(steps, second, rule)
+    and steps[first].event.value == steps[second].event.value
+}
+
+// A fight, as README.md defines it.
+pub spec fn is_fight(
+  steps: [Step],
+  changes: Exchange,
+  fight: Fight,
+  longest_gap: Duration,
+) -> Bool {
+  (a, b) = fight.rules
+  are_in_a_row(steps, changes, fight.device)
+    and a < b
+    and ((insists(steps, changes[0], changes[2], a) and insists(steps, changes[1], changes[3], b))
+      or (insists(steps, changes[0], changes[2], b) and insists(steps, changes[1], changes[3], a)))
+    and every turn in 1..4 {
+      steps[changes[turn]].event.time - steps[changes[turn - 1]].event.time <= longest_gap
+    }
+}
+
+pub spec fn is_certainly_its_rules(steps: [Step], change: Size) -> Bool {
+  nearest_rule(steps, change) is some(firing) and certainly_leads_to(steps, firing, change)
+}
+
+// Whether there was such a fight, and it's called certain just if each change is certainly its
+// rule's.
+pub spec fn is_seen(steps: [Step], fight: Fight, seen: Sighting, longest_gap: Duration) -> Bool {
+  any changes: Exchange {
+    changes[3] == seen.last
+      and is_fight(steps, changes, fight, longest_gap)
+      and seen.is_certain == every change in changes { is_certainly_its_rules(steps, change) }
+  }
+}
+
+// The harm that mustn't happen, in terms of the lines and their links alone.
+pub proof fn nobody_is_wrongly_blamed(
+  timeline: Timeline,
+  changes: Exchange,
+  fight: Fight,
+  longest_gap: Duration,
+  turn: Size,
+) {
+  require is_fight(timeline.steps, changes, fight, longest_gap), turn < 4
+
+  spec steps = timeline.steps
+  spec change = changes[turn]
+
+  // The first change that a press leads to on a device is never part of a fight.
+  claim if steps[first_trigger(steps, change)].event.kind is :press {
+    any earlier in 0..change {
+      steps[earlier].changes(fight.device)
+        and first_trigger(steps, earlier) == first_trigger(steps, change)
+    }
+  }
+
+  // Nor is a report that says what the device's last report did.
+  claim last_value(steps[..change], :state, fight.device) != steps[change].event.value
+
+  prove every at in 0..steps.size { steps[at].root == first_trigger(steps, at) } by {
+    chains.notes_are_right(steps, at)
+  }
+}
 
 fn exchange_ending_at(steps: [Step], last: Size) -> Exchange? {
   if not steps[last].is_change() { return none }
@@ -53,9 +137,36 @@ fn judge(steps: [Step], changes: Exchange, longest_gap: Duration) -> Fight? {
 }
 
 pub fn fight_at(timeline: Timeline, last: Size, longest_gap: Duration) -> (Fight, Sighting)? {
+  // No fight is made up, and none is missed.
+  claim if result is some((fight, seen)) {
+    seen.last == last and is_seen(timeline.steps, fight, seen, longest_gap)
+  }
+
+  claim every changes: Exchange, fight: Fight {
+    if changes[3] == last and is_fight(timeline.steps, changes, fight, longest_gap) {
+      result?.0 == fight
+    }
+  }
+
   steps = timeline.steps
   changes = try exchange_ending_at(steps, last)
+  prove every change in changes { steps[change].firing == nearest_rule(steps, change) } by {
+    chains.notes_are_right(steps, change)
+  }
+
   fight = try judge(steps, changes, longest_gap)
+  prove are_in_a_row(steps, changes, fight.device)
+  prove fight.rules.0 < fight.rules.1
+  prove every turn in 0..2 {
+    insists(
+      steps,
+      changes[turn],
+      changes[turn + 2],
+      steps[firing_of(steps[changes[turn]])].event.name,
+    )
+  }
+
+  prove is_fight(steps, changes, fight, longest_gap)
   shown = example(timeline, last)
   length = Length { events: shown.size, span: steps[last].event.time - steps[shown[0]].event.time }
 
@@ -63,6 +174,13 @@ pub fn fight_at(timeline: Timeline, last: Size, longest_gap: Duration) -> (Fight
   is_certain = changes.all(change => {
     steps[change].guesses == steps[firing_of(steps[change])].guesses
   })
+
+  prove every change in changes {
+    is_certainly_its_rules(steps, change)
+      == (steps[change].guesses == steps[firing_of(steps[change])].guesses)
+  } by {
+    chains.guesses_tell(steps, firing_of(steps[change]), change)
+  }
 
   (fight, Sighting { last, length, is_certain })
 }
