@@ -1,20 +1,50 @@
 // Finds rules that trigger themselves.
+import ./chains { cause_of, certainly_leads_to, nearest_firing }
 import ./sightings { Length, Sighting }
-import ./timeline { Timeline }
+import ./timeline { Step, Timeline, most_guesses_in_a_loop }
 
 // The rules in the order that they trigger each other. The first in the alphabet comes first, so
 // that a loop is the same one wherever it's entered.
 pub data Loop { rules: List<Text> }
 
+// If this step is a rule, its nearest earlier firing among its causes.
+pub spec fn earlier_firing(steps: [Step], at: Size) -> Int? {
+  claim if result is some(start) { 0 <= start < at < steps.size }
+
+  cause = try cause_of(steps, at)
+  if steps[at].event.kind is :rule {
+    nearest_firing(steps, cause, steps[at].event.name)
+  } else {
+    none
+  }
+}
+
+// Whether a rule did trigger itself, and that's called certain just if each link on the way is.
+pub spec fn is_seen(steps: [Step], seen: Sighting) -> Bool {
+  earlier_firing(steps, seen.last) is some(start)
+    and seen.is_certain == certainly_leads_to(steps, start, seen.last)
+}
+
 // There's a loop at a rule's firing if an earlier firing of that rule is among its causes.
 pub fn loop_at(timeline: Timeline, last: Size) -> (Loop, Sighting)? {
+  claim if result is some((_, seen)) { seen.last == last and is_seen(timeline.steps, seen) }
+  claim (result is not none)
+    == (earlier_firing(timeline.steps, last) is some(first)
+      and timeline.steps[last].guesses - timeline.steps[first].guesses <= 24)
+
   steps = timeline.steps
   end = steps[last]
   if end.event.kind is not :rule { return none }
+  spec cause = cause_of(steps, last) else last
+  proof chains.nearest_rule_is_noted(steps, cause, end.event.name, most_guesses_in_a_loop)
+  prove chains.follows_its_cause(steps, last)
 
   upstream = timeline.rules_behind(end)
   position = try upstream.find_where(at => steps[at].event.name == end.event.name)
   start = steps[upstream[position]]
+  prove upstream.has(upstream[position])
+  proof chains.noted_rule_is_nearest(steps, cause, upstream[position], most_guesses_in_a_loop)
+  proof chains.guesses_tell(steps, upstream[position], last)
   names = upstream[position..].map(at => steps[at].event.name)
   first = names.find_min_by(name => name) else panic("a loop has its own rule")
 

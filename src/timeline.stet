@@ -10,7 +10,7 @@ const obeying_time = 60s
 
 // In a busy home, guesses join unrelated events into one endless chain, on which every rule turns
 // up again sooner or later. This many are enough for a loop of eight rules with no stated link.
-const most_guesses_in_a_loop = 24
+pub const most_guesses_in_a_loop = 24
 
 pub data Link { cause: Size, is_certain: Bool }
 
@@ -94,8 +94,17 @@ pub type Timeline {
   // Each step's root, firing and count of guesses are those of its chain.
   claim chains.are_linked(@steps)
   claim every at, step in @steps {
-    if step.firing is some(rule) { rule <= at and @steps[rule].root == step.root }
+    if step.firing is some(rule) {
+      rule <= at and @steps[rule].root == step.root and @steps[rule].guesses <= step.guesses
+    }
   }
+
+  // So are a rule's `rules`, and the further back they are, the fewer guesses they have.
+  claim chains.have_noted_rules(@steps, most_guesses_in_a_loop)
+  claim every at, step in @steps {
+    every rule in step.rules { rule <= at and @steps[rule].guesses <= step.guesses }
+  }
+  claim every step in @steps { are_by_guesses(@steps, step.rules) }
 
   // Each change is fairly put down to a person, or not.
   claim every at, step in @steps { is_fair(@steps[..at], step, step.is_by_person) }
@@ -134,6 +143,12 @@ pub type Timeline {
       if @latest.has(:with_value(:state, device, value), at) { step.changes(device) }
     }
   }
+
+pub spec fn are_by_guesses(steps: [Step], rules: [Size]) -> Bool {
+  (every rule in rules { rule < steps.size }) and every later in 0..rules.size {
+    every earlier in 0..later { steps[rules[earlier]].guesses <= steps[rules[later]].guesses }
+  }
+}
 
 // Whether this is a change of the same device as `step`, with the same first trigger.
 pub spec fn Step.is_like(self, step: Step) -> Bool {
@@ -256,6 +271,14 @@ fn Timeline.is_by_person(self, step: Step) -> Bool {
 // The nearest firing of each rule among this step's causes, in order, unless it takes too many
 // guesses to reach.
 pub fn Timeline.rules_behind(self, step: Step) -> [Size] {
+  claim are_by_guesses(@steps, result)
+  claim every rule: Size {
+    result.has(rule)
+      == (step.link is some(link)
+        and chains.rules_noted(@steps, link.cause).has(rule)
+        and step.guesses - @steps[rule].guesses <= most_guesses_in_a_loop)
+  }
+
   cause = step.link?.cause else return []
   rules = @steps[@steps[cause].firing else return []].rules
   rules[rules.partition_point(at => step.guesses - @steps[at].guesses > most_guesses_in_a_loop)..]
