@@ -49,6 +49,13 @@ pub spec fn is_fight(
     }
 }
 
+pub spec fn ends_at(steps: [Step], last: Int, fight: Fight, longest_gap: Duration) -> Bool {
+  opaque
+  any changes: Exchange {
+    changes[3] == last and is_fight(steps, changes, fight, longest_gap)
+  }
+}
+
 pub spec fn is_certainly_its_rules(steps: [Step], change: Size) -> Bool {
   nearest_rule(steps, change) is some(firing) and certainly_leads_to(steps, firing, change)
 }
@@ -56,6 +63,7 @@ pub spec fn is_certainly_its_rules(steps: [Step], change: Size) -> Bool {
 // Whether there was such a fight, and it's called certain just if each change is certainly its
 // rule's.
 pub spec fn is_seen(steps: [Step], fight: Fight, seen: Sighting, longest_gap: Duration) -> Bool {
+  opaque
   any changes: Exchange {
     changes[3] == seen.last
       and is_fight(steps, changes, fight, longest_gap)
@@ -142,10 +150,8 @@ pub fn fight_at(timeline: Timeline, last: Size, longest_gap: Duration) -> (Fight
     seen.last == last and is_seen(timeline.steps, fight, seen, longest_gap)
   }
 
-  claim every changes: Exchange, fight: Fight {
-    if changes[3] == last and is_fight(timeline.steps, changes, fight, longest_gap) {
-      result?.0 == fight
-    }
+  claim every fight: Fight {
+    ends_at(timeline.steps, last, fight, longest_gap) == (result?.0 == fight)
   }
 
   steps = timeline.steps

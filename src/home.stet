@@ -5,7 +5,7 @@ import ./event { Event }
 import ./fights { Fight }
 import ./loops { Loop }
 import ./sightings { Length, Sighting, Sightings }
-import ./timeline { Timeline }
+import ./timeline { Step, Timeline }
 
 // Something that's worth a tester's attention.
 pub type Pattern = fight(Fight) | self_trigger(Loop) | waiting(device: Text)
@@ -18,6 +18,49 @@ pub type Home {
   pub readonly timeline: Timeline = Timeline.new(),
   pub readonly seen: Map<Pattern, Sightings> = Map(),  // in the order that they were first seen
 }
+  // Each sighting is true of the history as it stands now, whatever late lines have changed.
+  claim are_true(@seen, @timeline.steps, @longest_gap)
+
+  // No fight has been missed or forgotten.
+  claim has_every_fight(@seen, @timeline.steps, @longest_gap)
+
+// Whether the steps up to the sighting's last show this pattern, and as certainly as it says.
+pub spec fn is_true(
+  pattern: Pattern,
+  seen: Sighting,
+  steps: [Step],
+  longest_gap: Duration,
+) -> Bool {
+  seen.last < steps.size and match pattern {
+    :fight(fight) => fights.is_seen(steps[..seen.last + 1], fight, seen, longest_gap)
+    :self_trigger(_) => loops.is_seen(steps[..seen.last + 1], seen)
+    :waiting(_) => false
+  }
+}
+
+pub spec fn are_true(seen: Map<Pattern, Sightings>, steps: [Step], longest_gap: Duration) -> Bool {
+  every pattern, sightings in seen {
+    every sighting in sightings.all { is_true(pattern, sighting, steps, longest_gap) }
+  }
+}
+
+pub spec fn has_every_fight(
+  seen: Map<Pattern, Sightings>,
+  steps: [Step],
+  longest_gap: Duration,
+) -> Bool {
+  every last in 0..steps.size {
+    every fight: Fight {
+      if fights.ends_at(steps[..last + 1], last, fight, longest_gap) {
+        has_seen(seen, :fight(fight), last)
+      }
+    }
+  }
+}
+
+pub spec fn has_seen(seen: Map<Pattern, Sightings>, pattern: Pattern, last: Int) -> Bool {
+  seen.get(pattern) is some(sightings) and any sighting in sightings.all { sighting.last == last }
+}
 
 pub fn Home.new(longest_gap: Duration) -> Home { Home { longest_gap } }
 
@@ -26,10 +69,7 @@ pub fn Home.new(longest_gap: Duration) -> Home { Home { longest_gap } }
 pub fn Home.add(edit self, take events: List<Event>) {
   earliest = events.min_by(event => event.place())?.place() else return
   kept = @timeline.count_before(earliest)
-  if kept < @timeline.steps.size {
-    events.append(@timeline.rewind(kept))
-    @forget_from(kept)
-  }
+  if kept < @timeline.steps.size { events.append(@rewind(kept)) }
 
   events.sort_by(event => event.place())
   @extend(events)
@@ -39,30 +79,68 @@ fn Home.extend(edit self, take events: List<Event>) {
   proved require every event in events { @timeline.is_ready_for(event.time) }
   proved require every i in 1..events.size { events[i - 1].time <= events[i].time }
 
-  for event in take events {
-    if event.kind is :command | :state { @device_names.add(event.name) }
-    @timeline.push(event)
-    @look_at(@timeline.steps.size - 1)
+  for event in take events { @push(event) }
+}
+
+fn Home.push(edit self, take event: Event) {
+  proved require @timeline.is_ready_for(event.time)
+  claim @timeline.steps.size == old @timeline.steps.size + 1
+  claim @timeline.steps[old @timeline.steps.size].event == old event
+
+  if event.kind is :command | :state { @device_names.add(event.name) }
+  last = @timeline.steps.size
+  @timeline.push(event)
+  prove @timeline.steps[..last + 1] == @timeline.steps
+  prove every at in 0..last { @timeline.steps[..at + 1] == (old @timeline.steps)[..at + 1] }
+
+  // Only a rule ends a loop, and only a report ends a fight.
+  if loops.loop_at(@timeline, last) is some((found, seen)) {
+    note(edit @seen, :self_trigger(found), seen)
+  } else if fights.fight_at(@timeline, last, @longest_gap) is some((found, seen)) {
+    note(edit @seen, :fight(found), seen)
   }
 }
 
-fn Home.look_at(edit self, step: Size) {
-  claim identical(@timeline, old @timeline)
-
-  if loops.loop_at(@timeline, step) is some((found, seen)) { @note(:self_trigger(found), seen) }
-  if fights.fight_at(@timeline, step, @longest_gap) is some((found, seen)) {
-    @note(:fight(found), seen)
+fn note(edit seen: Map<Pattern, Sightings>, take pattern: Pattern, sighting: Sighting) {
+  proved require every _, sightings in seen {
+    every other in sightings.all { other.last < sighting.last }
   }
+
+  claim every other: Pattern {
+    other == old pattern or seen.get(other) == (old seen).get(other)
+  }
+
+  claim seen.get(old pattern) is some(now)
+    and now.all
+      == (if (old seen).get(old pattern) is some(was) { was.all + [sighting] } else { [sighting] })
+
+  if edit seen.get(pattern) is some(sightings) { return sightings.add(sighting) }
+  seen.put(pattern, Sightings.new(sighting))
 }
 
-fn Home.note(edit self, take pattern: Pattern, sighting: Sighting) {
-  if edit @seen.get(pattern) is some(seen) { return seen.add(sighting) }
-  @seen.put(pattern, Sightings.new(sighting))
+// Takes back all but the first `size` steps, with what was seen at them, and returns their events.
+fn Home.rewind(edit self, size: Size) -> List<Event> {
+  claim @timeline.steps == (old @timeline.steps)[..size]
+  claim result == (old @timeline.steps)[size..].map(step => step.event)
+
+  forget_from(edit @seen, size)
+  events = @timeline.rewind(size)
+  prove every at in 0..size { @timeline.steps[..at + 1] == (old @timeline.steps)[..at + 1] }
+  events
 }
 
-fn Home.forget_from(edit self, first: Size) {
-  @seen.retain((_, seen) => seen.all[0].last < first)
-  for _, edit seen in @seen { seen.forget_from(first) }
+fn forget_from(edit seen: Map<Pattern, Sightings>, first: Size) {
+  claim every pattern: Pattern, sighting: Sighting {
+    (seen.get(pattern) is some(now) and now.all.has(sighting))
+      == ((old seen).get(pattern) is some(was) and was.all.has(sighting) and sighting.last < first)
+  }
+
+  claim every pattern: Pattern, last: Size {
+    if has_seen(old seen, pattern, last) and last < first { has_seen(seen, pattern, last) }
+  }
+
+  seen.retain((_, sightings) => sightings.all[0].last < first)
+  for _, edit sightings in seen { sightings.forget_from(first) }
 }
 
 pub fn Home.devices(self) -> List<Device> {
@@ -91,6 +169,19 @@ fn Finding.rank(self) -> Int {
 
 // Within a rank, fights and loops are in the order that they were first seen.
 pub fn Home.findings(self) -> List<Finding> {
+  // All that was seen is listed, and is certain just if one of its sightings is.
+  claim every pattern, _ in @seen {
+    any finding in result { finding.pattern == pattern }
+  }
+
+  claim every finding in result {
+    finding.pattern is :waiting(_)
+      or (@seen.get(finding.pattern) is some(seen)
+        and finding.is_certain == seen.all.any(sighting => sighting.is_certain)
+        and finding.count == seen.all.size
+        and finding.shortest == seen.shortest)
+  }
+
   var findings = @seen.map((pattern, seen) => Finding {
     pattern,
     count: seen.all.size,

@@ -14,12 +14,16 @@ pub type Sightings {
   claim @all.has(@shortest)
   claim every sighting in @all { @shortest.length <= sighting.length }
   claim @is_certain == @all.any(sighting => sighting.is_certain)
+  claim every later in 0..@all.size {
+    every earlier in 0..later { @all[earlier].last < @all[later].last }
+  }
 
 pub fn Sightings.new(first: Sighting) -> Sightings {
   Sightings { all: [first], shortest: first, is_certain: first.is_certain }
 }
 
 pub fn Sightings.add(edit self, sighting: Sighting) {
+  proved require every other in @all { other.last < sighting.last }
   claim @all == old @all + [sighting]
 
   @all.push(sighting)
@@ -32,6 +36,9 @@ pub fn Sightings.latest(self) -> Sighting { @all[@all.size - 1] }
 // Forgets those that ended at this step or later.
 pub fn Sightings.forget_from(edit self, first: Size) {
   require @all[0].last < first
+  claim every sighting: Sighting {
+    @all.has(sighting) == ((old @all).has(sighting) and sighting.last < first)
+  }
 
   kept = @all.partition_point(sighting => sighting.last < first)
   was_shortest_lost = @all[kept..].has(@shortest)

@@ -202,6 +202,7 @@ pub spec fn Timeline.is_ready_for(self, time: Moment) -> Bool {
 pub fn Timeline.push(edit self, take event: Event) {
   proved require @is_ready_for(event.time)
   claim @steps.size == old @steps.size + 1 and @steps[old @steps.size].event == old event
+  claim @steps[..old @steps.size] == old @steps
 
   is_repeat = event.kind is :sensor | :state and @value_of(event.kind, event.name) == event.value
   link = @link_for(event, is_repeat)
