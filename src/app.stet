@@ -59,6 +59,11 @@ pub fn App.device_row(self, devices: [Device]) -> Size {
 
 // The findings that the list shows, and how many it leaves out.
 pub fn App.listed_findings(self) -> (List<Finding>, Size) {
+  // A finding is left out just if it belongs on the other list.
+  claim every finding in @home.findings() {
+    result.0.has(finding) == (@dismissed.has(finding.pattern) == @shows_dismissed)
+  }
+
   all = @home.findings()
   listed = all.filter(finding => @dismissed.has(finding.pattern) == @shows_dismissed)
   (listed, all.size - listed.size)

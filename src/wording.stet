@@ -41,11 +41,15 @@ fn unlinked(event: Event) -> Text {
 }
 
 pub fn cause_in_timeline(step: Step, timeline: Timeline) -> Text {
+  claim result.starts_with("?") == (step.link?.is_certain == false)
+
   link = step.link else return unlinked(step.event)
   linked(link, action(timeline.steps[link.cause].event))
 }
 
 pub fn cause_in_excerpt(row: Row) -> Text {
+  claim result.starts_with("?") == (row.step.link?.is_certain == false)
+
   link = row.step.link else return unlinked(row.step.event)
   linked(link, if row.cause_row is some(cause) { "step {cause + 1}" } else { "further back" })
 }
