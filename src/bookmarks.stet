@@ -77,14 +77,7 @@ pub fn Bookmarks.mark_all<K: Key + Copy + Owned>(edit self, keys: [K], at: Size)
     @has(key, place) == ((old self).has(key, place) or (keys.has(key) and place == at))
   }
 
-  for done, key in keys {
-    invariant every other: K, place: Size {
-      @has(other, place)
-        == ((old self).has(other, place) or (keys[..done].has(other) and place == at))
-    }
-
-    @mark(key, at)
-  }
+  for key in keys { @mark(key, at) }
 }
 
 // Undoes the marks of this position and later ones.

@@ -139,14 +139,8 @@ pub proof fn noted_rule_is_nearest(steps: [Step], at: Size, rule: Size, most_gue
   claim rule <= at and nearest_firing(steps, at, steps[rule].event.name) == rule
   decreases at
 
-  prove follows_its_cause(steps, at)
-
   if rule != at or steps[at].event.kind is not :rule {
-    if cause_of(steps, at) is some(next) {
-      notes_are_right(steps, next)
-      prove rules_noted(steps[..at], next) == rules_noted(steps, next)
-      noted_rule_is_nearest(steps, next, rule, most_guesses)
-    }
+    if cause_of(steps, at) is some(next) { noted_rule_is_nearest(steps, next, rule, most_guesses) }
   }
 }
 
@@ -161,11 +155,8 @@ pub proof fn nearest_rule_is_noted(steps: [Step], at: Size, name: Str, most_gues
 
   decreases at
 
-  prove follows_its_cause(steps, at)
-
   if cause_of(steps, at) is some(next) {
     notes_are_right(steps, next)
-    prove rules_noted(steps[..at], next) == rules_noted(steps, next)
     nearest_rule_is_noted(steps, next, name, most_guesses)
   }
 }

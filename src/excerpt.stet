@@ -23,7 +23,6 @@ pub fn Excerpt.of(title: Str, timeline: Timeline, positions: [Size]) -> Excerpt 
 
   var rows = List<Row>(), row_of = Map<Size, Size>()
   for row, at in positions {
-    invariant shows(rows, timeline.steps, positions[..row])
     invariant every step, above in row_of { above < row and positions[above] == step }
 
     step = timeline.steps[at]

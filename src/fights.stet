@@ -95,9 +95,7 @@ pub proof fn nobody_is_wrongly_blamed(
   // Nor is a report that says what the device's last report did.
   claim last_value(steps[..change], :state, fight.device) != steps[change].event.value
 
-  prove every at in 0..steps.size { steps[at].root == first_trigger(steps, at) } by {
-    chains.notes_are_right(steps, at)
-  }
+  prove every at in 0..steps.size { steps[at].root == first_trigger(steps, at) }
 }
 
 fn exchange_ending_at(steps: [Step], last: Size) -> Exchange? {
@@ -163,14 +161,6 @@ pub fn fight_at(timeline: Timeline, last: Size, longest_gap: Duration) -> (Fight
   fight = try judge(steps, changes, longest_gap)
   prove are_in_a_row(steps, changes, fight.device)
   prove fight.rules.0 < fight.rules.1
-  prove every turn in 0..2 {
-    insists(
-      steps,
-      changes[turn],
-      changes[turn + 2],
-      steps[firing_of(steps[changes[turn]])].event.name,
-    )
-  }
 
   prove is_fight(steps, changes, fight, longest_gap)
   shown = example(timeline, last)

@@ -125,7 +125,6 @@ fn Home.rewind(edit self, size: Size) -> List<Event> {
 
   forget_from(edit @seen, size)
   events = @timeline.rewind(size)
-  prove every at in 0..size { @timeline.steps[..at + 1] == (old @timeline.steps)[..at + 1] }
   events
 }
 

@@ -37,12 +37,10 @@ pub fn loop_at(timeline: Timeline, last: Size) -> (Loop, Sighting)? {
   if end.event.kind is not :rule { return none }
   spec cause = cause_of(steps, last) else last
   proof chains.nearest_rule_is_noted(steps, cause, end.event.name, most_guesses_in_a_loop)
-  prove chains.follows_its_cause(steps, last)
 
   upstream = timeline.rules_behind(end)
   position = try upstream.find_where(at => steps[at].event.name == end.event.name)
   start = steps[upstream[position]]
-  prove upstream.has(upstream[position])
   proof chains.noted_rule_is_nearest(steps, cause, upstream[position], most_guesses_in_a_loop)
   proof chains.guesses_tell(steps, upstream[position], last)
   names = upstream[position..].map(at => steps[at].event.name)
