@@ -224,6 +224,10 @@ pub fn Timeline.push(edit self, take event: Event) {
   if step.event.kind is :rule {
     step.firing = at
     step.rules = @rules_behind(step).filter(other => @steps[other].event.name != step.event.name)
+
+    // Stating this before the rule adds itself keeps the proof quick.
+    prove are_by_guesses(@steps, step.rules)
+      and every rule in step.rules { @steps[rule].guesses <= step.guesses }
     step.rules.push(at)
   }
 
