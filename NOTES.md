@@ -5,6 +5,15 @@
   too?** The rules for a switch's own report and for a toggle both fit it. It's put down to the press,
   so that a person is never blamed as a rule. A rule that toggles a lamp just after a press of it then
   goes uncredited. If a command for that very state is unanswered as well, the later command wins.
+- **Does `cause=ID` mean a repeat that has the same id as the report that it repeats?** It's taken to,
+  since that's the latest line with the id. So if a report with no `cause=` is delivered twice, a chain
+  that names it stops at the second copy, unless that's within 2 s of its press. That can hide a loop,
+  or the person behind a rule, which strains rules 3 and 4. Going back to the first copy would invent
+  loops for a device that always uses one id.
+- **How much doubt should go a person's way?** With guessed links, a press followed by two rules can't
+  be told from a press that two rules passed on. Three rules below excuse a press's later changes, and
+  may hide a fight's first turns. A press that takes more than 2 s to reach its device through guessed
+  links can still be blamed on a rule.
 
 ## Rules that must always hold
 1. I'm never shown a cause that came after its effect.
@@ -25,7 +34,9 @@
   on. Later ones are the rules' own, so a press can start a fight without being a side of it.
 - Guesses can't tell apart a rush of presses, each within 2 s of the last. So if a press of a rush
   leads to a rule that fires within 2 s of the latest, that rule's later changes are the person's too,
-  unless ids link both such a change and the person's last one to the press.
+  unless ids link them to the press.
+- A change that ids link to a press is the person's, if the last that the press was credited with on
+  that device was only a guess.
 - If one firing that a press led to seems to set a device to the same state twice, and either link to
   it is uncertain, the second change is the person's.
 - A rule that triggers itself with no other rule between is shown as a loop.

@@ -244,9 +244,25 @@ test "other rules' changes that are guessed to be a press's don't make its rule 
     """
   expect fights_in(script) == []
 
-  // If ids show that the scene really did it twice, that's its own doing.
-  stated = script.replace("0.2 command lamp on\n0.2 state lamp on", "0.2 state lamp on cause=s")
+  // Once the press has certainly had its change, only ids can show that the scene did it twice.
+  spent = script.replace("by=night", "cause=p")
+  expect fights_in(spent) == []
+  stated = spent.replace("0.2 command lamp on\n0.2 state lamp on", "0.2 state lamp on cause=s")
   expect fights_in(stated) == ["lamp eco/scene x1 7 steps"]
+}
+
+test "a guess doesn't use up the change that ids link to a press" {
+  var script = ""
+  for turn in 0..2 {
+    at = turn * 3
+    script.add("{at} press wall on id=p\n{at} rule night\n{at} state lamp dim{turn} by=night\n")
+    script.add("{at + 1} rule follow id=r{turn} cause=p\n{at + 10} state lamp on cause=r{turn}\n")
+    script.add("{at + 11} rule eco id=e by=timer\n{at + 11} state lamp off cause=e\n")
+  }
+
+  expect fights_in(script) == []
+  expect fights_in(script.replace("press wall on", "rule button"))
+    == ["lamp eco/follow x1 10 steps"]
 }
 
 test "a busy sensor doesn't hide the person behind a rule" {

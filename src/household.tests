@@ -244,3 +244,17 @@ test "people's lines, however they're logged, don't hide a fight that the log st
   shown = fights_shown(home)
   for fight, count in day.fights() { expect (shown.get(fight) else 0) >= count }
 }
+
+test "a change that ids link to a press is the person's, however the rest is logged" (
+  acts: List<Act>,
+) {
+  day = Day.new(acts.first_items(6).map(act => match act.deed {
+    :wall(_, _, _, _, _) | :by_hand(_) => stated(act)
+    :automation(_, _, _) | :noise => act
+  }))
+
+  home = day.home()
+  for change in day.changes {
+    if change.actor == person { expect author_shown(home, change) == person }
+  }
+}

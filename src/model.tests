@@ -212,7 +212,9 @@ fn Model.rule_to_blame(self, change: Int) -> Int? {
     press < other < change and @ancestry(other).has(root) and @blamed[other] is none
   })
 
-  is_sure = @is_stated(change, root) and @is_stated(spent_on, root)
+  is_sure = @is_stated(change, root)
+  if is_sure and not @is_stated(spent_on, root) { return none }
+
   rush = @rush_before(firing)
   if rush.size > 1 and rush.has(press) and not is_sure { return none }
 

@@ -163,7 +163,12 @@ pub spec fn is_fair(before: [Step], step: Step, is_by_person: Bool) -> Bool {
   }
 
   // It is if no rule passed it on, or if the press hasn't yet had a change of that device.
-  is_spent = any earlier in before { earlier.is_like(step) and earlier.is_by_person }
+  // If ids link this one to the press, a change that was only guessed to be the press's doesn't
+  // count.
+  is_spent = any earlier in before {
+    earlier.is_like(step) and earlier.is_by_person and (earlier.guesses == 0 or step.guesses > 0)
+  }
+
   if step.firing is none or not is_spent { return is_by_person }
 
   // After that, only a guess in one of their chains can excuse the rule.
@@ -263,10 +268,11 @@ fn Timeline.is_by_person(self, step: Step) -> Bool {
   credited = @latest.get(:by_person(step.root, step.event.name)) else return true
   if step.last_press is some(press) and press > credited { return true }
 
+  // A guess can't use up a change that the log states.
+  if step.guesses == 0 and @steps[credited].guesses > 0 { return true }
+
   // Guesses put all that a rush leads to down to its latest press, so this may be another's change.
-  if @steps[firing].is_in_rush and (step.guesses > 0 or @steps[credited].guesses > 0) {
-    return true
-  }
+  if @steps[firing].is_in_rush and step.guesses > 0 { return true }
 
   // If one firing seems to set the same state twice, a guess has probably gone astray.
   same = @steps[@latest_change_to(step.event.name, step.event.value) else return false]

@@ -106,3 +106,8 @@ test "a repeat keeps the links that the log states" {
   expect causes("0 state lamp on\n1 rule a id=r\n2 state lamp on id=s cause=r\n3 rule b cause=s")
     == "- 0? =1 2"
 }
+
+test "a repeat that has the same id as its original takes that id over" {
+  expect causes("0 command lamp on\n1 state lamp on id=s\n2 state lamp on id=s\n3 rule a cause=s")
+    == "- 0? =- 2"
+}
