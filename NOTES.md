@@ -31,7 +31,8 @@
 - "Repeatedly" means four changes in a row of one device, made in turn by two rules, in which each rule
   puts back its own state. Each has to follow the last within five minutes, or the tester's own time.
 - The first change that a press leads to on each device is the person's, however many rules passed it
-  on. Later ones are the rules' own, so a press can start a fight without being a side of it.
+  on. Later ones are the rules' own, so a press can start a fight without being a side of it. The next
+  three lines are exceptions, for chains with guessed links.
 - Guesses can't tell apart a rush of presses, each within 2 s of the last. So if a press of a rush
   leads to a rule that fires within 2 s of the latest, that rule's later changes are the person's too,
   unless ids link them to the press.

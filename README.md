@@ -76,26 +76,53 @@ is linked.
 The log can't settle whether a switch's line tells of a press, so the rule of 2 s has limits. A line
 that's in time is put down to the person, even if something else caused it. One that comes later, has
 another name than the press, or matches an unanswered command isn't, so the rule that it sets off may
-be shown as fighting. To be sure, give the press an `id=` and the report a `cause=`.
+be shown as fighting. So may a rule whose links are guessed, if the press takes more than 2 s to reach
+its device. To be sure, give the press an `id=`, and each line from there to the change a `cause=`.
 
 The whole history stays in memory. A million events take about 2 s to load and 600 MB. A late line
 has everything after it worked out again, so one that's very late pauses the panel for as long.
 
 ## What's proved
-- Events are kept in order of time, however they arrive, and no cause has a later time than its
-  effect. That a cause is an earlier event, and not the event itself, is checked on every link.
-- A link only counts as certain if its line gave the id of that very cause, and the wording of every
-  other link begins with `?`.
-- A press has no cause, a change that's linked straight to a press is the person's, and a person's
-  change is never one of a fight's four. Following a press through rules is only tested.
-- Of the times that a fight or a loop was seen, none is shorter than the one chosen as its example.
-  What's chosen to replace a saved example is shorter than the length written in that file.
-  Measuring an example and reading that length back are only tested.
-- The list of dismissals that's worked out for saving differs only in the finding that you chose.
+These hold for any events, in whatever order they arrive. They take the links as given: which earlier
+event a line is linked to is only tested.
 
-The rest is only tested, which includes finding the press or the toggle that a report tells of. Links,
-repeats, fights, loops and waiting devices are compared with a slow model on generated histories, which
-also check that late lines and repeated reports change no finding. Generated uses of a wall switch are
-never a fight, and a generated lamp waits just until it obeys. Saving is tested with failing disks and
-testers acting at once. Following logs and the screen have example tests, and the built program is run
-on the sample home and on a million events.
+- **Order.** Events are kept in order of time, and a cause is always an earlier event than its effect.
+  On a page, a row that's given as a step's cause is that cause, and is above it.
+- **Links.** A link only counts as certain if its line gave the id of that very cause. The wording of
+  an event's cause begins with `?` just if its link is uncertain.
+- **Repeats.** A reading or a report is a repeat just if the last one of that kind and name had the same
+  value.
+- **People.** A press has no cause, and only a change whose chain begins with one is a person's. The
+  first change that a press leads to on each device is the person's, through any number of rules, and so
+  is the first that ids link to it. A later change that a rule passed on is the rule's, if ids link it
+  and all the earlier ones to the press. Who gets the later changes of guessed chains is only tested.
+- **Fights.** A fight is listed just if there were four changes of one device in a row, with no repeat
+  and no person's change among them, in which the two named rules took turns, each put back its own
+  state, and no gap was too long. It's labeled `Fight?` unless, in one such four, every link from each
+  change back to its rule is certain.
+- **Loops.** A loop is detected at a firing just if an earlier firing of that rule is among its causes,
+  at most 24 uncertain links back. Each loop that's listed was such a firing, and is labeled `Loop?`
+  unless one of its sightings had only certain links. Naming its rules, and that each loop that's
+  detected gets listed, are only tested.
+- **Changed by** is the person or else the nearest rule in the change's chain, with a `?` just if a link
+  back to that press or rule is uncertain.
+- **Examples.** Of the times that a fight or a loop was seen, none is shorter than the one chosen as its
+  example. What's chosen to replace a saved example is shorter than the length written in that file.
+  Picking an example's steps, measuring it and reading that length back are only tested.
+- **Dismissals.** The list that's worked out for saving differs only in the finding that you chose, and
+  a finding is hidden just if it's on the panel's list.
+
+The proofs start from parsed events, and stop at the words that are handed to the screen. They don't
+rule out a panic: indexes and sums that the compiler can't prove safe are checked at run time.
+
+## What's only tested
+- Links, waiting devices, examples and all of the findings and their marks are compared with a slow
+  model on generated histories. These also check that no line is lost and no finding changed by when it
+  arrives, and that repeated reports change no finding, whatever causes they give. A repeat whose id a
+  later line names is only tried as a second copy of a line that has `cause=`.
+- A generated household, with two switches, two devices, three automations and overlapping acts, knows
+  who really made each change. With ids, the panel has to agree exactly. With any mix of ids, names and
+  timing, a rule that only acts for people is never a side, as long as each act is over in 2 s.
+- Generated uses of a wall switch are never a fight, and a generated lamp waits just until it obeys.
+- Saving is tested with failing disks and testers acting at once. Reading and following logs and the
+  screen have example tests, and the built program is run on the sample home and on a million events.
