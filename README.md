@@ -101,9 +101,9 @@ event a line is linked to is only tested.
   state, and no gap was too long. It's labeled `Fight?` unless, in one such four, every link from each
   change back to its rule is certain.
 - **Loops.** A loop is detected at a firing just if an earlier firing of that rule is among its causes,
-  at most 24 uncertain links back. Each loop that's listed was such a firing, and is labeled `Loop?`
-  unless one of its sightings had only certain links. Naming its rules, and that each loop that's
-  detected gets listed, are only tested.
+  at most 24 uncertain links back. In each loop that's listed, a rule did trigger itself. It's labeled
+  `Loop?` unless one of its sightings had only certain links. Naming its rules, and that the list has
+  just the loops that were detected, are only tested.
 - **Changed by** is the person or else the nearest rule in the change's chain, with a `?` just if a link
   back to that press or rule is uncertain.
 - **Examples.** Of the times that a fight or a loop was seen, none is shorter than the one chosen as its

@@ -326,6 +326,7 @@ test "links, fights, loops and shortest examples agree with the model" (scenes: 
   events = history(scenes)
   home = home_of(events.reversed())
   model = Model.new(events)
+  expect home.timeline.steps.size == events.size
   for at, step in home.timeline.steps {
     expect step.event == events[at] and step.is_repeat == model.is_repeat(at)
     expect step.link?.cause == model.causes[at]
