@@ -1,6 +1,5 @@
 // Acts out a busy home, and checks the panel against who really made each change. Unlike the slow
 // model, this knows nothing of how lines are linked or presses are followed.
-import arrays
 import ./fights { Fight }
 import ./home { Home }
 import ./samples
@@ -213,8 +212,9 @@ test "a day can hold a fight over one device while people use the other" {
 }
 
 // README.md only promises to follow a press without ids if it reaches the device within 2 s.
-fn prompt(act: Act) -> Act {
-  Act { ..act, lags: arrays.map(act.lags, lag => Lag(lag % 5)) }
+fn prompt(take act: Act) -> Act {
+  for edit lag in act.lags { lag %= 5 }
+  act
 }
 
 test "a rule that only acts for people is never a side, however the lines are logged" (
