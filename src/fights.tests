@@ -290,6 +290,25 @@ test "a repeated report neither makes a fight nor breaks one" {
     == ["lamp a/b x1 8 steps"]
 }
 
+test "a second copy of a switch's report doesn't make the person a side" {
+  var script = ""
+  for at in [0, 20, 40] {
+    script.add("""
+      {at} press wall on id=p{at}
+      {at} state wall on id=w{at} cause=p{at}
+      {at + 3} state wall on id=w{at}
+      {at + 3} rule follow id=r{at} cause=w{at}
+      {at + 3} state lamp on cause=r{at}
+      {at + 10} rule eco id=e{at} by=timer
+      {at + 10} state lamp off cause=e{at}
+
+      """)
+  }
+
+  expect fights_in(script) == []
+  expect fights_in(script.replace("press wall", "sensor door")).size == 1
+}
+
 test "commands that the lamp never obeys are no fight" {
   round = "1 rule a\n1 command lamp on\n1 rule b\n1 command lamp off\n"
   expect fights_in(round.repeat(4)) == []
