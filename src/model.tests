@@ -465,6 +465,38 @@ test "a report that gives its cause's id may be delivered twice" (scenes: List<S
   expect counts(home_of(doubled)) == counts(home_of(plain))
 }
 
+// After each event, each sensor's and device's last line comes again, with its id but no cause.
+fn with_copies(plain: [Event]) -> List<Event> {
+  var chatty = List<Event>(), reported = Map<(Kind, Text), Event>()
+  for event in plain {
+    // An id that has gone on to another line no longer means this one.
+    reported.retain((_, last) => last.id != event.id)
+    if event.kind is :sensor | :state { reported[(event.kind, event.name)] = event }
+    chatty.push(event)
+    for _, last in reported {
+      chatty.push(Event { ..last, time: event.time, hint: :nothing, source: copy_source })
+    }
+  }
+
+  for serial, edit event in chatty {
+    event.source = Source { log: 0, line: event.source.line, serial }
+  }
+
+  chatty
+}
+
+const copy_source = Source { log: 0, line: 999, serial: 0 }
+
+// A copy that comes just after a press can't be told from the switch's own report.
+test "a copy of a report cuts no chain, unless it hands it to a press" (scenes: List<Scene>) {
+  plain = home_of(history(scenes)).timeline.steps
+  steps = home_of(with_copies(plain.map(step => step.event))).timeline.steps
+  for at, step in steps.filter(step => step.event.source.line != copy_source.line) {
+    trigger = steps[step.root].event
+    expect trigger.kind is :press or trigger.source.line == plain[plain[at].root].event.source.line
+  }
+}
+
 // An example may show both copies of a line, so this leaves out its length.
 fn counts(home: Home) -> List<(Pattern, Size, Bool)> {
   home.findings().map(finding => (finding.pattern, finding.count, finding.is_certain))
