@@ -5,11 +5,10 @@
   too?** The rules for a switch's own report and for a toggle both fit it. It's put down to the press,
   so that a person is never blamed as a rule. A rule that toggles a lamp just after a press of it then
   goes uncredited. If a command for that very state is unanswered as well, the later command wins.
-- **Does `cause=ID` mean a repeat that has the same id as the report that it repeats?** It's taken to,
-  since that's the latest line with the id. So if a report with no `cause=` is delivered twice, a chain
-  that names it stops at the second copy, unless that's within 2 s of its press. That can hide a loop,
-  or the person behind a rule, which strains rules 3 and 4. Going back to the first copy would invent
-  loops for a device that always uses one id.
+- **May a device use one id for all of its reports?** It's taken that it may. So a repeat that has its
+  original's id and no cause is only guessed to be a copy of it, and within 2 s of a press of that name
+  is put down to the press. A copy can thus add a `?` to a finding, or move a chain to a later press,
+  which strains rules 3 and 4. If ids are never reused, a copy could be ignored altogether.
 - **How much doubt should go a person's way?** With guessed links, a press followed by two rules can't
   be told from a press that two rules passed on. Three rules below excuse a press's later changes, and
   may hide a fight's first turns. A press that takes more than 2 s to reach its device through guessed

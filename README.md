@@ -63,7 +63,7 @@ optional:
 | neither, and is a rule | the latest change or press in the last 2 s | `?←` |
 | neither, and is a command | the latest rule or press in the last 2 s | `?←` |
 | neither, and is a change of state | the first of the four below that there is | `?←` |
-| neither, and is a sensor or a repeated report | the latest press of that name in the last 2 s, whatever its value | `?←` |
+| neither, and is a sensor or a repeated report | the latest press of that name in the last 2 s, whatever its value. For a repeat, failing that, the last line with its id, if that says the same | `?←` |
 
 1. An unanswered press in the last minute, for that state or else for `toggle`.
 2. An unanswered command for that state in the last minute, or an unanswered `toggle` if that's later.
@@ -119,7 +119,8 @@ rule out a panic: indexes and sums that the compiler can't prove safe are checke
 - Links, waiting devices, examples and all of the findings and their marks are compared with a slow
   model on generated histories. These also check that no line is lost and no finding changed by when it
   arrives, and that repeated reports change no finding, whatever causes they give. A repeat whose id a
-  later line names is only tried as a second copy of a line that has `cause=`.
+  later line names is tried as a second copy. With the same `cause=`, it makes or hides no finding.
+  With no cause, it cuts no chain, but may hand one to a press.
 - A generated household, with two switches, two devices, three automations and overlapping acts, knows
   who really made each change. With ids, the panel has to agree exactly. With any mix of ids, names and
   timing, a rule that only acts for people is never a side, as long as each act is over in 2 s.

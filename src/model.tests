@@ -121,7 +121,8 @@ fn Model.find_cause(self, at: Int) -> Int? {
     return @search(at, forever, other => other.name == name and other.kind is not :command)
   }
 
-  if @is_repeat(at) or event.kind is :sensor { return @own_press(at) }
+  if @is_repeat(at) { return @own_press(at) else @copied(at) }
+  if event.kind is :sensor { return @own_press(at) }
   if event.kind is :rule | :command {
     latest = try @search(at, 2s, other => {
       if event.kind is :rule {
@@ -142,6 +143,15 @@ fn Model.find_cause(self, at: Int) -> Int? {
   @request(at, :press, event.value, answered_by: event.value)
     else @request(at, :press, "toggle", answered_by: none)
     else @command_or_own_press(at)
+}
+
+// The last line with this one's id, if it says the same.
+fn Model.copied(self, at: Int) -> Int? {
+  event = @events[at]
+  found = try @events[..at].find_last_where(other => other.id is some(id) and event.id == id)
+  other = @events[found]
+  if (other.kind, other.name, other.value) != (event.kind, event.name, event.value) { return none }
+  found
 }
 
 // A toggle competes with a command for that very state. By itself, it comes after a switch's press.

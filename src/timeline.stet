@@ -364,7 +364,8 @@ fn Timeline.link_for(self, event: Event, is_repeat: Bool) -> Link? {
   cause = try match event.hint {
     :id(id) => @latest.get(:with_id(id))
     :name(name) => @latest.get(:named(name))
-    :nothing => if is_repeat { @own_press(event) } else { @guess_cause(event) }
+    :nothing if is_repeat => @own_press(event) else @original(event)
+    :nothing => @guess_cause(event)
   }
 
   Link { cause, is_certain: event.hint is :id(id) and @steps[cause].event.id == id }
@@ -408,6 +409,15 @@ fn Timeline.recent(self, key: Latest, now: Moment, limit: Duration) -> Size? {
 // A switch may send a report of its own when it's pressed, with any value.
 fn Timeline.own_press(self, report: Event) -> Size? {
   @recent(:of(:press, report.name), report.time, reaction_time)
+}
+
+// A repeat takes over its id, so it has to lead back to the report that had it, or chains would
+// stop here. That's only a guess, since a device may use one id for all of its reports.
+fn Timeline.original(self, repeat: Event) -> Size? {
+  at = try @latest.get(:with_id(try repeat.id))
+  other = @steps[at].event
+  is_same = other.kind == repeat.kind and other.name == repeat.name and other.value == repeat.value
+  if is_same { at } else { none }
 }
 
 // A recent press or command that asked for this report's state, and hasn't had it since.

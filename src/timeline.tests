@@ -107,7 +107,10 @@ test "a repeat keeps the links that the log states" {
     == "- 0? =1 2"
 }
 
-test "a repeat that has the same id as its original takes that id over" {
+test "a repeat that has the same id as its original takes that id over, and leads back to it" {
   expect causes("0 command lamp on\n1 state lamp on id=s\n2 state lamp on id=s\n3 rule a cause=s")
-    == "- 0? =- 2"
+    == "- 0? =1? 2"
+
+  other = each("state lamp off", "state fan on", "sensor lamp on")
+  expect causes("0 {other} id=s\n1 state lamp on\n2 state lamp on id=s") == "- - =-"
 }
