@@ -34,6 +34,19 @@ test "a command replaces the one before it" {
   expect awaited("state on, command off, command on, state off") == "on"
 }
 
+test "a lamp that carries out an older command is waiting, also if its report names the rule" {
+  var home = Home.new(longest_gap: 5m)
+  home.add(samples.events("""
+    0 state lamp on
+    1 rule eco id=e
+    1 command lamp off
+    2 rule wake
+    2 command lamp on
+    3 state lamp off {each("by=eco", "cause=e")}
+    """))
+  expect home.devices()[0].unobeyed == 4
+}
+
 test "a person who asks for something else ends the wait" {
   expect awaited("state off, command on, press off") is none
   expect awaited("state off, command on, press on") == "on"
