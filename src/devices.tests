@@ -104,6 +104,46 @@ test "a lamp is waiting just until it does as it's told, and its command gets th
   }
 }
 
+type Credit = nothing | command_id | rule_id | rule_name
+data Errand { order: Order, credit: Credit }
+
+// Rules tell the lamp what to do faster than it answers. It then works through their commands.
+test "a lamp that's behind is waiting just while it isn't as last told, whatever its reports name" (
+  errands: List<Errand>,
+  ends_on: Bool,
+  is_one_rule: Bool,
+) {
+  last = Errand { order: if ends_on { :on } else { :off }, credit: :nothing }
+  queue = errands.first_items(8) + [last]
+  names = List.filled_by(queue.size, at => "rule{if is_one_rule { 0 } else { at }}")
+  var script = "0 state lamp off\n", state = "off", has_changed = false
+  for at, errand in queue {
+    script.add("1 rule {names[at]} id=r{at}\n1 command lamp {errand.order.name} id=c{at}\n")
+  }
+
+  for at, errand in queue {
+    was = copy state
+    state = match errand.order {
+      :toggle => if state == "on" { "off" } else { "on" }
+      else => errand.order.name
+    }
+
+    // Timing alone can only match a command to the first change that could be its answer.
+    field = match errand.credit {
+      :nothing if not has_changed => ""
+      :nothing | :command_id => "cause=c{at}"
+      :rule_id => "cause=r{at}"
+      :rule_name => "by={names[at]}"
+    }
+
+    if state != was { has_changed = true }
+    script.add("2 state lamp {state} {field}\n")
+    var home = Home.new(longest_gap: 5m)
+    home.add(samples.events(script))
+    expect (home.devices()[0].unobeyed is none) == (state == last.order.name)
+  }
+}
+
 test "devices are listed by name, and sensors and switches aren't among them" {
   var home = Home.new(longest_gap: 5m)
   home.add(samples.events("0 state lamp on\n0 command fan on\n0 sensor lux 3\n0 press wall on"))
