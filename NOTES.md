@@ -58,7 +58,7 @@
 - A fight is certain if each change is certainly its rule's, whatever triggered the rules.
 - A device that's already in the state that it's told has obeyed. A person who asks it for something
   else ends the wait. If it then carries out an older command, even a toggle, it's waiting again,
-  unless its latest command was a toggle.
+  unless its latest command was a toggle. The report may name that command or the rule that sent it.
 - The shortest example has the fewest events, then takes the least time, and then came first.
 - A finding has one example file. If that has lost its `Length:` line, or dismissed.json is damaged,
   the panel says so and leaves the file alone. It doesn't start with a damaged dismissed.json.

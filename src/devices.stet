@@ -1,5 +1,5 @@
 // How each device stands, and whether it has obeyed.
-import ./event { toggle }
+import ./event { Event, toggle }
 import ./timeline { Timeline }
 
 // These are steps of the timeline: its latest change, and the command that it hasn't obeyed yet.
@@ -33,5 +33,17 @@ fn unobeyed(timeline: Timeline, name: Str) -> Size? {
 
   // It has obeyed and moved on, unless it left to carry out a command that this one had replaced.
   cause = try steps[change].link?.cause
-  if cause < command and steps[cause].event.kind is :command { command } else { none }
+  if cause < command and is_order(timeline, cause, steps[change].event) { command } else { none }
+}
+
+// Whether a change's cause is a command, or a rule that stands for one. A report that names a rule
+// is linked to its latest firing, so an earlier one may have sent the command.
+fn is_order(timeline: Timeline, cause: Size, change: Event) -> Bool {
+  steps = timeline.steps
+  if steps[cause].event.kind is not :rule { return steps[cause].event.kind is :command }
+  [change.value[..], toggle].any(value => {
+    sent = timeline.latest_command_for(change.name, value) else return false
+    sender = steps[sent].firing
+    sent > cause or (sender is some(rule) and steps[rule].event.name == steps[cause].event.name)
+  })
 }

@@ -47,6 +47,14 @@ test "a lamp that carries out an older command is waiting, also if its report na
   expect home.devices()[0].unobeyed == 4
 }
 
+test "a lamp that has obeyed isn't waiting if the same rule is credited with its next change" {
+  var home = Home.new(longest_gap: 5m)
+  home.add(
+    samples.events("1 rule a\n1 command lamp on\n2 state lamp on by=a\n9 state lamp off by=a")
+  )
+  expect home.devices()[0].unobeyed is none
+}
+
 test "a person who asks for something else ends the wait" {
   expect awaited("state off, command on, press off") is none
   expect awaited("state off, command on, press on") == "on"

@@ -208,8 +208,23 @@ fn Model.unobeyed(self, device: Str) -> Int? {
   states = changes.last_items(since.size + 1).map(change => @events[change].value)
   if not states.has(wanted) { return command }
   if states.last() == wanted { return none }
-  cause = try @causes[changes[changes.size - 1]]
-  if cause < command and @events[cause].kind is :command { command } else { none }
+  change = changes[changes.size - 1]
+  cause = try @causes[change]
+  is_order = @events[cause].kind is :command or @stands_for_command(cause, @events[change])
+  if cause < command and is_order { command } else { none }
+}
+
+// Whether this is a rule, and the last command for the change's state, or the last toggle, came
+// after it or from a rule of its name.
+fn Model.stands_for_command(self, rule: Int, change: Event) -> Bool {
+  @events[rule].kind is :rule and [change.value[..], "toggle"].any(value => {
+    sent = @events.find_last_where(other => {
+      other.kind is :command and other.name == change.name and other.value == value
+    }) else return false
+
+    sender = @ancestry(sent).map(at => @events[at]).first_where(other => other.kind is :rule)?.name
+    sent > rule or sender == @events[rule].name
+  })
 }
 
 fn Model.rule_to_blame(self, change: Int) -> Int? {

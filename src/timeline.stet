@@ -350,6 +350,10 @@ pub fn Timeline.latest_change_to(self, device: Str, value: Str) -> Size? {
   @latest.get(:with_value(:state, device, value))
 }
 
+pub fn Timeline.latest_command_for(self, device: Str, value: Str) -> Size? {
+  @latest.get(:with_value(:command, device, value))
+}
+
 // The value that a sensor or a device last reported.
 fn Timeline.value_of(self, kind: Kind, name: Str) -> Str? {
   claim result == last_value(@steps, kind, name)
