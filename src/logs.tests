@@ -1,4 +1,5 @@
 import system { FakeDisk }
+import tasks
 import ./samples
 
 with Fs, Disk, FileInfo, FileControl = FakeDisk.new()
@@ -71,4 +72,22 @@ test "a log that's saved anew with more lines isn't read twice" {
   _ = news(edit logs)
   io.save("home.log", rules("a b"))
   expect news(edit logs) == "b:2"
+}
+
+test "no line is lost if the log is rotated while the panel is looking at it" {
+  (before, expected) = each(("", "b:1 c:1"), ("a", "a:1 b:2 c:1"))
+  var logs = follow(rules(before))
+  (first, _) = simulate(
+    only: [:slow],
+    () => tasks.all(
+      () => news(edit logs),
+      () => {
+        append("home.log", rules("b"))
+        io.rename("home.log", "old.log")
+        append("home.log", rules("c"))
+      },
+    ),
+  )
+
+  expect "{first} {news(edit logs)}".trim() == expected
 }
