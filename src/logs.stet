@@ -59,15 +59,24 @@ pub fn read_news(edit logs: [Log]) -> Batch {
 }
 
 fn Log.catch_up(edit self, edit batch: Batch) {
-  // The open file goes first, since it may have had more lines before it was renamed.
-  if @carries_on_in(@file) { @read_to_end(edit batch) }
+  current = open_plain_file(@path) catch e {
+    @read_open_file(edit batch)
+    fail e
+  }
 
-  // Until its successor has something in it, the writer may still be using the old file.
-  current = open_plain_file(@path)
-  if current.size() == 0 { return }
+  // Until its successor has something in it, the writer may still be using the old file. So that
+  // has to be checked before the old file's last lines are read.
+  has_begun = current.size() > 0
+  @read_open_file(edit batch)
+  if not has_begun { return }
   if not @carries_on_in(current) { @start_again(edit batch) }
   @file = current
   @read_to_end(edit batch)
+}
+
+// It may have had more lines before it was renamed.
+fn Log.read_open_file(edit self, edit batch: Batch) {
+  if @carries_on_in(@file) { @read_to_end(edit batch) }
 }
 
 // This goes by the contents, so that a log which an editor has saved anew isn't read twice.
