@@ -38,6 +38,18 @@ test "lines are shown as they're added" with scenarios {
   })
 }
 
+test "a log whose bad line is taken out isn't counted twice" with scenarios {
+  scenarios.run(main, autostart: false, () => {
+    lines = samples.log_text("1 rule a by=lamp\n1 state lamp on by=a\n2 sensor door open")
+    write_file("hub.log", "nonsense\n{lines}")
+    panel = start_command("hub.log", has_terminal: true)
+    expect shows(panel, "3 events")
+    write_file("hub.log", lines + samples.log_text("3 sensor door shut"))
+    expect shows(panel, "door senses shut")
+    expect shows(panel, "Findings (0)") and shows(panel, "4 events")
+  })
+}
+
 test "a dismissal outlasts a power cut" with scenarios {
   scenarios.run(main, autostart: false, () => {
     write_file("hub.log", "2027-01-07T19:00:00Z command lamp on\n")
