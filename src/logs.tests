@@ -91,3 +91,36 @@ test "no line is lost if the log is rotated while the panel is looking at it" {
 
   expect "{first} {news(edit logs)}".trim() == expected
 }
+
+// What may happen to a log between two looks. A copy is looked at once more, partway through.
+type Deed = add(has_twin: Bool) | rotate | trim(u8) | comment(u8) | copy_over(u8)
+
+// Each entry spans two times, since a file with only the last instant's lines can't be told from a
+// successor that happens to say the same.
+test "each event is read once, however its log is rotated or rewritten" (deeds: List<Deed>) {
+  run_as_written()
+  var logs = follow(""), entries = List<Text>(), written = List<Text>(), seen = List<Text>()
+  for second, deed in deeds.first_items(16) {
+    match deed {
+      :add(has_twin) => {
+        script = "{second} rule a\n" + "{second}.5 rule b\n".repeat(if has_twin { 2 } else { 1 })
+        entries.push(samples.log_text(script))
+        written.append(samples.events(script).map(event => event.name))
+      }
+      :rotate => {
+        io.rename("home.log", "old.log")
+        entries.clear()
+      }
+      :trim(count) => entries.remove_range(0, min(Int(count) % 4, entries.size))
+      :comment(at) => entries.insert(at % (entries.size + 1), "# checked\n")
+      :copy_over(size) => {
+        io.save("home.log", entries.join("").first_bytes(size))
+        seen.append(read_news(edit logs).events.map(event => event.name))
+      }
+    }
+
+    io.save("home.log", entries.join(""))
+    seen.append(read_news(edit logs).events.map(event => event.name))
+    expect seen == written
+  }
+}
