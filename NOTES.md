@@ -65,4 +65,8 @@
 - Dismissing a waiting device hides its later waits too, but the list of devices still shows them.
 - A panel picks up other panels' dismissals when it starts, and when it dismisses or restores one.
 - A line isn't read until its line break is written, and one with an unknown field is skipped.
+- If a log is edited, trimmed or copied over, the events that were already read aren't added again,
+  unless the file begins at the log's latest instant, as its successor might. What was read of a line
+  that's since been changed or removed stays, with its old line number, until the panel is restarted.
+  An edit that keeps the file's length may not be noticed.
 - A log has to be a plain file that exists at the start, and can't be given twice.

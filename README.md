@@ -126,5 +126,6 @@ rule out a panic: indexes and sums that the compiler can't prove safe are checke
   timing, a rule that only acts for people is never a side, as long as each act is over in 2 s.
 - Generated uses of a wall switch are never a fight, and a generated lamp waits just until it obeys,
   also when it's several commands behind.
-- Saving is tested with failing disks and testers acting at once. Reading and following logs and the
-  screen have example tests, and the built program is run on the sample home and on a million events.
+- Saving is tested with failing disks and testers acting at once. A generated log is rotated, trimmed
+  and rewritten, and each event has to be read once. Reading lines and the screen have example tests,
+  and the built program is run on the sample home and on a million events.

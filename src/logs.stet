@@ -1,6 +1,7 @@
 // Follows the logs as they grow, and as they're rotated.
 import io
 import ./event { Event, Source }
+import ./ledger { Ledger }
 
 pub data SkippedLine { source: Source, problem: event.Problem }
 
@@ -9,14 +10,6 @@ pub data Batch {
   events: List<Event> = [],
   skipped: List<SkippedLine> = [],
   warnings: List<Text> = [],
-}
-
-fn Batch.add_line(edit self, line: [u8], source: Source) {
-  parsed = event.parse(line.strip_prefix("\u{feff}") else line, source) catch problem {
-    return @skipped.push(SkippedLine { source, problem })
-  }
-
-  if parsed is some(found) { @events.push(found) }
 }
 
 // Enough for a few lines, whose times tell a log from the one that replaces it.
@@ -30,6 +23,7 @@ pub type Log {
   offset: Size = 0,
   tail: List<u8> = [],        // the bytes just before `offset`
   unfinished: List<u8> = [],  // the start of a line whose end hasn't been written
+  ledger: Ledger = Ledger.new(),
 }
 
 pub fn Log.open(path: Path, name: Str, number: Size) -> Log {
@@ -79,7 +73,7 @@ fn Log.read_open_file(edit self, edit batch: Batch) {
   if @carries_on_in(@file) { @read_to_end(edit batch) }
 }
 
-// This goes by the contents, so that a log which an editor has saved anew isn't read twice.
+// This goes by the contents, since a file may be replaced by one that only has more lines.
 fn Log.carries_on_in(self, file: io.File) -> Bool {
   @tail.is_empty() or file.read_exact(@offset - @tail.size, @tail.size) == @tail
 }
@@ -93,6 +87,7 @@ fn Log.start_again(edit self, edit batch: Batch) {
   @offset = 0
   @tail.clear()
   @unfinished.clear()
+  @ledger.start_file()
 }
 
 fn Log.read_to_end(edit self, edit batch: Batch) {
@@ -109,7 +104,7 @@ fn Log.take_lines(edit self, chunk: [u8], edit batch: Batch) {
   var rest = chunk
   while rest.cut('\n') is (line_end, some(after)) {
     @unfinished.extend(line_end)
-    batch.add_line(@unfinished, @next)
+    @finish_line(edit batch)
     @unfinished.clear()
     @next.line += 1
     @next.serial += 1
@@ -117,4 +112,13 @@ fn Log.take_lines(edit self, chunk: [u8], edit batch: Batch) {
   }
 
   @unfinished.extend(rest)
+}
+
+fn Log.finish_line(edit self, edit batch: Batch) {
+  line = @unfinished.strip_prefix("\u{feff}") else @unfinished
+  parsed = event.parse(line, @next) catch problem {
+    return batch.skipped.push(SkippedLine { source: @next, problem })
+  }
+
+  if parsed is some(found) and @ledger.note(line, found.time) { batch.events.push(found) }
 }

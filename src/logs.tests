@@ -124,3 +124,19 @@ test "each event is read once, however its log is rotated or rewritten" (deeds: 
     expect seen == written
   }
 }
+
+test "an event that reads the same as the last before a rotation isn't lost" {
+  var logs = follow(rules("a b"))
+  _ = news(edit logs)
+  io.rename("home.log", "old.log")
+  io.save("home.log", rules("b a"))
+  expect news(edit logs) == "b:1 a:2"
+}
+
+test "a line that's mended is read, and the rest aren't read again" {
+  text = samples.log_text("1 rule a\n2 rool b\n3 rule c")
+  var logs = follow(text)
+  expect news(edit logs) == "a:1 c:3"
+  io.save("home.log", text.replace("rool", "rule").replace("\n", "\r\n"))
+  expect news(edit logs) == "b:2"
+}
