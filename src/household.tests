@@ -170,6 +170,18 @@ fn Day.home(self) -> Home {
   home
 }
 
+// The hub logs rules and commands, and the radio logs the rest. Both only give whole seconds.
+fn Day.home_of_two_logs(self, is_hub_first: Bool) -> Home {
+  var home = Home.new(longest_gap: 1h), events = samples.events(@script)
+  for edit event in events {
+    event.time = Moment.from_seconds(event.time.seconds())
+    event.source.log = if (event.kind is :rule | :command) == is_hub_first { 0 } else { 1 }
+  }
+
+  home.add(events)
+  home
+}
+
 fn fights_shown(home: Home) -> Map<Fight, Int> {
   var counts = Map<Fight, Int>()
   for finding in home.findings() {
@@ -256,5 +268,25 @@ test "a change that ids link to a press is the person's, however the rest is log
   home = day.home()
   for change in day.changes {
     if change.actor == person { expect author_shown(home, change) == person }
+  }
+}
+
+test "with ids, the panel knows who did what when two logs tie in time" (
+  acts: List<Act>,
+  is_hub_first: Bool,
+) {
+  day = Day.new(acts.first_items(6).map(act => stated(act)))
+  home = day.home_of_two_logs(is_hub_first)
+  for change in day.changes { expect author_shown(home, change) == change.actor }
+  expect fights_shown(home) == day.fights()
+}
+
+test "a rule that only acts for people is never a side when two logs tie in time" (
+  acts: List<Act>,
+  is_hub_first: Bool,
+) {
+  home = Day.new(acts.first_items(6).map(act => prompt(act))).home_of_two_logs(is_hub_first)
+  for fight, _ in fights_shown(home) {
+    for rule in [fight.rules.0, fight.rules.1] { expect Automation.from_name(rule) is not none }
   }
 }
