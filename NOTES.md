@@ -41,6 +41,8 @@
   it is uncertain, the second change is the person's.
 - A rule that triggers itself with no other rule between is shown as a loop.
 - Events with the same time go in the order of the logs on the command line, and then of their lines.
+  But a line waits for another log's line whose id it gives as its cause, unless that id was used before.
+  Failing that, a log goes first while it has a press to come. Names and guesses don't reorder logs.
 - A cause that's named but comes later, as when clocks disagree, isn't linked, and nothing is guessed
   in its place. The event shows "no earlier ID".
 - For 2 s after a press, a rule or a command that names no cause is put down to that press, or to the

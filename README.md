@@ -44,7 +44,7 @@ Dismissals and examples are kept in the folder fight-notes, or the one that you 
 
 ## The logs
 Each line is an event, and begins with an RFC 3339 time. The logs are merged by time, and may be
-rotated. Blank lines and lines that begin with `#` are ignored.
+rotated. Give the hub's log first, since equal times mostly go in the order of the logs. Blank lines and lines that begin with `#` are ignored.
 
     2027-01-06T19:00:00.000Z sensor  lux dark  id=s1
     2027-01-06T19:00:00.040Z rule    dusk      id=r1 cause=s1
@@ -123,7 +123,8 @@ rule out a panic: indexes and sums that the compiler can't prove safe are checke
   With no cause, it cuts no chain, but may hand one to a press.
 - A generated household, with two switches, two devices, three automations and overlapping acts, knows
   who really made each change. With ids, the panel has to agree exactly. With any mix of ids, names and
-  timing, a rule that only acts for people is never a side, as long as each act is over in 2 s.
+  timing, a rule that only acts for people is never a side, as long as each act is over in 2 s. Both
+  are also tried with the lines split between two logs that only give whole seconds.
 - Generated uses of a wall switch are never a fight, and a generated lamp waits just until it obeys,
   also when it's several commands behind.
 - Saving is tested with failing disks and testers acting at once. A generated log is rotated, trimmed

@@ -39,7 +39,7 @@ pub fn App.add(edit self, take batch: Batch) {
 
 pub fn App.event_row(self) -> Size {
   place = @selected_event else return max(@home.timeline.steps.size - 1, 0)
-  @home.timeline.count_before(place)
+  @home.timeline.position_of(place)
 }
 
 pub fn App.select_event(edit self, row: Size) {
@@ -133,5 +133,5 @@ pub fn App.save_example(edit self, pattern: Pattern) {
 // Opens the whole chain behind the step that's selected on the top page.
 pub fn App.trace_selected_step(edit self) {
   page = @pages.last() else return
-  @open_chain(@home.timeline.count_before(page.excerpt.rows[page.selected].step.event.place()))
+  @open_chain(@home.timeline.position_of(page.excerpt.rows[page.selected].step.event.place()))
 }

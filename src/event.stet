@@ -30,7 +30,7 @@ pub data Event {
   source: Source,
 }
 
-// Events happen in this order. Ties in time go by the order of the logs, and then of their lines.
+// This tells events apart, and orders them until ties.stet interleaves those of the same time.
 pub type Place = (Moment, Size, Size)
 
 pub fn Event.place(self) -> Place { (@time, @source.log, @source.serial) }

@@ -5,6 +5,7 @@ import ./event { Event }
 import ./fights { Fight }
 import ./loops { Loop }
 import ./sightings { Length, Sighting, Sightings }
+import ./ties
 import ./timeline { Step, Timeline }
 
 // Something that's worth a tester's attention.
@@ -67,7 +68,7 @@ pub fn Home.new(longest_gap: Duration) -> Home { Home { longest_gap } }
 // Events may come in any order. If some belong before those that are already here, the history is
 // taken back to that point and worked out again, so the result is as if they had come on time.
 pub fn Home.add(edit self, take events: List<Event>) {
-  earliest = events.min_by(event => event.place())?.place() else return
+  earliest = events.min_by(event => event.time)?.time else return
   kept = @timeline.count_before(earliest)
   if kept < @timeline.steps.size { events.append(@rewind(kept)) }
 
@@ -79,7 +80,35 @@ fn Home.extend(edit self, take events: List<Event>) {
   proved require every event in events { @timeline.is_ready_for(event.time) }
   proved require every i in 1..events.size { events[i - 1].time <= events[i].time }
 
-  for event in take events { @push(event) }
+  var tied = List<Event>()
+  for at, event in take events {
+    invariant every other in tied {
+      at > 0 and other.time == (old events)[at - 1].time and @timeline.is_ready_for(other.time)
+    }
+
+    invariant every later in at..(old events).size {
+      @timeline.is_ready_for((old events)[later].time)
+    }
+
+    if tied.last()?.time != event.time { @push_tied(replace(edit tied, [])) }
+    tied.push(event)
+  }
+
+  @push_tied(tied)
+}
+
+fn Home.push_tied(edit self, take events: List<Event>) {
+  proved require every event in events {
+    @timeline.is_ready_for(event.time) and event.time == events[0].time
+  }
+
+  claim every time: Moment {
+    if (old @timeline).is_ready_for(time) and (old events).all(event => event.time <= time) {
+      @timeline.is_ready_for(time)
+    }
+  }
+
+  for event in take ties.in_order(events, @timeline) { @push(event) }
 }
 
 fn Home.push(edit self, take event: Event) {

@@ -22,6 +22,31 @@ test "events with the same time go in the order of their logs, and then of their
   expect home.timeline.steps.map(step => step.event.name).join("") == "badc"
 }
 
+// The names of two logs' events, which all have the same time, in the order that they're put in.
+fn merged(first: Str, second: Str, earlier: Str = "") -> Text {
+  var home = Home.new(longest_gap: 5m)
+  home.add(samples.events(earlier, log: 2))
+  for log, lines in [first, second] {
+    home.add(samples.events("1 {lines.replace(", ", "\n1 ")}", log))
+  }
+
+  steps = home.timeline.steps
+  for at, step in steps { expect home.timeline.position_of(step.event.place()) == at }
+  steps.map(step => step.event.name).join("")
+}
+
+test "at the same time, a line waits for another log's line that it gives the new id of" {
+  expect merged("rule b id=b cause=a, rule d cause=c", "rule a id=a, rule c id=c cause=b") == "abcd"
+  expect merged("rule a cause=timer, rule b", "rule c") == "abc"
+  expect merged("rule b cause=x", "rule c id=x", earlier: "0 rule a id=x") == "abc"
+  expect merged("rule a id=a cause=b", "rule b id=b cause=a") == "ab"
+}
+
+test "at the same time, presses come as early as their log allows" {
+  expect merged("rule c", "state a on, press b on, state d on") == "abcd"
+  expect merged("rule a id=a, rule d", "state b on cause=a, press c on") == "abcd"
+}
+
 test "a loop that may be a coincidence is listed last, until it's seen again" {
   var home = Home.new(longest_gap: 5m)
   home.add(samples.events("0 rule a\n1 rule a by=a\n2 command fan on"))

@@ -79,7 +79,36 @@ fn history(scenes: [Scene]) -> List<Event> {
     }
   }
 
-  events.sorted_by(event => (event.time, event.source.log))
+  var happened = List<Event>()
+  while not events.is_empty() {
+    happened.push(events.remove(next_to_happen(events, happened)))
+  }
+
+  happened
+}
+
+// Of each log's first line at the earliest time that's left, the one that goes next.
+fn next_to_happen(left: [Event], past: [Event]) -> Int {
+  now = left.filter(event => event.time == left[0].time)
+  var heads = [0, 1].filter_map(log => now.find_where(event => event.source.log == log))
+  free = heads.filter(at => {
+    :id(id) = now[at].hint else return true
+    now[at].kind is :press or past.any(event => event.id == id) or now.all(event => event.id != id)
+  })
+
+  if not free.is_empty() { heads = free }
+  heads.first_where(at => {
+    now.any(event => event.kind is :press and event.source.log == now[at].source.log)
+  }) else heads[0]
+}
+
+// The same events as the lines of one log, so that they stay in this order.
+fn in_one_log(take events: List<Event>) -> List<Event> {
+  for serial, edit event in events {
+    event.source = Source { log: 0, line: event.source.line, serial }
+  }
+
+  events
 }
 
 type Model { events: List<Event>, causes: List<Int?> = [], blamed: List<Int?> = [] }
@@ -458,8 +487,7 @@ fn with_echoes(plain: [Event], echoes: [Echo]) -> List<Event> {
     }
   }
 
-  for serial, edit event in chatty { event.source.serial = serial }
-  chatty
+  in_one_log(chatty)
 }
 
 test "repeated reports change no finding" (scenes: List<Scene>) {
@@ -478,7 +506,8 @@ test "repeated reports with ids and causes change no finding" (
 
 // Here later lines do give the repeat's id, so their chains go through it.
 test "a report that gives its cause's id may be delivered twice" (scenes: List<Scene>) {
-  var plain = history(scenes), doubled = List<Event>()
+  plain = history(scenes)
+  var doubled = List<Event>()
   for event in plain {
     doubled.push(event)
     if event.kind is :sensor | :state and event.hint is :id(id) and event.id != id {
@@ -486,8 +515,7 @@ test "a report that gives its cause's id may be delivered twice" (scenes: List<S
     }
   }
 
-  for serial, edit event in doubled { event.source.serial = serial }
-  expect counts(home_of(doubled)) == counts(home_of(plain))
+  expect counts(home_of(in_one_log(doubled))) == counts(home_of(plain))
 }
 
 // After each event, each sensor's and device's last line comes again, with its id but no cause.
@@ -503,11 +531,7 @@ fn with_copies(plain: [Event]) -> List<Event> {
     }
   }
 
-  for serial, edit event in chatty {
-    event.source = Source { log: 0, line: event.source.line, serial }
-  }
-
-  chatty
+  in_one_log(chatty)
 }
 
 const copy_source = Source { log: 0, line: 999, serial: 0 }
@@ -515,7 +539,7 @@ const copy_source = Source { log: 0, line: 999, serial: 0 }
 // A copy that comes just after a press can't be told from the switch's own report.
 test "a copy of a report cuts no chain, unless it hands it to a press" (scenes: List<Scene>) {
   plain = home_of(history(scenes)).timeline.steps
-  steps = home_of(with_copies(plain.map(step => step.event))).timeline.steps
+  steps = home_of(with_copies(history(scenes))).timeline.steps
   for at, step in steps.filter(step => step.event.source.line != copy_source.line) {
     trigger = steps[step.root].event
     expect trigger.kind is :press or trigger.source.line == plain[plain[at].root].event.source.line

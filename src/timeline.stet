@@ -343,6 +343,8 @@ fn keys_for(step: Step) -> List<Latest> {
   keys
 }
 
+pub fn Timeline.has_id(self, id: Str) -> Bool { @latest.get(:with_id(id)) is not none }
+
 // These two pass over repeats.
 pub fn Timeline.latest_of(self, kind: Kind, name: Str) -> Size? { @latest.get(:of(kind, name)) }
 
@@ -449,10 +451,17 @@ pub fn Timeline.chain(self, last: Size) -> List<Size> {
   chain
 }
 
-// How many steps come before this place, which is also the position of the step that's there.
-pub fn Timeline.count_before(self, place: Place) -> Size {
+// How many steps are earlier than this.
+pub fn Timeline.count_before(self, time: Moment) -> Size {
   claim result <= @steps.size
-  claim if result > 0 { @steps[result - 1].event.time <= place.0 }
+  claim every at, step in @steps { (at < result) == (step.event.time < time) }
 
-  @steps.partition_point(step => step.event.place() < place)
+  @steps.partition_point(step => step.event.time < time)
+}
+
+// Where an event is now, since late lines may have moved it.
+pub fn Timeline.position_of(self, place: Place) -> Size {
+  first = @count_before(place.0)
+  found = @steps[first..].find_where(step => step.event.place() == place)
+  first + (found else panic("no event is lost"))
 }
