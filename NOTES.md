@@ -13,6 +13,11 @@
   be told from a press that two rules passed on. Three rules below excuse a press's later changes, and
   may hide a fight's first turns. A press that takes more than 2 s to reach its device through guessed
   links can still be blamed on a rule.
+- **Should a tester's remarks in a saved example be kept when a shorter one replaces it?** The whole
+  file is replaced, so they're lost without warning. The old file could be kept under another name.
+- **Can two logs use the same ids for different events?** It's taken that they don't. If they do, as
+  when each counts from 1, `cause=ID` may be linked to the other log's line, and is shown as certain.
+  The line's own log could be searched first, which would break a reused id that crosses logs.
 
 ## Rules that must always hold
 1. I'm never shown a cause that came after its effect.
@@ -59,8 +64,9 @@
   An uncertain loop that was only seen once is listed last.
 - A fight is certain if each change is certainly its rule's, whatever triggered the rules.
 - A device that's already in the state that it's told has obeyed. A person who asks it for something
-  else ends the wait. If it then carries out an older command, even a toggle, it's waiting again,
-  unless its latest command was a toggle. The report may name that command or the rule that sent it.
+  else ends the wait, until they ask for what it was told. If it has obeyed and then carries out an
+  older command, even a toggle, it's waiting again, unless its latest command was a toggle. The report
+  may name the older command or the rule that sent it.
 - The shortest example has the fewest events, then takes the least time, and then came first.
 - A finding has one example file. If that has lost its `Length:` line, or dismissed.json is damaged,
   the panel says so and leaves the file alone. It doesn't start with a damaged dismissed.json.

@@ -44,7 +44,8 @@ Dismissals and examples are kept in the folder fight-notes, or the one that you 
 
 ## The logs
 Each line is an event, and begins with an RFC 3339 time. The logs are merged by time, and may be
-rotated. Give the hub's log first, since equal times mostly go in the order of the logs. Blank lines and lines that begin with `#` are ignored.
+rotated. Give the hub's log first, since equal times mostly go in the order of the logs. Blank lines
+and lines that begin with `#` are ignored.
 
     2027-01-06T19:00:00.000Z sensor  lux dark  id=s1
     2027-01-06T19:00:00.040Z rule    dusk      id=r1 cause=s1
@@ -80,14 +81,16 @@ be shown as fighting. So may a rule whose links are guessed, if the press takes 
 its device. To be sure, give the press an `id=`, and each line from there to the change a `cause=`.
 
 The whole history stays in memory. A million events take about 2 s to load and 600 MB. A late line
-has everything after it worked out again, so one that's very late pauses the panel for as long.
+has everything after it worked out again, so one that's very late pauses the panel for as long. Memory
+also grows with the square of the number of different rules in one chain: 20,000 take 1.6 GB.
 
 ## What's proved
 These hold for any events, in whatever order they arrive. They take the links as given: which earlier
 event a line is linked to is only tested.
 
 - **Order.** Events are kept in order of time, and a cause is always an earlier event than its effect.
-  On a page, a row that's given as a step's cause is that cause, and is above it.
+  On a page, a row that's given as a step's cause is that cause, and is above it. The order of events
+  that have the same time, and that none is lost, are only tested.
 - **Links.** A link only counts as certain if its line gave the id of that very cause. The wording of
   an event's cause begins with `?` just if its link is uncertain.
 - **Repeats.** A reading or a report is a repeat just if the last one of that kind and name had the same
