@@ -18,13 +18,16 @@ const escape = "\x1b"
 type Bench { app: App, session: ui.Session }
 
 fn Bench.new(script: Str, size: (Int, Int) = (80, 24)) -> Bench {
-  app = App { log_names: ["home.log"], notes_folder: "notes", home: Home.new(longest_gap: 5m) }
+  log_names: List<Text> = ["home.log", "other.log"]
+  app = App { log_names, notes_folder: "notes", home: Home.new(longest_gap: 5m) }
   var bench = Bench { app, session: ui.Session.new(size) }
   bench.add(script)
   bench
 }
 
-fn Bench.add(edit self, script: Str) { @app.add(Batch { events: samples.events(script) }) }
+fn Bench.add(edit self, script: Str, log: Size = 0) {
+  @app.add(Batch { events: samples.events(script, log) })
+}
 
 fn Bench.frame(edit self, keys: Str) -> Frame {
   @session.send_keys(keys)
@@ -148,8 +151,9 @@ fn wall_switch(delay: F64 = 0.02) -> Text {
 }
 
 // A screen that's tall enough for all of the events.
-fn whole_screen(script: Str) -> Text {
+fn whole_screen(script: Str, other_log: Str = "") -> Text {
   var bench = Bench.new(script, (100, 120))
+  bench.add(other_log, log: 1)
   bench.screen()
 }
 
@@ -220,6 +224,47 @@ test "of a toggle and a command for that very state, the later is the cause" {
   )
   expect screen.contains("lamp reports on ?← lamp is told {second}")
   expect screen.contains("Findings (0)")
+}
+
+test "a cause is uncertain if two logs have given its id to different things" {
+  porch = "1 sensor door open id=1\n1.05 rule porch id=2 cause=1"
+  (at, cause) = each(
+    ("1.02", "?← lux senses dark"),
+    ("0", "?← door senses open"),
+    ("1.06", "← door senses open"),
+  )
+  expect whole_screen(porch, "{at} sensor lux dark id=1").contains("rule porch fires {cause}")
+}
+
+test "an id that's reused within one log stays certain" {
+  screen =
+    whole_screen("1 sensor door open id=1\n1.02 sensor lux dark id=1\n1.05 rule porch id=2 cause=1")
+  expect screen.contains("rule porch fires ← lux senses dark")
+}
+
+test "an id that two logs give to the same thing stays certain" {
+  screen = whole_screen(
+    "0 rule a id=r by=timer\n0.1 command lamp on id=c cause=r",
+    "0.2 command lamp ON id=c cause=r\n0.4 state lamp on cause=c",
+  )
+  expect screen.contains("lamp on 00:00:00.400 a ") and not screen.contains("?")
+}
+
+test "another hub's rules aren't blamed for certain because they have the same ids" {
+  var hub = "", other = ""
+  for turn in 0..4 {
+    (rule, bystander, value) = if turn % 2 == 0 { ("a", "x", "on") } else { ("b", "y", "off") }
+    at = turn * 10
+    hub.add("{at} rule {rule} id=1 by=timer\n{at}.1 command lamp {value} id=2 cause=1\n")
+    hub.add("{at}.4 state lamp {value} cause=2\n")
+    other.add("{at}.05 rule {bystander} id=1 by=timer\n")
+  }
+
+  (id, fight, author) =
+    each(("id=1", "Fight? lamp: x ⇄ y 1×", "? y"), ("id=b1", "Fight lamp: a ⇄ b 1×", "b"))
+  screen = whole_screen(hub, other.replace("id=1", id))
+  expect screen.contains("Findings (1)") and screen.contains(fight)
+  expect screen.contains("lamp off 00:00:30.400 {author} ")
 }
 
 test "d dismisses just the selected finding, even if it's seen again, and r restores it" {
