@@ -290,3 +290,34 @@ test "a rule that only acts for people is never a side when two logs tie in time
     for rule in [fight.rules.0, fight.rules.1] { expect Automation.from_name(rule) is not none }
   }
 }
+
+type Hub = Int where 0 <= it <= 2
+
+// The lines are dealt out to hubs that each number their own from 1. No two have the same time.
+test "when each log counts from 1, a link that's shown as certain is right" (
+  acts: List<Act>,
+  hubs: [Hub; 7],
+) {
+  events = samples.events(Day.new(acts.first_items(6).map(act => stated(act))).script)
+  var logged = copy events, counts = [0; 3], numbers = Map<Text, Text>()
+  for at, edit event in logged {
+    event.time += 1us * at
+    event.source.log = hubs[at % 7]
+    counts[event.source.log] += 1
+    number = "{counts[event.source.log]}"
+    numbers[event.id else panic("each line has an id")] = number
+    event.id = number
+    if event.hint is :id(id) and numbers.get(id) is some(cause) { event.hint = :id(cause) }
+  }
+
+  var home = Home.new(longest_gap: 1h)
+  home.add(logged)
+  for at, step in home.timeline.steps {
+    if step.link is some(link) and link.is_certain {
+      shown = home.timeline.steps[link.cause].event
+      real = events.first_where(other => events[at].hint is :id(id) and other.id == id)
+        else panic("it had a cause")
+      expect shown.kind == real.kind and shown.name == real.name and shown.value == real.value
+    }
+  }
+}

@@ -11,15 +11,20 @@ type Name = lamp | fan | a | b | c
 type Value = on | off | toggle
 type Pause = zero | second | two_seconds | minute | long
 type Hint = nothing | id(Value) | name(Name) | previous
+type Log = Int where 0 <= it <= 2
 
 // Random single events seldom add up to a fight, so `duel` has two rules take turns. Nor do
 // they often meet on one device, so `lamp` is an event of the lamp that names no cause. `lapse`
 // takes the cause off a recent event, which leaves just one guess among stated links.
+// `namesake` has a log use the id of a recent event as well, just before or after it.
 type Scene =
-  | single(Pause, Kind, Name, Value, id: Value?, hint: Hint, is_other_log: Bool)
+  | single(Pause, Kind, Name, Value, id: Value?, hint: Hint, Log)
   | duel(Pause, Name, turns: u8, rule_hint: Hint, has_ids: Bool, has_commands: Bool)
   | lamp(Pause, Kind, Value)
   | lapse(events_back: u8)
+  | namesake(events_back: u8, Log, Difference, is_after: Bool)
+
+type Difference = nothing | kind | name | value
 
 const longest_gap = 60s
 
@@ -58,11 +63,11 @@ fn history(scenes: [Scene]) -> List<Event> {
   var events = List<Event>()
   for scene in scenes.first_items(16) {
     match scene {
-      :single(pause, kind, name, value, id, hint, is_other_log) => {
+      :single(pause, kind, name, value, id, hint, log) => {
         add(edit events, pause, kind, name.name, value.name, hint)
         edit added = events[events.size - 1]
         if id is some(shared_id) { added.id = shared_id.name }
-        if is_other_log { added.source.log = 1 }
+        added.source.log = log
       }
       :duel(pause, rival, turns, rule_hint, has_ids, has_commands) => for turn in 0
           ..Int(turns) % 7 {
@@ -76,9 +81,23 @@ fn history(scenes: [Scene]) -> List<Event> {
       :lapse(events_back) => if edit events.get(events.size - 1 - events_back % 12) is some(event) {
         event.hint = :nothing
       }
+      :namesake(events_back, log, difference, is_after) => {
+        at = events.size - 1 - events_back % 12
+        var other = copy events.get(at) else continue
+        other.source = Source { log, line: events.size, serial: 0 }
+        match difference {
+          :nothing => {}
+          :kind => other.kind = if other.kind is :sensor { :state } else { :sensor }
+          :name => other.name = "fan"
+          :value => other.value = "dim"
+        }
+
+        events.insert(if is_after { at + 1 } else { at }, other)
+      }
     }
   }
 
+  for serial, edit event in events { event.source.serial = serial }
   var happened = List<Event>()
   while not events.is_empty() {
     happened.push(events.remove(next_to_happen(events, happened)))
@@ -90,7 +109,7 @@ fn history(scenes: [Scene]) -> List<Event> {
 // Of each log's first line at the earliest time that's left, the one that goes next.
 fn next_to_happen(left: [Event], past: [Event]) -> Int {
   now = left.filter(event => event.time == left[0].time)
-  var heads = [0, 1].filter_map(log => now.find_where(event => event.source.log == log))
+  var heads = [0, 1, 2].filter_map(log => now.find_where(event => event.source.log == log))
   free = heads.filter(at => {
     :id(id) = now[at].hint else return true
     now[at].kind is :press or past.any(event => event.id == id) or now.all(event => event.id != id)
@@ -298,9 +317,20 @@ fn Model.press_reported(self, at: Int) -> Int? {
   @own_press(second)
 }
 
-// Whether each line from `effect` back to `cause` gave the id of the one before it.
+// Whether a line gives an id, and each log's last line with that id says the same.
+fn Model.is_certain(self, at: Int) -> Bool {
+  :id(id) = @events[at].hint else return false
+  meant = [0, 1, 2].filter_map(log => {
+    line = try @events[..at].last_where(other => other.source.log == log and other.id == id)
+    "{line.kind.name} {line.name} {line.value}"
+  })
+
+  Set.of(meant).size == 1
+}
+
+// Whether each link from `effect` back to `cause` is certain.
 fn Model.is_stated(self, effect: Int, cause: Int) -> Bool {
-  @ancestry(effect).all(at => at <= cause or @events[at].hint is :id(_))
+  @ancestry(effect).all(at => at <= cause or @is_certain(at))
 }
 
 // What "Changed by" says of a change.
@@ -338,7 +368,7 @@ fn Model.loop_at(self, at: Int) -> Seen? {
   })
 
   path = ancestry[..(try is_again.find(true)) + 1].reversed()
-  if path[1..].count(step => @events[step].hint is not :id(_)) > 24 { return none }
+  if path[1..].count(step => not @is_certain(step)) > 24 { return none }
 
   var rules = List<Text>()
   for step in path[1..] {
@@ -384,7 +414,7 @@ test "links, fights, loops and shortest examples agree with the model" (scenes: 
   for at, step in home.timeline.steps {
     expect step.event == events[at] and step.is_repeat == model.is_repeat(at)
     expect step.link?.cause == model.causes[at]
-    if step.link is some(link) { expect link.is_certain == (events[at].hint is :id(_)) }
+    if step.link is some(link) { expect link.is_certain == model.is_certain(at) }
   }
 
   sightings = model.sightings()
@@ -491,7 +521,7 @@ fn with_echoes(plain: [Event], echoes: [Echo]) -> List<Event> {
 }
 
 test "repeated reports change no finding" (scenes: List<Scene>) {
-  plain = history(scenes)
+  plain = in_one_log(history(scenes))
   chatty = with_echoes(plain, [Echo { id: :nothing, hint: :nothing }])
   expect verdicts(home_of(chatty)) == verdicts(home_of(plain))
 }
@@ -500,13 +530,13 @@ test "repeated reports with ids and causes change no finding" (
   scenes: List<Scene>,
   echoes: [Echo; 7],
 ) {
-  plain = history(scenes)
+  plain = in_one_log(history(scenes))
   expect verdicts(home_of(with_echoes(plain, echoes))) == verdicts(home_of(plain))
 }
 
 // Here later lines do give the repeat's id, so their chains go through it.
 test "a report that gives its cause's id may be delivered twice" (scenes: List<Scene>) {
-  plain = history(scenes)
+  plain = in_one_log(history(scenes))
   var doubled = List<Event>()
   for event in plain {
     doubled.push(event)

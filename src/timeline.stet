@@ -76,6 +76,13 @@ pub type Timeline {
     }
   }
 
+  // It's certain just if the logs also agree on what that id means.
+  claim every at, step in @steps {
+    if step.link is some(link) {
+      link.is_certain == is_beyond_doubt(@steps[..at], step.event, link.cause)
+    }
+  }
+
   // Nothing makes a person press a switch, and a change that a press caused is that person's.
   claim every at, step in @steps {
     if step.event.kind is :press {
@@ -143,6 +150,25 @@ pub type Timeline {
       if @latest.has(:with_value(:state, device, value), at) { step.changes(device) }
     }
   }
+
+// Whether this step has the id, and no later one from the same log has.
+pub spec fn is_last_use(steps: [Step], at: Size, id: Str) -> Bool {
+  at < steps.size and steps[at].event.id == id and every later in at + 1..steps.size {
+    steps[later].event.id != id or steps[later].event.source.log != steps[at].event.source.log
+  }
+}
+
+// Whether the effect gives an id, and each log's last line with that id says what the cause does.
+pub spec fn is_beyond_doubt(before: [Step], effect: Event, cause: Size) -> Bool {
+  meant = before.get(cause)?.event else return false
+  effect.hint is :id(id) and every at, step in before {
+    if is_last_use(before, at, id) {
+      step.event.kind == meant.kind
+        and step.event.name == meant.name
+        and step.event.value == meant.value
+    }
+  }
+}
 
 pub spec fn are_by_guesses(steps: [Step], rules: [Size]) -> Bool {
   (every rule in rules { rule < steps.size }) and every later in 0..rules.size {
