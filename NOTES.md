@@ -15,15 +15,15 @@
   links can still be blamed on a rule.
 - **Should a tester's remarks in a saved example be kept when a shorter one replaces it?** The whole
   file is replaced, so they're lost without warning. The old file could be kept under another name.
-- **Can two logs use the same ids for different events?** It's taken that they don't. If they do, as
-  when each counts from 1, `cause=ID` may be linked to the other log's line, and is shown as certain.
-  The line's own log could be searched first, which would break a reused id that crosses logs.
+- **Should a fight get a `?` if a shared id leaves in doubt what set one of its rules off?** It doesn't,
+  since no uncertain link does that there. So if the other log's line takes the place of a press, the
+  person's rule is shown in a `Fight`, and not a `Fight?`. The example does mark the link.
 
 ## Rules that must always hold
 1. I'm never shown a cause that came after its effect.
-2. A link that the log didn't state is always marked as uncertain.
+2. A link that the logs didn't state, or leave in doubt, is always marked as uncertain.
 3. A person pressing a switch is never one side of a fight, also when the switch's own report stands
-   between the press and the rule.
+   between the press and the rule. README.md gives the limits, where the logs can't show the press.
 4. A repeated report of the same state is no change: it obeys no toggle, and doesn't make, break or
    hide a fight.
 5. What I see depends on what the logs say, and not on when their lines reached the panel.
@@ -48,6 +48,8 @@
 - Events with the same time go in the order of the logs on the command line, and then of their lines.
   But a line waits for another log's line whose id it gives as its cause, unless that id was used before.
   Failing that, a log goes first while it has a press to come. Names and guesses don't reorder logs.
+- A link through an id that the logs differ on counts as a guess in all of these rules. Only lines that
+  go before the effect can differ, so one of the same time that's ordered after it adds no `?`.
 - A cause that's named but comes later, as when clocks disagree, isn't linked, and nothing is guessed
   in its place. The event shows "no earlier ID".
 - For 2 s after a press, a rule or a command that names no cause is put down to that press, or to the

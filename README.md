@@ -59,7 +59,7 @@ optional:
 
 | The line has | Its cause is | Shown as |
 |-|-|-|
-| `cause=ID` | the latest earlier line with `id=ID` | `←` |
+| `cause=ID` | the latest earlier line with `id=ID`, in any log | `←`, or `?←` if the logs differ on that id |
 | `by=NAME` | the latest change, firing or press of that name. If there's none, as with `by=timer`, it has no cause | `?←` |
 | neither, and is a rule | the latest change or press in the last 2 s | `?←` |
 | neither, and is a command | the latest rule or press in the last 2 s | `?←` |
@@ -73,6 +73,11 @@ optional:
 
 Any change answers a toggle. So of two toggles that are sent before the device reports, only the later
 is linked.
+
+The logs differ on an id if their latest earlier lines with it differ in kind, name or value, as when
+two hubs each count from 1. Such a link may be wrong, and may even put a person's rule in a `Fight?`.
+If it's only the link to what set the rule off, the fight has no `?`. The cure is to give each log its
+own ids. An id that's reused within one log, or that two logs give to the same thing, stays certain.
 
 The log can't settle whether a switch's line tells of a press, so the rule of 2 s has limits. A line
 that's in time is put down to the person, even if something else caused it. One that comes later, has
@@ -91,14 +96,16 @@ event a line is linked to is only tested.
 - **Order.** Events are kept in order of time, and a cause is always an earlier event than its effect.
   On a page, a row that's given as a step's cause is that cause, and is above it. The order of events
   that have the same time, and that none is lost, are only tested.
-- **Links.** A link only counts as certain if its line gave the id of that very cause. The wording of
-  an event's cause begins with `?` just if its link is uncertain.
+- **Links.** A link counts as certain just if its line gave the id of that very cause, and each log's
+  latest earlier line with that id has the cause's kind, name and value. The wording of an event's
+  cause begins with `?` just if its link is uncertain.
 - **Repeats.** A reading or a report is a repeat just if the last one of that kind and name had the same
   value.
 - **People.** A press has no cause, and only a change whose chain begins with one is a person's. The
   first change that a press leads to on each device is the person's, through any number of rules, and so
-  is the first that ids link to it. A later change that a rule passed on is the rule's, if ids link it
-  and all the earlier ones to the press. Who gets the later changes of guessed chains is only tested.
+  is the first that's certainly linked to it. A later change that a rule passed on is the rule's, if it
+  and all the earlier ones are certainly linked to the press. Who gets the later changes of uncertain
+  chains is only tested.
 - **Fights.** A fight is listed just if there were four changes of one device in a row, with no repeat
   and no person's change among them, in which the two named rules took turns, each put back its own
   state, and no gap was too long. It's labeled `Fight?` unless, in one such four, every link from each
@@ -127,7 +134,8 @@ rule out a panic: indexes and sums that the compiler can't prove safe are checke
 - A generated household, with two switches, two devices, three automations and overlapping acts, knows
   who really made each change. With ids, the panel has to agree exactly. With any mix of ids, names and
   timing, a rule that only acts for people is never a side, as long as each act is over in 2 s. Both
-  are also tried with the lines split between two logs that only give whole seconds.
+  are also tried with the lines split between two logs that only give whole seconds. If three logs
+  each count from 1, a cause that's shown as certain has to read like the real one.
 - Generated uses of a wall switch are never a fight, and a generated lamp waits just until it obeys,
   also when it's several commands behind.
 - Saving is tested with failing disks and testers acting at once. A generated log is rotated, trimmed

@@ -35,6 +35,10 @@ pub type Place = (Moment, Size, Size)
 
 pub fn Event.place(self) -> Place { (@time, @source.log, @source.serial) }
 
+pub fn Event.says_the_same(self, other: Event) -> Bool {
+  @kind == other.kind and @name == other.name and @value == other.value
+}
+
 pub table Problem | message: Str {
   not_text        | "it isn't plain UTF-8 text"
   bad_time        | "it doesn't begin with a time such as 2027-01-07T19:00:00Z"

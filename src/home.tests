@@ -22,6 +22,22 @@ test "events with the same time go in the order of their logs, and then of their
   expect home.timeline.steps.map(step => step.event.name).join("") == "badc"
 }
 
+test "an id is in doubt until each log's latest use of it says the same" {
+  var home = Home.new(longest_gap: 5m)
+  for second, (log, name, is_certain) in [
+    (Size(0), "a", true),
+    (1, "b", false),
+    (2, "b", false),
+    (1, "b", false),
+    (0, "b", true),
+    (2, "a", false),
+  ] {
+    home.add(samples.events("{second} rule {name} id=1\n{second} command lamp on cause=1", log))
+    link = home.timeline.steps[second * 2 + 1].link
+    expect link?.cause == second * 2 and link?.is_certain == is_certain
+  }
+}
+
 // The names of two logs' events, which all have the same time, in the order that they're put in.
 fn merged(first: Str, second: Str, earlier: Str = "") -> Text {
   var home = Home.new(longest_gap: 5m)

@@ -36,6 +36,9 @@ pub data Step {
   // For a rule, the nearest firing of each rule in its chain, in order, so that finding a loop
   // doesn't take a walk along a chain that may be hours long.
   rules: List<Size> = [],
+
+  // If it has an id, each other log's latest earlier line with that id.
+  namesakes: List<Size> = [],
 }
 
 // Whether a device reported a new state.
@@ -129,6 +132,9 @@ pub type Timeline {
     is_last_change(@steps, step.event.name, step.previous_change, at)
   }
 
+  // `namesakes` has the last use of the step's id by each other log, and nothing else.
+  claim every at, step in @steps { are_namesakes(@steps[..at], step.event, step.namesakes) }
+
   // The bookmarks agree with the steps.
   claim every key: Latest, at: Size {
     if @latest.has(key, at) { at < @steps.size }
@@ -138,6 +144,9 @@ pub type Timeline {
       @latest.has(:of(kind, name), at)
         == (not step.is_repeat and step.event.kind == kind and step.event.name == name)
     }
+  }
+  claim every at, step in @steps {
+    every id: Text { @latest.has(:with_id(id), at) == (step.event.id == id) }
   }
   claim every at, step in @steps {
     every press: Size, device: Text {
@@ -158,8 +167,19 @@ pub spec fn is_last_use(steps: [Step], at: Size, id: Str) -> Bool {
   }
 }
 
+pub spec fn are_namesakes(before: [Step], event: Event, found: [Size]) -> Bool {
+  opaque
+  every at: Size {
+    found.has(at)
+      == (event.id is some(id)
+        and is_last_use(before, at, id)
+        and before[at].event.source.log != event.source.log)
+  }
+}
+
 // Whether the effect gives an id, and each log's last line with that id says what the cause does.
 pub spec fn is_beyond_doubt(before: [Step], effect: Event, cause: Size) -> Bool {
+  opaque
   meant = before.get(cause)?.event else return false
   effect.hint is :id(id) and every at, step in before {
     if is_last_use(before, at, id) {
@@ -239,7 +259,8 @@ pub fn Timeline.push(edit self, take event: Event) {
   link = @link_for(event, is_repeat)
   at = @steps.size
   previous_change = @latest_of(:state, event.name)
-  var step = Step { event, link, is_repeat, previous_change, root: at }
+  namesakes = @namesakes_of(event)
+  var step = Step { event, link, is_repeat, previous_change, root: at, namesakes }
   if link is some(found) {
     cause = @steps[found.cause]
     step.root = cause.root
@@ -266,6 +287,24 @@ pub fn Timeline.push(edit self, take event: Event) {
   step.is_by_person = @is_by_person(step)
   @latest.mark_all(keys_for(step), at)
   @steps.push(step)
+}
+
+fn Timeline.namesakes_of(self, event: Event) -> List<Size> {
+  claim are_namesakes(@steps, event, result)
+
+  id = event.id else return []
+  last = @latest.get(:with_id(id)) else return []
+  prove every at in 0..last {
+    if @steps[at].event.source.log != @steps[last].event.source.log {
+      is_last_use(@steps, at, id) == is_last_use(@steps[..last], at, id)
+    }
+  }
+
+  prove every at: Size {
+    is_last_use(@steps, at, id) == (at == last or @steps[last].namesakes.has(at))
+  }
+
+  (@steps[last].namesakes + [last]).filter(at => @steps[at].event.source.log != event.source.log)
 }
 
 fn Timeline.is_in_rush(self, step: Step) -> Bool {
@@ -338,6 +377,7 @@ fn keys_for(step: Step) -> List<Latest> {
       == (not step.is_repeat and step.event.kind == kind and step.event.name == name)
   }
 
+  claim every id: Text { result.has(:with_id(id)) == (step.event.id == id) }
   claim every press: Size, device: Text {
     result.has(:by_person(press, device))
       == (step.is_by_person
@@ -390,6 +430,10 @@ fn Timeline.value_of(self, kind: Kind, name: Str) -> Str? {
 }
 
 fn Timeline.link_for(self, event: Event, is_repeat: Bool) -> Link? {
+  claim if result is some(link) {
+    link.is_certain == is_beyond_doubt(@steps, event, link.cause)
+  }
+
   if event.kind is :press { return none }  // A person needs no reason.
 
   // If the log names a cause that can't be found, a guess would only contradict it.
@@ -400,7 +444,12 @@ fn Timeline.link_for(self, event: Event, is_repeat: Bool) -> Link? {
     :nothing => @guess_cause(event)
   }
 
-  Link { cause, is_certain: event.hint is :id(id) and @steps[cause].event.id == id }
+  Link { cause, is_certain: event.hint is :id(_) and not @is_ambiguous(cause) }
+}
+
+// Whether another log has this step's id for something else, so that either may be meant.
+fn Timeline.is_ambiguous(self, at: Size) -> Bool {
+  @steps[at].namesakes.any(other => not @steps[other].event.says_the_same(@steps[at].event))
 }
 
 fn Timeline.guess_cause(self, event: Event) -> Size? {
@@ -447,9 +496,7 @@ fn Timeline.own_press(self, report: Event) -> Size? {
 // stop here. That's only a guess, since a device may use one id for all of its reports.
 fn Timeline.original(self, repeat: Event) -> Size? {
   at = try @latest.get(:with_id(try repeat.id))
-  other = @steps[at].event
-  is_same = other.kind == repeat.kind and other.name == repeat.name and other.value == repeat.value
-  if is_same { at } else { none }
+  if @steps[at].event.says_the_same(repeat) { at } else { none }
 }
 
 // A recent press or command that asked for this report's state, and hasn't had it since.

@@ -267,6 +267,17 @@ test "another hub's rules aren't blamed for certain because they have the same i
   expect screen.contains("lamp off 00:00:30.400 {author} ")
 }
 
+test "a shared id may put a person's rule in a fight, which ids of each log's own cure" {
+  var other = ""
+  for at in [10, 30, 50, 70] { other.add("{at}.07 rule x id=r by=timer\n") }
+  expect whole_screen(wall_switch(), other).contains("Fight? lamp: eco ⇄ x 5×")
+  expect whole_screen(wall_switch(), other.replace("id=r", "id=b1")).contains("Findings (0)")
+
+  // What set a rule off isn't part of the case against it, so doubt about that adds no ?.
+  other = other.replace(".07 rule x id=r", ".03 rule x id=w")
+  expect whole_screen(wall_switch(), other).contains("Fight lamp: eco ⇄ follow 5×")
+}
+
 test "d dismisses just the selected finding, even if it's seen again, and r restores it" {
   run_as_written()
   var bench = Bench.new("{circle}\n24 command fan on")
