@@ -1,6 +1,7 @@
 // A Session runs the view with no terminal.
 import system { FakeDisk }
 import extra/tui { Frame }
+import ./fights { Fight }
 import ./home { Home }
 import ./logs { Batch }
 import ./loops { Loop }
@@ -323,6 +324,62 @@ test "s saves the shortest example so far, with its uncertain links marked" {
 
   var next_day = Bench.new(circle)
   expect next_day.screen("s").contains("already") and Fs.files[path].utf8() == expected
+}
+
+// Four turns of a fight over the lamp, `gap` seconds apart.
+fn round(start: Int, gap: Int) -> Text {
+  var script = ""
+  for turn in 0..4 {
+    (rule, value) = if turn % 2 == 0 { ("a", "on") } else { ("b", "off") }
+    at = start + turn * gap
+    script.add(
+      "{at} rule {rule} by=timer\n{at}.1 command lamp {value}\n{at}.4 state lamp {value}\n"
+    )
+  }
+
+  script
+}
+
+fn lamp_file(ending: Str) -> Text {
+  name = report.file_name(:fight(Fight { device: "lamp", rules: ("a", "b") }))
+  "notes/{name.trim_suffix(".txt")}{ending}"
+}
+
+test "a replaced example is kept with its remarks, and the notice names both files" {
+  run_as_written()
+  (path, old1, old2) = (lamp_file(".txt"), lamp_file(".old1.txt"), lamp_file(".old2.txt"))
+  var bench = Bench.new(round(0, 30))
+  _ = bench.screen(each("s", "\rs"))
+  remarked = concat([Fs.files[path], "Seen on firmware 2.1 only.\n"])
+  Fs.write_file(path, remarked)
+  expect bench.screen("s").contains("already")
+  expect Fs.files.keys() == [path] and Fs.files[path] == remarked
+
+  bench.add(round(1000, 10))
+  screen = bench.screen("s")
+  second = copy Fs.files[path]
+  expect second.contains("Length: 12 events in 30.400000 seconds")
+  expect Fs.files.get(old1) == remarked
+  expect screen.contains("Saved {path}") and screen.contains(old1)
+
+  bench.add(round(2000, 5))
+  expect bench.screen("s").contains(old2)
+  expect Fs.files[path].contains("Length: 12 events in 15.400000 seconds")
+  expect Fs.files[old2] == second and Fs.files[old1] == remarked
+  expect bench.screen("s").contains("Saved {path}") and Fs.files.size == 3
+}
+
+test "an example isn't replaced if there's no room to keep it" {
+  run_as_written()
+  var bench = Bench.new(round(0, 30))
+  _ = bench.screen("s")
+  path = lamp_file(".txt")
+  Fs.write_file(path, concat([Fs.files[path], "A long remark.\n".repeat(2000)]))
+  before = copy Fs.files
+  Fs.free_bytes = 10_000
+  bench.add(round(1000, 10))
+  screen = bench.screen("s")
+  expect screen.contains("Not saved") and screen.contains("full") and Fs.files == before
 }
 
 test "an example that can't be saved says so" {
