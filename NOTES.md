@@ -13,8 +13,10 @@
   be told from a press that two rules passed on. Three rules below excuse a press's later changes, and
   may hide a fight's first turns. A press that takes more than 2 s to reach its device through guessed
   links can still be blamed on a rule.
-- **Should a tester's remarks in a saved example be kept when a shorter one replaces it?** The whole
-  file is replaced, so they're lost without warning. The old file could be kept under another name.
+- **Is it enough to check for a tester's edit just before an example is replaced?** An editor doesn't
+  take turns with the panels, so a write in the instant between that check and the rename would be
+  lost, against rule 8. Moving the file aside first would keep it, but then a crash could leave the
+  finding with no example file.
 - **Should a fight get a `?` if a shared id leaves in doubt what set one of its rules off?** It doesn't,
   since no uncertain link does that there. So if the other log's line takes the place of a press, the
   person's rule is shown in a `Fight`, and not a `Fight?`. The example does mark the link.
@@ -29,6 +31,7 @@
 5. What I see depends on what the logs say, and not on when their lines reached the panel.
 6. The example that I save is the shortest seen, and never replaces a shorter one.
 7. Dismissing hides only what I chose, lasts until I restore it, and never undoes a colleague's.
+8. Saving never loses what a tester wrote, even when a disk fails or two panels save at once.
 
 ## Other rules
 - The logs are in the program's own format, which README.md gives. A hub's log needs converting to it.
@@ -72,6 +75,10 @@
 - The shortest example has the fewest events, then takes the least time, and then came first.
 - A finding has one example file. If that has lost its `Length:` line, or dismissed.json is damaged,
   the panel says so and leaves the file alone. It doesn't start with a damaged dismissed.json.
+- An example isn't replaced if it changes during the save, or if the system can tell that a program has
+  it open for writing. The panel says "Not saved". An old file has the example's permissions.
+- A crash, or a disk that keeps failing, may leave a spare copy of an example as an old file. After
+  "Not saved" for a failing disk, the example may have been replaced all the same, and the old one kept.
 - Dismissing a waiting device hides its later waits too, but the list of devices still shows them.
 - A panel picks up other panels' dismissals when it starts, and when it dismisses or restores one.
 - A line isn't read until its line break is written, and one with an unknown field is skipped.

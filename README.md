@@ -42,6 +42,11 @@ terminal, the blinds stop waiting:
 Dismissals and examples are kept in the folder fight-notes, or the one that you give as
 `--notes DIR`. Several panels can share it.
 
+A finding has one example file, in which you can write remarks. When a shorter example replaces it, the
+old file is kept beside it, byte for byte. Its name ends in `.old1.txt`, `.old2.txt` or the first such
+ending that's free, and the panel names both files. If it can't be kept, it isn't replaced, and the
+panel says "Not saved" and why.
+
 ## The logs
 Each line is an event, and begins with an RFC 3339 time. The logs are merged by time, and may be
 rotated. Give the hub's log first, since equal times mostly go in the order of the logs. Blank lines
@@ -138,6 +143,8 @@ rule out a panic: indexes and sums that the compiler can't prove safe are checke
   each count from 1, a cause that's shown as certain has to read like the real one.
 - Generated uses of a wall switch are never a fight, and a generated lamp waits just until it obeys,
   also when it's several commands behind.
-- Saving is tested with failing disks and testers acting at once. A generated log is rotated, trimmed
-  and rewritten, and each event has to be read once. Reading lines and the screen have example tests,
-  and the built program is run on the sample home and on a million events.
+- Saving, and keeping the example that it replaces, are tested with failing disks, crashes, power cuts
+  and testers acting at once.
+- A generated log is rotated, trimmed and rewritten, and each event has to be read once. Reading lines
+  and the screen have example tests, and the built program is run on the sample home and on a million
+  events.

@@ -119,14 +119,18 @@ pub fn App.save_example(edit self, pattern: Pattern) {
   length = finding.shortest.length
   file = report.file_name(pattern)
   text = report.text(@shortest_example(finding), length, @log_names)
-  is_saved = notes.save_example(@notes_folder, file, text, length) catch e {
+  outcome = notes.save_example(@notes_folder, file, text, length) catch e {
     @notice = Notice { text: "Not saved: {e}", is_failure: true }
     return
   }
 
-  place = "{@notes_folder.display()}/{file}"
+  folder = @notes_folder.display()
   @notice = Notice {
-    text: if is_saved { "Saved {place}" } else { "One at least as short is already in {place}" },
+    text: match outcome {
+      :saved => "Saved {folder}/{file}"
+      :replaced(kept_as) => "Saved {folder}/{file}, and kept the old one as {folder}/{kept_as}"
+      :not_shorter => "One at least as short is already in {folder}/{file}"
+    },
   }
 }
 

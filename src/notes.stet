@@ -1,4 +1,6 @@
 // What testers keep between runs, in a folder that several panels may share.
+import file_changes
+import file_details
 import io
 import json { Json }
 import ./home { Pattern }
@@ -65,15 +67,68 @@ fn shorter_report(saved: [u8]?, offered: [u8], length: Length) -> List<u8>? {
   if length < try report.length_in(existing) { offered } else { existing }
 }
 
-// Returns false if the file already had an example that's as short, and so was left as it was.
-pub fn save_example(folder: Path, file: Str, text: Str, length: Length) -> Bool {
-  io.make_folders(folder)
-  var is_saved = false
-  io.update("{folder}/{file}", wait: longest_wait, saved => {
-    kept = shorter_report(saved, text, length) else fail Damaged { file }
-    is_saved = kept == text
-    kept
-  })
+// `replaced` has the name that the old file was kept under.
+pub type Outcome = saved | replaced(kept_as: Text) | not_shorter
 
-  is_saved
+pub fn save_example(folder: Path, file: Str, text: Str, length: Length) -> Outcome {
+  io.make_folders(folder)
+
+  // On a disk that has no locks, one of two panels that save at once may fail.
+  turn = (some(io.lock("{folder}/", longest_wait))) catch io.Error { reason: :unsupported, .. } {
+    none
+  }
+
+  path: Path = "{folder}/{file}"
+  saved = file_changes.snapshot(path).bytes
+  wanted = shorter_report(saved, text, length) else fail Damaged { file }
+  if saved is some(existing) and wanted != existing {
+    kept_as = free_old_name(folder, file)
+    replace_and_keep(path, existing, wanted, "{folder}/{kept_as}", has_turn: turn is not none)
+    return :replaced(kept_as)
+  }
+
+  save_if_unchanged(path, saved, wanted)
+  if wanted == text { :saved } else { :not_shorter }
+}
+
+fn free_old_name(folder: Path, file: Str) -> Text {
+  var number = 1
+  loop {
+    name = "{file.trim_suffix(".txt")}.old{number}.txt"
+    if io.stat_no_follow("{folder}/{name}") is none { return name }
+    number += 1
+  }
+}
+
+// The old file is copied and not moved, so that a crash can't leave the finding without an example.
+fn replace_and_keep(path: Path, existing: [u8], text: [u8], kept: Path, has_turn: Bool) {
+  // What was written to it next would be in neither file.
+  if io.is_open_for_writing(path) == true { fail io.error(path, :busy) }
+
+  var is_copied = false
+  {
+    file_details.copy_new(path, kept)
+    is_copied = true
+    if io.read(kept) != existing { fail io.error(path, :changed) }
+    save_if_unchanged(path, existing, text)
+  } catch e {
+    // A call that fails may still have done its work. So the copy is only taken back if it can't be
+    // another panel's, and this one has certainly replaced nothing.
+    if is_copied or (has_turn and e.reason is not :exists) {
+      is_spare = e.reason is :changed or ((io.read(path) == existing) catch _ { false })
+      if is_spare {
+        io.remove(kept) catch _ {}
+      }
+    }
+
+    fail e
+  }
+}
+
+// A tester's editor doesn't wait for its turn.
+fn save_if_unchanged(path: Path, expected: [u8]?, contents: [u8]) {
+  io.update(path, wait: longest_wait, now => {
+    if now != expected { fail io.error(path, :changed) }
+    copy contents
+  })
 }

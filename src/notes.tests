@@ -48,6 +48,7 @@ fn example(events: Size, seconds: Int = 1) -> Text {
 // Saves an example with this many events.
 fn offer(events: Size, seconds: Int = 1) -> Bool {
   save_example("notes", "lamp.txt", example(events, seconds), Length { events, span: 1s * seconds })
+    is not :not_shorter
 }
 
 fn saved_length() -> Length? { report.length_in(try Fs.files.get("notes/lamp.txt")) }
@@ -144,6 +145,7 @@ fn save_remarked() {
 }
 
 test "whatever fails, the remarks are kept and each file is whole" {
+  Fs.has_flock = each(true, false)
   save_remarked()
   simulate(() => sim.with_crashes(() => {
     _ = tasks.map([Size(8), 6, 7], events => {
@@ -207,4 +209,38 @@ test "panels that save at once keep each example that they replace, once and in 
   lengths =
     List.filled_by(count, at => report.length_in(Fs.files[old_path(at + 1)])?.events else 0) + [6]
   for at in 1..lengths.size { expect lengths[at] < lengths[at - 1] }
+}
+
+test "an example is replaced and kept on a disk that has no locks" {
+  run_as_written()
+  Fs.has_flock = false
+  save_remarked()
+  expect offer(8) and Fs.files[old_path(1)] == remarked
+}
+
+test "an example isn't replaced if a tester changes it after it was read" {
+  run_as_written()
+  save_remarked()
+  expect replace_and_keep(
+    "notes/lamp.txt",
+    example(9),
+    example(8),
+    "notes/lamp.old1.txt",
+    true,
+  ) fails io.Error { reason: :changed, .. }
+  expect save_if_unchanged("notes/lamp.txt", example(9), example(8)) fails io.Error {
+    reason: :changed,
+    ..,
+  }
+
+  expect Fs.files.size == 1 and Fs.files[lamp_path] == remarked
+}
+
+test "a file that a tester is still writing to isn't replaced" {
+  run_as_written()
+  save_remarked()
+  writer = io.open_to_write("notes/lamp.txt")
+  expect offer(8) fails io.Error { reason: :busy, .. }
+  writer.write_at(writer.size(), "More.")
+  expect Fs.files.size == 1 and Fs.files[lamp_path] == "{remarked}More."
 }

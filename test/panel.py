@@ -66,6 +66,32 @@ def line(second, text):
     return f"{moment.isoformat()}Z {text}\n"
 
 
+def shorter_example():
+    """Two panels replace an example that has a tester's remark in it."""
+    with open("loop.log", "w") as log:
+        log.write(line(0, "rule a id=1") + line(9, "rule a cause=1"))
+
+    arguments = "loop.log", "--notes", "ours"
+    with Panel(*arguments) as first, Panel(*arguments) as second:
+        first.expect("", "Findings (1)")
+        first.expect("s", "Saved ours/loop-a-")
+        [saved] = pathlib.Path("ours").iterdir()
+        remarked = saved.read_bytes() + b"Seen on firmware 2.1 only.\r\n\xff"
+        saved.write_bytes(remarked)
+        saved.chmod(0o600)
+        with open("loop.log", "a") as log:
+            log.write(line(20, "rule a id=2") + line(21, "rule a cause=2"))
+        for panel in first, second:
+            panel.expect(END, "4 events")
+        os.write(second.terminal, b"s")
+        first.expect("s", "Saved ours/loop-a-")
+        second.expect(REDRAW + "s", "Saved ours/loop-a-")
+
+    old = saved.with_suffix(".old1.txt")
+    assert set(saved.parent.iterdir()) == {saved, old} and b"in 1.000000" in saved.read_bytes()
+    assert old.read_bytes() == remarked and old.stat().st_mode == saved.stat().st_mode
+
+
 def million_events():
     """One unbroken chain, from which a third rule branches off at every turn."""
     with open("big-hub.log", "w") as hub, open("big-lamp.log", "w") as lamp:
@@ -105,5 +131,6 @@ def busy_home():
 
 
 sample_home()
+shorter_example()
 million_events()
 busy_home()
