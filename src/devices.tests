@@ -59,7 +59,7 @@ test "a person who asks for something else ends the wait" {
   expect awaited("state off, command on, press off") is none
   expect awaited("state off, command on, press on") == "on"
   expect awaited("state off, press off, command on") == "on"
-  expect awaited("state off, command on, press off, press on") == "on"
+  expect awaited("state off, command on, press off, press on") is none
 }
 
 test "any change obeys a toggle for good, and a repeat doesn't" {

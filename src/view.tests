@@ -130,6 +130,15 @@ test "a device shows its state, who set it, and what it hasn't obeyed yet" {
   expect not bench.screen().contains("Waiting")
 }
 
+test "a wait that a person ended doesn't come back when they later ask for the same" {
+  start = "0 state lamp off\n1 command lamp on\n"
+  overridden = "{start}5 press lamp dim\n5.2 state lamp dim\n600 press lamp on\n"
+  waiting = "Waiting lamp: hasn't obeyed yet 1×"
+  expect whole_screen("{start}600 press lamp on").contains("{waiting} 00:00:01.000")
+  expect whole_screen("{overridden}601 command lamp on").contains("{waiting} 00:10:01.000")
+  expect whole_screen(overridden).contains("Findings (0)")
+}
+
 // A timer keeps turning the lamp off, and a resident keeps pressing the wall switch to get it back.
 // The switch reports each press, `delay` seconds after it.
 fn wall_switch(delay: F64 = 0.02) -> Text {
