@@ -11,6 +11,14 @@ pub fn Device.of(timeline: Timeline, name: Str) -> Device {
 
 // Only the latest command counts, since it replaces the earlier ones.
 fn unobeyed(timeline: Timeline, name: Str) -> Size? {
+  // No command that a person has overridden is waited for.
+  claim if result is some(awaited) {
+    told = timeline.steps[awaited].event
+    told.kind is :command and told.name == name and every step in timeline.steps[awaited..] {
+      if step.event.kind is :press and step.event.name == name { step.event.value == told.value }
+    }
+  }
+
   steps = timeline.steps
   command = try timeline.latest_of(:command, name)
   wanted = steps[command].event.value

@@ -113,6 +113,27 @@ test "a lamp is waiting just until it does as it's told, and its command gets th
   }
 }
 
+type Request = command(Order) | press(Order) | press_elsewhere(Order)
+
+test "a lamp that never answers is waiting from each command until a person overrides it" (
+  requests: List<Request>,
+) {
+  var home = Home.new(longest_gap: 5m), pending: (Int, Order)? = none
+  home.add(samples.events("0 state lamp dim"))
+  for at, request in requests.first_items(16) {
+    line = match request {
+      :command(order) => "command lamp {order.name}"
+      :press(order) => "press lamp {order.name}"
+      :press_elsewhere(order) => "press fan {order.name}"
+    }
+
+    if request is :command(order) { pending = (at + 1, order) }
+    if request is :press(order) and pending?.1 != order { pending = none }
+    home.add(samples.events("{(at + 1) * 100} {line}"))
+    expect home.devices()[0].unobeyed == pending?.0
+  }
+}
+
 type Credit = nothing | command_id | rule_id | rule_name
 data Errand { order: Order, credit: Credit }
 

@@ -244,8 +244,8 @@ fn Model.changes(self, device: Str) -> List<Int> {
 fn Model.unobeyed(self, device: Str) -> Int? {
   command = try @events.find_last_where(event => event.kind is :command and event.name == device)
   wanted = @events[command].value
-  press = @events[command..].last_where(event => event.kind is :press and event.name == device)
-  if press is some(pressed) and pressed.value != wanted { return none }
+  presses = @events[command..].filter(event => event.kind is :press and event.name == device)
+  if presses.any(press => press.value != wanted) { return none }
 
   changes = @changes(device)
   since = changes.filter(change => change > command)
