@@ -32,6 +32,7 @@
 6. The example that I save is the shortest seen, and never replaces a shorter one.
 7. Dismissing hides only what I chose, lasts until I restore it, and never undoes a colleague's.
 8. Saving never loses what a tester wrote, even when a disk fails or two panels save at once.
+9. A command that a person has overridden is never waited for again.
 
 ## Other rules
 - The logs are in the program's own format, which README.md gives. A hub's log needs converting to it.
@@ -68,10 +69,10 @@
 - A loop that takes more than 24 uncertain links to close is put down to coincidence, and isn't shown.
   An uncertain loop that was only seen once is listed last.
 - A fight is certain if each change is certainly its rule's, whatever triggered the rules.
-- A device that's already in the state that it's told has obeyed. A person who asks it for something
-  else ends the wait, until they ask for what it was told. If it has obeyed and then carries out an
-  older command, even a toggle, it's waiting again, unless its latest command was a toggle. The report
-  may name the older command or the rule that sent it.
+- A press for the commanded value ends no wait. After an override, a newer command starts a new one.
+- A device that's already in the state that it's told has obeyed. If it has obeyed and then carries out
+  an older command, even a toggle, it's waiting again, unless its latest command was a toggle. The
+  report may name the older command or the rule that sent it.
 - The shortest example has the fewest events, then takes the least time, and then came first.
 - A finding has one example file. If that has lost its `Length:` line, or dismissed.json is damaged,
   the panel says so and leaves the file alone. It doesn't start with a damaged dismissed.json.

@@ -27,7 +27,8 @@ terminal, the blinds stop waiting:
 - A **loop** is a rule that fires with an earlier firing of itself among its causes. At most 24 of
   the links between them may be uncertain.
 - A device is **waiting** until it obeys its latest command. It has obeyed a `toggle` once it reports
-  any change after it, however late and whatever the cause.
+  any change after it, however late and whatever the cause. Once a press of it asks for anything else,
+  that command is never waited for again.
 - A `?` marks a link that's uncertain, or a finding that has only been seen through such links.
 
 | Key | What it does |
@@ -119,6 +120,8 @@ event a line is linked to is only tested.
   at most 24 uncertain links back. In each loop that's listed, a rule did trigger itself. It's labeled
   `Loop?` unless one of its sightings had only certain links. Naming its rules, and that the list has
   just the loops that were detected, are only tested.
+- **Waiting.** A device is never waiting for a command after a press of it has asked for anything else.
+  When it is waiting is only tested.
 - **Changed by** is the person or else the nearest rule in the change's chain, with a `?` just if a link
   back to that press or rule is uncertain.
 - **Examples.** Of the times that a fight or a loop was seen, none is shorter than the one chosen as its
@@ -142,7 +145,7 @@ rule out a panic: indexes and sums that the compiler can't prove safe are checke
   are also tried with the lines split between two logs that only give whole seconds. If three logs
   each count from 1, a cause that's shown as certain has to read like the real one.
 - Generated uses of a wall switch are never a fight, and a generated lamp waits just until it obeys,
-  also when it's several commands behind.
+  also when it's several commands behind, or until a person overrides it.
 - Saving, and keeping the example that it replaces, are tested with failing disks, crashes, power cuts
   and testers acting at once.
 - A generated log is rotated, trimmed and rewritten, and each event has to be read once. Reading lines

@@ -21,13 +21,9 @@ fn unobeyed(timeline: Timeline, name: Str) -> Size? {
 
   steps = timeline.steps
   command = try timeline.latest_of(:command, name)
+  if timeline.is_overridden(command) { return none }
+
   wanted = steps[command].event.value
-
-  // A person who asks for something else has taken over.
-  if timeline.latest_of(:press, name) is some(press) {
-    if press > command and steps[press].event.value != wanted { return none }
-  }
-
   change = timeline.latest_of(:state, name) else return command
   if wanted == toggle {
     return if change > command { none } else { command }

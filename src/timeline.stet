@@ -51,6 +51,7 @@ type Latest =
   | of(Kind, Text)                // by kind and name
   | with_value(Kind, Text, Text)  // by kind, name and value
   | by_person(Size, Text)         // by the press, and the device that it changed
+  | overriding(command: Size)     // a press that asked for something else
   | any_press
   | calm_press  // one that begins a rush, or is by itself
   | trigger     // what may fire a rule
@@ -159,6 +160,26 @@ pub type Timeline {
       if @latest.has(:with_value(:state, device, value), at) { step.changes(device) }
     }
   }
+  claim every at in 0..@steps.size {
+    every command in 0..at {
+      if overrides(@steps, at, command) { @latest.has(:overriding(command), at) }
+    }
+  }
+
+// Whether a press asked a device for anything but this command's value, while that was the last
+// that it had been told.
+pub spec fn overrides(steps: [Step], press: Size, command: Size) -> Bool {
+  asked = steps.get(press)?.event else return false
+  told = steps.get(command)?.event else return false
+  command < press
+    and asked.kind is :press
+    and told.kind is :command
+    and asked.name == told.name
+    and asked.value != told.value
+    and every other in command + 1..press {
+      steps[other].event.kind is not :command or steps[other].event.name != told.name
+    }
+}
 
 // Whether this step has the id, and no later one from the same log has.
 pub spec fn is_last_use(steps: [Step], at: Size, id: Str) -> Bool {
@@ -285,7 +306,9 @@ pub fn Timeline.push(edit self, take event: Event) {
 
   step.is_in_rush = @is_in_rush(step)
   step.is_by_person = @is_by_person(step)
-  @latest.mark_all(keys_for(step), at)
+  var keys = keys_for(step)
+  if @overridden_by(step.event) is some(command) { keys.push(:overriding(command)) }
+  @latest.mark_all(keys, at)
   @steps.push(step)
 }
 
@@ -305,6 +328,13 @@ fn Timeline.namesakes_of(self, event: Event) -> List<Size> {
   }
 
   (@steps[last].namesakes + [last]).filter(at => @steps[at].event.source.log != event.source.log)
+}
+
+// A person who asks a device for anything but what it was last told has taken over.
+fn Timeline.overridden_by(self, event: Event) -> Size? {
+  if event.kind is not :press { return none }
+  command = try @latest_of(:command, event.name)
+  if @steps[command].event.value != event.value { command } else { none }
 }
 
 fn Timeline.is_in_rush(self, step: Step) -> Bool {
@@ -410,6 +440,10 @@ fn keys_for(step: Step) -> List<Latest> {
 }
 
 pub fn Timeline.has_id(self, id: Str) -> Bool { @latest.get(:with_id(id)) is not none }
+
+pub fn Timeline.is_overridden(self, command: Size) -> Bool {
+  @latest.get(:overriding(command)) is not none
+}
 
 // These two pass over repeats.
 pub fn Timeline.latest_of(self, kind: Kind, name: Str) -> Size? { @latest.get(:of(kind, name)) }
