@@ -140,3 +140,36 @@ test "a line that's mended is read, and the rest aren't read again" {
   io.save("home.log", text.replace("rool", "rule").replace("\n", "\r\n"))
   expect news(edit logs) == "b:2"
 }
+
+const lamp_lines = "0 state lamp off\n1 command lamp toggle"
+
+test "a renamed log is still read while it has no successor" {
+  var logs = follow(samples.log_text(lamp_lines))
+  expect news(edit logs) == "lamp:1 lamp:2"
+  io.rename("home.log", "old.log")
+  append("old.log", samples.log_text("2 state lamp on"))
+  expect news(edit logs) == "lamp:3"
+}
+
+// Follows a log that's given a comment at its top after it has been read.
+fn follow_edited() -> List<Log> {
+  text = samples.log_text(lamp_lines)
+  var logs = follow(text)
+  expect news(edit logs) == "lamp:1 lamp:2"
+  io.save("home.log", "# checked\n{text}")
+  expect news(edit logs) == ""
+  logs
+}
+
+test "after an edit, a new line counts even if it reads like an old one" {
+  var logs = follow_edited()
+  append("home.log", samples.log_text("1 command lamp toggle"))
+  expect news(edit logs) == "lamp:4"
+}
+
+test "a file that begins at the log's latest instant is its successor, also after an edit" {
+  var logs = follow_edited()
+  io.rename("home.log", "old.log")
+  io.save("home.log", samples.log_text("1 command lamp toggle"))
+  expect news(edit logs) == "lamp:1"
+}
