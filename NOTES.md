@@ -1,18 +1,6 @@
 # Notes
 
 ## Open questions
-- **Is a change within 2 s of a press of that name the person's, if a `toggle` command is unanswered
-  too?** The rules for a switch's own report and for a toggle both fit it. It's put down to the press,
-  so that a person is never blamed as a rule. A rule that toggles a lamp just after a press of it then
-  goes uncredited. If a command for that very state is unanswered as well, the later command wins.
-- **May a device use one id for all of its reports?** It's taken that it may. So a repeat that has its
-  original's id and no cause is only guessed to be a copy of it, and within 2 s of a press of that name
-  is put down to the press. A copy can thus add a `?` to a finding, or move a chain to a later press,
-  which strains rules 3 and 4. If ids are never reused, a copy could be ignored altogether.
-- **How much doubt should go a person's way?** With guessed links, a press followed by two rules can't
-  be told from a press that two rules passed on. Three rules below excuse a press's later changes, and
-  may hide a fight's first turns. A press that takes more than 2 s to reach its device through guessed
-  links can still be blamed on a rule.
 - **Is it enough to check for a tester's edit just before an example is replaced?** An editor doesn't
   take turns with the panels, so a write in the instant between that check and the rename would be
   lost, against rule 8. Moving the file aside first would keep it, but then a crash could leave the
@@ -39,8 +27,10 @@
 - "Repeatedly" means four changes in a row of one device, made in turn by two rules, in which each rule
   puts back its own state. Each has to follow the last within five minutes, or the tester's own time.
 - The first change that a press leads to on each device is the person's, however many rules passed it
-  on. Later ones are the rules' own, so a press can start a fight without being a side of it. The next
-  three lines are exceptions, for chains with guessed links.
+  on. Later ones are the rules' own, so a press can start a fight without being a side of it.
+- Doubt goes the person's way. With guessed links, a press followed by two rules can't be told from a
+  press that two rules passed on. So the next three lines excuse a press's later changes, though that
+  may hide a fight.
 - Guesses can't tell apart a rush of presses, each within 2 s of the last. So if a press of a rush
   leads to a rule that fires within 2 s of the latest, that rule's later changes are the person's too,
   unless ids link them to the press.
@@ -58,6 +48,12 @@
   in its place. The event shows "no earlier ID".
 - For 2 s after a press, a rule or a command that names no cause is put down to that press, or to the
   latest event if the press led to it.
+- A change within 2 s of a press of that name is the person's, even if a `toggle` command is unanswered,
+  so a rule that toggles a lamp just after a press of it goes uncredited. If a command for that very
+  state is unanswered as well, the later command wins.
+- A device may use one id for all of its reports. So a repeat that has its original's id and no cause is
+  only guessed to be a copy of it, and within 2 s of a press of that name is put down to the press. A
+  copy can thus add a `?` to a finding, or move a chain to a later press.
 - Only a press is guessed as a sensor's cause. A loop through the room itself needs `by=` or `cause=`.
 - A switch's report may be linked to an older press whose value it matches. If the switch was pressed
   again in the 2 s before the report, the next change of each device is the person's once more.

@@ -91,6 +91,9 @@ another name than the press, or matches an unanswered command isn't, so the rule
 be shown as fighting. So may a rule whose links are guessed, if the press takes more than 2 s to reach
 its device. To be sure, give the press an `id=`, and each line from there to the change a `cause=`.
 
+Doubt goes the person's way. So while presses of any switch keep coming within 2 s of each other, a
+fight with guessed links can be hidden altogether.
+
 The whole history stays in memory. A million events take about 2 s to load and 600 MB. A late line
 has everything after it worked out again, so one that's very late pauses the panel for as long. Memory
 also grows with the square of the number of different rules in one chain: 20,000 take 1.6 GB.

@@ -215,6 +215,20 @@ test "a rush of presses doesn't excuse a fight that an earlier press started" {
   expect fights_in(script).size == 1
 }
 
+test "steady presses of another switch hide a fight with guessed links, but not one with ids" {
+  var presses = "", stated = "", guessed = ""
+  for turn in 0..12 {
+    (rule, value) = if turn % 2 == 0 { ("a", "on") } else { ("b", "off") }
+    at = turn * 2
+    presses.add("{at} press door up\n")
+    guessed.add("{at}.5 rule {rule}\n{at}.6 command lamp {value}\n{at}.9 state lamp {value}\n")
+    stated.add("{at}.5 rule {rule} id=r by=timer\n{at}.9 state lamp {value} cause=r\n")
+  }
+
+  expect fights_in(guessed).size == 1 and fights_in(presses + guessed) == []
+  expect fights_in(presses + stated) == ["lamp a/b x9 8 steps"]
+}
+
 test "a person isn't fighting when a slow lamp names the rules that their presses set off" {
   var script = ""
   for turn in 0..6 {
