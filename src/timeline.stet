@@ -162,22 +162,23 @@ pub type Timeline {
   }
   claim every at in 0..@steps.size {
     every command in 0..at {
-      if overrides(@steps, at, command) { @latest.has(:overriding(command), at) }
+      if overrides(@steps[..at], @steps[at].event, command) {
+        @latest.has(:overriding(command), at)
+      }
     }
   }
 
-// Whether a press asked a device for anything but this command's value, while that was the last
-// that it had been told.
-pub spec fn overrides(steps: [Step], press: Size, command: Size) -> Bool {
-  asked = steps.get(press)?.event else return false
-  told = steps.get(command)?.event else return false
-  command < press
-    and asked.kind is :press
+// Whether this command is a device's last, and the event is a press of it that asks for anything
+// else.
+pub spec fn overrides(before: [Step], event: Event, command: Size) -> Bool {
+  opaque
+  told = before.get(command)?.event else return false
+  event.kind is :press
     and told.kind is :command
-    and asked.name == told.name
-    and asked.value != told.value
-    and every other in command + 1..press {
-      steps[other].event.kind is not :command or steps[other].event.name != told.name
+    and event.name == told.name
+    and event.value != told.value
+    and every other in command + 1..before.size {
+      before[other].event.kind is not :command or before[other].event.name != told.name
     }
 }
 
@@ -312,26 +313,35 @@ pub fn Timeline.push(edit self, take event: Event) {
   @steps.push(step)
 }
 
+// An id's latest step and its namesakes are each log's last use of that id.
+proof fn last_uses_are_noted(timeline: Timeline, id: Str, last: Size) {
+  require timeline.latest.get(:with_id(id)) == last
+
+  spec steps = timeline.steps
+  claim every at: Size {
+    is_last_use(steps, at, id) == (at == last or steps[last].namesakes.has(at))
+  }
+
+  prove every at in 0..last {
+    if steps[at].event.source.log != steps[last].event.source.log {
+      is_last_use(steps, at, id) == is_last_use(steps[..last], at, id)
+    }
+  }
+}
+
 fn Timeline.namesakes_of(self, event: Event) -> List<Size> {
   claim are_namesakes(@steps, event, result)
 
   id = event.id else return []
   last = @latest.get(:with_id(id)) else return []
-  prove every at in 0..last {
-    if @steps[at].event.source.log != @steps[last].event.source.log {
-      is_last_use(@steps, at, id) == is_last_use(@steps[..last], at, id)
-    }
-  }
-
-  prove every at: Size {
-    is_last_use(@steps, at, id) == (at == last or @steps[last].namesakes.has(at))
-  }
-
+  proof last_uses_are_noted(self, id, last)
   (@steps[last].namesakes + [last]).filter(at => @steps[at].event.source.log != event.source.log)
 }
 
 // A person who asks a device for anything but what it was last told has taken over.
 fn Timeline.overridden_by(self, event: Event) -> Size? {
+  claim every command: Size { overrides(@steps, event, command) == (result == command) }
+
   if event.kind is not :press { return none }
   command = try @latest_of(:command, event.name)
   if @steps[command].event.value != event.value { command } else { none }
@@ -466,6 +476,7 @@ fn Timeline.value_of(self, kind: Kind, name: Str) -> Str? {
 fn Timeline.link_for(self, event: Event, is_repeat: Bool) -> Link? {
   claim if result is some(link) {
     link.is_certain == is_beyond_doubt(@steps, event, link.cause)
+      and if link.is_certain { event.hint is :id(id) and @steps[link.cause].event.id == id }
   }
 
   if event.kind is :press { return none }  // A person needs no reason.
@@ -476,6 +487,10 @@ fn Timeline.link_for(self, event: Event, is_repeat: Bool) -> Link? {
     :name(name) => @latest.get(:named(name))
     :nothing if is_repeat => @own_press(event) else @original(event)
     :nothing => @guess_cause(event)
+  }
+
+  if event.hint is :id(id) {
+    proof last_uses_are_noted(self, id, cause)
   }
 
   Link { cause, is_certain: event.hint is :id(_) and not @is_ambiguous(cause) }
