@@ -94,7 +94,7 @@ its device. To be sure, give the press an `id=`, and each line from there to the
 Doubt goes the person's way. So while presses of any switch keep coming within 2 s of each other, a
 fight with guessed links can be hidden altogether.
 
-The whole history stays in memory. A million events take about 2 s to load and 600 MB. A late line
+The whole history stays in memory. A million events take about 2 s to load and 650 MB. A late line
 has everything after it worked out again, so one that's very late pauses the panel for as long. Memory
 also grows with the square of the number of different rules in one chain: 20,000 take 1.6 GB.
 

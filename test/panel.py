@@ -116,6 +116,20 @@ def million_events():
         panel.expect("\t\r", "What led to: lamp reports off", "749999")
 
 
+def hubs_that_share_ids():
+    """Ten hubs each count from 1, and take turns."""
+    names = [f"hub{hub}.log" for hub in range(10)]
+    for hub, name in enumerate(names):
+        rule, value = [("wake", "on"), ("eco", "off")][hub % 2]
+        with open(name, "w") as log:
+            for turn in range(50_000):
+                log.write(line(turn * 10 + hub, f"rule {rule} id={turn} by=timer"))
+                log.write(line(turn * 10 + hub, f"state lamp {value} cause={turn}"))
+
+    with Panel(*names) as panel:
+        panel.expect("", "1,000,000 events", "Fight? lamp: eco ⇄ wake", "499997×")
+
+
 def busy_home():
     """Hundreds of unrelated rules, with no stated links, fire too often for any chain to end."""
     chance = random.Random(1)
@@ -133,4 +147,5 @@ def busy_home():
 sample_home()
 shorter_example()
 million_events()
+hubs_that_share_ids()
 busy_home()
