@@ -321,12 +321,6 @@ proof fn last_uses_are_noted(timeline: Timeline, id: Str, last: Size) {
   claim every at: Size {
     is_last_use(steps, at, id) == (at == last or steps[last].namesakes.has(at))
   }
-
-  prove every at in 0..last {
-    if steps[at].event.source.log != steps[last].event.source.log {
-      is_last_use(steps, at, id) == is_last_use(steps[..last], at, id)
-    }
-  }
 }
 
 fn Timeline.namesakes_of(self, event: Event) -> List<Size> {
