@@ -1,13 +1,9 @@
 # Notes
 
 ## Open questions
-- **Is it enough to check for a tester's edit just before an example is replaced?** An editor doesn't
-  take turns with the panels, so a write in the instant between that check and the rename would be
-  lost, against rule 8. Moving the file aside first would keep it, but then a crash could leave the
-  finding with no example file.
-- **Should a fight get a `?` if a shared id leaves in doubt what set one of its rules off?** It doesn't,
-  since no uncertain link does that there. So if the other log's line takes the place of a press, the
-  person's rule is shown in a `Fight`, and not a `Fight?`. The example does mark the link.
+- **Does a marked report answer a press or a command for its value, when later changes are linked?** The
+  ticket only says that it obeys. It's taken to answer too, so after `command lamp on` and `on (back)`,
+  a later change to `on` isn't put down to that command. Otherwise it could start a false wait.
 
 ## Rules that must always hold
 1. I'm never shown a cause that came after its effect.
@@ -20,7 +16,11 @@
 6. The example that I save is the shortest seen, and never replaces a shorter one.
 7. Dismissing hides only what I chose, lasts until I restore it, and never undoes a colleague's.
 8. Saving never loses what a tester wrote, even when a disk fails or two panels save at once.
+   README.md gives the one limit.
 9. A command that a person has overridden is never waited for again.
+10. A passing, offline or back report is never a turn of a fight, and never ends one.
+11. A press's first change stays the person's, however many passing reports come first.
+12. Two spellings of a number are one state of a numeric device, and different numbers never are.
 
 ## Other rules
 - The logs are in the program's own format, which README.md gives. A hub's log needs converting to it.
@@ -57,23 +57,31 @@
 - Only a press is guessed as a sensor's cause. A loop through the room itself needs `by=` or `cause=`.
 - A switch's report may be linked to an older press whose value it matches. If the switch was pressed
   again in the 2 s before the report, the next change of each device is the person's once more.
-- A device's first report is a change. Values are compared as text, ignoring ASCII case, so `21` and
-  `21.0` differ. Names are compared exactly.
+- A device's first report that isn't passing or offline is a change. Values are compared as text,
+  ignoring ASCII case, so `21` and `21.0` differ unless the device is numeric or ramps. Names are
+  compared exactly.
+- The order of the lines in the devices file doesn't matter. If they make a word both passing and
+  offline, the line at fault is the first by which they do, which may be a `numeric` or `ramps` line.
+  A `#` only begins a comment at the start of a line.
 - A repeated reading or report is never taken for a cause, unless a line gives its id.
 - Any change by a person, a third rule or an unknown cause ends a run of reversals. That includes a
-  passing state such as `opening`. Each further turn of a fight counts as seeing it once more.
+  state such as `opening`, unless the devices file makes it passing or offline. Each further turn of a
+  fight counts as seeing it once more.
 - A loop that takes more than 24 uncertain links to close is put down to coincidence, and isn't shown.
   An uncertain loop that was only seen once is listed last.
-- A fight is certain if each change is certainly its rule's, whatever triggered the rules.
+- A fight is certain if each change is certainly its rule's, whatever triggered the rules. So doubt
+  about what set a rule off gives its fight no `?`, though the example marks that link.
 - A press for the commanded value ends no wait. After an override, a newer command starts a new one.
-- A device that's already in the state that it's told has obeyed. If it has obeyed and then carries out
-  an older command, even a toggle, it's waiting again, unless its latest command was a toggle. The
-  report may name the older command or the rule that sent it.
+- A device whose latest report already says what it's told has obeyed. If its latest change came after
+  it obeyed, and carried out an older command, even a toggle, it's waiting again until it next reports
+  what it was last told, unless that was a toggle. The change may name the older command or the rule
+  that sent it.
 - The shortest example has the fewest events, then takes the least time, and then came first.
 - A finding has one example file. If that has lost its `Length:` line, or dismissed.json is damaged,
   the panel says so and leaves the file alone. It doesn't start with a damaged dismissed.json.
 - An example isn't replaced if it changes during the save, or if the system can tell that a program has
   it open for writing. The panel says "Not saved". An old file has the example's permissions.
+  Checking for an edit just before replacing the example is enough.
 - A crash, or a disk that keeps failing, may leave a spare copy of an example as an old file. After
   "Not saved" for a failing disk, the example may have been replaced all the same, and the old one kept.
 - Dismissing a waiting device hides its later waits too, but the list of devices still shows them.
