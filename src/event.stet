@@ -50,17 +50,25 @@ pub table Problem | message: Str {
   cut_short       | "the log was replaced before the line was finished"
 }
 
-// Returns none for a blank line or a comment.
-pub fn parse(line: [u8], source: Source) -> Event? {
-  if line.trim().is_empty() or line.trim().starts_with("#") { return none }
-  text = line.utf8() else fail Problem.not_text
-  words = text.words().list()
+// Whether a line is blank or is a comment.
+pub fn is_ignored(line: [u8]) -> Bool { line.trim().is_empty() or line.trim().starts_with("#") }
+
+// Returns none unless the line is UTF-8 text that's safe to show.
+pub fn words_in(line: [u8]) -> List<Str>? {
+  words = (try line.utf8()).words().list()
   for word in words {
     for char in word.chars {
-      if char.is_unsafe_to_print() { fail Problem.not_text }
+      if char.is_unsafe_to_print() { return none }
     }
   }
 
+  words
+}
+
+// Returns none for a line that's ignored.
+pub fn parse(line: [u8], source: Source) -> Event? {
+  if is_ignored(line) { return none }
+  words = words_in(line) else fail Problem.not_text
   moment = time.parse(words[0]) else fail Problem.bad_time
   kind = Kind.from_name(words.get(1) else fail Problem.bad_kind) else fail Problem.bad_kind
   name = plain_word(words, 2) else fail Problem.no_name
