@@ -4,6 +4,7 @@ import ./devices { Device }
 import ./event { Event }
 import ./fights { Fight }
 import ./loops { Loop }
+import ./profiles { Profiles }
 import ./sightings { Length, Sighting, Sightings }
 import ./ties
 import ./timeline { Step, Timeline }
@@ -16,7 +17,7 @@ pub Pattern is Json
 pub type Home {
   longest_gap: Duration,  // between two changes of a fight
   device_names: Set<Text> = Set(),
-  pub readonly timeline: Timeline = Timeline.new(),
+  pub readonly timeline: Timeline,
   pub readonly seen: Map<Pattern, Sightings> = Map(),  // in the order that they were first seen
 }
   // Each sighting is true of the history as it stands now, whatever late lines have changed.
@@ -63,12 +64,16 @@ pub spec fn has_seen(seen: Map<Pattern, Sightings>, pattern: Pattern, last: Int)
   seen.get(pattern) is some(sightings) and any sighting in sightings.all { sighting.last == last }
 }
 
-pub fn Home.new(longest_gap: Duration) -> Home { Home { longest_gap } }
+pub fn Home.new(longest_gap: Duration, take profiles: Profiles = Profiles.new()) -> Home {
+  Home { longest_gap, timeline: Timeline.new(profiles) }
+}
 
 // Events may come in any order. If some belong before those that are already here, the history is
 // taken back to that point and worked out again, so the result is as if they had come on time.
 pub fn Home.add(edit self, take events: List<Event>) {
   earliest = events.min_by(event => event.time)?.time else return
+  for edit event in events { @timeline.profiles.respell(edit event) }
+
   kept = @timeline.count_before(earliest)
   if kept < @timeline.steps.size { events.append(@rewind(kept)) }
 

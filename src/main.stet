@@ -5,26 +5,29 @@ import cli
 import error
 import io
 import screen_io { ScreenIo }
+import system
 import terminal
 import extra/term_ui as ui
 import ./app { App }
 import ./home { Home }
 import ./logs { Log }
 import ./notes
+import ./profiles { Profiles }
 import ./view
 
 // Follows a home's logs, traces changes back to their triggers, and finds rules that fight.
 data Options {
   logs: LogFiles,
-  notes: cli.File?,  // the folder for dismissals and saved examples (default: fight-notes)
-  within: Gap = 5m,  // the longest time between two changes of a fight
+  devices: cli.File?,  // a file that says how devices report
+  notes: cli.File?,    // the folder for dismissals and saved examples (default: fight-notes)
+  within: Gap = 5m,    // the longest time between two changes of a fight
 }
 
 type Gap = Duration where it > 0s, "must be more than 0s"
 type LogFiles = List<cli.File> where it.size > 0
 
 Options is cli.Cli {
-  logs as "LOG", notes as "--notes DIR", within as "--within TIME"
+  logs as "LOG", devices as "--devices FILE", notes as "--notes DIR", within as "--within TIME"
 }
 
 // How long the program has to finish after a signal such as SIGTERM.
@@ -60,15 +63,24 @@ fn open_logs(files: [cli.File]) -> List<Log> {
   opened
 }
 
+fn read_profiles(given: cli.File?) -> Profiles {
+  file = given else return Profiles.new()
+  contents = io.read(file.path())
+  profiles.parse(contents) catch bad {
+    fail error.other(system.unquoted_line("{file.text()}:{bad.line}: {bad.problem.message}"))
+  }
+}
+
 fn main() -> u8 {
   options = cli.read<Options>("fightfinder") catch e { return cli.report(e) }
+  reporting = read_profiles(options.devices) catch e { return io.report(1, "fightfinder: {e}") }
   var followed = open_logs(options.logs) catch e { return io.report(1, "fightfinder: {e}") }
   notes_folder: Path = if options.notes is some(folder) { folder.path() } else { "fight-notes" }
   dismissed = notes.dismissed(notes_folder) catch e { return io.report(1, "fightfinder: {e}") }
   var app = App {
     log_names: options.logs.map(file => Text(file.text())),
     notes_folder,
-    home: Home.new(options.within),
+    home: Home.new(options.within, reporting),
     dismissed,
   }
 

@@ -94,6 +94,37 @@ test "--within sets how slow a fight may be" with scenarios {
   })
 }
 
+test "--devices says how devices report, and an empty file says nothing" with scenarios {
+  scenarios.run(main, autostart: false, () => {
+    write_file("hub.log", samples.log_text("1 command heat 21\n2 state heat 21.0"))
+    write_file("home.txt", samples.devices)
+    write_file("empty.txt", "")
+    expect shows(start_command("hub.log --devices home.txt", has_terminal: true), "Findings (0)")
+    expect shows(start_command("hub.log --devices empty.txt", has_terminal: true), "Findings (1)")
+    expect shows(start_command("hub.log", has_terminal: true), "Findings (1)")
+  })
+}
+
+test "it doesn't start with a bad devices file, and names the line" with scenarios {
+  scenarios.run(main, autostart: false, () => {
+    write_file("hub.log", "")
+    missing = run_command("hub.log --devices home.txt")
+    expect missing.exit_code == 1 and missing.stderr.contains("home.txt")
+
+    for file in [
+      "# ours\nlamp fades\n",
+      "# ours\nlamp\n",
+      "# ours\nblinds passing\n",
+      "# ours\nheat numeric 1\n",
+      "* offline gone\nlamp passing GONE\n",
+    ] {
+      write_file("home.txt", file)
+      refused = run_command("hub.log --devices home.txt")
+      expect refused.exit_code == 1 and refused.stderr.starts_with("fightfinder: home.txt:2: ")
+    }
+  })
+}
+
 test "Ctrl-C isn't a success" with scenarios {
   scenarios.run(main, autostart: false, () => {
     write_file("hub.log", "")

@@ -1,5 +1,5 @@
 // How each device reports, as the file that's given by --devices says.
-import ./event
+import ./event { Event }
 import ./numbers
 
 pub type Profile {
@@ -20,6 +20,13 @@ pub type Profiles { named: Map<Text, Profile> = Map(), others: Profile = Profile
 pub fn Profiles.new() -> Profiles { Profiles {} }
 
 pub fn Profiles.of(self, device: Str) -> read Profile { @named.get(device) else @others }
+
+// Gives a number its one spelling, so that from here on values can be compared as text.
+pub fn Profiles.respell(self, edit event: Event) {
+  if event.kind is :state | :command | :press {
+    event.value = @of(event.name).spelling(event.value)
+  }
+}
 
 table Habit | takes_words: Bool {
   passing   | true

@@ -1,6 +1,7 @@
 // Logs for tests. A line of a script is a log's line, with a number of seconds for its time.
 import time
 import ./event { Event, Source }
+import ./profiles { Profiles }
 
 pub fn moment(seconds: F64) -> Moment {
   Moment.from_ms((seconds * 1000.0).round().to_int() else panic("that isn't a time"))
@@ -27,4 +28,15 @@ pub fn events(script: Str, log: Size = 0) -> List<Event> {
   }
 
   found
+}
+
+pub const devices = """
+  blinds passing opening closing
+  * offline unavailable
+  heat numeric
+  dimmer ramps
+  """
+
+pub fn profiles_of(file: Str) -> Profiles {
+  profiles.parse(file) catch bad { panic("line {bad.line}: {bad.problem.message}") }
 }

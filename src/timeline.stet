@@ -3,6 +3,7 @@
 import ./bookmarks { Bookmarks }
 import ./chains
 import ./event { Event, Kind, Place, toggle }
+import ./profiles { Profiles }
 
 // How far back a guess looks. A hub or a switch reacts at once, but a device may be asleep.
 const reaction_time = 2s
@@ -58,6 +59,7 @@ type Latest =
   | sender      // what may send a command
 
 pub type Timeline {
+  pub readonly profiles: Profiles,
   pub readonly steps: List<Step> = [],
   latest: Bookmarks<Latest> = Bookmarks.new(),
 }
@@ -265,7 +267,7 @@ pub spec fn is_last_change(steps: [Step], device: Str, found: Size?, end: Int) -
     }
 }
 
-pub fn Timeline.new() -> Timeline { Timeline {} }
+pub fn Timeline.new(take profiles: Profiles) -> Timeline { Timeline { profiles } }
 
 // Whether an event at this time can be the next step.
 pub spec fn Timeline.is_ready_for(self, time: Moment) -> Bool {

@@ -1,7 +1,7 @@
 import ./samples
 
 fn timeline_of(script: Str) -> Timeline {
-  var timeline = Timeline.new()
+  var timeline = Timeline.new(Profiles.new())
   for event in take samples.events(script) { timeline.push(event) }
   timeline
 }

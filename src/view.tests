@@ -18,9 +18,10 @@ const escape = "\x1b"
 
 type Bench { app: App, session: ui.Session }
 
-fn Bench.new(script: Str, size: (Int, Int) = (80, 24)) -> Bench {
+fn Bench.new(script: Str, size: (Int, Int) = (80, 24), devices: Str = "") -> Bench {
   log_names: List<Text> = ["home.log", "other.log"]
-  app = App { log_names, notes_folder: "notes", home: Home.new(longest_gap: 5m) }
+  home = Home.new(5m, samples.profiles_of(devices))
+  app = App { log_names, notes_folder: "notes", home }
   var bench = Bench { app, session: ui.Session.new(size) }
   bench.add(script)
   bench
@@ -286,6 +287,36 @@ test "a shared id may put a person's rule in a fight, which ids of each log's ow
   // What set a rule off isn't part of the case against it, so doubt about that adds no ?.
   other = other.replace(".07 rule x id=r", ".03 rule x id=w")
   expect whole_screen(wall_switch(), other).contains("Fight lamp: eco ⇄ follow 5×")
+}
+
+// The whole screen of a panel that was given --devices.
+fn screen_with_devices(script: Str, devices: Str = samples.devices) -> Text {
+  var bench = Bench.new(script, (100, 120), devices)
+  bench.screen()
+}
+
+fn heating(told: Str) -> Text {
+  "0 state heat 18\n1 command heat {told}\n2 state heat 21.0\n3 state heat 021.00"
+}
+
+test "a numeric device obeys in any spelling, and is shown in the shortest" {
+  screen = screen_with_devices(heating(each("21", "021.000")))
+  expect screen.contains("Findings (0)") and screen.contains("heat 21 00:00:02.000")
+  expect screen.contains("00:00:02.000 heat reports 21 ?← heat is told 21 ")
+  expect screen.contains("00:00:03.000 heat reports 21 (no change)")
+}
+
+test "another number or a text isn't obeyed, and nor is a spelling unless the device is numeric" {
+  (told, devices) =
+    each(("21.000000000000000000001", samples.devices), ("21.", samples.devices), ("21", ""))
+  expect screen_with_devices(heating(told), devices).contains("Waiting heat")
+}
+
+test "a press in another spelling overrides nothing, and a sensor's numbers stay as they are" {
+  script = "0 command heat 21\n1 press heat 21.0\n5 sensor heat 21.0\n6 sensor heat 21"
+  screen = screen_with_devices(script, each("heat numeric", "* ramps"))
+  expect screen.contains("Waiting heat") and screen.contains("a person presses heat 21 ")
+  expect screen.contains("heat senses 21.0") and not screen.contains("no change")
 }
 
 test "d dismisses just the selected finding, even if it's seen again, and r restores it" {
