@@ -6,7 +6,7 @@ import ./timeline { Timeline }
 pub data Device { name: Text, change: Size?, unobeyed: Size? }
 
 pub fn Device.of(timeline: Timeline, name: Str) -> Device {
-  Device { name, change: timeline.latest_of(:state, name), unobeyed: unobeyed(timeline, name) }
+  Device { name, change: timeline.latest_change(name), unobeyed: unobeyed(timeline, name) }
 }
 
 // Only the latest command counts, since it replaces the earlier ones.
@@ -24,7 +24,7 @@ fn unobeyed(timeline: Timeline, name: Str) -> Size? {
   if timeline.is_overridden(command) { return none }
 
   wanted = steps[command].event.value
-  change = timeline.latest_of(:state, name) else return command
+  change = timeline.latest_change(name) else return command
   if wanted == toggle {
     return if change > command { none } else { command }
   }

@@ -15,10 +15,15 @@ pub const most_guesses_in_a_loop = 24
 
 pub data Link { cause: Size, is_certain: Bool }
 
+// Why a report is no change, though it isn't a repeat. The device is off the network, is on its way
+// somewhere, or has returned from either to the state that it was in.
+pub type Mark = offline | passing | back
+
 pub data Step {
   event: Event,
   link: Link?,
-  is_repeat: Bool,             // a reading or a report that's the same as the one before it
+  is_repeat: Bool,  // a reading or a report that's the same as the one before it
+  mark: Mark?,
   previous_change: Size?,      // the last change before it of the device that it names
   root: Size,                  // the first trigger in its chain, which may be itself
   depth: Size = 0,             // how many links lead back to the root
@@ -43,14 +48,15 @@ pub data Step {
 }
 
 // Whether a device reported a new state.
-pub fn Step.is_change(self) -> Bool { @event.kind is :state and not @is_repeat }
+pub fn Step.is_change(self) -> Bool { @event.kind is :state and not @is_repeat and @mark is none }
 
 // The kinds of step whose latest is worth remembering. A repeat is only remembered by its id.
 type Latest =
   | with_id(Text)
   | named(Text)                   // what by=NAME may mean, which is anything but a command
   | of(Kind, Text)                // by kind and name
-  | with_value(Kind, Text, Text)  // by kind, name and value
+  | with_value(Kind, Text, Text)  // by kind, name and value, unless it's marked
+  | marked(Text, Text)            // by device and value
   | by_person(Size, Text)         // by the press, and the device that it changed
   | overriding(command: Size)     // a press that asked for something else
   | any_press
@@ -98,6 +104,7 @@ pub type Timeline {
   claim every step in @steps {
     if step.event.kind is :state
         and not step.is_repeat
+        and step.mark is none
         and step.link is some(link)
         and @steps[link.cause].event.kind is :press {
       step.is_by_person
@@ -255,7 +262,7 @@ pub spec fn last_value(steps: [Step], kind: Kind, name: Str) -> Text? {
 }
 
 pub spec fn Step.changes(self, device: Str) -> Bool {
-  @event.kind is :state and not @is_repeat and @event.name == device
+  @event.kind is :state and not @is_repeat and @mark is none and @event.name == device
 }
 
 // Whether `found` is the device's last change before `end`, or is none if it has had none.
@@ -280,11 +287,17 @@ pub fn Timeline.push(edit self, take event: Event) {
   claim @steps[..old @steps.size] == old @steps
 
   is_repeat = event.kind is :sensor | :state and @value_of(event.kind, event.name) == event.value
-  link = @link_for(event, is_repeat)
+  previous_change = @latest_change(event.name)
+  mark = if event.kind is :state and not is_repeat {
+    @mark_for(event, previous_change)
+  } else {
+    none
+  }
+
+  link = @link_for(event, is_repeat, mark)
   at = @steps.size
-  previous_change = @latest_of(:state, event.name)
   namesakes = @namesakes_of(event)
-  var step = Step { event, link, is_repeat, previous_change, root: at, namesakes }
+  var step = Step { event, link, is_repeat, mark, previous_change, root: at, namesakes }
   if link is some(found) {
     cause = @steps[found.cause]
     step.root = cause.root
@@ -313,6 +326,14 @@ pub fn Timeline.push(edit self, take event: Event) {
   if @overridden_by(step.event) is some(command) { keys.push(:overriding(command)) }
   @latest.mark_all(keys, at)
   @steps.push(step)
+}
+
+// `change` is the device's latest, which gives its state.
+fn Timeline.mark_for(self, report: Event, change: Size?) -> Mark? {
+  profile = @profiles.of(report.name)
+  if profile.offline.has(report.value) { return :offline }
+  if profile.passing.has(report.value) { return :passing }
+  if @steps[try change].event.value == report.value { :back } else { none }
 }
 
 // An id's latest step and its namesakes are each log's last use of that id.
@@ -433,7 +454,9 @@ fn keys_for(step: Step) -> List<Latest> {
 
   keys.push(:of(event.kind, event.name))
   if event.kind is not :command { keys.push(:named(event.name)) }
-  if event.kind is :command | :press | :state {
+  if step.mark is not none {
+    keys.push(:marked(event.name, event.value))
+  } else if event.kind is :command | :press | :state {
     keys.push(:with_value(event.kind, event.name, event.value))
   }
 
@@ -451,11 +474,25 @@ pub fn Timeline.is_overridden(self, command: Size) -> Bool {
   @latest.get(:overriding(command)) is not none
 }
 
-// These two pass over repeats.
+// This passes over repeats.
 pub fn Timeline.latest_of(self, kind: Kind, name: Str) -> Size? { @latest.get(:of(kind, name)) }
+
+pub fn Timeline.latest_change(self, device: Str) -> Size? {
+  report = try @latest_of(:state, device)
+  if @steps[report].mark is none { report } else { @steps[report].previous_change }
+}
 
 pub fn Timeline.latest_change_to(self, device: Str, value: Str) -> Size? {
   @latest.get(:with_value(:state, device, value))
+}
+
+// This may be a change or a marked report, but not a repeat.
+pub fn Timeline.latest_report_of(self, device: Str, value: Str) -> Size? {
+  later_of(@latest_change_to(device, value), @latest.get(:marked(device, value)))
+}
+
+fn later_of(one: Size?, other: Size?) -> Size? {
+  if (one, other) is (some(a), some(b)) { max(a, b) } else { one else other }
 }
 
 pub fn Timeline.latest_command_for(self, device: Str, value: Str) -> Size? {
@@ -469,7 +506,7 @@ fn Timeline.value_of(self, kind: Kind, name: Str) -> Str? {
   @steps[try @latest_of(kind, name)].event.value
 }
 
-fn Timeline.link_for(self, event: Event, is_repeat: Bool) -> Link? {
+fn Timeline.link_for(self, event: Event, is_repeat: Bool, mark: Mark?) -> Link? {
   claim if result is some(link) {
     link.is_certain == is_beyond_doubt(@steps, event, link.cause)
       and if link.is_certain { event.hint is :id(id) and @steps[link.cause].event.id == id }
@@ -482,6 +519,7 @@ fn Timeline.link_for(self, event: Event, is_repeat: Bool) -> Link? {
     :id(id) => @latest.get(:with_id(id))
     :name(name) => @latest.get(:named(name))
     :nothing if is_repeat => @own_press(event) else @original(event)
+    :nothing if mark is some(found) => @own_press(event) else @guess_for_marked(event, found)
     :nothing => @guess_cause(event)
   }
 
@@ -519,6 +557,26 @@ fn Timeline.guess_for_change(self, report: Event) -> Size? {
   if toggled is some(at) and at > command { at } else { command }
 }
 
+fn Timeline.guess_for_marked(self, report: Event, mark: Mark) -> Size? {
+  request = try @current_request(report)
+  is_following = match mark {
+    :offline => false
+    :passing => true
+    :back => @steps[request].event.value == report.value
+  }
+
+  if is_following { request } else { none }
+}
+
+// The device's latest command or press, if that's recent and no change has followed.
+fn Timeline.current_request(self, report: Event) -> Size? {
+  request = try later_of(
+    @recent(:of(:command, report.name), report.time, obeying_time),
+    @recent(:of(:press, report.name), report.time, obeying_time),
+  )
+  if @latest_change(report.name) is some(at) and at > request { none } else { request }
+}
+
 // What the hub is most likely reacting to. After a press, that's the press or something that it led
 // to, or else any busy sensor would hide the person.
 fn Timeline.prompt(self, key: Latest, now: Moment) -> Size? {
@@ -547,14 +605,14 @@ fn Timeline.original(self, repeat: Event) -> Size? {
 // A recent press or command that asked for this report's state, and hasn't had it since.
 fn Timeline.open_request(self, kind: Kind, report: Event) -> Size? {
   request = try @recent(:with_value(kind, report.name, report.value), report.time, obeying_time)
-  answer = @latest_change_to(report.name, report.value)
+  answer = @latest_report_of(report.name, report.value)
   if answer is some(at) and at > request { none } else { request }
 }
 
 // A toggle doesn't say which state it wants, so the device's next change answers it.
 fn Timeline.open_toggle(self, kind: Kind, report: Event) -> Size? {
   request = try @recent(:with_value(kind, report.name, toggle), report.time, obeying_time)
-  if @latest_of(:state, report.name) is some(at) and at > request { none } else { request }
+  if @latest_change(report.name) is some(at) and at > request { none } else { request }
 }
 
 // The steps that led to this one, from its first trigger to itself.

@@ -1,17 +1,18 @@
 import ./samples
 
-fn timeline_of(script: Str) -> Timeline {
-  var timeline = Timeline.new(Profiles.new())
+fn timeline_of(script: Str, devices: Str = "") -> Timeline {
+  var timeline = Timeline.new(samples.profiles_of(devices))
   for event in take samples.events(script) { timeline.push(event) }
   timeline
 }
 
-// Each step's cause, with ? if it's uncertain, or - if it has none. A repeat begins with =.
-fn causes(script: Str) -> Text {
-  words = timeline_of(script).steps.map(step => {
-    repeat = if step.is_repeat { "=" } else { "" }
-    link = step.link else return "{repeat}-"
-    "{repeat}{link.cause}{if link.is_certain { "" } else { "?" }}"
+// Each step's cause, with ? if it's uncertain, or - if it has none. A repeat begins with =, and a
+// marked report with its mark.
+fn causes(script: Str, devices: Str = "") -> Text {
+  words = timeline_of(script, devices).steps.map(step => {
+    prefix = if step.is_repeat { "=" } else { step.mark?.name else "" }
+    link = step.link else return "{prefix}-"
+    "{prefix}{link.cause}{if link.is_certain { "" } else { "?" }}"
   })
 
   words.join(" ")
@@ -113,4 +114,46 @@ test "a repeat that has the same id as its original takes that id over, and lead
 
   other = each("state lamp off", "state fan on", "sensor lamp on")
   expect causes("0 {other} id=s\n1 state lamp on\n2 state lamp on id=s") == "- - =-"
+}
+
+fn marks(script: Str) -> Text { causes(script, samples.devices) }
+
+test "a report is a repeat, offline, passing, back or a change, whichever fits first" {
+  values = "opening opening open unavailable unavailable closing open open unavailable closed"
+  script = values.words().map(value => "0 state blinds {value}").join("\n")
+  expect marks(script) == "passing- =- - offline- =- passing- back- =- offline- -"
+  expect marks(script.replace("state", "sensor")) == "- =- - - =- - - =- - -"
+}
+
+test "a passing report is linked to the latest request, for a minute or until a change" {
+  request = "0 {each("command", "press")} blinds closed\n1 {each("command", "press")} blinds up\n"
+  expect marks("{request}61 state blinds opening").ends_with(" passing1?")
+  expect marks("{request}61.001 state blinds opening").ends_with(" passing-")
+  expect marks("{request}5 state blinds half\n6 state blinds opening").ends_with(" passing-")
+  expect marks("{request}5 state blinds opening by=timer").ends_with(" passing-")
+}
+
+test "only a report that's back in the requested state is linked to it, and none that's offline" {
+  (told, link) = each(("on", "1?"), ("off", "-"), ("toggle", "-"))
+  script = "0 state lamp on\n1 command lamp {told}\n2 state lamp unavailable\n3 state lamp on"
+  expect marks(script) == "- - offline- back{link}"
+}
+
+test "any marked report is put down to a press of that name in the last 2 s" {
+  start = "0 state blinds open\n5 press blinds up\n6 command blinds open by=timer\n"
+  reports = "7 state blinds unavailable\n7 state blinds opening\n7 state blinds open"
+  expect marks(start + reports) == "- - - offline1? passing1? back1?"
+  expect marks(start + reports.replace("7", "7.001")) == "- - - offline- passing2? back2?"
+}
+
+test "a marked report is a cause by timing, name or id" {
+  expect marks("0 state lamp unavailable id=u\n1 rule a\n9 rule b by=lamp\n9 rule c cause=u")
+    == "offline- 0? 0? 0"
+}
+
+test "a marked report answers a request for its own value, but no toggle" {
+  (told, links) = each(("on", "back2? - -"), ("toggle", "back- 2? -"))
+  start = "0 state lamp on\n1 state lamp unavailable\n2 {each("command", "press")} lamp {told}\n"
+  expect marks("{start}5 state lamp on\n6 state lamp off\n7 state lamp on")
+    == "- offline- - {links}"
 }

@@ -64,7 +64,8 @@ fn notice(app: App) {
 }
 
 fn step_style(step: Step) -> Style {
-  if step.event.kind is :press { Style { color: :cyan } } else { Style { dim: step.is_repeat } }
+  if step.event.kind is :press { return Style { color: :cyan } }
+  Style { dim: step.is_repeat or step.mark is not none }
 }
 
 fn link_style(step: Step) -> Style {

@@ -319,6 +319,90 @@ test "a press in another spelling overrides nothing, and a sensor's numbers stay
   expect screen.contains("heat senses 21.0") and not screen.contains("no change")
 }
 
+// Four turns in which two rules open and close the blinds.
+fn traveling(has_ids: Bool) -> Text {
+  var script = ""
+  for at in [0, 40, 80, 120] {
+    (rule, value, passing) = if at % 80 == 0 {
+      ("sun", "open", "opening")
+    } else {
+      ("shade", "closed", "closing")
+    }
+
+    script.add("""
+      {at} rule {rule} id=r by=timer
+      {at}.1 command blinds {value} id=c cause=r
+      {at}.5 state blinds {passing} cause=c
+      {at + 15} state blinds {value} cause=c
+
+      """)
+  }
+
+  if has_ids { return script }
+  for field in ["id=r", "id=c", "cause=r", "cause=c"] { script = script.replace(field, "") }
+  script
+}
+
+test "rules fight over blinds that travel, and the example has no passing report" {
+  run_as_written()
+  (has_ids, label, link) = each((true, "Fight", "←"), (false, "Fight?", "?←"))
+  expect whole_screen(traveling(has_ids)).contains("Findings (0)")
+
+  var bench = Bench.new(traveling(has_ids), (100, 120), samples.devices)
+  screen = bench.screen("s")
+  expect screen.contains("Findings (1)")
+  expect screen.contains("{label} blinds: shade ⇄ sun 1× 00:02:15.000")
+  expect screen.contains("00:00:00.500 blinds reports opening (passing) {link} blinds is told open")
+
+  saved = Fs.files[
+    "notes/{report.file_name(:fight(Fight { device: "blinds", rules: ("shade", "sun") }))}"
+  ]
+  expect saved.contains("Length: 12 events in 135.000000 seconds") and not saved.contains("passing")
+}
+
+test "a lamp that drops off the network is still fought over, if it comes back as it was" {
+  script = round(0, 30)
+    + "40 state lamp UNAVAILABLE\n41 state lamp unavailable\n45 state lamp off\n45.1 rule greet"
+  screen = screen_with_devices(script)
+  expect screen.contains("00:00:40.000 lamp reports unavailable (offline) │")
+  expect screen.contains("00:00:41.000 lamp reports unavailable (no change) │")
+  expect screen.contains("00:00:45.000 lamp reports off (back) │")
+  expect screen.contains("rule greet fires ?← lamp reports off │")
+  expect screen.contains("Findings (1)") and screen.contains("Fight? lamp: a ⇄ b 1× 00:01:30.400")
+
+  changed = screen_with_devices(script.replace("45 state lamp off", "45 state lamp dim"))
+  expect changed.contains("lamp reports dim │") and changed.contains("Findings (0)")
+}
+
+test "a passing report doesn't use up the change that a press is owed" {
+  var script = ""
+  for at in [0, 100] {
+    script.add("""
+      {at} press wall up id=p
+      {at}.1 rule follow id=r cause=p
+      {at}.2 command blinds open id=c cause=r
+      {at}.5 state blinds opening cause=c
+      {at + 15} state blinds open cause=c
+      {at + 50} rule shade id=r by=timer
+      {at + 50}.1 command blinds closed id=c cause=r
+      {at + 50}.5 state blinds closing cause=c
+      {at + 65} state blinds closed cause=c
+
+      """)
+  }
+
+  expect screen_with_devices(script).contains("Findings (0)")
+  opened = script.lines()[..5].join("\n")
+  expect screen_with_devices(opened).contains("blinds open 00:00:15.000 a person")
+  expect whole_screen(opened).contains("blinds open 00:00:15.000 follow")
+}
+
+test "blinds that are always turned back before they arrive show no fight" {
+  script = traveling(true).lines().filter(line => not line.contains("state blinds open "))
+  screen = screen_with_devices("0 state blinds closed\n{script.join("\n")}")
+  expect screen.contains("Findings (0)") and screen.count("closed (back)") == 2
+}
+
 test "d dismisses just the selected finding, even if it's seen again, and r restores it" {
   run_as_written()
   var bench = Bench.new("{circle}\n24 command fan on")

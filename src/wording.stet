@@ -22,6 +22,7 @@ fn action(event: Event) -> Text {
 }
 
 pub fn step_text(step: Step) -> Text {
+  if step.mark is some(mark) { return "{action(step.event)} ({mark.name})" }
   if step.is_repeat { "{action(step.event)} (no change)" } else { action(step.event) }
 }
 
