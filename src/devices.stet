@@ -24,20 +24,26 @@ fn unobeyed(timeline: Timeline, name: Str) -> Size? {
   if timeline.is_overridden(command) { return none }
 
   wanted = steps[command].event.value
-  change = timeline.latest_change(name) else return command
   if wanted == toggle {
-    return if change > command { none } else { command }
+    return if timeline.latest_change(name) is some(at) and at > command { none } else { command }
   }
 
-  if steps[change].event.value == wanted { return none }
+  obeyed = last_obeyed(timeline, command) else return command
 
-  was_there = steps[command].previous_change is some(before) and steps[before].event.value == wanted
-  got_there = timeline.latest_change_to(name, wanted) is some(at) and at > command
-  if not was_there and not got_there { return command }
-
-  // It has obeyed and moved on, unless it left to carry out a command that this one had replaced.
+  // It may have moved on since, unless it left to carry out a command that this one had replaced.
+  change = try timeline.latest_change(name)
+  if change <= obeyed { return none }
   cause = try steps[change].link?.cause
   if cause < command and is_order(timeline, cause, steps[change].event) { command } else { none }
+}
+
+// The latest report since a command that gave its value, or else the command itself, if the device
+// was already as it was told.
+fn last_obeyed(timeline: Timeline, command: Size) -> Size? {
+  told = timeline.steps[command].event
+  if timeline.latest_report_of(told.name, told.value) is some(at) and at > command { return at }
+  before = try timeline.steps[command].previous_report
+  if timeline.steps[before].event.value == told.value { command } else { none }
 }
 
 // Whether a change's cause is a command, or a rule that stands for one. A report that names a rule

@@ -2,8 +2,8 @@ import ./home { Home }
 import ./samples
 
 // The state that the lamp has yet to go to after these events, which are a second apart.
-fn awaited(events: Str) -> Text? {
-  var script = "", home = Home.new(longest_gap: 5m)
+fn awaited(events: Str, devices: Str = "") -> Text? {
+  var script = "", home = Home.new(5m, samples.profiles_of(devices))
   for second, event in events.split(',').list() {
     script.add("{second} {event.trim().replace(" ", " lamp ")}\n")
   }
@@ -75,6 +75,42 @@ test "a toggle is replaced or taken over like any other command" {
   expect awaited("state on, command toggle, command on, state off") == "on"
   expect awaited("state off, command toggle, press off") is none
   expect awaited("state off, command toggle, press toggle") == "toggle"
+}
+
+// The same, for a lamp that reports `away` when it's passing, or when it's offline.
+fn awaited_with_marks(events: Str) -> Text? {
+  expect awaited(events, "lamp passing away") == awaited(events, "lamp offline away")
+  awaited(events, "lamp passing away")
+}
+
+test "a device is only already as it's told if its latest report says so" {
+  expect awaited_with_marks("state on, state away, command on") == "on"
+  expect awaited_with_marks("state on, state away, state on, command on") is none
+  expect awaited_with_marks("state on, state away, command away, state on") is none
+}
+
+test "a marked report obeys a command for its own value, and no toggle" {
+  expect awaited_with_marks("state on, state away, command on, state on") is none
+  expect awaited_with_marks("state on, state away, command on, state on, state off") is none
+  expect awaited_with_marks("command away, state away") is none
+  expect awaited_with_marks("state on, command toggle, state away, state on") == "toggle"
+}
+
+test "a device that has obeyed isn't waiting because of a change from before that" {
+  expect awaited_with_marks("command on, state on, command on, state away") is none
+  expect awaited_with_marks("command on, state on, command away, state away, state on") is none
+}
+
+test "a device that carries out an older command waits until it reports what it was last told" {
+  behind = "state on, command off, command on, state away"
+  expect awaited_with_marks(behind) is none
+  expect awaited_with_marks("{behind}, state off, state away") == "on"
+  expect awaited_with_marks("{behind}, state off, state away, state off") == "on"
+  expect awaited_with_marks("{behind}, state off, state on") is none
+
+  strayed = "command off, command away, state away, state off"
+  expect awaited_with_marks(strayed) == "away"
+  expect awaited_with_marks("{strayed}, state away, state off") is none
 }
 
 type Order = on | off | toggle

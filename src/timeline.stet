@@ -24,11 +24,12 @@ pub data Step {
   link: Link?,
   is_repeat: Bool,  // a reading or a report that's the same as the one before it
   mark: Mark?,
-  previous_change: Size?,      // the last change before it of the device that it names
-  root: Size,                  // the first trigger in its chain, which may be itself
-  depth: Size = 0,             // how many links lead back to the root
-  guesses: Size = 0,           // how many of those are uncertain
-  firing: Size? = none,        // the nearest rule in its chain, which may be itself
+  previous_report: Size?,  // the last report before it of the device that it names, but no repeat
+  previous_change: Size?,  // the last change before it of that device
+  root: Size,  // the first trigger in its chain, which may be itself
+  depth: Size = 0,  // how many links lead back to the root
+  guesses: Size = 0,  // how many of those are uncertain
+  firing: Size? = none,  // the nearest rule in its chain, which may be itself
   is_by_person: Bool = false,  // a change that a person made, directly or through rules
 
   // A rush is a run of presses, each within 2 s of the last. This is true of all but its first, and
@@ -287,7 +288,8 @@ pub fn Timeline.push(edit self, take event: Event) {
   claim @steps[..old @steps.size] == old @steps
 
   is_repeat = event.kind is :sensor | :state and @value_of(event.kind, event.name) == event.value
-  previous_change = @latest_change(event.name)
+  previous_report = @latest_of(:state, event.name)
+  previous_change = @change_as_of(previous_report)
   mark = if event.kind is :state and not is_repeat {
     @mark_for(event, previous_change)
   } else {
@@ -297,7 +299,17 @@ pub fn Timeline.push(edit self, take event: Event) {
   link = @link_for(event, is_repeat, mark)
   at = @steps.size
   namesakes = @namesakes_of(event)
-  var step = Step { event, link, is_repeat, mark, previous_change, root: at, namesakes }
+  var step = Step {
+    event,
+    link,
+    is_repeat,
+    mark,
+    previous_report,
+    previous_change,
+    root: at,
+    namesakes,
+  }
+
   if link is some(found) {
     cause = @steps[found.cause]
     step.root = cause.root
@@ -478,8 +490,13 @@ pub fn Timeline.is_overridden(self, command: Size) -> Bool {
 pub fn Timeline.latest_of(self, kind: Kind, name: Str) -> Size? { @latest.get(:of(kind, name)) }
 
 pub fn Timeline.latest_change(self, device: Str) -> Size? {
-  report = try @latest_of(:state, device)
-  if @steps[report].mark is none { report } else { @steps[report].previous_change }
+  @change_as_of(@latest_of(:state, device))
+}
+
+// A device's latest change, given its latest report that isn't a repeat.
+fn Timeline.change_as_of(self, report: Size?) -> Size? {
+  step = @steps[try report]
+  if step.mark is none { report } else { step.previous_change }
 }
 
 pub fn Timeline.latest_change_to(self, device: Str, value: Str) -> Size? {
