@@ -2,11 +2,26 @@
 import ./event { Event, toggle }
 import ./timeline { Timeline }
 
-// These are steps of the timeline: its latest change, and the command that it hasn't obeyed yet.
-pub data Device { name: Text, change: Size?, unobeyed: Size? }
+// The numbers are steps of the timeline.
+pub data Device {
+  name: Text,
+  change: Size?,    // its latest change
+  interim: Size?,   // its latest report, while that's passing or offline
+  unobeyed: Size?,  // the command that it hasn't obeyed yet
+}
 
 pub fn Device.of(timeline: Timeline, name: Str) -> Device {
-  Device { name, change: timeline.latest_change(name), unobeyed: unobeyed(timeline, name) }
+  Device {
+    name,
+    change: timeline.latest_change(name),
+    interim: interim(timeline, name),
+    unobeyed: unobeyed(timeline, name),
+  }
+}
+
+fn interim(timeline: Timeline, name: Str) -> Size? {
+  report = try timeline.latest_of(:state, name)
+  if timeline.steps[report].mark is some(:passing | :offline) { report } else { none }
 }
 
 // Only the latest command counts, since it replaces the earlier ones.

@@ -1,4 +1,5 @@
 // What the screen shows, and what each key does.
+import unicode
 import extra/term_ui as ui
 import extra/tui { Run, Style }
 import ./app { App, Page }
@@ -123,26 +124,43 @@ fn finding_keys(edit app: App, finding: Finding) {
   }
 }
 
-const device_columns = [
-  ui.TableColumn { title: "Device" },
-  ui.TableColumn { title: "State", width: :at_most(11) },
-  ui.TableColumn { title: "Since", width: :fixed(12) },
-  ui.TableColumn { title: "Changed by" },
-  ui.TableColumn { title: "Hasn't obeyed" },
-]
+const usual_state_width = 11
+
+// On a screen of 80 columns, any more would leave too little of the devices' names.
+const widest_state = 44
+
+// The column grows while a device shows a second value.
+fn state_width(devices: [Device], timeline: Timeline) -> Size {
+  var width: Size = usual_state_width
+  for device in devices {
+    if device.interim is not none {
+      width = max(width, unicode.display_width(wording.state(device, timeline)))
+    }
+  }
+
+  min(width, widest_state)
+}
 
 fn device_panel(edit app: App) {
   devices = app.home.devices()
+  columns = [
+    ui.TableColumn { title: "Device" },
+    ui.TableColumn { title: "State", width: :at_most(state_width(devices, app.home.timeline)) },
+    ui.TableColumn { title: "Since", width: :fixed(12) },
+    ui.TableColumn { title: "Changed by" },
+    ui.TableColumn { title: "Hasn't obeyed" },
+  ]
+
   ui.panel("Devices ({devices.size})", () => {
     row = app.device_row(devices)
-    selected = ui.table_list("devices", device_columns, devices.size, row, (at, column) => {
+    selected = ui.table_list("devices", columns, devices.size, row, (at, column) => {
       device_cell(devices[at], column, app.home.timeline)
     })
 
     device = devices.get(selected) else return
     app.selected_device = device.name
     if ui.is_pressed(:enter, help: "open chain") {
-      app.open_chain(device.change else device.unobeyed else return)
+      app.open_chain(device.change else device.unobeyed else device.interim else return)
     }
   })
 }
@@ -151,8 +169,8 @@ fn device_cell(device: Device, column: Size, timeline: Timeline) {
   steps = timeline.steps
   match (column, device.change, device.unobeyed) {
     (0, _, _) => ui.label(device.name)
-    (1, some(change), _) => ui.label(steps[change].event.value, style: Style { bold: true })
-    (1, none, _) => ui.label("unknown", style: quiet)
+    (1, some(_), _) => ui.label(wording.state(device, timeline), style: Style { bold: true })
+    (1, none, _) => ui.label(wording.state(device, timeline), style: quiet)
     (2, some(change), _) => ui.label(wording.clock(steps[change].event.time), style: quiet)
     (3, some(change), _) => ui.label(wording.author(change, timeline))
     (4, _, some(command)) => ui.label(steps[command].event.value, style: doubtful)

@@ -403,6 +403,38 @@ test "blinds that are always turned back before they arrive show no fight" {
   expect screen.contains("Findings (0)") and screen.count("closed (back)") == 2
 }
 
+test "an offline lamp shows both values, and is waiting until it's back" {
+  told = each("on", "toggle")
+  script = "0 state lamp on\n10 state lamp unavailable\n20 command lamp {told}"
+  var bench = Bench.new(script, devices: samples.devices)
+  away = bench.screen()
+  expect away.contains("lamp on (unavailable) 00:00:00.000") and away.contains("Waiting lamp")
+
+  bench.add("30 state lamp on")
+  back = bench.screen()
+  expect back.contains("lamp on 00:00:00.000")
+  expect back.contains(if told == "on" { "Findings (0)" } else { "Waiting lamp" })
+}
+
+test "both values fit whole at 80 columns, beside the latest change's time and author" {
+  var bench =
+    Bench.new("0 rule shade id=r\n1 state blinds closed cause=r", devices: samples.devices)
+  _ = bench.screen()
+  bench.add("9 command blinds open\n9 state blinds opening\n9 state lamp unavailable")
+  screen = bench.screen()
+  expect screen.contains("blinds closed (opening) 00:00:01.000 shade open")
+  expect screen.contains("lamp unknown (unavailable) │") and screen.contains("Hasn't obeyed")
+
+  state = each("heat_cool", "21.000000000000000000001", "暖房と冷房の自動")
+  bench.add("20 state heat {state}\n21 state heat unavailable")
+  expect bench.screen().contains("heat {state} (unavailable) 00:00:20.000")
+}
+
+test "Enter opens the report of a device that has only been offline" {
+  var bench = Bench.new("0 state lamp unavailable", devices: samples.devices)
+  expect bench.screen("\t\r").contains("What led to: lamp reports unavailable (offline)")
+}
+
 test "d dismisses just the selected finding, even if it's seen again, and r restores it" {
   run_as_written()
   var bench = Bench.new("{circle}\n24 command fan on")

@@ -1,6 +1,7 @@
 // How events, links and findings are put into words.
 import time
 import ./chains { certainly_leads_to, first_trigger, nearest_rule }
+import ./devices { Device }
 import ./event { Event, Source }
 import ./excerpt { Row }
 import ./home { Finding, Pattern }
@@ -53,6 +54,12 @@ pub fn cause_in_excerpt(row: Row) -> Text {
 
   link = row.step.link else return unlinked(row.step.event)
   linked(link, if row.cause_row is some(cause) { "step {cause + 1}" } else { "further back" })
+}
+
+pub fn state(device: Device, timeline: Timeline) -> Text {
+  steps = timeline.steps
+  settled: Str = if device.change is some(at) { steps[at].event.value } else { "unknown" }
+  if device.interim is some(at) { "{settled} ({steps[at].event.value})" } else { settled }
 }
 
 // Who changed a device, with a mark if that rests on an uncertain link.
