@@ -26,3 +26,18 @@ pub fn shortest_form(text: Str) -> Text {
   whole = if number.whole.is_empty() { "0" } else { number.whole }
   if number.fraction.is_empty() { "{sign}{whole}" } else { "{sign}{whole}.{number.fraction}" }
 }
+
+// Whether all three are numbers, and the first is strictly between the others, in either order.
+pub fn is_between(middle: Str, one_end: Str, other_end: Str) -> Bool {
+  (some(x), some(a), some(b)) = (parse(middle), parse(one_end), parse(other_end)) else return false
+  (a.is_below(x) and x.is_below(b)) or (b.is_below(x) and x.is_below(a))
+}
+
+fn Number.is_below(self, other: Number) -> Bool {
+  if @is_negative != other.is_negative { return @is_negative }
+  if @is_negative { other.is_nearer_zero(self) } else { @is_nearer_zero(other) }
+}
+
+fn Number.is_nearer_zero(self, other: Number) -> Bool {
+  (@whole.size, @whole, @fraction) < (other.whole.size, other.whole, other.fraction)
+}

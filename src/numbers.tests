@@ -43,3 +43,15 @@ test "every spelling of a number has the same shortest form" (spelling: Spelling
 test "different numbers never have the same shortest form" (a: Spelling, b: Spelling) {
   expect (shortest_form(a.text()) == shortest_form(b.text())) == (a.hundredths == b.hundredths)
 }
+
+test "numbers are ordered by their values" (x: Spelling, a: Spelling, b: Spelling) {
+  expect is_between(x.text(), a.text(), b.text())
+    == (min(a.hundredths, b.hundredths) < x.hundredths < max(a.hundredths, b.hundredths))
+}
+
+test "the order is exact however long the numbers are, and leaves out the ends and any text" {
+  long = "{each("", "-", "0.", "-9.")}{"9".repeat(400)}"
+  expect is_between("{long}2", "{long}1", "{long}3")
+  expect not is_between("{long}{each(0, 1, 3, 4)}", "{long}1", "{long}3")
+  expect not is_between("5.", "1", "9") and not is_between("5", "1", "toggle")
+}

@@ -3,6 +3,7 @@
 import ./bookmarks { Bookmarks }
 import ./chains
 import ./event { Event, Kind, Place, toggle }
+import ./numbers
 import ./profiles { Profiles }
 
 // How far back a guess looks. A hub or a switch reacts at once, but a device may be asleep.
@@ -345,7 +346,16 @@ fn Timeline.mark_for(self, report: Event, change: Size?) -> Mark? {
   profile = @profiles.of(report.name)
   if profile.offline.has(report.value) { return :offline }
   if profile.passing.has(report.value) { return :passing }
+  if profile.ramps and @is_on_ramp(report) { return :passing }
   if @steps[try change].event.value == report.value { :back } else { none }
+}
+
+// The previous report counts as well as the state, since a device may be turned back on its way.
+fn Timeline.is_on_ramp(self, report: Event) -> Bool {
+  goal = @steps[@current_request(report) else return false].event.value
+  [@latest_change(report.name), @latest_of(:state, report.name)].any(start => {
+    start is some(at) and numbers.is_between(report.value, @steps[at].event.value, goal)
+  })
 }
 
 // An id's latest step and its namesakes are each log's last use of that id.

@@ -157,3 +157,20 @@ test "a marked report answers a request for its own value, but no toggle" {
   expect marks("{start}5 state lamp on\n6 state lamp off\n7 state lamp on")
     == "- offline- - {links}"
 }
+
+test "a ramp's number is passing just between the request and its state or its previous report" {
+  start = "0 state dimmer 10\n1 {each("command", "press")} dimmer 100\n"
+  expect marks("{start}5 state dimmer 70\n6 state dimmer 40") == "- - passing1? passing1?"
+  expect marks("{start}5 state dimmer unavailable\n6 state dimmer 40") == "- - offline- passing1?"
+  expect marks("{start}5 state dimmer {each("9", "101", "half")}") == "- - -"
+  expect marks("{start}5 state dimmer 100\n6 state dimmer 70") == "- - 1? -"
+
+  turned = "{start}5 state dimmer 70\n6 command dimmer 0\n7 state dimmer 40\n8 state dimmer 10"
+  expect marks(turned) == "- - passing1? - passing3? passing3?"
+}
+
+test "a ramp needs a number to start from and one to go to" {
+  expect marks("1 command dimmer 100\n2 state dimmer 55") == "- -"
+  expect marks("0 state dimmer off\n1 command dimmer 100\n2 state dimmer 55") == "- - -"
+  expect marks("0 state dimmer 10\n1 command dimmer toggle\n2 state dimmer 55") == "- - 1?"
+}

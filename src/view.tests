@@ -435,6 +435,42 @@ test "Enter opens the report of a device that has only been offline" {
   expect bench.screen("\t\r").contains("What led to: lamp reports unavailable (offline)")
 }
 
+test "rules fight over a dimmer that fades, if it's said to ramp" {
+  var script = "0 state dimmer 10\n"
+  for at in [10, 20, 30, 40] {
+    (rule, level) = if at % 20 == 10 { ("bright", 100) } else { ("movie", 10) }
+    script.add("{at} rule {rule} by=timer\n{at}.1 command dimmer {level}\n")
+    script.add("{at}.5 state dimmer 55\n{at + 1} state dimmer {level}.0\n")
+  }
+
+  screen = screen_with_devices(script)
+  expect screen.contains("Findings (1)")
+  expect screen.contains("Fight? dimmer: bright ⇄ movie 1× 00:00:41.000")
+  expect screen_with_devices(script, "dimmer numeric").contains("Findings (0)")
+}
+
+const fading = "0 state dimmer 10\n1 command dimmer 100\n"
+
+test "a dimmer that stalls is waiting, and its report is only passing for a minute" {
+  stalled = screen_with_devices("{fading}61 state dimmer 55\n90 state dimmer 55")
+  expect stalled.contains("00:01:01.000 dimmer reports 55 (passing)")
+  expect stalled.contains("00:01:30.000 dimmer reports 55 (no change)")
+  expect stalled.contains("dimmer 10 (55) 00:00:00.000") and stalled.contains("Waiting dimmer")
+
+  late = screen_with_devices("{fading}61.001 state dimmer 55\n90 state dimmer 55")
+  expect late.contains("00:01:01.001 dimmer reports 55 │")
+  expect late.contains("dimmer 55 00:01:01.001") and late.contains("Waiting dimmer")
+}
+
+test "a dimmer that's turned back on its way has obeyed once it's back" {
+  screen = screen_with_devices(
+    "{fading}2 state dimmer 55\n3 command dimmer 10\n4 state dimmer 30\n5 state dimmer 10"
+  )
+  expect screen.contains("reports 55 (passing)") and screen.contains("reports 30 (passing)")
+  expect screen.contains("dimmer reports 10 (back) ?← dimmer is told 10 ")
+  expect screen.contains("Findings (0)")
+}
+
 test "d dismisses just the selected finding, even if it's seen again, and r restores it" {
   run_as_written()
   var bench = Bench.new("{circle}\n24 command fan on")
