@@ -4,6 +4,7 @@ import ./event { Event, Kind, Source }
 import ./fights { Fight }
 import ./home { Home, Pattern }
 import ./loops { Loop }
+import ./samples
 import ./wording
 
 // With so few names, values and ids, random events often meet.
@@ -130,11 +131,89 @@ fn in_one_log(take events: List<Event>) -> List<Event> {
   events
 }
 
-type Model { events: List<Event>, causes: List<Int?> = [], blamed: List<Int?> = [] }
+// What the devices file says. Any device may be offline, and the rest is about the lamp.
+data Habits { passing: Passing? = none, has_offline: Bool = false, numbers: Numbers? = none }
+type Passing = moving | dim
+type Numbers = numeric | ramps
 
-fn Model.new(events: [Event]) -> Model {
-  var model = Model { events }
+fn Habits.file(self) -> Text {
+  var file = ""
+  if @passing is some(word) { file.add("lamp passing {word.name}\n") }
+  if @has_offline { file.add("* offline gone\n") }
+  if @numbers is some(habit) { file.add("lamp {habit.name}\n") }
+  file
+}
+
+// A line that's slipped into a history, at the time of the event before it.
+data Stray { after: u8, kind: StrayKind, reading: Reading, hint: Hint? }
+
+// Most strays are reports.
+table StrayKind | kind: Kind | device: Str {
+  report        | :state     | "lamp"
+  second_report | :state     | "lamp"
+  third_report  | :state     | "lamp"
+  command       | :command   | "lamp"
+  press         | :press     | "lamp"
+  sensor        | :sensor    | "lamp"
+  fan_report    | :state     | "fan"
+}
+
+table Reading | written: Str {
+  moving      | "moving"
+  dim         | "dim"
+  gone        | "gone"
+  off         | "09"
+  low         | "30"
+  half        | "55.50"
+  on          | "100.0"
+}
+
+// The history of a dimmer, which is on at 100 and off at 9, with the strays among its lines.
+fn dimmer_history(scenes: [Scene], strays: [Stray]) -> List<Event> {
+  var events = history([Scene.duel(:second, :b, 4, :nothing, false, true)] + scenes)
+  for edit event in events {
+    if event.value == "on" {
+      event.value = if event.kind is :state { "100.00" } else { "100" }
+    }
+
+    if event.value == "off" {
+      event.value = if event.kind is :press { "9.0" } else { "9" }
+    }
+  }
+
+  for stray in strays.first_items(24) {
+    at = stray.after % events.size
+    before = copy events[at]
+    events.insert(at + 1, Event {
+      ..before,
+      kind: stray.kind.kind,
+      name: stray.kind.device,
+      value: stray.reading.written,
+      id: if stray.after < 64 { before.id } else { none },
+      hint: written(stray.hint else :nothing, previous_id: before.id else "none"),
+    })
+  }
+
+  in_one_log(events)
+}
+
+type Model {
+  events: List<Event>,
+  habits: Habits,
+  marks: List<Text> = [],  // empty where there's none
+  causes: List<Int?> = [],
+  blamed: List<Int?> = [],
+}
+
+fn Model.new(events: [Event], habits: Habits = Habits {}) -> Model {
+  var model = Model { events, habits }
+  for edit event in model.events {
+    is_numeric = habits.numbers is not none and event.name == "lamp" and event.kind is not :sensor
+    if is_numeric and event.value.to_float() is some(number) { event.value = "{number}" }
+  }
+
   for at in 0..events.size {
+    model.marks.push(model.find_mark(at))
     model.causes.push(model.find_cause(at))
     model.blamed.push(model.rule_to_blame(at))
   }
@@ -146,6 +225,37 @@ fn Model.is_repeat(self, at: Int) -> Bool {
   event = @events[at]
   before = @events[..at].last_where(other => other.kind == event.kind and other.name == event.name)
   event.kind is :sensor | :state and before?.value == event.value
+}
+
+fn Model.find_mark(self, at: Int) -> Text {
+  event = @events[at]
+  if event.kind is not :state or @is_repeat(at) { return "" }
+  if @habits.has_offline and event.value == "gone" { return "offline" }
+  if event.name == "lamp" and @habits.passing?.name == event.value { return "passing" }
+
+  state = @changes(event.name).last()
+  previous = @reports(event.name).last_where(other => other < at)
+  if event.name == "lamp" and @habits.numbers == :ramps {
+    if @is_on_the_way(at, state) or @is_on_the_way(at, previous) { return "passing" }
+  }
+
+  if state is some(change) and @events[change].value == event.value { "back" } else { "" }
+}
+
+fn Model.is_on_the_way(self, at: Int, start: Int?) -> Bool {
+  from = @number(start) else return false
+  goal = @number(@latest_request(at)) else return false
+  number = @number(at) else return false
+  (number - from) * (goal - number) > 0.0
+}
+
+fn Model.number(self, at: Int?) -> F64? { @events[try at].value.to_float() }
+
+// What README.md calls the device's request, at the time of this report.
+fn Model.latest_request(self, at: Int) -> Int? {
+  device = @events[at].name
+  found = try @search(at, 60s, other => other.kind is :command | :press and other.name == device)
+  if @changes(device).any(change => found < change < at) { none } else { found }
 }
 
 // The latest event before this one that matches and isn't a repeat.
@@ -170,7 +280,17 @@ fn Model.find_cause(self, at: Int) -> Int? {
   }
 
   if @is_repeat(at) { return @own_press(at) else @copied(at) }
-  if event.kind is :sensor { return @own_press(at) }
+  if event.kind is :sensor or @marks[at] == "offline" { return @own_press(at) }
+  if @marks[at] != "" {
+    if @own_press(at) is some(press) { return press }
+    request = try @latest_request(at)
+    return if @marks[at] == "passing" or @events[request].value == event.value {
+      request
+    } else {
+      none
+    }
+  }
+
   if event.kind is :rule | :command {
     latest = try @search(at, 2s, other => {
       if event.kind is :rule {
@@ -214,14 +334,20 @@ fn Model.own_press(self, at: Int) -> Int? {
   @search(at, 2s, other => other.kind is :press and other.name == @events[at].name)
 }
 
-// A recent request, unless the device has since changed to `answered_by`, or at all if that's none.
+// A recent request, unless the device has since reported `answered_by`, or changed if that's none.
 fn Model.request(self, at: Int, kind: Kind, value: Str, answered_by: Str?) -> Int? {
+  device = @events[at].name
   found = try @search(at, 60s, other => {
-    is_answer = other.kind is :state and (answered_by is none or answered_by == other.value)
-    other.name == @events[at].name and (is_answer or (other.kind == kind and other.value == value))
+    other.name == device and other.kind == kind and other.value == value
   })
 
-  if @events[found].kind == kind { found } else { none }
+  answers = if answered_by is none {
+    @changes(device)
+  } else {
+    @reports(device).filter(report => @events[report].value == answered_by)
+  }
+
+  if answers.any(answer => found < answer < at) { none } else { found }
 }
 
 // The event and its causes, the nearest first.
@@ -231,7 +357,13 @@ fn Model.ancestry(self, at: Int) -> List<Int> {
   found
 }
 
+// While the model is being made, these are the changes so far.
 fn Model.changes(self, device: Str) -> List<Int> {
+  @reports(device).filter(at => @marks.get(at) == "")
+}
+
+// All but the repeats.
+fn Model.reports(self, device: Str) -> List<Int> {
   var found = List<Int>()
   for at, event in @events {
     if event.kind is :state and event.name == device and not @is_repeat(at) { found.push(at) }
@@ -253,10 +385,12 @@ fn Model.unobeyed(self, device: Str) -> Int? {
     return if since.is_empty() { command } else { none }
   }
 
-  states = changes.last_items(since.size + 1).map(change => @events[change].value)
-  if not states.has(wanted) { return command }
-  if states.last() == wanted { return none }
-  change = changes[changes.size - 1]
+  reports = @reports(device)
+  current = reports.last_items(reports.count(report => report > command) + 1)
+  obeying = current.filter(report => @events[report].value == wanted)
+  if obeying.is_empty() { return command }
+  change = try since.last()
+  if obeying.any(report => report >= change) { return none }
   cause = try @causes[change]
   is_order = @events[cause].kind is :command or @stands_for_command(cause, @events[change])
   if cause < command and is_order { command } else { none }
@@ -400,19 +534,23 @@ fn Model.fight_in(self, changes: [Int]) -> Seen? {
   Seen { pattern: :fight(fight), steps: shown.keys().sorted(), is_certain }
 }
 
-fn home_of(events: [Event]) -> Home {
-  var home = Home.new(longest_gap)
+fn home_of(events: [Event], habits: Habits = Habits {}) -> Home {
+  var home = Home.new(longest_gap, samples.profiles_of(habits.file()))
   home.add(events)
   home
 }
 
 test "links, fights, loops and shortest examples agree with the model" (scenes: List<Scene>) {
-  events = history(scenes)
-  home = home_of(events.reversed())
-  model = Model.new(events)
+  compare_findings(history(scenes), Habits {})
+}
+
+fn compare_findings(events: [Event], habits: Habits) {
+  home = home_of(events.reversed(), habits)
+  model = Model.new(events, habits)
   expect home.timeline.steps.size == events.size
   for at, step in home.timeline.steps {
-    expect step.event == events[at] and step.is_repeat == model.is_repeat(at)
+    expect step.event == model.events[at] and step.is_repeat == model.is_repeat(at)
+    expect (step.mark?.name else "") == model.marks[at]
     expect step.link?.cause == model.causes[at]
     if step.link is some(link) { expect link.is_certain == model.is_certain(at) }
   }
@@ -431,9 +569,12 @@ test "links, fights, loops and shortest examples agree with the model" (scenes: 
 }
 
 test "each ? of a finding and of \"Changed by\" agrees with the model" (scenes: List<Scene>) {
-  events = history(scenes)
-  home = home_of(events)
-  model = Model.new(events)
+  compare_doubts(history(scenes), Habits {})
+}
+
+fn compare_doubts(events: [Event], habits: Habits) {
+  home = home_of(events, habits)
+  model = Model.new(events, habits)
   for at, step in home.timeline.steps {
     if step.is_change() { expect wording.author(at, home.timeline) == model.author(at) }
   }
@@ -456,20 +597,28 @@ test "each ? of a finding and of \"Changed by\" agrees with the model" (scenes: 
 }
 
 test "waiting devices agree with the model" (scenes: List<Scene>) {
-  events = history(scenes)
-  model = Model.new(events)
-  for device in home_of(events).devices() { expect device.unobeyed == model.unobeyed(device.name) }
+  compare_waits(history(scenes), Habits {})
+}
+
+fn compare_waits(events: [Event], habits: Habits) {
+  model = Model.new(events, habits)
+  for device in home_of(events, habits).devices() {
+    expect device.unobeyed == model.unobeyed(device.name)
+  }
 }
 
 test "it makes no difference when each line arrives" (scenes: List<Scene>, rounds: [u8; 23]) {
-  events = history(scenes)
-  var home = Home.new(longest_gap)
+  compare_arrivals(history(scenes), Habits {}, rounds)
+}
+
+fn compare_arrivals(events: [Event], habits: Habits, rounds: [u8; 23]) {
+  var home = home_of([], habits)
   var arrived = List<Event>()
   for round in 0..6 {
     batch = events.filter(event => rounds[event.source.serial % 23] % 6 == round)
     home.add(batch)
     arrived.extend(batch)
-    on_time = home_of(arrived)
+    on_time = home_of(arrived, habits)
     expect home.timeline.steps == on_time.timeline.steps
     expect home.findings() == on_time.findings() and home.devices() == on_time.devices()
   }
@@ -588,4 +737,35 @@ test "the generated histories can hold both a fight and a loop, certain or not" 
   expect model.sightings().any(seen => seen.pattern is :fight(_))
   expect model.sightings().any(seen => seen.pattern is :self_trigger(_))
   expect model.sightings().all(seen => seen.is_certain == is_stated)
+}
+
+test "with a devices file, everything agrees with the model" (
+  scenes: List<Scene>,
+  strays: List<Stray>,
+  habits: Habits,
+) {
+  events = dimmer_history(scenes, strays)
+  compare_findings(events, habits)
+  compare_doubts(events, habits)
+  compare_waits(events, habits)
+}
+
+const every_habit = Habits { passing: :moving, has_offline: true, numbers: :ramps }
+
+test "a dimmer's wait agrees with the model after each line" (strays: List<Stray>) {
+  events = dimmer_history([], strays)
+  compare_findings(events, every_habit)
+  for end in 1..=events.size { compare_waits(events[..end], every_habit) }
+}
+
+test "with a devices file, late lines and repeats still change nothing" (
+  scenes: List<Scene>,
+  strays: List<Stray>,
+  rounds: [u8; 23],
+  echoes: [Echo; 7],
+) {
+  plain = dimmer_history(scenes, strays)
+  compare_arrivals(plain, every_habit, rounds)
+  chatty = with_echoes(plain, echoes)
+  expect verdicts(home_of(chatty, every_habit)) == verdicts(home_of(plain, every_habit))
 }
