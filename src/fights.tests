@@ -2,8 +2,8 @@ import ./home { Home }
 import ./samples
 
 // Each fight's device and rules, how often it was seen, and its shortest example's steps.
-fn fights_in(script: Str) -> List<Text> {
-  var home = Home.new(longest_gap: 5m)
+fn fights_in(script: Str, devices: Str = "") -> List<Text> {
+  var home = Home.new(5m, samples.profiles_of(devices))
   home.add(samples.events(script))
   home.findings().filter_map(finding => {
     :fight(found) = finding.pattern else return none
@@ -302,6 +302,16 @@ test "a repeated report neither makes a fight nor breaks one" {
   expect fights_in(turns("a:on b:on a:on b:on a:on")) == []
   expect fights_in(turns("a:on nobody:on b:off c:off a:on hand:on b:off b:off"))
     == ["lamp a/b x1 8 steps"]
+}
+
+test "a marked report neither makes a fight nor breaks one, whoever caused it" {
+  devices = "lamp {each("passing", "offline")} away"
+  flapping = turns("a:on b:away a:on b:away a:on")
+  expect fights_in(flapping).size == 1 and fights_in(flapping, devices) == []
+
+  who = each("nobody", "hand", "relay", "a", "c")
+  script = turns("a:on {who}:away b:off {who}:away {who}:off a:on b:off")
+  expect fights_in(script) == [] and fights_in(script, devices) == ["lamp a/b x1 8 steps"]
 }
 
 test "a second copy of a switch's report doesn't make the person a side" {

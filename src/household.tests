@@ -100,22 +100,50 @@ fn for_other_device(pair: [Line]) -> List<Line> {
   [command, Line { ..pair[1], name, id: "{pair[1].id}b", cause: (command.id, rule.1) }]
 }
 
+// What a device reports as soon as it's asked for a state.
+type Detour = moving | nearly | gone
+
+const detours_file = "* passing moving nearly\n* offline gone"
+
+// The lines of an act, with these reports before each of a device's own, and with the same cause.
+fn with_detours(lines: [Line], detours: [Detour]) -> List<Line> {
+  var all = List<Line>()
+  for at, line in lines {
+    if line.is_from_device() {
+      for number, detour in detours {
+        all.push(Line {
+          ..line,
+          time: lines[at - 1].time,
+          value: detour.name,
+          id: "{line.id}-{number}",
+        })
+      }
+    }
+
+    all.push(line)
+  }
+
+  all
+}
+
+fn Line.is_from_device(self) -> Bool { @kind == "state" and Device.from_name(@name) is not none }
+
 // What really happened to a device. `id` is that of its line.
 data Change { id: Text, device: Text, value: Text, actor: Text }
 
-data Day { script: Text = "", changes: List<Change> = [] }
+data Day { devices_file: Text, script: Text = "", changes: List<Change> = [] }
 
 // People and rules keep to their habits, so the acts are gone through four times.
-fn Day.new(acts: [Act]) -> Day {
+fn Day.new(acts: [Act], detours: [Detour] = []) -> Day {
   var lines = List<Line>(), start = 0
   for round in 0..4 {
     for at, act in acts {
       start += act.pause.tenths
-      lines.append(lines_of(act, round * acts.size + at, start))
+      lines.append(with_detours(lines_of(act, round * acts.size + at, start), detours))
     }
   }
 
-  var day = Day {}
+  var day = Day { devices_file: if detours.is_empty() { "" } else { detours_file } }
   for line in lines.sorted_by(line => line.time) { day.log(line) }
   day
 }
@@ -126,7 +154,7 @@ fn Day.latest(self, device: Str) -> Change? {
 
 fn Day.log(edit self, take line: Line) {
   if line.watches is some(device) { line.cause = (@latest(device)?.id else "timer", device) }
-  if line.kind == "state" and Device.from_name(line.name) is not none {
+  if line.is_from_device() and Detour.from_name(line.value) is none {
     was = @latest(line.name)?.value
     if line.value == "toggle" {
       line.value = if was == "on" { "off" } else { "on" }
@@ -165,7 +193,7 @@ fn Day.fights(self) -> Map<Fight, Int> {
 }
 
 fn Day.home(self) -> Home {
-  var home = Home.new(longest_gap: 1h)
+  var home = Home.new(1h, samples.profiles_of(@devices_file))
   home.add(samples.events(@script))
   home
 }
@@ -286,6 +314,26 @@ test "a rule that only acts for people is never a side when two logs tie in time
   is_hub_first: Bool,
 ) {
   home = Day.new(acts.first_items(6).map(act => prompt(act))).home_of_two_logs(is_hub_first)
+  for fight, _ in fights_shown(home) {
+    for rule in [fight.rules.0, fight.rules.1] { expect Automation.from_name(rule) is not none }
+  }
+}
+
+test "with ids, the panel knows who did what when devices travel and drop off" (
+  acts: List<Act>,
+  detours: List<Detour>,
+) {
+  day = Day.new(acts.first_items(6).map(act => stated(act)), detours.first_items(5))
+  home = day.home()
+  for change in day.changes { expect author_shown(home, change) == change.actor }
+  expect fights_shown(home) == day.fights()
+}
+
+test "a rule that only acts for people is never a side when devices travel and drop off" (
+  acts: List<Act>,
+  detours: List<Detour>,
+) {
+  home = Day.new(acts.first_items(6).map(act => prompt(act)), detours.first_items(5)).home()
   for fight, _ in fights_shown(home) {
     for rule in [fight.rules.0, fight.rules.1] { expect Automation.from_name(rule) is not none }
   }
