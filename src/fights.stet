@@ -95,6 +95,15 @@ pub proof fn nobody_is_wrongly_blamed(
   // Nor is a report that says what the device's last report did.
   claim last_value(steps[..change], :state, fight.device) != steps[change].event.value
 
+  // Nor is a passing or an offline word, or a return to the state that the device was in.
+  spec value = steps[change].event.value
+  spec profile = timeline.profiles.of(fight.device)
+  claim steps[change].mark is none
+  claim not profile.passing.has(value) and not profile.offline.has(value)
+  claim every earlier in 0..change {
+    if is_last_change(steps, fight.device, earlier, change) { steps[earlier].event.value != value }
+  }
+
   prove every at in 0..steps.size { steps[at].root == first_trigger(steps, at) }
 }
 

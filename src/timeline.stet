@@ -4,7 +4,7 @@ import ./bookmarks { Bookmarks }
 import ./chains
 import ./event { Event, Kind, Place, toggle }
 import ./numbers
-import ./profiles { Profiles }
+import ./profiles { Profile, Profiles }
 
 // How far back a guess looks. A hub or a switch reacts at once, but a device may be asleep.
 const reaction_time = 2s
@@ -139,7 +139,12 @@ pub type Timeline {
         and last_value(@steps[..at], step.event.kind, step.event.name) == step.event.value)
   }
 
-  // `previous_change` passes over repeats and other devices, and over nothing else.
+  // Each report is marked as its device's profile and its state say.
+  claim every at, step in @steps {
+    is_rightly_marked(@steps[..at], step, @profiles.of(step.event.name))
+  }
+
+  // `previous_change` passes over repeats, marked reports and other devices, and over nothing else.
   claim every at, step in @steps {
     is_last_change(@steps, step.event.name, step.previous_change, at)
   }
@@ -254,6 +259,18 @@ pub spec fn is_fair(before: [Step], step: Step, is_by_person: Bool) -> Bool {
   not is_by_person
     or step.guesses > 0
     or any earlier in before { earlier.is_like(step) and earlier.guesses > 0 }
+}
+
+// This leaves open which of a ramping device's numbers are passing.
+pub spec fn is_rightly_marked(before: [Step], step: Step, profile: Profile) -> Bool {
+  value = step.event.value
+  if step.event.kind is not :state or step.is_repeat { return step.mark is none }
+  if profile.offline.has(value) { return step.mark == :offline }
+  if profile.passing.has(value) { return step.mark == :passing }
+  if profile.ramps and step.mark == :passing { return true }
+
+  is_its_state = step.previous_change is some(at) and before.get(at)?.event.value == value
+  if is_its_state { step.mark == :back } else { step.mark is none }
 }
 
 // The value in the last line of this kind and name, whether or not that was a repeat.
