@@ -1,6 +1,6 @@
 // How each device stands, and whether it has obeyed.
 import ./event { Event, toggle }
-import ./timeline { Timeline }
+import ./timeline { Timeline, last_value }
 
 // The numbers are steps of the timeline.
 pub data Device {
@@ -20,7 +20,7 @@ pub fn Device.of(timeline: Timeline, name: Str) -> Device {
 }
 
 fn interim(timeline: Timeline, name: Str) -> Size? {
-  report = try timeline.latest_of(:state, name)
+  report = try timeline.latest_report(name)
   if timeline.steps[report].mark is some(:passing | :offline) { report } else { none }
 }
 
@@ -34,6 +34,12 @@ fn unobeyed(timeline: Timeline, name: Str) -> Size? {
     }
   }
 
+  // Nor is a command for the very value that the device last reported.
+  claim if result is some(awaited) {
+    value = timeline.steps[awaited].event.value
+    value == toggle or last_value(timeline.steps, :state, name) != value
+  }
+
   steps = timeline.steps
   command = try timeline.latest_of(:command, name)
   if timeline.is_overridden(command) { return none }
@@ -43,6 +49,7 @@ fn unobeyed(timeline: Timeline, name: Str) -> Size? {
     return if timeline.latest_change(name) is some(at) and at > command { none } else { command }
   }
 
+  prove timeline.value_of(:state, name) == last_value(steps, :state, name)
   obeyed = last_obeyed(timeline, command) else return command
 
   // It may have moved on since, unless it left to carry out a command that this one had replaced.
@@ -56,7 +63,7 @@ fn unobeyed(timeline: Timeline, name: Str) -> Size? {
 // was already as it was told.
 fn last_obeyed(timeline: Timeline, command: Size) -> Size? {
   told = timeline.steps[command].event
-  if timeline.latest_report_of(told.name, told.value) is some(at) and at > command { return at }
+  if timeline.latest_report_saying(told.name, told.value) is some(at) and at > command { return at }
   before = try timeline.steps[command].previous_report
   if timeline.steps[before].event.value == told.value { command } else { none }
 }

@@ -25,12 +25,12 @@ pub data Step {
   link: Link?,
   is_repeat: Bool,  // a reading or a report that's the same as the one before it
   mark: Mark?,
-  previous_report: Size?,  // the last report before it of the device that it names, but no repeat
-  previous_change: Size?,  // the last change before it of that device
-  root: Size,  // the first trigger in its chain, which may be itself
-  depth: Size = 0,  // how many links lead back to the root
-  guesses: Size = 0,  // how many of those are uncertain
-  firing: Size? = none,  // the nearest rule in its chain, which may be itself
+  previous_report: Size?,      // the last change or marked report before it of that name
+  previous_change: Size?,      // the last change before it of the device that it names
+  root: Size,                  // the first trigger in its chain, which may be itself
+  depth: Size = 0,             // how many links lead back to the root
+  guesses: Size = 0,           // how many of those are uncertain
+  firing: Size? = none,        // the nearest rule in its chain, which may be itself
   is_by_person: Bool = false,  // a change that a person made, directly or through rules
 
   // A rush is a run of presses, each within 2 s of the last. This is true of all but its first, and
@@ -149,6 +149,11 @@ pub type Timeline {
     is_last_change(@steps, step.event.name, step.previous_change, at)
   }
 
+  // `previous_report` only passes over repeats and other devices.
+  claim every at, step in @steps {
+    is_last_report(@steps[..at], step.event.name, step.previous_report)
+  }
+
   // `namesakes` has the last use of the step's id by each other log, and nothing else.
   claim every at, step in @steps { are_namesakes(@steps[..at], step.event, step.namesakes) }
 
@@ -174,6 +179,12 @@ pub type Timeline {
   claim every at, step in @steps {
     every device: Text, value: Text {
       if @latest.has(:with_value(:state, device, value), at) { step.changes(device) }
+    }
+  }
+  claim every at, step in @steps {
+    if step.reports(step.event.name) {
+      @latest.has(:with_value(:state, step.event.name, step.event.value), at)
+        or @latest.has(:marked(step.event.name, step.event.value), at)
     }
   }
   claim every at in 0..@steps.size {
@@ -293,6 +304,19 @@ pub spec fn is_last_change(steps: [Step], device: Str, found: Size?, end: Int) -
     }
 }
 
+// Whether this is a change or a marked report of the device.
+pub spec fn Step.reports(self, device: Str) -> Bool {
+  @event.kind is :state and not @is_repeat and @event.name == device
+}
+
+pub spec fn is_last_report(steps: [Step], device: Str, found: Size?) -> Bool {
+  opaque
+  (if found is some(at) { at < steps.size and steps[at].reports(device) })
+    and every other, step in steps {
+      if step.reports(device) { found is some(at) and other <= at }
+    }
+}
+
 pub fn Timeline.new(take profiles: Profiles) -> Timeline { Timeline { profiles } }
 
 // Whether an event at this time can be the next step.
@@ -306,7 +330,7 @@ pub fn Timeline.push(edit self, take event: Event) {
   claim @steps[..old @steps.size] == old @steps
 
   is_repeat = event.kind is :sensor | :state and @value_of(event.kind, event.name) == event.value
-  previous_report = @latest_of(:state, event.name)
+  previous_report = @latest_report(event.name)
   previous_change = @change_as_of(previous_report)
   mark = if event.kind is :state and not is_repeat {
     @mark_for(event, previous_change)
@@ -370,7 +394,7 @@ fn Timeline.mark_for(self, report: Event, change: Size?) -> Mark? {
 // The previous report counts as well as the state, since a device may be turned back on its way.
 fn Timeline.is_on_ramp(self, report: Event) -> Bool {
   goal = @steps[@current_request(report) else return false].event.value
-  [@latest_change(report.name), @latest_of(:state, report.name)].any(start => {
+  [@latest_change(report.name), @latest_report(report.name)].any(start => {
     start is some(at) and numbers.is_between(report.value, @steps[at].event.value, goal)
   })
 }
@@ -486,6 +510,11 @@ fn keys_for(step: Step) -> List<Latest> {
     if result.has(:with_value(:state, device, value)) { step.changes(device) }
   }
 
+  claim if step.reports(step.event.name) {
+    result.has(:with_value(:state, step.event.name, step.event.value))
+      or result.has(:marked(step.event.name, step.event.value))
+  }
+
   event = step.event
   var keys = List<Latest>()
   if event.id is some(id) { keys.push(:with_id(id)) }
@@ -513,12 +542,16 @@ pub fn Timeline.is_overridden(self, command: Size) -> Bool {
   @latest.get(:overriding(command)) is not none
 }
 
-// This passes over repeats.
+// All of these pass over repeats.
 pub fn Timeline.latest_of(self, kind: Kind, name: Str) -> Size? { @latest.get(:of(kind, name)) }
 
-pub fn Timeline.latest_change(self, device: Str) -> Size? {
-  @change_as_of(@latest_of(:state, device))
+pub fn Timeline.latest_report(self, device: Str) -> Size? {
+  claim is_last_report(@steps, device, result)
+
+  @latest_of(:state, device)
 }
+
+pub fn Timeline.latest_change(self, device: Str) -> Size? { @change_as_of(@latest_report(device)) }
 
 // A device's latest change, given its latest report that isn't a repeat.
 fn Timeline.change_as_of(self, report: Size?) -> Size? {
@@ -530,8 +563,8 @@ pub fn Timeline.latest_change_to(self, device: Str, value: Str) -> Size? {
   @latest.get(:with_value(:state, device, value))
 }
 
-// This may be a change or a marked report, but not a repeat.
-pub fn Timeline.latest_report_of(self, device: Str, value: Str) -> Size? {
+// This may be a change or a marked report.
+pub fn Timeline.latest_report_saying(self, device: Str, value: Str) -> Size? {
   later_of(@latest_change_to(device, value), @latest.get(:marked(device, value)))
 }
 
@@ -544,7 +577,7 @@ pub fn Timeline.latest_command_for(self, device: Str, value: Str) -> Size? {
 }
 
 // The value that a sensor or a device last reported.
-fn Timeline.value_of(self, kind: Kind, name: Str) -> Str? {
+pub fn Timeline.value_of(self, kind: Kind, name: Str) -> Str? {
   claim result == last_value(@steps, kind, name)
 
   @steps[try @latest_of(kind, name)].event.value
@@ -649,7 +682,7 @@ fn Timeline.original(self, repeat: Event) -> Size? {
 // A recent press or command that asked for this report's state, and hasn't had it since.
 fn Timeline.open_request(self, kind: Kind, report: Event) -> Size? {
   request = try @recent(:with_value(kind, report.name, report.value), report.time, obeying_time)
-  answer = @latest_report_of(report.name, report.value)
+  answer = @latest_report_saying(report.name, report.value)
   if answer is some(at) and at > request { none } else { request }
 }
 
