@@ -61,6 +61,14 @@ def sample_home():
     assert "Length: 16 events in 8.350000 seconds" in saved.read_text(encoding="utf-8")
 
 
+def sample_lounge():
+    with Panel(EXAMPLES / "lounge.log", "--devices", EXAMPLES / "lounge.txt") as panel:
+        panel.expect("", "Findings (1)", "Fight blinds: shade ⇄ sun", "dimmer 10 (55)",
+                     "lamp on (unavailable)")
+    with Panel(EXAMPLES / "lounge.log") as panel:
+        panel.expect("", "Findings (1)", "heat: hasn't obeyed yet")
+
+
 def line(second, text):
     moment = datetime.datetime(2027, 1, 1) + datetime.timedelta(seconds=second)
     return f"{moment.isoformat()}Z {text}\n"
@@ -130,6 +138,27 @@ def hubs_that_share_ids():
         panel.expect("", "1,000,000 events", "Fight? lamp: eco ⇄ wake", "499997×")
 
 
+def fading_dimmer():
+    """A long fight whose last fade has half a million steps, and a number of a million digits."""
+    with open("fading.txt", "w") as devices:
+        devices.writelines(f"device{number} passing moving\n" for number in range(10_000))
+        devices.write("* offline unavailable\n* ramps\n")
+
+    with open("fading.log", "w") as log:
+        for turn in range(100_000):
+            rule, level = [("bright", 100), ("movie", 10)][turn % 2]
+            log.write(line(turn, f"rule {rule} by=timer") + line(turn, f"command dimmer {level}"))
+            log.write(line(turn, "state dimmer 55") + line(turn, "state dimmer unavailable"))
+            zeros = "0"
+            if turn == 99_999:
+                log.writelines(line(turn, f"state dimmer 20.{step}") for step in range(500_000))
+                zeros *= 1_000_000
+            log.write(line(turn, f"state dimmer {level}.{zeros}"))
+
+    with Panel("fading.log", "--devices", "fading.txt") as panel:
+        panel.expect("", "1,000,000 events", "Findings (1)", "dimmer: bright ⇄ movie", "99997×")
+
+
 def busy_home():
     """Hundreds of unrelated rules, with no stated links, fire too often for any chain to end."""
     chance = random.Random(1)
@@ -145,7 +174,9 @@ def busy_home():
 
 
 sample_home()
+sample_lounge()
 shorter_example()
 million_events()
 hubs_that_share_ids()
+fading_dimmer()
 busy_home()

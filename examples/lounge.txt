@@ -1,0 +1,5 @@
+# How the devices in lounge.log report.
+blinds passing opening closing
+* offline unavailable
+heat numeric
+dimmer ramps
