@@ -1,9 +1,9 @@
 # Notes
 
 ## Open questions
-- **Does a marked report answer a press or a command for its value, when later changes are linked?** The
-  ticket only says that it obeys. It's taken to answer too, so after `command lamp on` and `on (back)`,
-  a later change to `on` isn't put down to that command. Otherwise it could start a false wait.
+- **Should a change that names no cause take the cause of the passing reports before it?** It doesn't,
+  since the ticket gives changes no new link. So after `press blinds up`, `opening` is linked to the
+  press, but `open` 15 s later has no cause, and "Changed by" is empty.
 
 ## Rules that must always hold
 1. I'm never shown a cause that came after its effect.
@@ -63,6 +63,10 @@
 - The order of the lines in the devices file doesn't matter. If they make a word both passing and
   offline, the line at fault is the first by which they do, which may be a `numeric` or `ramps` line.
   A `#` only begins a comment at the start of a line.
+- A marked report may obey a command, but only a change answers a command or a press when links are
+  guessed. So a later change to that value is still linked to it, as rules 10 and 11 need.
+- The State column grows to fit a passing or offline device's two values, up to 44 columns. If such a
+  device has no change and no wait, Enter opens the chain behind its latest report.
 - A repeated reading or report is never taken for a cause, unless a line gives its id.
 - Any change by a person, a third rule or an unknown cause ends a run of reversals. That includes a
   state such as `opening`, unless the devices file makes it passing or offline. Each further turn of a

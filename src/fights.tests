@@ -314,6 +314,34 @@ test "a marked report neither makes a fight nor breaks one, whoever caused it" {
   expect fights_in(script) == [] and fights_in(script, devices) == ["lamp a/b x1 8 steps"]
 }
 
+test "a lamp that's behind may drop off and come back at any point of a fight" {
+  var script = "0 state lamp on\n"
+  for at in [10, 20] {
+    script.add("{at} rule a by=timer\n{at} command lamp off\n")
+    script.add("{at + 1} rule b by=timer\n{at + 1} command lamp on\n")
+    script.add("{at + 3} state lamp off\n{at + 4} state lamp on\n")
+  }
+
+  gone = each(0..25)
+  state = if gone is 13 | 23 { "off" } else { "on" }
+  script.add("{gone}.2 state lamp unavailable\n{gone}.4 state lamp {state}")
+  expect fights_in(script, samples.devices) == ["lamp a/b? x1 12 steps"]
+}
+
+test "a press keeps its first change, even if a passing report had the value that it asked for" {
+  var home = Home.new(5m, samples.profiles_of(samples.devices))
+  home.add(samples.events("""
+    0 state dimmer 10
+    1 press dimmer 50
+    4 command dimmer 100
+    {each("", "5 state dimmer 50\n6 state dimmer 70")}
+    7 rule movie by=timer
+    7 command dimmer 50
+    8 state dimmer 50
+    """))
+  expect home.timeline.steps.last()?.is_by_person == true
+}
+
 test "a second copy of a switch's report doesn't make the person a side" {
   var script = ""
   for at in [0, 20, 40] {

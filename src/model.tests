@@ -334,19 +334,15 @@ fn Model.own_press(self, at: Int) -> Int? {
   @search(at, 2s, other => other.kind is :press and other.name == @events[at].name)
 }
 
-// A recent request, unless the device has since reported `answered_by`, or changed if that's none.
+// A recent request, unless the device has since changed to `answered_by`, or at all if that's none.
 fn Model.request(self, at: Int, kind: Kind, value: Str, answered_by: Str?) -> Int? {
   device = @events[at].name
   found = try @search(at, 60s, other => {
     other.name == device and other.kind == kind and other.value == value
   })
 
-  answers = if answered_by is none {
-    @changes(device)
-  } else {
-    @reports(device).filter(report => @events[report].value == answered_by)
-  }
-
+  answers =
+    @changes(device).filter(change => answered_by is none or @events[change].value == answered_by)
   if answers.any(answer => found < answer < at) { none } else { found }
 }
 

@@ -679,10 +679,11 @@ fn Timeline.original(self, repeat: Event) -> Size? {
   if @steps[at].event.says_the_same(repeat) { at } else { none }
 }
 
-// A recent press or command that asked for this report's state, and hasn't had it since.
+// A recent press or command that asked for this report's state, and hasn't had it since. Only a
+// change answers it, or a marked report could take a later change from its rule or its person.
 fn Timeline.open_request(self, kind: Kind, report: Event) -> Size? {
   request = try @recent(:with_value(kind, report.name, report.value), report.time, obeying_time)
-  answer = @latest_report_saying(report.name, report.value)
+  answer = @latest_change_to(report.name, report.value)
   if answer is some(at) and at > request { none } else { request }
 }
 

@@ -151,8 +151,8 @@ test "a marked report is a cause by timing, name or id" {
     == "offline- 0? 0? 0"
 }
 
-test "a marked report answers a request for its own value, but no toggle" {
-  (told, links) = each(("on", "back2? - -"), ("toggle", "back- 2? -"))
+test "a marked report leaves a request for the change that answers it" {
+  (told, links) = each(("on", "back2? - 2?"), ("toggle", "back- 2? -"))
   start = "0 state lamp on\n1 state lamp unavailable\n2 {each("command", "press")} lamp {told}\n"
   expect marks("{start}5 state lamp on\n6 state lamp off\n7 state lamp on")
     == "- offline- - {links}"
