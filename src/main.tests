@@ -105,6 +105,22 @@ test "--devices says how devices report, and an empty file says nothing" with sc
   })
 }
 
+test "a dismissal and an example from a run without --devices still count with it" with scenarios {
+  scenarios.run(main, autostart: false, () => {
+    write_file("hub.log", samples.log_text("1 command heat 21.0"))
+    write_file("home.txt", samples.devices)
+    before = start_command("hub.log", has_terminal: true)
+    expect shows(before, "Findings (1)")
+    before.type_text("sd")
+    expect shows(before, "You dismissed")
+
+    after = start_command("hub.log --devices home.txt", has_terminal: true)
+    expect shows(after, "Findings (0, and 1 dismissed)")
+    after.type_text("hs")
+    expect shows(after, "One at least as short is already in")
+  })
+}
+
 test "it doesn't start with a bad devices file, and names the line" with scenarios {
   scenarios.run(main, autostart: false, () => {
     write_file("hub.log", "")
