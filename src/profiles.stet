@@ -23,8 +23,9 @@ pub fn Profiles.of(self, device: Str) -> read Profile { @named.get(device) else 
 
 // Gives a number its one spelling, so that from here on values can be compared as text.
 pub fn Profiles.respell(self, edit event: Event) {
-  if event.kind is :state | :command | :press {
-    event.value = @of(event.name).spelling(event.value)
+  profile = @of(event.name)
+  if profile.is_numeric and event.kind is :state | :command | :press {
+    event.value = profile.spelling(event.value)
   }
 }
 
