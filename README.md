@@ -46,7 +46,8 @@ Dismissals and examples are kept in the folder fight-notes, or the one that you 
 A finding has one example file, in which you can write remarks. When a shorter example replaces it, the
 old file is kept beside it, byte for byte. Its name ends in `.old1.txt`, `.old2.txt` or the first such
 ending that's free, and the panel names both files. If it can't be kept, it isn't replaced, and the
-panel says "Not saved" and why.
+panel says "Not saved" and why. The panel checks for your edits just before it replaces the file, so
+only one that's written in the instant after that check is lost.
 
 ## The logs
 Each line is an event, and begins with an RFC 3339 time. The logs are merged by time, and may be
@@ -66,10 +67,11 @@ optional:
 | The line has | Its cause is | Shown as |
 |-|-|-|
 | `cause=ID` | the latest earlier line with `id=ID`, in any log | `←`, or `?←` if the logs differ on that id |
-| `by=NAME` | the latest change, firing or press of that name. If there's none, as with `by=timer`, it has no cause | `?←` |
-| neither, and is a rule | the latest change or press in the last 2 s | `?←` |
+| `by=NAME` | the latest change, marked report, firing or press of that name. If there's none, as with `by=timer`, it has no cause | `?←` |
+| neither, and is a rule | the latest change, marked report or press in the last 2 s | `?←` |
 | neither, and is a command | the latest rule or press in the last 2 s | `?←` |
 | neither, and is a change of state | the first of the four below that there is | `?←` |
+| neither, and is a [marked report](#how-devices-report) | the latest press of that name in the last 2 s. Failing that, the device's request, if the report is passing or is back in the requested state | `?←` |
 | neither, and is a sensor or a repeated report | the latest press of that name in the last 2 s, whatever its value. For a repeat, failing that, the last line with its id, if that says the same | `?←` |
 
 1. An unanswered press in the last minute, for that state or else for `toggle`.
@@ -98,6 +100,47 @@ The whole history stays in memory. A million events take about 2 s to load and 6
 has everything after it worked out again, so one that's very late pauses the panel for as long. Memory
 also grows with the square of the number of different rules in one chain: 20,000 take 1.6 GB.
 
+## How devices report
+Blinds travel, dimmers fade and lamps drop off the network. Say how yours do in a file, which is read at
+the start:
+
+    tmp/main examples/lounge.log --devices examples/lounge.txt
+
+That shows `Fight blinds: shade ⇄ sun`. Without the option the fight is missed, and the heat seems to
+be waiting. The file has these lines:
+
+    blinds passing opening closing
+    * offline unavailable
+    heat numeric
+    dimmer ramps
+
+A line begins with a device's exact name, or `*` for all, and lines add up. `passing` and `offline` take
+one or more words, which are compared as that device's values are. Blank lines and lines that begin with
+`#` are ignored. The panel doesn't start if the file can't be read, has any other line, or makes a word
+both passing and offline for a device. Sensors aren't affected.
+
+For a `numeric` or `ramps` device, a number in a report, a command or a press is compared exactly,
+however long it is, and is shown in its shortest form, so `021.50` is `21.5`. A number is an optional
+`-`, digits, and optionally `.` and digits. Anything else stays text.
+
+A device's **state** is its latest change. Its **request** is its latest command or press, if that's at
+most 60 s old and no change has followed. A report is the first of these that fits:
+
+| It's shown with | If it's |
+|-|-|
+| `(no change)` | what the device's previous report said |
+| `(offline)` | an offline word |
+| `(passing)` | a passing word, or a `ramps` device's number that's strictly between the requested number and either its state or its previous report |
+| `(back)` | the device's state |
+| nothing, and is a change | anything else |
+
+The middle three are **marked reports**. They're no change, whether for fights, toggles or a press's
+first change, but they can be a cause, and they obey a command for their own value. A device is only
+already as it's told if its latest report says so. While it's passing or offline, the list of devices
+shows that too, as in `closed (opening)`.
+
+A device that always stops or is turned back before it arrives makes no change, so it shows no fight.
+
 ## What's proved
 These hold for any events, in whatever order they arrive. They take the links as given: which earlier
 event a line is linked to is only tested.
@@ -110,21 +153,29 @@ event a line is linked to is only tested.
   cause begins with `?` just if its link is uncertain.
 - **Repeats.** A reading or a report is a repeat just if the last one of that kind and name had the same
   value.
+- **Marks.** A report that isn't a repeat is offline just if it's one of its device's offline words, and
+  is otherwise passing if it's a passing word. Only a `ramps` device has other passing reports, and which
+  those are is only tested. The rest are back just if they say the device's state. Reading the devices
+  file is only tested.
+- **Numbers.** Two numbers have the same shortest form just if they're equal, however long they are, and
+  any other text stays as it is. That a numeric device's lines are put in that form is only tested.
 - **People.** A press has no cause, and only a change whose chain begins with one is a person's. The
-  first change that a press leads to on each device is the person's, through any number of rules, and so
-  is the first that's certainly linked to it. A later change that a rule passed on is the rule's, if it
-  and all the earlier ones are certainly linked to the press. Who gets the later changes of uncertain
-  chains is only tested.
+  first change that a press leads to on each device is the person's, through any number of rules and after
+  any number of marked reports, and so is the first that's certainly linked to it. A later change that a
+  rule passed on is the rule's, if it and all the earlier ones are certainly linked to the press. Who
+  gets the later changes of uncertain chains is only tested.
 - **Fights.** A fight is listed just if there were four changes of one device in a row, with no repeat
   and no person's change among them, in which the two named rules took turns, each put back its own
   state, and no gap was too long. It's labeled `Fight?` unless, in one such four, every link from each
-  change back to its rule is certain.
+  change back to its rule is certain. A marked report is never one of the four, and any number of them
+  may come between.
 - **Loops.** A loop is detected at a firing just if an earlier firing of that rule is among its causes,
   at most 24 uncertain links back. In each loop that's listed, a rule did trigger itself. It's labeled
   `Loop?` unless one of its sightings had only certain links. Naming its rules, and that the list has
   just the loops that were detected, are only tested.
 - **Waiting.** A device is never waiting for a command after a press of it has asked for anything else.
-  When it is waiting is only tested.
+  Nor is it while its latest report says what it was told, unless that's `toggle`. When it is waiting is
+  only tested.
 - **Changed by** is the person or else the nearest rule in the change's chain, with a `?` just if a link
   back to that press or rule is uncertain.
 - **Examples.** Of the times that a fight or a loop was seen, none is shorter than the one chosen as its
@@ -138,15 +189,16 @@ rule out a panic: indexes and sums that the compiler can't prove safe are checke
 
 ## What's only tested
 - Links, waiting devices, examples and all of the findings and their marks are compared with a slow
-  model on generated histories. These also check that no line is lost and no finding changed by when it
-  arrives, and that repeated reports change no finding, whatever causes they give. A repeat whose id a
-  later line names is tried as a second copy. With the same `cause=`, it makes or hides no finding.
-  With no cause, it cuts no chain, but may hand one to a press.
+  model on generated histories, with and without a devices file. These also check that no line is lost
+  and no finding changed by when it arrives, and that repeated reports change no finding, whatever
+  causes they give. A repeat whose id a later line names is tried as a second copy. With the same
+  `cause=`, it makes or hides no finding. With no cause, it cuts no chain, but may hand one to a press.
 - A generated household, with two switches, two devices, three automations and overlapping acts, knows
   who really made each change. With ids, the panel has to agree exactly. With any mix of ids, names and
   timing, a rule that only acts for people is never a side, as long as each act is over in 2 s. Both
   are also tried with the lines split between two logs that only give whole seconds. If three logs
-  each count from 1, a cause that's shown as certain has to read like the real one.
+  each count from 1, a cause that's shown as certain has to read like the real one. The first two
+  are also tried with devices that travel and drop off the network.
 - Generated uses of a wall switch are never a fight, and a generated lamp waits just until it obeys,
   also when it's several commands behind, or until a person overrides it.
 - Saving, and keeping the example that it replaces, are tested with failing disks, crashes, power cuts
