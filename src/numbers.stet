@@ -43,6 +43,8 @@ proof fn shortest_is_unique(a: [u8], b: [u8]) {
   claim a == b
 
   spec point = a.find_or_end('.')
+
+  // Neither has a digit to spare, so their signs, points and ends line up.
   prove sign_size(a) == sign_size(b) and point == b.find_or_end('.') and a.size == b.size
   prove every at in 0..a.size { a[at] == b[at] } by {
     spec power = if at < point { point - 1 - at } else { point - at }
