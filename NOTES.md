@@ -1,9 +1,7 @@
 # Notes
 
 ## Open questions
-- **Should a change that names no cause take the cause of the passing reports before it?** It doesn't,
-  since the ticket gives changes no new link. So after `press blinds up`, `opening` is linked to the
-  press, but `open` 15 s later has no cause, and "Changed by" is empty.
+None.
 
 ## Rules that must always hold
 1. I'm never shown a cause that came after its effect.
@@ -21,6 +19,8 @@
 10. A passing, offline or back report is never a turn of a fight, and never ends one.
 11. A press's first change stays the person's, however many passing reports come first.
 12. Two spellings of a number are one state of a numeric device, and different numbers never are.
+13. A shifted log gives the same links and findings as it would with its times rewritten.
+14. Every step that I open or save gives the time that I'll find in its log.
 
 ## Other rules
 - The logs are in the program's own format, which README.md gives. A hub's log needs converting to it.
@@ -65,6 +65,7 @@
   A `#` only begins a comment at the start of a line.
 - A marked report may obey a command, but only a change answers a command or a press when links are
   guessed. So a later change to that value is still linked to it, as rules 10 and 11 need.
+- A change doesn't take the cause of the passing reports before it.
 - The State column grows to fit a passing or offline device's two values, up to 44 columns. If such a
   device has no change and no wait, Enter opens the chain behind its latest report.
 - A repeated reading or report is never taken for a cause, unless a line gives its id.
@@ -95,4 +96,9 @@
   unless the file begins at the log's latest instant, as its successor might. What was read of a line
   that's since been changed or removed stays, with its old line number, until the panel is restarted.
   An edit that keeps the file's length may not be noticed.
+- All of these rules go by shifted times, apart from rule 14. By the logs' own times alone, a cause could
+  seem to follow its effect, against rule 1. So a chain or an example that has a shifted step gives both
+  times on each row, with its log's first. One that has none looks as it does without `--shift`.
+- A shift has just one sign, so `++2s` and `-+2s` are refused. A shift of 0 counts as its log's one shift.
+  Shifts are checked before any file is read.
 - A log has to be a plain file that exists at the start, and can't be given twice.
