@@ -21,7 +21,8 @@ pub type Hint = nothing | id(Text) | name(Text)
 pub data Source { log: Size, line: Size, serial: Size }
 
 pub data Event {
-  time: Moment,
+  time: Moment,          // when it counts as having happened
+  shift: Duration = 0s,  // how much later that is than its line says
   kind: Kind,
   name: Text,
   value: Text,  // in lower case, and empty for a rule
@@ -34,6 +35,17 @@ pub data Event {
 pub type Place = (Moment, Size, Size)
 
 pub fn Event.place(self) -> Place { (@time, @source.log, @source.serial) }
+
+// The time that its own line has.
+pub fn Event.logged_time(self) -> Moment { @time - @shift }
+
+// Allows for a log whose clock is off.
+pub fn Event.shift_by(edit self, shift: Duration) {
+  shifted = @time + shift
+  if not (time.min_millis <= shifted.ms() <= time.max_millis) { fail Problem.shifted_out }
+  @time = shifted
+  @shift += shift
+}
 
 pub fn Event.says_the_same(self, other: Event) -> Bool {
   @kind == other.kind and @name == other.name and @value == other.value
@@ -48,6 +60,7 @@ pub table Problem | message: Str {
   bad_field       | "it ends in something other than id=ID, cause=ID or by=NAME"
   repeated_field  | "it has two ids or two causes"
   cut_short       | "the log was replaced before the line was finished"
+  shifted_out     | "--shift takes it out of the years 0000 to 9999"
 }
 
 // Whether a line is blank or is a comment.

@@ -18,6 +18,7 @@ const tail_size = 512
 pub type Log {
   path: Path,
   name: Text,
+  shift: Duration,  // what's added to each line's time
   file: io.File,
   next: Source,  // the line that's being read
   offset: Size = 0,
@@ -26,8 +27,9 @@ pub type Log {
   ledger: Ledger = Ledger.new(),
 }
 
-pub fn Log.open(path: Path, name: Str, number: Size) -> Log {
-  Log { path, name, file: open_plain_file(path), next: Source { log: number, line: 1, serial: 1 } }
+pub fn Log.open(path: Path, name: Str, number: Size, shift: Duration = 0s) -> Log {
+  next = Source { log: number, line: 1, serial: 1 }
+  Log { path, name, shift, file: open_plain_file(path), next }
 }
 
 // Reading a pipe would hold up the screen.
@@ -116,9 +118,16 @@ fn Log.take_lines(edit self, chunk: [u8], edit batch: Batch) {
 
 fn Log.finish_line(edit self, edit batch: Batch) {
   line = @unfinished.strip_prefix("\u{feff}") else @unfinished
-  parsed = event.parse(line, @next) catch problem {
+  parsed = @event_in(line) catch problem {
     return batch.skipped.push(SkippedLine { source: @next, problem })
   }
 
   if parsed is some(found) and @ledger.note(line, found.time) { batch.events.push(found) }
+}
+
+// Returns none for a line that's ignored.
+fn Log.event_in(self, line: [u8]) -> Event? {
+  var found = try event.parse(line, @next)
+  found.shift_by(@shift)
+  found
 }

@@ -13,9 +13,9 @@ fn append(path: Path, bytes: [u8]) {
   file.write_at(file.size(), bytes)
 }
 
-fn follow(text: Str) -> List<Log> {
+fn follow(text: Str, shift: Duration = 0s) -> List<Log> {
   io.save("home.log", text)
-  [Log.open("home.log", "home.log", 0)]
+  [Log.open("home.log", "home.log", 0, shift)]
 }
 
 // The name and line number of each new event.
@@ -172,4 +172,32 @@ test "a file that begins at the log's latest instant is its successor, also afte
   io.rename("home.log", "old.log")
   io.save("home.log", samples.log_text("1 command lamp toggle"))
   expect news(edit logs) == "lamp:1"
+}
+
+// When each new event was logged, and when it counts as having happened, in seconds.
+fn new_times(edit logs: [Log]) -> List<(Int, Int)> {
+  read_news(edit logs).events.map(event => (event.logged_time().seconds(), event.time.seconds()))
+}
+
+test "each line of a shifted log is shifted once, also after an edit or a rotation" {
+  shift = each(2, -2)
+  text = samples.log_text("10 rule a\n12 rule b")
+  var logs = follow(text, shift * 1s)
+  expect new_times(edit logs) == [(10, 10 + shift), (12, 12 + shift)]
+  io.save("home.log", "# checked\n{text}{samples.log_text("14 rule c")}")
+  expect new_times(edit logs) == [(14, 14 + shift)]
+  io.rename("home.log", "old.log")
+  io.save("home.log", samples.log_text("14 rule c\n16 rule d"))
+  expect new_times(edit logs) == [(14, 14 + shift), (16, 16 + shift)]
+}
+
+test "a line that's shifted out of the years 0000 to 9999 is skipped, to the microsecond" {
+  (outside, inside, shift) = each(
+    ("9999-12-31T23:59:59Z", "9999-12-31T23:59:58.999999Z", 1s),
+    ("0000-01-01T00:00:00.999999Z", "0000-01-01T00:00:01Z", -1s),
+  )
+  var logs = follow("{outside} rule a\n{inside} rule b\n", shift)
+  batch = read_news(edit logs)
+  expect batch.skipped.map(line => (line.source.line, line.problem)) == [(1, :shifted_out)]
+  expect batch.events.map(event => event.name) == ["b"]
 }
