@@ -97,8 +97,9 @@ None.
   that's since been changed or removed stays, with its old line number, until the panel is restarted.
   An edit that keeps the file's length may not be noticed.
 - All of these rules go by shifted times, apart from rule 14. By the logs' own times alone, a cause could
-  seem to follow its effect, against rule 1. So a chain or an example that has a shifted step gives both
-  times on each row, with its log's first. One that has none looks as it does without `--shift`.
+  seem to follow its effect, against rule 1. So a chain or an example that has a shifted step follows each
+  logged time with its shift on the screen, and with the shifted time in a file. One that has none looks
+  as it does without `--shift`.
 - A shift has just one sign, so `++2s` and `-+2s` are refused. A shift of 0 counts as its log's one shift.
   Shifts are checked before any file is read.
 - A log has to be a plain file that exists at the start, and can't be given twice.

@@ -6,6 +6,9 @@ pub data Row { step: Step, cause_row: Size? }
 
 pub data Excerpt { title: Text, rows: List<Row> }
 
+// If so, the logged times alone could make a cause seem to follow its effect.
+pub fn Excerpt.has_shifted_step(self) -> Bool { @rows.any(row => row.step.event.shift != 0s) }
+
 // Whether the rows are these steps, and each row that's given as a cause is that cause, and is
 // above.
 pub spec fn shows(rows: [Row], steps: [Step], positions: [Size]) -> Bool {

@@ -7,18 +7,26 @@ import ./home { Pattern }
 import ./sightings { Length }
 import ./wording
 
+const times_legend =
+  "Each step has the time in its log, and then the time after --shift, which the length goes by."
+
 pub fn text(example: Excerpt, length: Length, log_names: [Text]) -> Text {
-  var report = "{example.title}\n{length_line(length)}\n{wording.legend}\n\n"
+  var report = "{example.title}\n{length_line(length)}\n{wording.legend}\n"
+  has_both_times = example.has_shifted_step()
+  if has_both_times { report.add("{times_legend}\n") }
+  report.add("\n")
+
   number_width = "{example.rows.size}".size
   event_width = example.rows.map(row => wording.step_text(row.step).char_count()).max() else 0
   cause_width = example.rows.map(row => wording.cause_in_excerpt(row).char_count()).max() else 0
   for at, row in example.rows {
+    event = row.step.event
     cells = [
       "{at + 1}".pad_start(number_width),
-      "{row.step.event.time}",
+      if has_both_times { "{event.logged_time()}  {event.time}" } else { "{event.logged_time()}" },
       wording.step_text(row.step).pad_end(event_width),
       wording.cause_in_excerpt(row).pad_end(cause_width),
-      wording.source(row.step.event.source, log_names),
+      wording.source(event.source, log_names),
     ]
     report.add("{cells.join("  ")}\n")
   }

@@ -223,6 +223,14 @@ const page_columns = [
   ui.TableColumn { title: "Cause", width: :weighted(2) },
 ]
 
+const shifted_page_columns = [
+  ui.TableColumn { title: "#", width: :fit, align: :right },
+  ui.TableColumn { title: "Logged", width: :fixed(12) },
+  ui.TableColumn { title: "Shift", width: :fit },
+  ui.TableColumn { title: "Event" },
+  ui.TableColumn { title: "Cause", width: :at_most(16) },
+]
+
 // A dialog leaves the panels behind it with their focus and their scroll positions.
 fn page_dialog(edit app: App, at: Size) {
   ui.dialog("page {at}", copy app.pages[at].excerpt.title, width: :fill, height: :fill, () => {
@@ -241,17 +249,21 @@ fn page_dialog(edit app: App, at: Size) {
 
 fn page_steps(edit page: Page, log_names: [Text]) {
   rows = page.excerpt.rows
-  page.selected = ui.table_list("steps", page_columns, rows.size, page.selected, (at, column) => {
+  is_shifted = page.excerpt.has_shifted_step()
+  columns = if is_shifted { shifted_page_columns[..] } else { page_columns[..] }
+  page.selected = ui.table_list("steps", columns, rows.size, page.selected, (at, column) => {
     row = rows[at]
-    match column {
-      0 => ui.label("{at + 1}", align: :right)
-      1 => ui.label(wording.clock(row.step.event.time), style: quiet)
-      2 => ui.label(wording.step_text(row.step), style: step_style(row.step))
+    match columns[column].title {
+      "#" => ui.label("{at + 1}", align: :right)
+      "Time" | "Logged" => ui.label(wording.clock(row.step.event.logged_time()), style: quiet)
+      "Shift" => ui.label(wording.shift(row.step.event.shift), style: quiet)
+      "Event" => ui.label(wording.step_text(row.step), style: step_style(row.step))
       else => ui.label(wording.cause_in_excerpt(row), style: link_style(row.step))
     }
   })
 
   event = rows[page.selected].step.event
-  ui.label("Logged for {event.time} at {wording.source(event.source, log_names)}")
+  ui.label("Logged for {event.logged_time()} at {wording.source(event.source, log_names)}")
+  if is_shifted { ui.label("Counts as  {event.time}") }
   ui.label(wording.legend, style: quiet)
 }

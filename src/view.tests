@@ -27,8 +27,13 @@ fn Bench.new(script: Str, size: (Int, Int) = (80, 24), devices: Str = "") -> Ben
   bench
 }
 
-fn Bench.add(edit self, script: Str, log: Size = 0) {
-  @app.add(Batch { events: samples.events(script, log) })
+fn Bench.add(edit self, script: Str, log: Size = 0, shift: Duration = 0s) {
+  var events = samples.events(script, log)
+  for edit event in events {
+    event.shift_by(shift) catch problem { panic("{problem.message}") }
+  }
+
+  @app.add(Batch { events })
 }
 
 fn Bench.frame(edit self, keys: Str) -> Frame {
@@ -581,6 +586,60 @@ test "an example that can't be saved says so" {
   expect bench.screen("\rs").contains("Not saved")
   bench.add("1 state fan on")
   expect bench.screen("s").contains("the logs no longer show this")
+}
+
+// A loop through a lamp whose log is 2 s slow.
+fn slow_lamp() -> Bench {
+  var bench =
+    Bench.new("10 rule a id=r by=timer\n10.1 command lamp on id=c cause=r\n11 rule a cause=s")
+  bench.add("8.4 state lamp on id=s cause=c", log: 1, shift: 2s)
+  bench
+}
+
+test "a page with a shifted step gives each step's logged time and its shift" {
+  var bench = slow_lamp()
+  screen = bench.screen(each("\r{down}{down}", "\r{down}{down}\r", "\t\r", "{shift_tab}{up}\r"))
+  expect screen.contains("# Logged Shift Event Cause")
+  expect screen.contains("1 00:00:10.000 rule a fires no earlier timer")
+  expect screen.contains("3 00:00:08.400 +2s lamp reports on ← step 2")
+  expect screen.contains("Logged for 1970-01-01T00:00:08.400Z at other.log:1")
+  expect screen.contains("Counts as 1970-01-01T00:00:10.400Z")
+}
+
+test "a shifted step's row fits whole at 80 columns" {
+  (shift, value, row) = each(
+    (1700ms, "unavailable", "+1.7s lamp reports unavailable (offline)"),
+    (-24h, "unavailable", "-24h0m0s lamp reports unavailable (offline)"),
+    (24h - 1us, "on", "+23h59m59.999999s lamp reports on"),
+  )
+  var bench = Bench.new("", devices: samples.devices)
+  bench.add("8.4 state lamp {value} by=timer", shift: shift)
+  expect bench.screen("\t\r").contains("1 00:00:08.400 {row} no earlier timer")
+}
+
+test "a page with no shifted step gives one time" {
+  var bench = slow_lamp()
+  screen = bench.screen("\r{down}\r")
+  expect screen.contains("# Time Event Cause")
+  expect screen.contains("2 00:00:10.100 lamp is told on ← step 1")
+}
+
+test "a saved example with a shifted step gives both times, and says which is which" {
+  run_as_written()
+  var bench = slow_lamp()
+  _ = bench.screen("s")
+  expect Fs.files["notes/{report.file_name(:self_trigger(Loop { rules: ["a"] }))}"].utf8() == """
+    Loop a → a
+    Length: 4 events in 1.000000 seconds
+    ← is a cause that the log states, and ?← is uncertain. Times are in UTC.
+    Each step has the time in its log, and then the time after --shift, which the length goes by.
+
+    1  1970-01-01T00:00:10.000Z  1970-01-01T00:00:10.000Z  rule a fires     no earlier timer  home.log:1
+    2  1970-01-01T00:00:10.100Z  1970-01-01T00:00:10.100Z  lamp is told on  ← step 1          home.log:2
+    3  1970-01-01T00:00:08.400Z  1970-01-01T00:00:10.400Z  lamp reports on  ← step 2          other.log:1
+    4  1970-01-01T00:00:11.000Z  1970-01-01T00:00:11.000Z  rule a fires     ← step 3          home.log:3
+
+    """
 }
 
 test "no keys or clicks break a screen of any size" (

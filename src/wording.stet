@@ -10,6 +10,13 @@ import ./timeline { Link, Step, Timeline }
 // The time of day in UTC, to the millisecond.
 pub fn clock(moment: Moment) -> Text { time.format_ms(moment)[11..23] }
 
+// In a form that --shift takes, or blank if there's none.
+pub fn shift(amount: Duration) -> Text {
+  if amount == 0s { return "" }
+  sign = if amount < 0s { "-" } else { "+" }
+  "{sign}{time.format_duration(amount.abs())}"
+}
+
 pub fn source(at: Source, log_names: [Text]) -> Text { "{log_names[at.log]}:{at.line}" }
 
 fn action(event: Event) -> Text {
