@@ -13,6 +13,7 @@ import ./home { Home }
 import ./logs { Log }
 import ./notes
 import ./profiles { Profiles }
+import ./shifts
 import ./view
 
 // Follows a home's logs, traces changes back to their triggers, and finds rules that fight.
@@ -20,6 +21,7 @@ data Options {
   logs: LogFiles,
   devices: cli.File?,  // a file that says how devices report
   notes: cli.File?,    // the folder for dismissals and saved examples (default: fight-notes)
+  shifts: List<Text>,  // count a log's lines as that much later, or earlier with LOG=-TIME
   within: Gap = 5m,    // the longest time between two changes of a fight
 }
 
@@ -27,7 +29,11 @@ type Gap = Duration where it > 0s, "must be more than 0s"
 type LogFiles = List<cli.File> where it.size > 0
 
 Options is cli.Cli {
-  logs as "LOG", devices as "--devices FILE", notes as "--notes DIR", within as "--within TIME"
+  logs as "LOG",
+  devices as "--devices FILE",
+  notes as "--notes DIR",
+  shifts as "--shift LOG=+TIME",
+  within as "--within TIME"
 }
 
 // How long the program has to finish after a signal such as SIGTERM.
@@ -49,7 +55,7 @@ fn run_on_screen(edit app: App, edit followed: [Log]) -> ui.Ending {
   ending
 }
 
-fn open_logs(files: [cli.File]) -> List<Log> {
+fn open_logs(files: [cli.File], log_shifts: [Duration]) -> List<Log> {
   var opened = List<Log>()
   for number, file in files {
     for earlier in files[..number] {
@@ -57,7 +63,7 @@ fn open_logs(files: [cli.File]) -> List<Log> {
       if io.is_same_file(earlier.path(), file.path()) { fail error.other("{file} is given twice") }
     }
 
-    opened.push(Log.open(file.path(), file.text(), number))
+    opened.push(Log.open(file.path(), file.text(), number, log_shifts[number]))
   }
 
   opened
@@ -73,16 +79,20 @@ fn read_profiles(given: cli.File?) -> Profiles {
 
 fn main() -> u8 {
   options = cli.read<Options>("fightfinder") catch e { return cli.report(e) }
+  log_names = options.logs.map(file => Text(file.text()))
+  log_shifts = shifts.parse(options.shifts, log_names) catch bad {
+    message = system.unquoted_line("--shift {bad.given}: {bad.problem.message}")
+    return cli.report(cli.invalid("fightfinder", message))
+  }
+
   reporting = read_profiles(options.devices) catch e { return io.report(1, "fightfinder: {e}") }
-  var followed = open_logs(options.logs) catch e { return io.report(1, "fightfinder: {e}") }
+  var followed = open_logs(options.logs, log_shifts) catch e {
+    return io.report(1, "fightfinder: {e}")
+  }
+
   notes_folder: Path = if options.notes is some(folder) { folder.path() } else { "fight-notes" }
   dismissed = notes.dismissed(notes_folder) catch e { return io.report(1, "fightfinder: {e}") }
-  var app = App {
-    log_names: options.logs.map(file => Text(file.text())),
-    notes_folder,
-    home: Home.new(options.within, reporting),
-    dismissed,
-  }
+  var app = App { log_names, notes_folder, home: Home.new(options.within, reporting), dismissed }
 
   app.add(logs.read_news(edit followed))
   ending = run_on_screen(edit app, edit followed) catch e {

@@ -1,6 +1,8 @@
 // These tests run the real main on a simulated machine, where waiting takes no time.
 import extra/tui
 import server/scenarios { HostProcess, becomes_true, run_command, start_command, write_file }
+import ./fights { Fight }
+import ./report
 import ./samples
 
 fn screen(panel: HostProcess) -> Text {
@@ -138,6 +140,162 @@ test "it doesn't start with a bad devices file, and names the line" with scenari
       refused = run_command("hub.log --devices home.txt")
       expect refused.exit_code == 1 and refused.stderr.starts_with("fightfinder: home.txt:2: ")
     }
+  })
+}
+
+// The lines of hub.log and dev.log for these turns of a fight, which begin at 10, 20 and so on.
+// Each report is logged `lag` seconds after its turn begins.
+fn lamp_turns(turns: [Int], lag: F64) -> (Text, Text) {
+  var hub = "", dev = ""
+  for turn in turns {
+    (rule, value) = if turn % 2 == 1 { ("a", "on") } else { ("b", "off") }
+    hub.add("{turn * 10} rule {rule} id=r{turn} by=timer\n")
+    hub.add("{turn * 10}.1 command lamp {value} id=c{turn} cause=r{turn}\n")
+    dev.add("{F64(turn * 10) + lag} state lamp {value} cause=c{turn}\n")
+  }
+
+  (samples.log_text(hub, ten_o_clock), samples.log_text(dev, ten_o_clock))
+}
+
+const ten_o_clock = Moment.from_seconds(1_799_229_600)  // on 2027-01-06
+
+fn write_fight(lag: F64) {
+  (hub, dev) = lamp_turns([1, 2, 3, 4], lag)
+  write_file("hub.log", hub)
+  write_file("dev.log", dev)
+}
+
+// Whether one row has these words, however they're spaced.
+fn shows_row(panel: HostProcess, words: Str) -> Bool {
+  becomes_true(
+    2s,
+    () => screen(panel).lines().any(row => row.words().list().join(" ").contains(words)),
+  )
+}
+
+test "--shift finds a fight that a slow clock hid, and the lists show shifted times"
+    with scenarios {
+  (arguments, latest) = each(
+    ("hub.log dev.log --shift dev.log=+2s", "10:00:40.400"),
+    ("hub.log dev.log --shift hub.log=-2s", "10:00:38.400"),
+    ("hub.log dev.log --shift dev.log=+1700ms", "10:00:40.100"),
+    ("dev.log hub.log --shift dev.log=+1700ms", "10:00:40.100"),
+  )
+  scenarios.run(main, autostart: false, () => {
+    write_fight(lag: -1.6)
+    panel = start_command(arguments, has_terminal: true)
+    expect shows(panel, "Findings (1)") and shows_row(panel, "Fight lamp: a ⇄ b 1× {latest}")
+    expect shows_row(panel, "lamp off {latest} b ")
+    expect shows_row(panel, "{latest} lamp reports off ← lamp is told off")
+  })
+}
+
+test "without enough of a shift, a report still comes before its command" with scenarios {
+  (option, first) = each(
+    ("", "10:00:08.400"),
+    (" --shift dev.log=+0s", "10:00:08.400"),
+    (" --shift dev.log=+1699ms", "10:00:10.099"),
+  )
+  scenarios.run(main, autostart: false, () => {
+    write_fight(lag: -1.6)
+    panel = start_command("hub.log dev.log{option}", has_terminal: true)
+    expect shows(panel, "Findings (0)")
+    panel.type_text("\t\t\x1b[H")
+    expect shows_row(panel, "{first} lamp reports on no earlier c1")
+  })
+}
+
+test "a log is still shifted after it's rotated" with scenarios {
+  scenarios.run(main, autostart: false, () => {
+    write_fight(lag: -1.6)
+    panel = start_command("hub.log dev.log --shift dev.log=+2s", has_terminal: true)
+    expect shows(panel, "1× 10:00:40.400")
+    write_file("dev.log", lamp_turns([5], lag: -1.6).1)
+    write_file("hub.log", lamp_turns([1, 2, 3, 4, 5], lag: -1.6).0)
+    expect shows_row(panel, "Fight lamp: a ⇄ b 2× 10:00:50.400") and shows(panel, "15 events")
+  })
+}
+
+test "the 2 s after a press go by its shifted time" with scenarios {
+  (pressed, author) = each(("3608", "? a person"), ("3607.999", "? follow"))
+  scenarios.run(main, autostart: false, () => {
+    hub = "10 rule follow\n10.1 command lamp on\n10.4 state lamp on"
+    write_file("hub.log", samples.log_text(hub, ten_o_clock))
+    write_file("dev.log", samples.log_text("{pressed} press wall up", ten_o_clock))
+    panel = start_command("hub.log dev.log --shift dev.log=-1h", has_terminal: true)
+    expect shows_row(panel, "lamp on 10:00:10.400 {author}")
+  })
+}
+
+test "an example's steps have their logged times, and its length is shifted" with scenarios {
+  scenarios.run(main, autostart: false, () => {
+    write_fight(lag: 5.4)
+    panel = start_command("hub.log dev.log --shift dev.log=-5s", has_terminal: true)
+    expect shows(panel, "1× 10:00:40.400")
+    panel.type_text("\rs")
+    expect shows_row(panel, "12 10:00:45.400 -5s lamp reports off ← step 11")
+    expect shows(panel, "Saved")
+
+    file = report.file_name(:fight(Fight { device: "lamp", rules: ("a", "b") }))
+    saved = scenarios.read_file("fight-notes/{file}") else panic("it wasn't saved")
+    expect saved.contains("Length: 12 events in 30.400000 seconds")
+    expect saved.lines().any(row => {
+      row.starts_with("12  2027-01-06T10:00:45.400Z") and row.ends_with("dev.log:4")
+    })
+  })
+}
+
+test "a dismissal and an example from a run without --shift still count with it" with scenarios {
+  (shift, outcome) = each(("+1s", "One at least as short is already in"), ("-5s", ".old1.txt"))
+  scenarios.run(main, autostart: false, () => {
+    write_fight(lag: 5.4)
+    before = start_command("hub.log dev.log", has_terminal: true)
+    expect shows(before, "Findings (1)")
+    before.type_text("sd")
+    expect shows(before, "You dismissed")
+
+    after = start_command("hub.log dev.log --shift dev.log={shift}", has_terminal: true)
+    expect shows(after, "Findings (0, and 1 dismissed)")
+    after.type_text("hs")
+    expect shows(after, outcome)
+  })
+}
+
+test "it doesn't start with a bad shift, and names the option" with scenarios {
+  scenarios.run(main, autostart: false, () => {
+    write_fight(lag: -1.6)
+    for shift in [
+      "nope.log=+2s",
+      "dev.log",
+      "dev.log=2s",
+      "dev.log=+soon",
+      "dev.log=-25h",
+      "dev.log=+2s --shift dev.log=+2s",
+      "dev.log=2s missing.log --devices missing.txt",
+      "",
+    ] {
+      refused = run_command("hub.log dev.log --shift {shift}")
+      expect refused.exit_code == 2 and refused.stderr.contains("--shift")
+    }
+  })
+}
+
+test "it starts with shifts of a whole day, or of a log with = in its name" with scenarios {
+  rest = each("--shift hub.log=-24h --shift dev.log=+24h", "a=b.log --shift a=b.log=+1s")
+  scenarios.run(main, autostart: false, () => {
+    write_fight(lag: -1.6)
+    write_file("a=b.log", "")
+    expect shows(start_command("hub.log dev.log {rest}", has_terminal: true), "12 events")
+  })
+}
+
+test "l lists a line that's shifted out of the years 0000 to 9999" with scenarios {
+  scenarios.run(main, autostart: false, () => {
+    write_file("hub.log", "9999-12-31T23:59:59Z rule a\n")
+    panel = start_command("hub.log --shift hub.log=+1s", has_terminal: true)
+    expect shows(panel, "0 events") and shows(panel, "1 line skipped")
+    panel.type_text("l")
+    expect shows(panel, "hub.log:1: --shift takes it out of the years 0000 to 9999")
   })
 }
 

@@ -7,11 +7,12 @@ pub fn moment(seconds: F64) -> Moment {
   Moment.from_ms((seconds * 1000.0).round().to_int() else panic("that isn't a time"))
 }
 
-pub fn log_text(script: Str) -> Text {
+pub fn log_text(script: Str, start: Moment = Moment.epoch()) -> Text {
   var text = ""
   for line in script.lines() {
     (seconds, some(rest)) = line.trim().cut(' ') else continue
-    text.add("{time.format(moment(seconds.to_float() else panic("no time")))} {rest}\n")
+    elapsed = moment(seconds.to_float() else panic("no time")) - Moment.epoch()
+    text.add("{time.format(start + elapsed)} {rest}\n")
   }
 
   text
