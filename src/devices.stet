@@ -50,6 +50,16 @@ fn unobeyed(timeline: Timeline, name: Str) -> Size? {
   }
 
   prove timeline.value_of(:state, name) == last_value(steps, :state, name)
+
+  // The latest report is either the one before the command, or is found by its value.
+  prove if timeline.latest_report(name) is some(latest) and latest <= command {
+    steps[command].previous_report == latest
+  }
+
+  prove if timeline.latest_report(name) is some(latest) and steps[latest].event.value == wanted {
+    timeline.latest_report_saying(name, wanted) is some(found) and found >= latest
+  }
+
   obeyed = last_obeyed(timeline, command) else return command
 
   // It may have moved on since, unless it left to carry out a command that this one had replaced.

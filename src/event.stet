@@ -41,6 +41,14 @@ pub fn Event.logged_time(self) -> Moment { @time - @shift }
 
 // Allows for a log whose clock is off.
 pub fn Event.shift_by(edit self, shift: Duration) {
+  claim succeeds == (time.min_millis <= (old @time + shift).ms() <= time.max_millis)
+  claim if succeeds {
+    self == Event { ..old self, time: old @time + shift, shift: @shift }
+  }
+
+  // A tester can still find its line.
+  claim @logged_time() == (old self).logged_time()
+
   shifted = @time + shift
   if not (time.min_millis <= shifted.ms() <= time.max_millis) { fail Problem.shifted_out }
   @time = shifted
