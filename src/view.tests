@@ -402,6 +402,14 @@ test "a passing report doesn't use up the change that a press is owed" {
   expect whole_screen(opened).contains("blinds open 00:00:15.000 follow")
 }
 
+test "a command or a press for up needs ids to be linked to a slow device's open" {
+  (kind, request) = each(("command", "blinds is told up"), ("press", "a person presses blinds up"))
+  script = "0 {kind} blinds up id=u\n0.5 state blinds opening\n15 state blinds open"
+  screen = screen_with_devices(script)
+  expect screen.contains("opening (passing) ?← {request}") and screen.contains("reports open │")
+  expect screen_with_devices("{script} cause=u").contains("reports open ← {request}")
+}
+
 test "blinds that are always turned back before they arrive show no fight" {
   script = traveling(true).lines().filter(line => not line.contains("state blinds open "))
   screen = screen_with_devices("0 state blinds closed\n{script.join("\n")}")
