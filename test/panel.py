@@ -69,6 +69,15 @@ def sample_lounge():
         panel.expect("", "Findings (1)", "heat: hasn't obeyed yet")
 
 
+def sample_porch():
+    logs = EXAMPLES / "porch-hub.log", EXAMPLES / "porch-lamp.log"
+    with Panel(*logs, "--shift", f"{logs[1]}=+2s") as panel:
+        panel.expect("", "Findings (1)", "Fight lamp: curfew ⇄ welcome 1× 10:00:40.400")
+        panel.expect("\r", "3 10:00:08.400 +2s lamp reports on ← step 2")
+    with Panel(*logs) as panel:
+        panel.expect("", "Findings (0)", "no earlier c4")
+
+
 def line(second, text):
     moment = datetime.datetime(2027, 1, 1) + datetime.timedelta(seconds=second)
     return f"{moment.isoformat()}Z {text}\n"
@@ -123,6 +132,11 @@ def million_events():
         panel.expect(END, "1,000,002 events")
         panel.expect("\t\r", "What led to: lamp reports off", "749999")
 
+    shifts = "--shift", "big-hub.log=-24h", "--shift", "big-lamp.log=-23h59m59.5s"
+    with Panel("big-hub.log", "big-lamp.log", *shifts) as panel:
+        panel.expect("", "1,000,002 events", "249997× 21:26:39.500")
+        panel.expect("\t\r", "750000 21:26:39.000 -23h59m59.5s lamp reports off ← step 749999")
+
 
 def hubs_that_share_ids():
     """Ten hubs each count from 1, and take turns."""
@@ -175,6 +189,7 @@ def busy_home():
 
 sample_home()
 sample_lounge()
+sample_porch()
 shorter_example()
 million_events()
 hubs_that_share_ids()
