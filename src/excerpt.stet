@@ -4,10 +4,8 @@ import ./timeline { Step, Timeline }
 // `cause_row` is none if the step has no cause, or if that isn't in the excerpt.
 pub data Row { step: Step, cause_row: Size? }
 
-pub data Excerpt { title: Text, rows: List<Row> }
-
-// If so, the logged times alone could make a cause seem to follow its effect.
-pub fn Excerpt.has_shifted_step(self) -> Bool { @rows.any(row => row.step.event.shift != 0s) }
+// If it has a shifted step, the logged times alone could make a cause seem to follow its effect.
+pub data Excerpt { title: Text, rows: List<Row>, has_shifted_step: Bool }
 
 // Whether the rows are these steps, and each row that's given as a cause is that cause, and is
 // above.
@@ -34,5 +32,6 @@ pub fn Excerpt.of(title: Str, timeline: Timeline, positions: [Size]) -> Excerpt 
     row_of[at] = row
   }
 
-  Excerpt { title, rows }
+  has_shifted_step = rows.any(row => row.step.event.shift != 0s)
+  Excerpt { title, rows, has_shifted_step }
 }

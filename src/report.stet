@@ -12,7 +12,7 @@ const times_legend =
 
 pub fn text(example: Excerpt, length: Length, log_names: [Text]) -> Text {
   var report = "{example.title}\n{length_line(length)}\n{wording.legend}\n"
-  has_both_times = example.has_shifted_step()
+  has_both_times = example.has_shifted_step
   if has_both_times { report.add("{times_legend}\n") }
   report.add("\n")
 

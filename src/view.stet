@@ -249,7 +249,7 @@ fn page_dialog(edit app: App, at: Size) {
 
 fn page_steps(edit page: Page, log_names: [Text]) {
   rows = page.excerpt.rows
-  is_shifted = page.excerpt.has_shifted_step()
+  is_shifted = page.excerpt.has_shifted_step
   columns = if is_shifted { shifted_page_columns[..] } else { page_columns[..] }
   page.selected = ui.table_list("steps", columns, rows.size, page.selected, (at, column) => {
     row = rows[at]
