@@ -96,7 +96,7 @@ its device. To be sure, give the press an `id=`, and each line from there to the
 Doubt goes the person's way. So while presses of any switch keep coming within 2 s of each other, a
 fight with guessed links can be hidden altogether.
 
-The whole history stays in memory. A million events take about 2 s to load and 650 MB. A late line
+The whole history stays in memory. A million events take about 2 s to load and 660 MB. A late line
 has everything after it worked out again, so one that's very late pauses the panel for as long. Memory
 also grows with the square of the number of different rules in one chain: 20,000 take 1.6 GB.
 
@@ -141,6 +141,39 @@ shows that too, as in `closed (opening)`.
 
 A device that always stops or is turned back before it arrives makes no change, so it shows no fight.
 
+A change doesn't take the cause of the passing reports before it. So a command or a press for `up` needs
+ids to be linked to a slow device's `open`: give it an `id=`, and that report a `cause=`.
+
+## A log whose clock is off
+If a log's clock is slow, its reports can seem to come before their commands, and show `no earlier c1`.
+Say how much later its lines really happened, or with `-` how much earlier:
+
+    tmp/main examples/porch-hub.log examples/porch-lamp.log --shift examples/porch-lamp.log=+2s
+
+That shows `Fight lamp: curfew ⇄ welcome`, which is missed without the option.
+
+`--shift LOG=+TIME` or `--shift LOG=-TIME` may be given once for each log. LOG is all before the last
+`=`, and is spelled as among the logs. TIME is written as for `--within`, and is from 0 to 24 hours.
+With anything else, the panel exits with 2.
+
+The order of events, links, marks, limits of time and an example's length all go by the shifted times,
+and the lists of findings, devices and events show them. A line that's shifted out of the years 0000 to
+9999 is skipped, and listed under `l`.
+
+Each step that you open or save gives the time that its own line has, in UTC, so that you can search its
+log. On the screen, any shift comes next, and the selected step's shifted time is below the list:
+
+```text
+ # Logged       Shift Event                                 Cause
+ 1 10:00:10.000       rule welcome fires                    no earlier timer
+ 2 10:00:10.100       lamp is told on                       ← step 1
+ 3 10:00:08.400 +2s   lamp reports on                       ← step 2
+```
+
+A saved example that has a shifted step gives both times on each row, with the log's own first.
+
+One shift can't mend a clock that drifts or jumps.
+
 ## What's proved
 These hold for any events, in whatever order they arrive. They take the links as given: which earlier
 event a line is linked to is only tested.
@@ -159,6 +192,10 @@ event a line is linked to is only tested.
   file is only tested.
 - **Numbers.** Two numbers have the same shortest form just if they're equal, however long they are, and
   any other text stays as it is. That a numeric device's lines are put in that form is only tested.
+- **Shifts.** Shifting an event moves its time by just that much, and changes neither what it says nor
+  the time that it was logged for. It's refused just if that would leave the years 0000 to 9999. The
+  other proofs go by the shifted times. Reading the option, giving each line its log's shift, and which
+  time is shown or saved are only tested.
 - **People.** A press has no cause, and only a change whose chain begins with one is a person's. The
   first change that a press leads to on each device is the person's, through any number of rules and after
   any number of marked reports, and so is the first that's certainly linked to it. A later change that a
@@ -199,6 +236,8 @@ rule out a panic: indexes and sums that the compiler can't prove safe are checke
   are also tried with the lines split between two logs that only give whole seconds. If three logs
   each count from 1, a cause that's shown as certain has to read like the real one. The first two
   are also tried with devices that travel and drop off the network.
+- Generated logs with clocks that are off have to give the same links and findings when they're shifted
+  as with their times rewritten. Each step of their saved examples has to have its own line's time.
 - Generated uses of a wall switch are never a fight, and a generated lamp waits just until it obeys,
   also when it's several commands behind, or until a person overrides it.
 - Saving, and keeping the example that it replaces, are tested with failing disks, crashes, power cuts
