@@ -632,6 +632,15 @@ test "a page with no shifted step gives one time" {
   expect screen.contains("2 00:00:10.100 lamp is told on ← step 1")
 }
 
+test "pages with and without a shifted step can follow each other" {
+  var bench = slow_lamp()
+  expect bench.screen("{shift_tab}{up}{up}\r").contains("# Time Event Cause")
+  _ = bench.screen(escape)
+  expect bench.screen("{down}\r").contains("3 00:00:08.400 +2s lamp reports on ← step 2")
+  _ = bench.screen(escape)
+  expect bench.screen("{up}\r").contains("# Time Event Cause")
+}
+
 test "a saved example with a shifted step gives both times, and says which is which" {
   run_as_written()
   var bench = slow_lamp()
