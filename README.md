@@ -175,54 +175,56 @@ A saved example that has a shifted step gives both times on each row, with the l
 One shift can't mend a clock that drifts or jumps.
 
 ## What's proved
-These hold for any events, in whatever order they arrive. They take the links as given: which earlier
-event a line is linked to is only tested.
+The proofs are about the events that the panel holds, and the links that it has made between them. So
+for all of the rules below, these are only tested:
 
-- **Order.** Events are kept in order of time, and a cause is always an earlier event than its effect.
-  On a page, a row that's given as a step's cause is that cause, and is above it. The order of events
-  that have the same time, and that none is lost, are only tested.
-- **Links.** A link counts as certain just if its line gave the id of that very cause, and each log's
-  latest earlier line with that id has the cause's kind, name and value. The wording of an event's
-  cause begins with `?` just if its link is uncertain.
+- reading the options, the devices file and the logs, and that no line is lost or counted twice
+- the order of events that have the same time, and that it doesn't matter when a line arrives
+- which earlier event a line is linked to, so even a certain link isn't proved to be the real cause
+- the screen and the saved files, apart from the wording that a rule below names
+
+The proofs don't rule out a crash. Given all that, these hold for any events:
+
+- **Order.** Events are kept in order of time, and a cause always comes before its effect. In an opened
+  chain or example, the row that's picked as a step's cause is that cause, and is above it.
+- **Links.** A link is certain just if its line gave the id of that very cause, and the logs don't differ
+  on that id. An event's cause is worded with a `?` just if its link is uncertain.
 - **Repeats.** A reading or a report is a repeat just if the last one of that kind and name had the same
   value.
 - **Marks.** A report that isn't a repeat is offline just if it's one of its device's offline words, and
   is otherwise passing if it's a passing word. Only a `ramps` device has other passing reports, and which
-  those are is only tested. The rest are back just if they say the device's state. Reading the devices
-  file is only tested.
+  those are is only tested. The rest are back just if they say the device's state.
 - **Numbers.** Two numbers have the same shortest form just if they're equal, however long they are, and
   any other text stays as it is. That a numeric device's lines are put in that form is only tested.
 - **Shifts.** Shifting an event moves its time by just that much, and changes neither what it says nor
   the time that it was logged for. It's refused just if that would leave the years 0000 to 9999. The
-  other proofs go by the shifted times. Reading the option, giving each line its log's shift, and which
-  time is shown or saved are only tested.
-- **People.** A press has no cause, and only a change whose chain begins with one is a person's. The
-  first change that a press leads to on each device is the person's, through any number of rules and after
-  any number of marked reports, and so is the first that's certainly linked to it. A later change that a
-  rule passed on is the rule's, if it and all the earlier ones are certainly linked to the press. Who
-  gets the later changes of uncertain chains is only tested.
-- **Fights.** A fight is listed just if there were four changes of one device in a row, with no repeat
-  and no person's change among them, in which the two named rules took turns, each put back its own
-  state, and no gap was too long. It's labeled `Fight?` unless, in one such four, every link from each
-  change back to its rule is certain. A marked report is never one of the four, and any number of them
-  may come between.
-- **Loops.** A loop is detected at a firing just if an earlier firing of that rule is among its causes,
-  at most 24 uncertain links back. In each loop that's listed, a rule did trigger itself. It's labeled
-  `Loop?` unless one of its sightings had only certain links. Naming its rules, and that the list has
-  just the loops that were detected, are only tested.
-- **Waiting.** A device is never waiting for a command after a press of it has asked for anything else.
-  Nor is it while its latest report says what it was told, unless that's `toggle`. When it is waiting is
-  only tested.
-- **Changed by** is the person or else the nearest rule in the change's chain, with a `?` just if a link
-  back to that press or rule is uncertain.
+  other proofs go by the shifted times. Giving each line its log's shift, and which time is shown or
+  saved, are only tested.
+- **People.** A press has no cause, and a change is only a person's if its chain begins with a press. On
+  each device, the first change that a press leads to is the person's, however many rules or marked
+  reports come between. So is the first that's certainly linked to the press. If all of that press's
+  changes there are certainly linked to it, a later one that a rule passed on is the rule's. Who gets the
+  later changes of uncertain chains is only tested.
+- **Fights.** A fight is found just if two rules took turns at four changes of a device in a row, each
+  put back its own state, and no gap was too long. None of the four is a person's change, a repeat or a
+  marked report, though repeats and marked reports may come between. Its label has a `?` unless, in one
+  such four, every link from each change back to its rule is certain.
+- **Loops.** A loop is detected just if a rule fires with an earlier firing of itself among its causes,
+  at most 24 uncertain links back. Behind each listed loop, some rule did trigger itself. Its label has a
+  `?` unless it was seen at least once with only certain links. Which rules it names and in what order,
+  which loops count as the same one, and that each detected loop is listed are only tested.
+- **Waiting.** A command isn't waited for once a press of its device has asked for anything else, or while
+  the device's latest report says what it was told, unless that's `toggle`. That a device which hasn't
+  obeyed is listed as waiting is only tested.
+- **Changed by** says `a person` for a person's change, and otherwise names the nearest rule in the
+  change's chain. It has a `?` just if a link back to that press or rule is uncertain. That it's given
+  for the device's latest change is only tested.
 - **Examples.** Of the times that a fight or a loop was seen, none is shorter than the one chosen as its
-  example. What's chosen to replace a saved example is shorter than the length written in that file.
-  Picking an example's steps, measuring it and reading that length back are only tested.
-- **Dismissals.** The list that's worked out for saving differs only in the finding that you chose, and
-  a finding is hidden just if it's on the panel's list.
-
-The proofs start from parsed events, and stop at the words that are handed to the screen. They don't
-rule out a panic: indexes and sums that the compiler can't prove safe are checked at run time.
+  example. An example is only chosen to replace a saved one if it's shorter than the length written in
+  that file. Picking an example's steps, measuring it and reading that length back are only tested.
+- **Dismissals.** Dismissing or restoring a finding changes no other entry in the list of dismissals, and
+  a finding is hidden just if it's on that list. Saving the list and sharing it between panels are only
+  tested.
 
 ## What's only tested
 - Links, waiting devices, examples and all of the findings and their marks are compared with a slow
