@@ -124,3 +124,115 @@ the last three.
   it,** even a comment. A lamp whose report was lost that way stayed waiting.
 - **A leap second is read as the next day's first second.** `23:59:60.500` is listed as `00:00:00.500`,
   after its effect at `00:00:00.200`, which isn't linked to it.
+
+## 2027-01-07, a second review, of 41a6d67
+I ran the built panel on a terminal, and looked where the review above didn't. These gave no trouble: a
+link to a log or its folder that's pointed elsewhere while the panel runs; a log that's swapped for a
+pipe; a notes folder that's moved, removed or linked; an example that's a link, where a save may be
+refused but loses nothing; odd log names with `--shift`; impossible dates; `--within` at its limits; an
+empty log; the mouse, pasted text and tiny screens; no terminal, a hang-up and Ctrl-Z; a million
+unreadable lines; and a log with a 1970 clock that grows beside a million events.
+
+Times are in seconds, as above.
+
+### Bugs, worst first
+**1. A device stops waiting though it never obeyed.** With no devices file, these lines rightly give
+`Waiting lamp`:
+
+     0  state lamp on
+    10  command lamp off id=c1
+    11  command lamp on id=c2
+    12  state lamp off cause=c1
+
+Add these:
+
+    20  state lamp unavailable
+    25  state lamp off
+
+- Right: the lamp is still waiting for `on`. It was last told `on`, and hasn't reported that since.
+  NOTES.md says that it's waiting "until it next reports what it was last told".
+- Seen: no finding. The lamp is `off`, with nothing under "Hasn't obeyed".
+
+A thermostat does the same with `heat numeric` in a devices file. Use 21 for `on` and 17 for `off` in the
+first four lines, and add just `state heat 17.5` at 20. It's no longer waiting for 21.
+
+**2. A wait that rests only on a guess has no `?`.**
+
+     0    state lamp on
+    10    command lamp on id=c1
+    20    command lamp off id=c2
+    20.3  state lamp off cause=c2
+    50    state lamp on
+
+- Right: a finding with a `?`, or none. The log states that the lamp obeyed its latest command. It's only
+  waiting again if the last report carried out c1, and the panel shows that link as `?←`. README.md says
+  that a `?` marks "a finding that has only been seen through such links".
+- Seen: `Waiting lamp: hasn't obeyed yet`, with no `?`. Its example is the one step `lamp is told off`,
+  so the guess doesn't show there either.
+
+**3. A remark that begins with `Length: ` can have a longer example replace a shorter one.** Use the four
+turns of the first review's bug 4, with no mistake, at 0, 5, 10 and 15. Save the fight, which is 12 events
+in 15 s. Add this remark as the file's first line, as a tester might to note an earlier result:
+
+    Length: 16 events in 40.000000 seconds
+
+Start the panel on the same turns at 0, 10, 20 and 30, and save again.
+
+- Right: the 15 s example stays, by rule 6. README.md allows remarks, and the panel's own line is intact.
+- Seen: the 30 s example replaces it, and the shorter one is left as `.old1.txt`.
+
+With turns at 0, 2, 4 and 6, the new example is shorter and should be saved. But after the remark
+`Length: 8 events in 3.000000 seconds`, the panel says "One at least as short is already in …". After
+`Length: about half a minute`, it says "Not saved", and that the file "isn't as the panel wrote it".
+
+**4. Saving an open example can write a different and longer one.** Start on the first two lines, and open
+the wait with Enter. Then add the other three, and press `s` on that page.
+
+     0    state lamp off
+    10    command lamp on id=c1
+    40    state lamp on id=s1 cause=c1
+    50    rule eco id=r1 cause=s1
+    50.1  command lamp off cause=r1
+
+- Right: the file has the example that's on the screen, which is also the shortest seen (rule 6). Failing
+  that, the panel says that this wait is over.
+- Seen: "Saved", under a page that still shows the one step `lamp is told on`. The file has the wait for
+  `off`, which is 4 events in 40.1 s.
+
+**5. A line that was read is listed as skipped.** Start on bug 3's first log, less its last 10 bytes. Then
+copy the whole log over it in place, as a slow download does: its first 200 bytes, and half a second later
+all of it.
+
+- Right: 12 events and nothing skipped, as a restart gives (rule 5).
+- Seen: all 12 events, but also `1 line skipped`, which `l` gives as
+  `hub.log:12: the log was replaced before the line was finished`.
+
+### For the owner to decide
+I saw each of these, and each could mislead or hold up a tester.
+
+- **Two rules that fade a dimmer between `off` and `100` show no fight,** even after eight turns. The
+  devices file had `dimmer ramps`, every link was stated, and the dimmer reported 30 and 70 on its way.
+- **With whole seconds, an unrelated press can hide a fight and make a false wait.** In each turn, the hub
+  logs a rule and `command lamp toggle by=RULE`, and the lamp's own log has its report in the same second.
+  Add `press doorbell on` after the last report, in that second too. The report now goes before its
+  command, the `Fight?` is gone, and the lamp is waiting for `toggle`.
+- **Two more kinds of rotation lose lines with no warning.** One copies the log and empties it, within
+  about 200 ms of a line. The other is two rotations while the panel isn't looking, as under Ctrl-Z, which
+  loses the middle file. A lamp whose report was lost stayed waiting.
+- **A log and its copy, or two logs that overlap, count the same events twice.** The six lines of the
+  first review's bug 2 became a `Fight` with no `?`, from a fresh start.
+- **Blinds that are told `down` and report `closed` stay waiting,** even if the report names the command
+  as its cause.
+- **A certain fight's example may prove nothing.** If a shorter sighting had only guessed links, that's
+  the one that's opened and saved, under a title with no `?`. The certain one can't be opened.
+- **A saved wait can block the device's later ones.** Saving a wait for another command says "One at least
+  as short is already in …", though that file is about the earlier command.
+- **Two homes share their notes if the panel is started in the same folder.** Where their names match, one
+  home's dismissals and examples count for the other.
+- **Long names hide what matters at 80 columns.** With names like `light.living_room_ceiling` and
+  `automation.living_room_motion_on`, two different fights read the same. Events lose their values and
+  `(no change)`, and in a shifted example both `on` and `off` read `o…`.
+- **A busy home with guessed triggers buries its findings.** A million events of 30 rules, with only the
+  rules' causes guessed, gave 153,147 findings. Each key took 0.3 s, and the idle panel kept a core busy.
+- **Many logs that each count ids from 1 take far more memory than README.md's 660 MB.** A million events
+  took 1.7 GB in 200 logs, and 6 GB in 900.
