@@ -199,14 +199,21 @@ fn Day.home(self) -> Home {
 }
 
 // The hub logs rules and commands, and the radio logs the rest. Both only give whole seconds.
-fn Day.home_of_two_logs(self, is_hub_first: Bool) -> Home {
+// `reused` says, round and round, whether a line's log had used its id before a reboot.
+fn Day.home_of_two_logs(self, is_hub_first: Bool, reused: [Bool] = [false]) -> Home {
   var home = Home.new(longest_gap: 1h), events = samples.events(@script)
   for edit event in events {
     event.time = Moment.from_seconds(event.time.seconds())
     event.source.log = if (event.kind is :rule | :command) == is_hub_first { 0 } else { 1 }
   }
 
-  home.add(events)
+  var readings = samples.events("-3600 sensor lux dark\n".repeat(events.size))
+  for at, edit reading in readings {
+    if reused[at % reused.size] { reading.id = events[at].id }
+    reading.source.log = events[at].source.log
+  }
+
+  home.add(readings + events)
   home
 }
 
@@ -221,7 +228,7 @@ fn fights_shown(home: Home) -> Map<Fight, Int> {
 
 // What "Changed by" says of this change.
 fn author_shown(home: Home, change: Change) -> Text {
-  at = home.timeline.steps.find_where(step => step.event.id == change.id)
+  at = home.timeline.steps.find_last_where(step => step.event.id == change.id)
   wording.author(at else panic("it was logged"), home.timeline)
 }
 
@@ -316,6 +323,18 @@ test "a rule that only acts for people is never a side when two logs tie in time
   home = Day.new(acts.first_items(6).map(act => prompt(act))).home_of_two_logs(is_hub_first)
   for fight, _ in fights_shown(home) {
     for rule in [fight.rules.0, fight.rules.1] { expect Automation.from_name(rule) is not none }
+  }
+}
+
+test "with ids, a person's change is theirs when two logs tie in time and reuse any of their ids" (
+  acts: List<Act>,
+  is_hub_first: Bool,
+  reused: [Bool; 11],
+) {
+  day = Day.new(acts.first_items(6).map(act => stated(act)))
+  home = day.home_of_two_logs(is_hub_first, reused)
+  for change in day.changes {
+    if change.actor == person { expect author_shown(home, change) == person }
   }
 }
 
