@@ -40,10 +40,13 @@ None.
   it is uncertain, the second change is the person's.
 - A rule that triggers itself with no other rule between is shown as a loop.
 - Events with the same time go in the order of the logs on the command line, and then of their lines.
-  But a line waits for another log's line whose id it gives as its cause, unless that id was used before.
-  Failing that, a log goes first while it has a press to come. Names and guesses don't reorder logs.
-- A link through an id that the logs differ on counts as a guess in all of these rules. Only lines that
-  go before the effect can differ, so one of the same time that's ordered after it adds no `?`.
+  But a line waits for another log's line whose id it gives as its cause. If that id was used before, it
+  only waits if the other line is a press or ids link it to one, even ids that the logs differ on. A link
+  through the waiting line, or a later one of its log, doesn't count. That's settled when the line
+  becomes the next in its log. If every log is waiting, a wait for a reused id gives way first.
+  Failing all that, a log goes first while it has a press to come. Names and guesses don't reorder logs.
+- A link through an id that the logs differ on counts as a guess in all of the other rules. Only lines
+  that go before the effect can differ, so one of the same time that's ordered after it adds no `?`.
 - A cause that's named but comes later, as when clocks disagree, isn't linked, and nothing is guessed
   in its place. The event shows "no earlier ID".
 - For 2 s after a press, a rule or a command that names no cause is put down to that press, or to the

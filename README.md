@@ -87,6 +87,11 @@ two hubs each count from 1. Such a link may be wrong, and may even put a person'
 If it's only the link to what set the rule off, the fight has no `?`. The cure is to give each log its
 own ids. An id that's reused within one log, or that two logs give to the same thing, stays certain.
 
+A line waits for another log's line of the same time whose id it gives. If that id was used before, as
+when ids start again after a reboot, the logs can't settle which line is meant. It then only waits if the
+other line is a press, or ids link it to one without going through the waiting line. So with reused ids,
+other lines of the same time can still be linked to the wrong one, with no `?`.
+
 The log can't settle whether a switch's line tells of a press, so the rule of 2 s has limits. A line
 that's in time is put down to the person, even if something else caused it. One that comes later, has
 another name than the press, or matches an unanswered command isn't, so the rule that it sets off may
@@ -235,9 +240,10 @@ The proofs don't rule out a crash. Given all that, these hold for any events:
 - A generated household, with two switches, two devices, three automations and overlapping acts, knows
   who really made each change. With ids, the panel has to agree exactly. With any mix of ids, names and
   timing, a rule that only acts for people is never a side, as long as each act is over in 2 s. Both
-  are also tried with the lines split between two logs that only give whole seconds. If three logs
-  each count from 1, a cause that's shown as certain has to read like the real one. The first two
-  are also tried with devices that travel and drop off the network.
+  are also tried with devices that travel and drop off the network, and with the lines split between
+  two logs that only give whole seconds. There a person's change has to stay theirs, whichever ids were
+  used before. If three logs each count from 1, a cause that's shown as certain has to read like the
+  real one.
 - Generated logs with clocks that are off have to give the same links and findings when they're shifted
   as with their times rewritten. Each step of their saved examples has to have its own line's time.
 - Generated uses of a wall switch are never a fight, and a generated lamp waits just until it obeys,

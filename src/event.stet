@@ -55,6 +55,11 @@ pub fn Event.shift_by(edit self, shift: Duration) {
   @shift += shift
 }
 
+// The id that it gives as its cause. A press has no cause, whatever its line says.
+pub fn Event.cause_id(self) -> Str? {
+  if @kind is not :press and @hint is :id(id) { id } else { none }
+}
+
 pub fn Event.says_the_same(self, other: Event) -> Bool {
   @kind == other.kind and @name == other.name and @value == other.value
 }

@@ -58,6 +58,24 @@ test "at the same time, a line waits for another log's line that it gives the ne
   expect merged("rule a id=a cause=b", "rule b id=b cause=a") == "ab"
 }
 
+test "at the same time, a line waits for a reused id if ids link that line to a press" {
+  earlier = "0 rule a id=x\n0 press b on id=p\n0 rule c id=q cause=p\n0 rule d id=guess by=b"
+  expect merged("rule f cause=x, press g on", "press e on id=x", earlier) == "abcdefg"
+  expect merged("rule f cause=x", "rule e id=x cause=q", earlier) == "abcdef"
+  expect merged("rule g cause=x", "rule e id=x, rule f id=x cause=q", earlier) == "abcdefg"
+  expect merged("rule e id=y cause=q, rule g cause=x", "rule f id=x cause=y", earlier) == "abcdefg"
+
+  expect merged("rule e cause=x", "rule f id=x {each("by=b", "cause=guess")}", earlier) == "abcdef"
+  expect merged("rule e cause=x", "rule f id=q, rule g id=x cause=q", earlier) == "abcdefg"
+  expect merged("rule e id=q, rule f cause=x", "rule g id=x cause=q", earlier) == "abcdefg"
+}
+
+test "at the same time, a line doesn't wait for one that has to come after it" {
+  earlier = "0 press a on id=x"
+  expect merged("rule d id=x cause=y", "rule b cause=x, rule c id=y cause=x", earlier) == "abcd"
+  expect merged("rule c cause=y, press d on id=x", "rule b id=y cause=x", earlier) == "abcd"
+}
+
 test "at the same time, presses come as early as their log allows" {
   expect merged("rule c", "state a on, press b on, state d on") == "abcd"
   expect merged("rule a id=a, rule d", "state b on cause=a, press c on") == "abcd"

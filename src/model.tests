@@ -122,9 +122,44 @@ fn next_to_happen(left: [Event], past: [Event]) -> Int {
   })
 
   if not free.is_empty() { heads = free }
+  unheld = heads.filter(at => not waits_for_press(now[at], now, past))
+  if not free.is_empty() and not unheld.is_empty() { heads = unheld }
   heads.first_where(at => {
     now.any(event => event.kind is :press and event.source.log == now[at].source.log)
   }) else heads[0]
+}
+
+// Whether a line gives the id of another log's line that's left, and is a press or linked to one.
+// That goes by how things stood when the line became the next in its log.
+fn waits_for_press(line: Event, now: [Event], past: [Event]) -> Bool {
+  :id(id) = line.hint else return false
+  log = line.source.log
+  last_gone = past.find_last_where(event => event.time < line.time or event.source.log == log)
+  gone = past[..(last_gone else -1) + 1]
+  others = (past[gone.size..] + now).filter(event => event.source.log != log)
+
+  var linked = others.filter(event => event.kind is :press)
+  for _ in others {
+    linked = others.filter(event => {
+      :id(cause) = event.hint else return event.kind is :press
+      own = others.last_where(other => {
+        other.id == cause
+          and other.source.log == event.source.log
+          and other.source.serial < event.source.serial
+      })
+
+      event.kind is :press
+        or linked.any(other => other.id == cause and other.source.log != event.source.log)
+        or if own is some(earlier) { linked.has(earlier) } else { leads_to_press(cause, gone) }
+    })
+  }
+
+  line.kind is not :press and linked.any(event => event.id == id and now.has(event))
+}
+
+fn leads_to_press(id: Str, past: [Event]) -> Bool {
+  at = past.find_last_where(event => event.id == id) else return false
+  past[at].kind is :press or (past[at].hint is :id(cause) and leads_to_press(cause, past[..at]))
 }
 
 // The same events as the lines of one log, so that they stay in this order.
@@ -567,6 +602,21 @@ fn compare_findings(events: [Event], habits: Habits) {
 
     expect finding.count == examples.size and shortest == home.example(finding).map(at => Int(at))
   }
+}
+
+// A line of a crowded few seconds, in which all the logs use the same three ids.
+data Crowded { pause: u8, is_press: Bool, log: Log, id: Value, cause: Value? }
+
+test "ties among reused ids go as in the model" (lines: List<Crowded>) {
+  compare_findings(
+    history(lines.first_items(16).map(line => {
+      pause: Pause = if line.pause % 5 == 1 { :second } else { :zero }
+      kind: Kind = if line.is_press and line.cause is none { :press } else { :rule }
+      hint: Hint = if line.cause is some(id) { :id(id) } else { :nothing }
+      Scene.single(pause, kind, :a, :on, line.id, hint, line.log)
+    })),
+    Habits {},
+  )
 }
 
 test "each ? of a finding and of \"Changed by\" agrees with the model" (scenes: List<Scene>) {

@@ -33,6 +33,9 @@ pub data Step {
   firing: Size? = none,        // the nearest rule in its chain, which may be itself
   is_by_person: Bool = false,  // a change that a person made, directly or through rules
 
+  // Whether it's a press, or ids alone link it to one, even if the logs differ on them.
+  is_from_press: Bool,
+
   // A rush is a run of presses, each within 2 s of the last. This is true of all but its first, and
   // of a rule that one of them led to within 2 s of the latest.
   is_in_rush: Bool = false,
@@ -349,6 +352,7 @@ pub fn Timeline.push(edit self, take event: Event) {
     previous_report,
     previous_change,
     root: at,
+    is_from_press: event.kind is :press,
     namesakes,
   }
 
@@ -358,6 +362,7 @@ pub fn Timeline.push(edit self, take event: Event) {
     step.depth = cause.depth + 1
     step.guesses = cause.guesses + if found.is_certain { 0 } else { 1 }
     step.firing = cause.firing
+    step.is_from_press = cause.is_from_press and step.event.hint is :id(_)
     step.last_press = cause.last_press
     if cause.event.kind is :press and step.is_change() and step.event.hint is :nothing {
       step.last_press = @own_press(step.event)
@@ -537,6 +542,11 @@ fn keys_for(step: Step) -> List<Latest> {
 }
 
 pub fn Timeline.has_id(self, id: Str) -> Bool { @latest.get(:with_id(id)) is not none }
+
+// This is about the latest step with the id.
+pub fn Timeline.is_from_press(self, id: Str) -> Bool {
+  @latest.get(:with_id(id)) is some(at) and @steps[at].is_from_press
+}
 
 pub fn Timeline.is_overridden(self, command: Size) -> Bool {
   @latest.get(:overriding(command)) is not none

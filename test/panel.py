@@ -152,6 +152,24 @@ def hubs_that_share_ids():
         panel.expect("", "1,000,000 events", "Fight? lamp: eco ⇄ wake", "499997×")
 
 
+def stopped_clock():
+    """After a reboot, each of the hub's rules gives a reused id from a long chain of one time.
+    Then many lines of one time share two ids."""
+    ids = range(1, 100_001)
+    for first, author in ("press wall on", "a person"), ("sensor wall on", "follow"):
+        with open("tied-hub.log", "w") as hub, open("tied-dev.log", "w") as dev:
+            dev.writelines(line(0, f"sensor lux {id} id={id}") for id in ids)
+            dev.write(line(9, f"{first} id=0"))
+            dev.writelines(line(9, f"sensor relay {id} id={id} cause={id - 1}") for id in ids)
+            hub.writelines(line(9, f"rule follow id=r cause={id}") for id in reversed(ids))
+            hub.write(line(10, "command fan on id=c cause=0") * 50_000)
+            dev.write(line(10, "sensor fan on id=0 cause=c") * 50_000)
+            dev.write(line(10, "state lamp on cause=r"))
+
+        with Panel("tied-hub.log", "tied-dev.log") as panel:
+            panel.expect("", "400,002 events", f"lamp on 00:00:10.000 {author}")
+
+
 def fading_dimmer():
     """A long fight whose last fade has half a million steps, and a number of a million digits."""
     with open("fading.txt", "w") as devices:
@@ -193,5 +211,6 @@ sample_porch()
 shorter_example()
 million_events()
 hubs_that_share_ids()
+stopped_clock()
 fading_dimmer()
 busy_home()
