@@ -72,3 +72,96 @@ test "a log that's rotated into another's name is counted once, and keeps its ti
   expect steps.size == if gained.is_empty() { 8 } else { 9 }
   expect steps[..7] == before and panel.home.findings().is_empty()
 }
+
+// A twin has the same time and words as the event before it in its file.
+type Entry = event | later_event | twin | junk | comment
+
+// What the hub has really written.
+type Hub { second: Int = 0, events: List<Text> = [], junk: Int = 0 }
+
+fn Hub.write(edit self, file: Str, entries: [Entry]) {
+  var last: Text? = none
+  for entry in entries.first_items(4) {
+    if entry is :later_event { @second += 1 }
+    if entry is :junk { @junk += 1 }
+    match entry {
+      :junk => append(file, "junk {@junk}\n")
+      :comment => append(file, "# checked\n")
+      :event | :later_event | :twin => {
+        fresh = "{@second} rule r{@events.size}"
+        line: Text = if entry is :twin { last else fresh } else { fresh }
+        append(file, samples.log_text(line))
+        @events.push(line)
+        last = line
+      }
+    }
+  }
+}
+
+// A copy may be looked at when only some of its bytes are there.
+type Way = rename | copy_anew(u8) | copy_over(u8)
+
+// The lines that a log has at each stage of one rotation, and whether the panel looks in between.
+data Rotation {
+  way: Way,
+  before: List<Entry>,
+  during: List<Entry>,  // between a copy and the emptying
+  gained: List<Entry>,  // by the rotated file, before the new one is begun
+  first: List<Entry>,   // in the new one
+  gained_late: List<Entry>,
+  looks: [Bool; 5],
+}
+
+fn rotate(edit hub: Hub, edit panel: Panel, rotation: Rotation) {
+  hub.write("hub.log", rotation.before)
+  if rotation.looks[0] { panel.look() }
+  if rotation.way is not :copy_over(_) { io.rename("hub.log.1", "hub.log.2") }
+  if rotation.looks[1] { panel.look() }
+  match rotation.way {
+    :rename => io.rename("hub.log", "hub.log.1")
+    :copy_anew(size) | :copy_over(size) => {
+      bytes = io.read("hub.log")
+      empty("hub.log.1")
+      append("hub.log.1", bytes.first_items(size))
+      if rotation.looks[2] { panel.look() }
+      append("hub.log.1", bytes[min(Int(size), bytes.size)..])
+
+      // These are in neither file once it's emptied, so they can only be read now.
+      hub.write("hub.log", rotation.during)
+      if not rotation.during.is_empty() { panel.look() }
+      empty("hub.log")
+    }
+  }
+
+  if rotation.looks[3] { panel.look() }
+  hub.write("hub.log.1", rotation.gained)
+  if rotation.looks[4] { panel.look() }
+  hub.write("hub.log", rotation.first)
+  hub.write("hub.log", [:event])
+  hub.write("hub.log.1", rotation.gained_late)
+}
+
+test "each line counts once, by its own log's clock, however it's rotated and looked at" (
+  rotations: List<Rotation>,
+  order: [u8; 3],
+  has_old_lines: Bool,
+) {
+  run_as_written()
+  var hub = Hub {}
+  hub.write("hub.log", [:event])
+  append("hub.log.1", if has_old_lines { samples.log_text("-9 sensor door open") } else { "" })
+  append("hub.log.2", "")
+  names: List<Text> = ["hub.log", "hub.log.1", "hub.log.2"]
+  var panel = Panel.start([0, 1, 2].sorted_by(at => order[at]).map(at => names[at]), 2s)
+
+  for rotation in rotations.first_items(4) {
+    before = copy panel.home.timeline.steps
+    rotate(edit hub, edit panel, rotation)
+    panel.look()
+
+    steps = panel.home.timeline.steps
+    shown = steps.map(step => "{step.event.time.seconds() - 2} rule {step.event.name}")
+    expect shown[if has_old_lines { 1 } else { 0 }..].sorted() == hub.events.sorted()
+    expect steps[..before.size] == before and panel.skipped.size == hub.junk
+  }
+}
