@@ -21,6 +21,7 @@ None.
 12. Two spellings of a number are one state of a numeric device, and different numbers never are.
 13. A shifted log gives the same links and findings as it would with its times rewritten.
 14. Every step that I open or save gives the time that I'll find in its log.
+15. Rotating the logs never makes a line count twice. README.md gives the limits.
 
 ## Other rules
 - The logs are in the program's own format, which README.md gives. A hub's log needs converting to it.
@@ -99,6 +100,9 @@ None.
   unless the file begins at the log's latest instant, as its successor might. What was read of a line
   that's since been changed or removed stays, with its old line number, until the panel is restarted.
   An edit that keeps the file's length may not be noticed.
+- A rotated file's events go on being shown under the name that the panel first read it by, as in
+  `hub.log:7`, even those that were only ever in `hub.log.1`. A line that can't be read is listed once,
+  under the name that it was found by.
 - All of these rules go by shifted times, apart from rule 14. By the logs' own times alone, a cause could
   seem to follow its effect, against rule 1. So a chain or an example that has a shifted step follows each
   logged time with its shift on the screen, and with the shifted time in a file. One that has none looks

@@ -101,9 +101,23 @@ its device. To be sure, give the press an `id=`, and each line from there to the
 Doubt goes the person's way. So while presses of any switch keep coming within 2 s of each other, a
 fight with guessed links can be hidden altogether.
 
-The whole history stays in memory. A million events take about 2 s to load and 660 MB. A late line
+The whole history stays in memory. A million events take about 2 s to load and 700 MB. A late line
 has everything after it worked out again, so one that's very late pauses the panel for as long. Memory
 also grows with the square of the number of different rules in one chain: 20,000 take 1.6 GB.
+
+## Following a log and its rotated files
+You can follow `hub.log.1` as well as `hub.log`. When one is rotated into the other's name, by renaming or
+by copying and emptying, each of its lines counts once. The file stays part of the log that first had
+it, so its lines keep that log's shift and order, and so do any that it gains afterwards.
+
+The files can't always show which is a copy, so there's one rule. In a file that turns up after the start,
+a line is a copy if another log has had the same line, at the same line number, in a file with the same
+first event. That has limits:
+
+- If two separate logs begin new files with the very same event, the lines that match count only once.
+- If an edit moves a log's lines or changes its first event, and it's rotated before the panel has
+  noticed, those lines count twice.
+- Logs that overlap at the start still count twice.
 
 ## How devices report
 Blinds travel, dimmers fade and lamps drop off the network. Say how yours do in a file, which is read at
@@ -250,6 +264,7 @@ The proofs don't rule out a crash. Given all that, these hold for any events:
   also when it's several commands behind, or until a person overrides it.
 - Saving, and keeping the example that it replaces, are tested with failing disks, crashes, power cuts
   and testers acting at once.
-- A generated log is rotated, trimmed and rewritten, and each event has to be read once. Reading lines
-  and the screen have example tests, and the built program is run on the sample home and on a million
-  events.
+- A generated log is rotated, trimmed and rewritten, and each event has to be read once. Another is
+  rotated through three followed names, and each line has to count once, with its own log's shift.
+- Reading lines and the screen have example tests, and the built program is run on the sample home and on
+  a million events.

@@ -16,8 +16,8 @@ pub const toggle = "toggle"
 // written by=NAME, and only says which sensor, rule, device or switch it was.
 pub type Hint = nothing | id(Text) | name(Text)
 
-// Where an event was read. `log` is the log's position on the command line. `serial` counts lines
-// as `line` does, but doesn't start again when the log is rotated.
+// Where an event was read. `log` is the log's position on the command line. `serial` counts that
+// log's events, and doesn't start again when it's rotated, as `line` does.
 pub data Source { log: Size, line: Size, serial: Size }
 
 pub data Event {

@@ -1,5 +1,6 @@
 // Follows the logs as they grow, and as they're rotated.
 import io
+import ./copies { Copies, Reader }
 import ./event { Event, Source }
 import ./ledger { Ledger }
 
@@ -19,8 +20,12 @@ pub type Log {
   path: Path,
   name: Text,
   shift: Duration,  // what's added to each line's time
+  reader: Reader,
+  serial: Size = 0,  // of its latest event
   file: io.File,
-  next: Source,  // the line that's being read
+  has_left: Bool = false,  // whether its name has no file, or an empty one
+  opening: u64? = none,    // known once the file has an event
+  line: Size = 1,          // the one that's being read
   offset: Size = 0,
   tail: List<u8> = [],        // the bytes just before `offset`
   unfinished: List<u8> = [],  // the start of a line whose end hasn't been written
@@ -28,9 +33,21 @@ pub type Log {
 }
 
 pub fn Log.open(path: Path, name: Str, number: Size, shift: Duration = 0s) -> Log {
-  next = Source { log: number, line: 1, serial: 1 }
-  Log { path, name, shift, file: open_plain_file(path), next }
+  reader = Reader { log: number, is_from_start: true }
+  Log { path, name, shift, reader, file: open_plain_file(path) }
 }
+
+// Each log is at the position that its number gives.
+pub type Logs { all: List<Log>, copies: Copies }
+
+pub fn Logs.new(take all: List<Log>) -> Logs { Logs { all, copies: Copies.new() } }
+
+// What was read from one file at one go, before it's compared with the other logs.
+data Passage { reader: Reader, opening: u64?, lines: List<Line> }
+data Line { fingerprint: u64, content: Content }
+
+// A line is `known` if this log has had it before its file was rewritten.
+type Content = event(Event) | skipped(SkippedLine) | known
 
 // Reading a pipe would hold up the screen.
 fn open_plain_file(path: Path) -> io.File {
@@ -42,37 +59,71 @@ fn open_plain_file(path: Path) -> io.File {
   }
 }
 
-pub fn read_news(edit logs: [Log]) -> Batch {
-  var batch = Batch {}
-  for edit log in logs {
-    log.catch_up(edit batch) catch e { batch.warnings.push("Can't follow {e.unquoted()}") }
+pub fn Logs.read_news(edit self) -> Batch {
+  var batch = Batch {}, passages = List<Passage>()
+  for edit log in @all {
+    log.catch_up(edit passages) catch e { batch.warnings.push("Can't follow {e.unquoted()}") }
+    if log.opening is none { log.reader.is_from_start = false }
     if not log.unfinished.is_empty() {
-      batch.warnings.push("Waiting for the end of line {log.next.line} of {log.name}")
+      batch.warnings.push("Waiting for the end of line {log.line} of {log.name}")
     }
   }
 
+  passages.sort_by(passage => @copies.seniority(passage.reader.log, passage.opening))
+  for passage in take passages { @count(passage, edit batch) }
   batch
 }
 
-fn Log.catch_up(edit self, edit batch: Batch) {
+fn Logs.count(edit self, take passage: Passage, edit batch: Batch) {
+  if passage.opening is some(opening) { @copies.note_file(passage.reader.log, opening) }
+  for line in take passage.lines {
+    if @copies.is_copied(line.fingerprint, passage.reader) { continue }
+    match take line.content {
+      :event(found) => {
+        opening = passage.opening else panic("a file with an event has an opening")
+        owner = @copies.owner(passage.reader.log, opening, log => @all[log].has(opening))
+        @all[owner].count(found, edit batch)
+      }
+      :skipped(skipped) => batch.skipped.push(skipped)
+      :known => {}
+    }
+  }
+}
+
+fn Log.has(self, opening: u64) -> Bool { not @has_left and @opening == opening }
+
+// Makes an event this log's next, whichever name its file was read under.
+fn Log.count(edit self, take found: Event, edit batch: Batch) {
+  @serial += 1
+  found.source = Source { log: @reader.log, line: found.source.line, serial: @serial }
+  found.shift_by(@shift) catch problem {
+    return batch.skipped.push(SkippedLine { source: found.source, problem })
+  }
+
+  batch.events.push(found)
+}
+
+fn Log.catch_up(edit self, edit passages: List<Passage>) {
   current = open_plain_file(@path) catch e {
-    @read_open_file(edit batch)
+    @has_left = true
+    @read_open_file(edit passages)
     fail e
   }
 
   // Until its successor has something in it, the writer may still be using the old file. So that
   // has to be checked before the old file's last lines are read.
-  has_begun = current.size() > 0
-  @read_open_file(edit batch)
-  if not has_begun { return }
-  if not @carries_on_in(current) { @start_again(edit batch) }
+  @has_left = current.size() == 0
+  @read_open_file(edit passages)
+  if @has_left { return }
+  if not @carries_on_in(current) { @start_again(edit passages) }
+  if not current.stat().is_same_file(@file.stat()) { @reader.is_from_start = false }
   @file = current
-  @read_to_end(edit batch)
+  @read_to_end(edit passages)
 }
 
 // It may have had more lines before it was renamed.
-fn Log.read_open_file(edit self, edit batch: Batch) {
-  if @carries_on_in(@file) { @read_to_end(edit batch) }
+fn Log.read_open_file(edit self, edit passages: List<Passage>) {
+  if @carries_on_in(@file) { @read_to_end(edit passages) }
 }
 
 // This goes by the contents, since a file may be replaced by one that only has more lines.
@@ -80,54 +131,63 @@ fn Log.carries_on_in(self, file: io.File) -> Bool {
   @tail.is_empty() or file.read_exact(@offset - @tail.size, @tail.size) == @tail
 }
 
-fn Log.start_again(edit self, edit batch: Batch) {
+fn Log.start_again(edit self, edit passages: List<Passage>) {
   if not @unfinished.is_empty() {
-    batch.skipped.push(SkippedLine { source: @next, problem: :cut_short })
+    // It mustn't pass for the whole line, which the file may yet get under another name.
+    cut = @skip(concat([@unfinished, "\n..."]), :cut_short)
+    passages.push(Passage { reader: @reader, opening: @opening, lines: [cut] })
   }
 
-  @next.line = 1
+  @reader.is_from_start = false
+  @opening = none
+  @line = 1
   @offset = 0
   @tail.clear()
   @unfinished.clear()
   @ledger.start_file()
 }
 
-fn Log.read_to_end(edit self, edit batch: Batch) {
+fn Log.read_to_end(edit self, edit passages: List<Passage>) {
   var chunk = List<u8>()
   while @file.read_more(@offset, edit chunk) {
     @offset += chunk.size
     @tail = concat([@tail, chunk.last_items(tail_size)]).last_items(tail_size)
-    @take_lines(chunk, edit batch)
+    lines = @take_lines(chunk)
+    passages.push(Passage { reader: @reader, opening: @opening, lines })
     chunk.clear()
   }
 }
 
-fn Log.take_lines(edit self, chunk: [u8], edit batch: Batch) {
-  var rest = chunk
+fn Log.take_lines(edit self, chunk: [u8]) -> List<Line> {
+  var lines = List<Line>(), rest = chunk
   while rest.cut('\n') is (line_end, some(after)) {
     @unfinished.extend(line_end)
-    @finish_line(edit batch)
+    if @finish_line() is some(line) { lines.push(line) }
     @unfinished.clear()
-    @next.line += 1
-    @next.serial += 1
+    @line += 1
     rest = after
   }
 
   @unfinished.extend(rest)
-}
-
-fn Log.finish_line(edit self, edit batch: Batch) {
-  line = @unfinished.strip_prefix("\u{feff}") else @unfinished
-  parsed = @event_in(line) catch problem {
-    return batch.skipped.push(SkippedLine { source: @next, problem })
-  }
-
-  if parsed is some(found) and @ledger.note(line, found.time) { batch.events.push(found) }
+  lines
 }
 
 // Returns none for a line that's ignored.
-fn Log.event_in(self, line: [u8]) -> Event? {
-  var found = try event.parse(line, @next)
-  found.shift_by(@shift)
-  found
+fn Log.finish_line(edit self) -> Line? {
+  text = @unfinished.strip_prefix("\u{feff}") else @unfinished
+  found = try (event.parse(text, @source()) catch problem { return @skip(text, problem) })
+  if @opening is none { @opening = copies.opening_of(text) }
+  Line {
+    fingerprint: copies.fingerprint(text, @line, @opening),
+    content: if @ledger.note(text, found.time) { :event(found) } else { :known },
+  }
 }
+
+fn Log.skip(self, text: [u8], problem: event.Problem) -> Line {
+  Line {
+    fingerprint: copies.fingerprint(text, @line, @opening),
+    content: :skipped(SkippedLine { source: @source(), problem }),
+  }
+}
+
+fn Log.source(self) -> Source { Source { log: @reader.log, line: @line, serial: @serial } }

@@ -13,14 +13,14 @@ fn append(path: Path, bytes: [u8]) {
   file.write_at(file.size(), bytes)
 }
 
-fn follow(text: Str, shift: Duration = 0s) -> List<Log> {
+fn follow(text: Str, shift: Duration = 0s) -> Logs {
   io.save("home.log", text)
-  [Log.open("home.log", "home.log", 0, shift)]
+  Logs.new([Log.open("home.log", "home.log", 0, shift)])
 }
 
 // The name and line number of each new event.
-fn news(edit logs: [Log]) -> Text {
-  read_news(edit logs).events.map(event => "{event.name}:{event.source.line}").join(" ")
+fn news(edit logs: Logs) -> Text {
+  logs.read_news().events.map(event => "{event.name}:{event.source.line}").join(" ")
 }
 
 test "each line is read once, wherever its writes are cut" (cuts: List<u8>) {
@@ -39,9 +39,9 @@ test "each line is read once, wherever its writes are cut" (cuts: List<u8>) {
 
 test "half a line is waited for, and is reported if its end never comes" {
   var logs = follow("2027-01-07T19:00:00Z state lamp o")
-  expect read_news(edit logs) == Batch { warnings: ["Waiting for the end of line 1 of home.log"] }
+  expect logs.read_news() == Batch { warnings: ["Waiting for the end of line 1 of home.log"] }
   io.save("home.log", rules("a"))
-  batch = read_news(edit logs)
+  batch = logs.read_news()
   expect batch.skipped.map(line => line.problem) == [:cut_short] and batch.events.size == 1
 }
 
@@ -49,12 +49,12 @@ test "no line is lost when a log is renamed and a new one begun" {
   var logs = follow(rules("a"))
   expect news(edit logs) == "a:1"
   io.rename("home.log", "old.log")
-  expect read_news(edit logs).warnings == ["Can't follow home.log: no such file or folder"]
+  expect logs.read_news().warnings == ["Can't follow home.log: no such file or folder"]
   io.save("home.log", "")
-  expect read_news(edit logs) == Batch {}
+  expect logs.read_news() == Batch {}
   append("old.log", rules("b"))
   append("home.log", rules("c"))
-  batch = read_news(edit logs)
+  batch = logs.read_news()
   expect batch.events.map(event => (event.source.line, event.source.serial)) == [(2, 2), (1, 3)]
 }
 
@@ -115,12 +115,12 @@ test "each event is read once, however its log is rotated or rewritten" (deeds: 
       :comment(at) => entries.insert(at % (entries.size + 1), "# checked\n")
       :copy_over(size) => {
         io.save("home.log", entries.join("").first_bytes(size))
-        seen.append(read_news(edit logs).events.map(event => event.name))
+        seen.append(logs.read_news().events.map(event => event.name))
       }
     }
 
     io.save("home.log", entries.join(""))
-    seen.append(read_news(edit logs).events.map(event => event.name))
+    seen.append(logs.read_news().events.map(event => event.name))
     expect seen == written
   }
 }
@@ -152,7 +152,7 @@ test "a renamed log is still read while it has no successor" {
 }
 
 // Follows a log that's given a comment at its top after it has been read.
-fn follow_edited() -> List<Log> {
+fn follow_edited() -> Logs {
   text = samples.log_text(lamp_lines)
   var logs = follow(text)
   expect news(edit logs) == "lamp:1 lamp:2"
@@ -175,8 +175,8 @@ test "a file that begins at the log's latest instant is its successor, also afte
 }
 
 // When each new event was logged, and when it counts as having happened, in seconds.
-fn new_times(edit logs: [Log]) -> List<(Int, Int)> {
-  read_news(edit logs).events.map(event => (event.logged_time().seconds(), event.time.seconds()))
+fn new_times(edit logs: Logs) -> List<(Int, Int)> {
+  logs.read_news().events.map(event => (event.logged_time().seconds(), event.time.seconds()))
 }
 
 test "each line of a shifted log is shifted once, also after an edit or a rotation" {
@@ -197,7 +197,7 @@ test "a line that's shifted out of the years 0000 to 9999 is skipped, to the mic
     ("0000-01-01T00:00:00.999999Z", "0000-01-01T00:00:01Z", -1s),
   )
   var logs = follow("{outside} rule a\n{inside} rule b\n", shift)
-  batch = read_news(edit logs)
+  batch = logs.read_news()
   expect batch.skipped.map(line => (line.source.line, line.problem)) == [(1, :shifted_out)]
   expect batch.events.map(event => event.name) == ["b"]
 }

@@ -10,7 +10,7 @@ import terminal
 import extra/term_ui as ui
 import ./app { App }
 import ./home { Home }
-import ./logs { Log }
+import ./logs { Log, Logs }
 import ./notes
 import ./profiles { Profiles }
 import ./shifts
@@ -42,10 +42,10 @@ const time_to_stop = 5s
 const poll_interval = 200ms
 
 // The history can be large, so the view works on it in place, and not on a copy for each key.
-fn run_on_screen(edit app: App, edit followed: [Log]) -> ui.Ending {
+fn run_on_screen(edit app: App, edit followed: Logs) -> ui.Ending {
   (ending, received) = terminal.full_screen(time_to_stop, screen => with ScreenIo = screen.io() {
     ui.run_without_undo((edit provider) => with ui.View = edit provider {
-      if ui.every("logs", poll_interval) { app.add(logs.read_news(edit followed)) }
+      if ui.every("logs", poll_interval) { app.add(followed.read_news()) }
       view.show(edit app)
     })
   })
@@ -55,7 +55,7 @@ fn run_on_screen(edit app: App, edit followed: [Log]) -> ui.Ending {
   ending
 }
 
-fn open_logs(files: [cli.File], log_shifts: [Duration]) -> List<Log> {
+fn open_logs(files: [cli.File], log_shifts: [Duration]) -> Logs {
   var opened = List<Log>()
   for number, file in files {
     for earlier in files[..number] {
@@ -66,7 +66,7 @@ fn open_logs(files: [cli.File], log_shifts: [Duration]) -> List<Log> {
     opened.push(Log.open(file.path(), file.text(), number, log_shifts[number]))
   }
 
-  opened
+  Logs.new(opened)
 }
 
 fn read_profiles(given: cli.File?) -> Profiles {
@@ -94,7 +94,7 @@ fn main() -> u8 {
   dismissed = notes.dismissed(notes_folder) catch e { return io.report(1, "fightfinder: {e}") }
   var app = App { log_names, notes_folder, home: Home.new(options.within, reporting), dismissed }
 
-  app.add(logs.read_news(edit followed))
+  app.add(followed.read_news())
   ending = run_on_screen(edit app, edit followed) catch e {
     return io.report(1, "fightfinder: can't use the terminal: {e}")
   }

@@ -847,14 +847,14 @@ with Fs, Disk, FileInfo, FileControl = FakeDisk.new()
 
 // Writes each log by its own clock, and reads it with the shift that makes up for that.
 fn home_of_files(events: [Event], shifts: [Duration], habits: Habits) -> Home {
-  var home = home_of([], habits)
+  var opened = List<logs.Log>()
   for log, shift in shifts {
-    io.save("home.log", lines_of(events, log, behind: shift).join(""))
-    var followed = [logs.Log.open("home.log", "home.log", log, shift)]
-    home.add(logs.read_news(edit followed).events)
+    io.save("./{log}.log", lines_of(events, log, behind: shift).join(""))
+    opened.push(logs.Log.open("./{log}.log", "{log}.log", log, shift))
   }
 
-  home
+  var followed = logs.Logs.new(opened)
+  home_of(followed.read_news().events, habits)
 }
 
 // A history that begins with a fight, with its lines dealt out to three logs.

@@ -2,12 +2,12 @@
 import io
 import system { FakeDisk }
 import ./home { Home }
-import ./logs { Log, SkippedLine }
+import ./logs { Log, Logs, SkippedLine }
 import ./samples
 
 with Fs, Disk, FileInfo, FileControl = FakeDisk.new()
 
-type Panel { followed: List<Log>, home: Home, skipped: List<SkippedLine> = [] }
+type Panel { followed: Logs, home: Home, skipped: List<SkippedLine> = [] }
 
 fn Panel.start(names: [Text], hub_shift: Duration = 0s) -> Panel {
   var followed = List<Log>()
@@ -16,13 +16,13 @@ fn Panel.start(names: [Text], hub_shift: Duration = 0s) -> Panel {
     followed.push(Log.open("./{name}", name, number, shift))
   }
 
-  var panel = Panel { followed, home: Home.new(longest_gap: 5m) }
+  var panel = Panel { followed: Logs.new(followed), home: Home.new(longest_gap: 5m) }
   panel.look()
   panel
 }
 
 fn Panel.look(edit self) {
-  batch = logs.read_news(edit @followed)
+  batch = @followed.read_news()
   @home.add(batch.events)
   @skipped.extend(batch.skipped)
 }
@@ -71,6 +71,84 @@ test "a log that's rotated into another's name is counted once, and keeps its ti
   steps = panel.home.timeline.steps
   expect steps.size == if gained.is_empty() { 8 } else { 9 }
   expect steps[..7] == before and panel.home.findings().is_empty()
+}
+
+// Each step's rule and the log that it counts as coming from.
+fn Panel.rules(edit self) -> Text {
+  @look()
+  @home.timeline.steps.map(step => "{step.event.name}{step.event.source.log}").join(" ")
+}
+
+fn write(name: Str, script: Str) { append(name, samples.log_text(script.replace(", ", "\n"))) }
+
+fn follow_both(older: Str, hub: Str) -> Panel {
+  write("hub.log.1", older)
+  write("hub.log", hub)
+  Panel.start(["hub.log.1", "hub.log"])
+}
+
+test "lines that are only found in the rotated file go between the log's others of that time" {
+  var panel = follow_both("", "1 rule a")
+  write("hub.log", "1 rule b")
+  io.copy_file("hub.log", "hub.log.1")
+  empty("hub.log")
+  write("hub.log", "1 rule c")
+  expect panel.rules() == "a1 b1 c1"
+}
+
+test "a new file may begin just as the rotated one did" {
+  var panel = follow_both("", "1 rule a, 1 rule b")
+  io.rename("hub.log", "hub.log.1")
+  write("hub.log", "1 rule a, 1 rule c")
+  expect panel.rules() == "a1 b1 a1 c1"
+}
+
+test "a log may be edited before it's rotated, and afterwards" {
+  var panel = follow_both("", "1 rule a, 2 rule b, 3 rule c")
+  io.save("hub.log", "# trimmed\n{samples.log_text("2 rule b\n3 rule c")}")
+  panel.look()
+  io.rename("hub.log", "hub.log.1")
+  write("hub.log", "5 rule e")
+  write("hub.log.1", "4 rule d")
+  expect panel.rules() == "a1 b1 c1 d1 e1"
+  io.save("hub.log.1", samples.log_text("3 rule c\n4 rule d"))
+  expect panel.rules() == "a1 b1 c1 d1 e1"
+}
+
+test "a line that's finished in the rotated file counts once" {
+  var panel = follow_both("", "1 rule a")
+  append("hub.log", samples.log_text("2 rule b").trim_end())
+  panel.look()
+  io.rename("hub.log", "hub.log.1")
+  if each(false, true) { write("hub.log", "3 rule c") }
+  panel.look()
+  append("hub.log.1", "\n")
+  expect panel.rules().trim_suffix(" c1") == "a1 b1"
+}
+
+test "logs that overlap at the start count twice, but a rotation doubles nothing more" {
+  var panel = follow_both("1 rule a", "1 rule a")
+  for name in ["hub.log", "hub.log.1"] { write(name, "2 rule b") }
+  write("hub.log", "3 rule c")
+  expect panel.rules() == "a0 a1 b0 b1 c1"
+  io.rename("hub.log", "hub.log.1")
+  expect panel.rules() == "a0 a1 b0 b1 c1"
+}
+
+test "two logs may say the same if their files begin differently" {
+  var panel = follow_both("", "")
+  write("hub.log.1", "1 rule a, 3 rule c")
+  write("hub.log", "2 rule b, 3 rule c")
+  expect panel.rules() == "a0 b1 c0 c1"
+}
+
+test "a new file that only begins like another log's loses that line, and keeps the rest" {
+  var panel = follow_both("", "1 rule a")
+  write("hub.log.1", "1 rule a, 2 rule b")
+  expect panel.rules() == "a1 b0"
+  io.save("hub.log", samples.log_text("3 rule c"))
+  write("hub.log.1", "4 rule d")
+  expect panel.rules() == "a1 b0 c1 d0"
 }
 
 // A twin has the same time and words as the event before it in its file.

@@ -8,6 +8,7 @@ import pty
 import random
 import re
 import select
+import shutil
 import struct
 import subprocess
 import termios
@@ -138,6 +139,22 @@ def million_events():
         panel.expect("\t\r", "750000 21:26:39.000 -23h59m59.5s lamp reports off ← step 749999")
 
 
+def rotated_million():
+    """The hub's half of the million events is copied and emptied, and the lamp's is renamed."""
+    for name in "big-hub.log.1", "big-lamp.log.1":
+        pathlib.Path(name).write_text("")
+
+    with Panel("big-hub.log.1", "big-lamp.log.1", "big-hub.log", "big-lamp.log") as panel:
+        panel.expect("", "1,000,002 events", "249997×")
+        shutil.copyfile("big-hub.log", "big-hub.log.1")
+        pathlib.Path("big-hub.log").write_text(line(250_000, "sensor door open"))
+        os.rename("big-lamp.log", "big-lamp.log.1")
+        pathlib.Path("big-lamp.log").write_text(line(250_001, "sensor door shut"))
+        with open("big-lamp.log.1", "a") as log:
+            log.write(line(250_002, "sensor lux dark"))
+        panel.expect(END, "1,000,005 events", "249997×", "lux senses dark")
+
+
 def hubs_that_share_ids():
     """Ten hubs each count from 1, and take turns."""
     names = [f"hub{hub}.log" for hub in range(10)]
@@ -210,6 +227,7 @@ sample_lounge()
 sample_porch()
 shorter_example()
 million_events()
+rotated_million()
 hubs_that_share_ids()
 stopped_clock()
 fading_dimmer()
