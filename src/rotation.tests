@@ -1,6 +1,7 @@
 // Follows a hub's log together with the names that it's rotated into.
 import io
 import system { FakeDisk }
+import tasks
 import ./home { Home }
 import ./logs { Log, Logs, SkippedLine }
 import ./samples
@@ -149,6 +150,24 @@ test "a new file that only begins like another log's loses that line, and keeps 
   io.save("hub.log", samples.log_text("3 rule c"))
   write("hub.log.1", "4 rule d")
   expect panel.rules() == "a1 b0 c1 d0"
+}
+
+test "each line counts once if the copy is made while the panel is looking" {
+  var panel = follow_both("0 rule z", "1 rule a, 2 rule b, 3 rule c")
+  _ = simulate(
+    only: [:slow],
+    () => tasks.all(
+      () => panel.look(),
+      () => {
+        empty("hub.log.1")
+        append("hub.log.1", io.read("hub.log"))
+        empty("hub.log")
+        write("hub.log", "4 rule d")
+      },
+    ),
+  )
+
+  expect panel.rules() == "z0 a1 b1 c1 d1"
 }
 
 // A twin has the same time and words as the event before it in its file.
