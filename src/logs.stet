@@ -106,24 +106,19 @@ fn Log.count(edit self, take found: Event, edit batch: Batch) {
 fn Log.catch_up(edit self, edit passages: List<Passage>) {
   current = open_plain_file(@path) catch e {
     @has_left = true
-    @read_open_file(edit passages)
+    @read_to_end(edit passages)  // It may have had more lines before it was renamed.
     fail e
   }
 
   // Until its successor has something in it, the writer may still be using the old file. So that
   // has to be checked before the old file's last lines are read.
   @has_left = current.size() == 0
-  @read_open_file(edit passages)
+  @read_to_end(edit passages)
   if @has_left { return }
   if not @carries_on_in(current) { @start_again(edit passages) }
   if not current.stat().is_same_file(@file.stat()) { @reader.is_from_start = false }
   @file = current
   @read_to_end(edit passages)
-}
-
-// It may have had more lines before it was renamed.
-fn Log.read_open_file(edit self, edit passages: List<Passage>) {
-  if @carries_on_in(@file) { @read_to_end(edit passages) }
 }
 
 // This goes by the contents, since a file may be replaced by one that only has more lines.
@@ -147,14 +142,17 @@ fn Log.start_again(edit self, edit passages: List<Passage>) {
   @ledger.start_file()
 }
 
+// The file may be written over at any moment, so each read begins with the tail, to check that.
 fn Log.read_to_end(edit self, edit passages: List<Passage>) {
-  var chunk = List<u8>()
-  while @file.read_more(@offset, edit chunk) {
+  var bytes = List<u8>()
+  while @file.read_more(@offset - @tail.size, edit bytes) {
+    chunk = bytes.strip_prefix(@tail) else return
+    if chunk.is_empty() { return }
     @offset += chunk.size
     @tail = concat([@tail, chunk.last_items(tail_size)]).last_items(tail_size)
     lines = @take_lines(chunk)
     passages.push(Passage { reader: @reader, opening: @opening, lines })
-    chunk.clear()
+    bytes.clear()
   }
 }
 
