@@ -23,7 +23,13 @@ data Id {
 }
 
 // The events of one time, which come just after the timeline's.
-type Tie { events: [Event], timeline: read Timeline, ids: Map<Text, Id>, has_gone: List<Bool> }
+type Tie {
+  events: [Event],
+  timeline: read Timeline,
+  ids: Map<Str, Id>,
+  reuses_an_id: Bool,  // If not, every id is waited for anyway, and presses needn't be traced.
+  has_gone: List<Bool>,
+}
 
 // `events` are in the order of their logs and lines, and come just after the timeline's.
 pub fn in_order(take events: List<Event>, timeline: Timeline) -> List<Event> {
@@ -31,7 +37,9 @@ pub fn in_order(take events: List<Event>, timeline: Timeline) -> List<Event> {
 
   if events.first()?.source.log == events.last()?.source.log { return events }
   var tie = Tie.new(events, timeline), queues = queues_of(events), ordered = List<Event>()
-  for edit queue in queues { queue.find_awaited(tie) }
+  if tie.reuses_an_id {
+    for edit queue in queues { queue.find_awaited(tie) }
+  }
 
   while queues.find_min_by(queue => queue.reluctance(tie)) is some(chosen) {
     edit queue = queues[chosen]
@@ -44,18 +52,19 @@ pub fn in_order(take events: List<Event>, timeline: Timeline) -> List<Event> {
 }
 
 fn Tie.new(events: [Event], timeline: Timeline) -> Tie {
-  var ids = Map<Text, Id>()
+  var ids = Map<Str, Id>()
   for at, event in events {
     id = event.id else continue
-    edit known = ids.get_or_insert_by(id, () => Id {
-      is_new: not timeline.has_id(id),
-      is_from_press: timeline.is_from_press(id),
+    edit known = ids.get_or_insert_by(id, () => {
+      is_new = not timeline.has_id(id)
+      Id { is_new, is_from_press: not is_new and timeline.is_from_press(id) }
     })
 
     known.lines.push(at)
   }
 
-  Tie { events, timeline, ids, has_gone: List.filled(events.size, false) }
+  reuses_an_id = ids.any((_, known) => not known.is_new or known.lines.size > 1)
+  Tie { events, timeline, ids, reuses_an_id, has_gone: List.filled(events.size, false) }
 }
 
 fn queues_of(events: [Event]) -> List<Queue> {
@@ -93,18 +102,19 @@ fn Queue.reluctance(self, tie: Tie) -> (Int, Bool) {
 fn Queue.advance(edit self, edit tie: Tie) {
   event = tie.events[@next]
   tie.has_gone[@next] = true
+  @next += 1
+  if event.id is some(id) { tie.ids[id].is_new = false }
+  if not tie.reuses_an_id { return }
+
   if event.id is some(id) {
     is_from_press =
       event.kind is :press or (event.cause_id() is some(cause) and tie.is_from_press(cause))
-    edit known = tie.ids[id]
+    was_from_press = replace(edit tie.ids[id].is_from_press, is_from_press)
 
     // A dead end may now lead to a press through this line.
-    if is_from_press and not known.is_from_press { @dead_ends = Set() }
-    known.is_new = false
-    known.is_from_press = is_from_press
+    if is_from_press and not was_from_press { @dead_ends = Set() }
   }
 
-  @next += 1
   if @next < @end { @find_awaited(tie) }
 }
 
