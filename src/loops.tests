@@ -48,6 +48,16 @@ test "a loop is found around another, and so is a rule that triggers itself dire
     == ["b? x1 [1, 2]", "a>b? x1 [0, 1, 2, 3]"]
 }
 
+test "after each rule of a loop comes the one that follows its last firing" {
+  var script = ""
+  for at, rule in "a b c b d c a".words().list() {
+    script.add("{at} rule {rule} id={at} cause={at - 1}\n")
+  }
+
+  expect loops_in(script)
+    == ["b>c x1 [1, 2, 3]", "b>d>c x1 [2, 3, 4, 5]", "a>b>d>c x1 [0, 1, 2, 3, 4, 5, 6]"]
+}
+
 test "the shortest example has the fewest events, and then takes the least time" {
   expect loops_in("0 rule a\n0 state x on by=a\n0 rule a by=x\n9 rule a by=a\n10 rule a by=a")
     == ["a? x3 [3, 4]"]

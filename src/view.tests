@@ -112,6 +112,30 @@ test "a loop opens at its shortest example, whose steps can be traced further ba
   expect bench.screen(escape).contains("Findings (1)")
 }
 
+test "a loop around another is named by its own links, and dismissing it hides no other" {
+  var bench = Bench.new("""
+    0 rule a id=1
+    1 rule b id=2 cause=1
+    2 rule c id=3 cause=2
+    3 rule b id=4 cause=3
+    4 rule a id=5 cause=4
+    """)
+  expect bench.selection() == "Loop b → c → b 1× 00:00:03.000"
+  expect bench.selection(down) == "Loop a → b → a 1× 00:00:04.000"
+  expect bench.screen("\r").contains("5 00:00:04.000 rule a fires ← step 4")
+  _ = bench.screen(escape)
+  expect bench.screen("d").contains("Findings (1, and 1 dismissed)")
+
+  bench.add("""
+    10 rule a id=11
+    11 rule c id=12 cause=11
+    12 rule b id=13 cause=12
+    13 rule a cause=13
+    """)
+  expect bench.screen().contains("Loop a → c → b → a 1× 00:00:13.000")
+  expect bench.selection("h") == "Loop a → b → a 1× 00:00:04.000"
+}
+
 test "the selection and an open example stay put when a late line adds a finding above" {
   var bench = Bench.new(circle)
   _ = bench.screen("\r")
