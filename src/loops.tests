@@ -85,3 +85,32 @@ test "a late line can take a loop away" {
   home.add(samples.events("1.5 sensor door open", log: 1))
   expect home.seen.is_empty()
 }
+
+type Name = a | b | c | d | e
+
+// A rule's firing, or a device's report if it has no name. Most follow from the line before.
+data Firing { rule: Name?, branches_back: u8 }
+
+test "each arrow in a loop's name is a trigger that its example shows" (firings: List<Firing>) {
+  var script = "", home = Home.new(longest_gap: 5m)
+  for at, firing in firings.first_items(60) {
+    what = if firing.rule is some(name) { "rule {name.name}" } else { "state lamp {at}" }
+    back = if firing.branches_back > 200 { firing.branches_back % 8 } else { 0 }
+    script.add("{at} {what} id={at} cause={at - 1 - back}\n")
+  }
+
+  home.add(samples.events(script))
+  for pattern, seen in home.seen {
+    :self_trigger(found) = pattern else continue
+    expect Set.of(found.rules).size == found.rules.size
+    for sighting in seen.all {
+      shown = example(home.timeline, sighting).map(at => home.timeline.steps[at].event)
+      fired = shown.filter(event => event.kind is :rule).map(event => event.name)
+      expect found.rules.has(fired[0])
+      for at, rule in found.rules {
+        arrow = " {rule} {found.rules[(at + 1) % found.rules.size]} "
+        expect " {fired.join(" ")} ".contains(arrow)
+      }
+    }
+  }
+}
