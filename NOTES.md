@@ -22,6 +22,7 @@ None.
 13. A shifted log gives the same links and findings as it would with its times rewritten.
 14. Every step that I open or save gives the time that I'll find in its log.
 15. Rotating the logs never makes a line count twice. README.md gives the limits.
+16. Each arrow in a loop's name is a trigger that its example shows.
 
 ## Other rules
 - The logs are in the program's own format, which README.md gives. A hub's log needs converting to it.
@@ -39,6 +40,9 @@ None.
   that device was only a guess.
 - If one firing that a press led to seems to set a device to the same state twice, and either link to
   it is uncertain, the second change is the person's.
+- A loop's name begins with its rule's earlier firing. After each rule comes the one that follows its
+  last firing inside that chain, so a, b, c, b, a is `a → b → a`. The name is then turned to begin
+  alphabetically. One name is one finding, and its example is the whole chain.
 - A rule that triggers itself with no other rule between is shown as a loop.
 - Events with the same time go in the order of the logs on the command line, and then of their lines.
   But a line waits for another log's line whose id it gives as its cause. If that id was used before, it

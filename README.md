@@ -25,7 +25,7 @@ terminal, the blinds stop waiting:
   its own state. Each change has to follow the last within 5 minutes, or what you give as
   `--within 30s`. A person is never a side, and a repeated report is no change.
 - A **loop** is a rule that fires with an earlier firing of itself among its causes. At most 24 of
-  the links between them may be uncertain.
+  the links between them may be uncertain. Its name leaves out any loops inside it.
 - A device is **waiting** until it obeys its latest command. It has obeyed a `toggle` once it reports
   any change after it, however late and whatever the cause. Once a press of it asks for anything else,
   that command is never waited for again.
@@ -260,6 +260,7 @@ The proofs don't rule out a crash. Given all that, these hold for any events:
   real one.
 - Generated logs with clocks that are off have to give the same links and findings when they're shifted
   as with their times rewritten. Each step of their saved examples has to have its own line's time.
+- In generated chains of rules, each arrow in a loop's name has to be a trigger that its example shows.
 - Generated uses of a wall switch are never a fight, and a generated lamp waits just until it obeys,
   also when it's several commands behind, or until a person overrides it.
 - Saving, and keeping the example that it replaces, are tested with failing disks, crashes, power cuts

@@ -43,12 +43,26 @@ pub fn loop_at(timeline: Timeline, last: Size) -> (Loop, Sighting)? {
   start = steps[upstream[position]]
   proof chains.noted_rule_is_nearest(steps, cause, upstream[position], most_guesses_in_a_loop)
   proof chains.guesses_tell(steps, upstream[position], last)
-  names = upstream[position..].map(at => steps[at].event.name)
+  names = rules_on_the_way(timeline, upstream[position..])
   first = names.find_min_by(name => name) else panic("a loop has its own rule")
 
   length = Length { events: end.depth - start.depth + 1, span: end.event.time - start.event.time }
   sighting = Sighting { last, length, is_certain: end.guesses == start.guesses }
   (Loop { rules: names[first..] + names[..first] }, sighting)
+}
+
+// `firings` are each rule's last in a loop's chain, beginning with the loop's own. After each rule
+// comes the one that follows its last firing, which leaves out any inner loops.
+fn rules_on_the_way(timeline: Timeline, firings: [Size]) -> List<Text> {
+  steps = timeline.steps
+  var names: List<Text> = [steps[firings[0]].event.name], rest = firings
+  while rest is [last, later, ..] {
+    name = steps[timeline.rule_after(last, later)].event.name
+    names.push(name)
+    rest = rest[rest.find_where(at => steps[at].event.name == name) else panic("it has fired")..]
+  }
+
+  names
 }
 
 // The steps from one firing of the rule to the next.

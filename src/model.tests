@@ -540,11 +540,12 @@ fn Model.loop_at(self, at: Int) -> Seen? {
   path = ancestry[..(try is_again.find(true)) + 1].reversed()
   if path[1..].count(step => not @is_certain(step)) > 24 { return none }
 
-  var rules = List<Text>()
-  for step in path[1..] {
-    if @events[step].kind is not :rule { continue }
-    rules.retain(name => name != @events[step].name)
-    rules.push(@events[step].name)
+  fired = path.filter(step => @events[step].kind is :rule).map(step => @events[step].name)
+  var rules = List<Text>(), next = 0
+  while next < fired.size - 1 {
+    rules.push(fired[next])
+    last = fired[..fired.size - 1].find_last_where(name => name == fired[next])
+    next = (last else panic("it has fired")) + 1
   }
 
   while rules.any(name => name < rules[0]) { rules.push(rules.remove(0)) }
@@ -615,6 +616,13 @@ test "ties among reused ids go as in the model" (lines: List<Crowded>) {
       hint: Hint = if line.cause is some(id) { :id(id) } else { :nothing }
       Scene.single(pause, kind, :a, :on, line.id, hint, line.log)
     })),
+    Habits {},
+  )
+}
+
+test "loops inside loops are named as in the model" (rules: List<Name>) {
+  compare_findings(
+    history(rules.map(name => Scene.single(:second, :rule, name, :on, none, :previous, 0))),
     Habits {},
   )
 }

@@ -28,6 +28,7 @@ pub data Step {
   previous_report: Size?,      // the last change or marked report before it of that name
   previous_change: Size?,      // the last change before it of the device that it names
   root: Size,                  // the first trigger in its chain, which may be itself
+  shortcut: Size,              // a step further back in its chain, or itself if it's the root
   depth: Size = 0,             // how many links lead back to the root
   guesses: Size = 0,           // how many of those are uncertain
   firing: Size? = none,        // the nearest rule in its chain, which may be itself
@@ -352,6 +353,7 @@ pub fn Timeline.push(edit self, take event: Event) {
     previous_report,
     previous_change,
     root: at,
+    shortcut: at,
     is_from_press: event.kind is :press,
     namesakes,
   }
@@ -359,6 +361,7 @@ pub fn Timeline.push(edit self, take event: Event) {
   if link is some(found) {
     cause = @steps[found.cause]
     step.root = cause.root
+    step.shortcut = @shortcut_after(found.cause)
     step.depth = cause.depth + 1
     step.guesses = cause.guesses + if found.is_certain { 0 } else { 1 }
     step.firing = cause.firing
@@ -385,6 +388,18 @@ pub fn Timeline.push(edit self, take event: Event) {
   if @overridden_by(step.event) is some(command) { keys.push(:overriding(command)) }
   @latest.mark_all(keys, at)
   @steps.push(step)
+}
+
+// Two shortcuts of one length in a row are joined, so their lengths go 1, 1, 3, 1, 1, 3, 7 along a
+// chain, and any of its steps can be found in logarithmic time.
+fn Timeline.shortcut_after(self, cause: Size) -> Size {
+  near = @steps[cause]
+  far = @steps[near.shortcut]
+  if near.depth - far.depth == far.depth - @steps[far.shortcut].depth {
+    far.shortcut
+  } else {
+    cause
+  }
 }
 
 // `change` is the device's latest, which gives its state.
@@ -713,6 +728,17 @@ pub fn Timeline.chain(self, last: Size) -> List<Size> {
 
   chain.reverse()
   chain
+}
+
+// The next rule after `firing` in the chain that leads from it to `later`, which is a rule too.
+pub fn Timeline.rule_after(self, firing: Size, later: Size) -> Size {
+  var at = later
+  loop {
+    step = @steps[at]
+    cause = step.link?.cause else panic("the firing is further back")
+    at = [step.shortcut, cause].first_where(back => (@steps[back].firing else firing) > firing)
+      else return at
+  }
 }
 
 // How many steps are earlier than this.

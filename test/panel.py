@@ -187,6 +187,19 @@ def stopped_clock():
             panel.expect("", "400,002 events", f"lamp on 00:00:10.000 {author}")
 
 
+def loop_around_a_loop():
+    """Every turn of a long loop closes another, which goes back to the very first line."""
+    with open("nested.log", "w") as log:
+        log.write(line(0, "rule outer id=0"))
+        for turn in range(1, 500_000):
+            log.write(line(turn, f"rule inner{turn % 2} id={turn} cause={turn - 1}"))
+            log.write(line(turn, f"rule outer cause={turn}"))
+
+    with Panel("nested.log") as panel:
+        panel.expect("", "999,999 events", "Findings (3)", "inner1 → outer → inner1 250000×",
+                     "inner0 → outer → inner1 → inner0 249999×")
+
+
 def fading_dimmer():
     """A long fight whose last fade has half a million steps, and a number of a million digits."""
     with open("fading.txt", "w") as devices:
@@ -230,5 +243,6 @@ million_events()
 rotated_million()
 hubs_that_share_ids()
 stopped_clock()
+loop_around_a_loop()
 fading_dimmer()
 busy_home()
