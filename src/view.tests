@@ -365,6 +365,26 @@ test "a numeric device obeys in any spelling, and is shown in the shortest" {
   expect screen.contains("00:00:03.000 heat reports 21 (no change)")
 }
 
+const late_lamp = """
+  0 state lamp on
+  10 command lamp off id=c1
+  11 command lamp on id=c2
+  12 state lamp off cause=c1
+
+  """
+
+test "a device that carried out an old command late is still waiting after other reports" {
+  outage = "{late_lamp}20 state lamp unavailable\n25 state lamp off\n"
+  screen = whole_screen(outage)
+  expect screen.contains("Waiting lamp: hasn't obeyed yet 1× 00:00:11.000")
+  expect screen.contains("lamp off 00:00:25.000 on ")
+  expect whole_screen("{outage}30 state lamp on\n40 state lamp dim").contains("Findings (0)")
+
+  late_heat = late_lamp.replace("lamp on", "heat 21").replace("lamp off", "heat 17")
+  drifted = screen_with_devices("{late_heat}20 state heat 17.5")
+  expect drifted.contains("Waiting heat") and drifted.contains("heat 17.5 00:00:20.000 21 ")
+}
+
 test "another number or a text isn't obeyed, and nor is a spelling unless the device is numeric" {
   (told, devices) =
     each(("21.000000000000000000001", samples.devices), ("21.", samples.devices), ("21", ""))
