@@ -1,3 +1,4 @@
+import ./event { Event }
 import ./home { Home }
 import ./samples
 
@@ -207,6 +208,66 @@ test "a lamp that's behind is waiting just while it isn't as last told, whatever
     var home = Home.new(longest_gap: 5m)
     home.add(samples.events(script))
     expect (home.devices()[0].unobeyed is none) == (state == last.order.name)
+  }
+}
+
+// A line of a lamp that may do anything, and may name any recent line as its cause.
+data Happening { what: What, word: Word, hint: Hint, is_much_later: Bool }
+type What = command | report | second_report | third_report | rule | press
+type Word = on | off | dim | away | toggle
+type Hint = nothing | id(lines_back: u8) | rule_name
+
+// It begins behind with its commands, since that's when it may come to be waiting again.
+fn unruly_lamp(happenings: [Happening]) -> List<Event> {
+  var script = "0 state lamp on\n0 rule off id=1\n0 command lamp off id=2\n0 command lamp on id=3\n"
+  var second = 0
+  for at, each in happenings.first_items(20) {
+    second += if each.is_much_later { 20 } else { 1 }
+    line = match each.what {
+      :command | :press => "{each.what.name} lamp {each.word.name}"
+      :report | :second_report | :third_report => "state lamp {each.word.name}"
+      :rule => "rule {each.word.name}"
+    }
+
+    field = match each.hint {
+      :id(lines_back) if line.starts_with("state") => "cause={at + 3 - lines_back % 8}"
+      :rule_name => "by={each.word.name}"
+      else => ""
+    }
+
+    script.add("{second} {line} id={at + 4} {field}\n")
+  }
+
+  samples.events(script)
+}
+
+table Away | devices: Str {
+  change   | ""
+  passing  | "lamp passing away"
+  offline  | "lamp offline away"
+}
+
+test "a wait lasts until the lamp obeys, is overridden or gets a newer command" (
+  happenings: List<Happening>,
+  away: Away,
+) {
+  var home = Home.new(5m, samples.profiles_of(away.devices)), awaited: Size? = none
+  for at, event in unruly_lamp(happenings) {
+    home.add([event])
+    now = home.devices()[0].unobeyed
+    if awaited is some(command) and event.kind is not :command {
+      wanted = home.timeline.steps[command].event.value
+      has_ended = match event.kind {
+        :state if wanted == "toggle" => home.timeline.steps[at].is_change()
+        :state => event.value == wanted
+        :press => event.value != wanted
+        else => false
+      }
+
+      expect now == if has_ended { none } else { awaited }
+    }
+
+    awaited = now
   }
 }
 
