@@ -23,6 +23,7 @@ None.
 14. Every step that I open or save gives the time that I'll find in its log.
 15. Rotating the logs never makes a line count twice. README.md gives the limits.
 16. Each arrow in a loop's name is a trigger that its example shows.
+17. A device that's waiting stays so until it obeys, is overridden or gets a newer command.
 
 ## Other rules
 - The logs are in the program's own format, which README.md gives. A hub's log needs converting to it.
@@ -85,10 +86,9 @@ None.
 - A fight is certain if each change is certainly its rule's, whatever triggered the rules. So doubt
   about what set a rule off gives its fight no `?`, though the example marks that link.
 - A press for the commanded value ends no wait. After an override, a newer command starts a new one.
-- A device whose latest report already says what it's told has obeyed. If its latest change came after
-  it obeyed, and carried out an older command, even a toggle, it's waiting again until it next reports
-  what it was last told, unless that was a toggle. The change may name the older command or the rule
-  that sent it.
+- A device whose latest report already says what it's told has obeyed. If a change since it last
+  obeyed carried out an older command, even a toggle, it's waiting again, unless it was last told to
+  toggle. The change may name the older command or the rule that sent it.
 - The shortest example has the fewest events, then takes the least time, and then came first.
 - A finding has one example file. If that has lost its `Length:` line, or dismissed.json is damaged,
   the panel says so and leaves the file alone. It doesn't start with a damaged dismissed.json.

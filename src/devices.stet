@@ -1,5 +1,5 @@
 // How each device stands, and whether it has obeyed.
-import ./event { Event, toggle }
+import ./event { toggle }
 import ./timeline { Timeline, last_value }
 
 // The numbers are steps of the timeline.
@@ -63,10 +63,7 @@ fn unobeyed(timeline: Timeline, name: Str) -> Size? {
   obeyed = last_obeyed(timeline, command) else return command
 
   // It may have moved on since, unless it left to carry out a command that this one had replaced.
-  change = try timeline.latest_change(name)
-  if change <= obeyed { return none }
-  cause = try steps[change].link?.cause
-  if cause < command and is_order(timeline, cause, steps[change].event) { command } else { none }
+  if timeline.latest_late_change(name) is some(at) and at > obeyed { command } else { none }
 }
 
 // The latest report since a command that gave its value, or else the command itself, if the device
@@ -76,16 +73,4 @@ fn last_obeyed(timeline: Timeline, command: Size) -> Size? {
   if timeline.latest_report_saying(told.name, told.value) is some(at) and at > command { return at }
   before = try timeline.steps[command].previous_report
   if timeline.steps[before].event.value == told.value { command } else { none }
-}
-
-// Whether a change's cause is a command, or a rule that stands for one. A report that names a rule
-// is linked to its latest firing, so an earlier one may have sent the command.
-fn is_order(timeline: Timeline, cause: Size, change: Event) -> Bool {
-  steps = timeline.steps
-  if steps[cause].event.kind is not :rule { return steps[cause].event.kind is :command }
-  [change.value[..], toggle].any(value => {
-    sent = timeline.latest_command_for(change.name, value) else return false
-    sender = steps[sent].firing
-    sent > cause or (sender is some(rule) and steps[rule].event.name == steps[cause].event.name)
-  })
 }

@@ -425,11 +425,13 @@ fn Model.unobeyed(self, device: Str) -> Int? {
   current = reports.last_items(reports.count(report => report > command) + 1)
   obeying = current.filter(report => @events[report].value == wanted)
   if obeying.is_empty() { return command }
-  change = try since.last()
-  if obeying.any(report => report >= change) { return none }
-  cause = try @causes[change]
-  is_order = @events[cause].kind is :command or @stands_for_command(cause, @events[change])
-  if cause < command and is_order { command } else { none }
+  late = since.filter(change => {
+    cause = @causes[change] else return false
+    is_order = @events[cause].kind is :command or @stands_for_command(cause, @events[change])
+    cause < command and is_order and obeying.all(report => report < change)
+  })
+
+  if late.is_empty() { none } else { command }
 }
 
 // Whether this is a rule, and the last command for the change's state, or the last toggle, came

@@ -65,6 +65,7 @@ type Latest =
   | marked(Text, Text)            // by device and value
   | by_person(Size, Text)         // by the press, and the device that it changed
   | overriding(command: Size)     // a press that asked for something else
+  | late(device: Text)            // a change that carried out a command after a newer one was sent
   | any_press
   | calm_press  // one that begins a rush, or is by itself
   | trigger     // what may fire a rule
@@ -386,6 +387,7 @@ pub fn Timeline.push(edit self, take event: Event) {
   step.is_by_person = @is_by_person(step)
   var keys = keys_for(step)
   if @overridden_by(step.event) is some(command) { keys.push(:overriding(command)) }
+  if @is_late(step) { keys.push(:late(step.event.name)) }
   @latest.mark_all(keys, at)
   @steps.push(step)
 }
@@ -445,6 +447,25 @@ fn Timeline.overridden_by(self, event: Event) -> Size? {
   if event.kind is not :press { return none }
   command = try @latest_of(:command, event.name)
   if @steps[command].event.value != event.value { command } else { none }
+}
+
+// Whether this is a change that carried out an older command than its device's latest.
+fn Timeline.is_late(self, step: Step) -> Bool {
+  if not step.is_change() { return false }
+  cause = step.link?.cause else return false
+  command = @latest_of(:command, step.event.name) else return false
+  cause < command and @is_order(cause, step.event)
+}
+
+// Whether a change's cause is a command, or a rule that stands for one. A report that names a rule
+// is linked to its latest firing, so an earlier one may have sent the command.
+fn Timeline.is_order(self, cause: Size, change: Event) -> Bool {
+  if @steps[cause].event.kind is not :rule { return @steps[cause].event.kind is :command }
+  [change.value[..], toggle].any(value => {
+    sent = @latest.get(:with_value(:command, change.name, value)) else return false
+    sender = @steps[sent].firing
+    sent > cause or (sender is some(rule) and @steps[rule].event.name == @steps[cause].event.name)
+  })
 }
 
 fn Timeline.is_in_rush(self, step: Step) -> Bool {
@@ -597,9 +618,8 @@ fn later_of(one: Size?, other: Size?) -> Size? {
   if (one, other) is (some(a), some(b)) { max(a, b) } else { one else other }
 }
 
-pub fn Timeline.latest_command_for(self, device: Str, value: Str) -> Size? {
-  @latest.get(:with_value(:command, device, value))
-}
+// The latest change that carried out a command after a newer one had been sent.
+pub fn Timeline.latest_late_change(self, device: Str) -> Size? { @latest.get(:late(device)) }
 
 // The value that a sensor or a device last reported.
 pub fn Timeline.value_of(self, kind: Kind, name: Str) -> Str? {
