@@ -385,6 +385,37 @@ test "a device that carried out an old command late is still waiting after other
   expect drifted.contains("Waiting heat") and drifted.contains("heat 17.5 00:00:20.000 21 ")
 }
 
+const replaced_command = "0 state lamp on\n10 command lamp on id=c1\n20 command lamp off id=c2\n"
+
+test "a wait that rests on a guess has a ?, in the lists, on its page and in its file" {
+  run_as_written()
+  (rest, mark) = each(
+    ("20.3 state lamp off cause=c2\n50 state lamp on", "?"),
+    ("20.3 state lamp off cause=c2\n50 state lamp on cause=c1", ""),
+    ("", ""),
+  )
+  var bench = Bench.new(replaced_command + rest)
+  expect bench.selection() == "Waiting{mark} lamp: hasn't obeyed yet 1× 00:00:20.000"
+  since = if rest.is_empty() { "00:00:00.000" } else { "00:00:50.000" }
+  expect bench.screen().contains(squeezed("lamp on {since} {mark} off │"))
+
+  page = bench.screen("\rs")
+  expect page.contains("╭ Waiting{mark} lamp") and page.contains("1 00:00:20.000 lamp is told off")
+  saved = Fs.files["notes/{report.file_name(:waiting("lamp"))}"]
+  expect saved.starts_with("Waiting{mark} lamp: hasn't obeyed yet\nLength: 1 event in 0.000000")
+}
+
+test "a late change with a certain link takes the ? off a wait, which stays dismissed" {
+  var bench = Bench.new("{replaced_command}20.3 state lamp off cause=c2\n50 state lamp on")
+  expect bench.selection("dh").starts_with("Waiting? lamp")
+  bench.add("51 state lamp dim cause=c1\n52 state lamp on")
+  expect bench.selection().starts_with("Waiting lamp")
+  expect bench.screen().contains("Dismissed findings (1)")
+
+  bench.add("53 state lamp off\n54 state lamp on by=wake\n9 rule wake")
+  expect bench.selection().starts_with("Waiting? lamp")
+}
+
 test "another number or a text isn't obeyed, and nor is a spelling unless the device is numeric" {
   (told, devices) =
     each(("21.000000000000000000001", samples.devices), ("21.", samples.devices), ("21", ""))
