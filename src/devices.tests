@@ -271,6 +271,24 @@ test "a wait lasts until the lamp obeys, is overridden or gets a newer command" 
   }
 }
 
+// Whether the lamp's wait is certain, if it has one.
+fn wait_in(home: Home) -> Bool? {
+  home.findings().first_where(finding => finding.pattern is :waiting(_))?.is_certain
+}
+
+test "a wait is certain just if it's still there once the reports' uncertain links are cut" (
+  happenings: List<Happening>,
+  away: Away,
+) {
+  var home = Home.new(5m, samples.profiles_of(away.devices)), unguessed = copy home
+  for at, event in unruly_lamp(happenings) {
+    home.add([event])
+    is_cut = event.kind is :state and home.timeline.steps[at].link?.is_certain == false
+    unguessed.add([if is_cut { Event { ..event, hint: :id("nothing") } } else { event }])
+    expect (wait_in(home) == true) == (wait_in(unguessed) is not none)
+  }
+}
+
 test "devices are listed by name, and sensors and switches aren't among them" {
   var home = Home.new(longest_gap: 5m)
   home.add(samples.events("0 state lamp on\n0 command fan on\n0 sensor lux 3\n0 press wall on"))
