@@ -88,7 +88,9 @@ None.
 - A press for the commanded value ends no wait. After an override, a newer command starts a new one.
 - A device whose latest report already says what it's told has obeyed. If a change since it last
   obeyed carried out an older command, even a toggle, it's waiting again, unless it was last told to
-  toggle. The change may name the older command or the rule that sent it.
+  toggle. The change may name the older command or the rule that sent it. That wait is uncertain unless
+  one of those changes has a certain link, and no other wait is. Its steps, its file and its dismissal
+  are the same with or without the `?`.
 - The shortest example has the fewest events, then takes the least time, and then came first.
 - A finding has one example file. If that has lost its `Length:` line, or dismissed.json is damaged,
   the panel says so and leaves the file alone. It doesn't start with a damaged dismissed.json.

@@ -29,7 +29,8 @@ terminal, the blinds stop waiting:
 - A device is **waiting** until it obeys its latest command. It has obeyed a `toggle` once it reports
   any change after it, however late and whatever the cause. Once a press of it asks for anything else,
   that command is never waited for again. If it obeys and then carries out an older command, it's
-  waiting again until it reports what it was last told, whatever else it reports.
+  waiting again until it reports what it was last told, whatever else it reports. If only uncertain
+  links say that it did so, it's shown as `Waiting?`, and as `? off` under "Hasn't obeyed".
 - A `?` marks a link that's uncertain, or a finding that has only been seen through such links.
 
 | Key | What it does |
@@ -264,7 +265,7 @@ The proofs don't rule out a crash. Given all that, these hold for any events:
 - In generated chains of rules, each arrow in a loop's name has to be a trigger that its example shows.
 - Generated uses of a wall switch are never a fight, and a generated lamp waits just until it obeys,
   also when it's several commands behind, or until a person overrides it. No other line may end a wait,
-  but for a newer command.
+  but for a newer command, and a wait has no `?` just if it stands without the reports' uncertain links.
 - Saving, and keeping the example that it replaces, are tested with failing disks, crashes, power cuts
   and testers acting at once.
 - A generated log is rotated, trimmed and rewritten, and each event has to be read once. Another is

@@ -2,12 +2,16 @@
 import ./event { toggle }
 import ./timeline { Timeline, last_value }
 
+// A command that hasn't been obeyed yet. That's uncertain if the device did obey, and is only
+// guessed to have carried out an older one since.
+pub data Wait { command: Size, is_certain: Bool }
+
 // The numbers are steps of the timeline.
 pub data Device {
   name: Text,
-  change: Size?,    // its latest change
-  interim: Size?,   // its latest report, while that's passing or offline
-  unobeyed: Size?,  // the command that it hasn't obeyed yet
+  change: Size?,   // its latest change
+  interim: Size?,  // its latest report, while that's passing or offline
+  unobeyed: Wait?,
 }
 
 pub fn Device.of(timeline: Timeline, name: Str) -> Device {
@@ -25,9 +29,9 @@ fn interim(timeline: Timeline, name: Str) -> Size? {
 }
 
 // Only the latest command counts, since it replaces the earlier ones.
-fn unobeyed(timeline: Timeline, name: Str) -> Size? {
+fn unobeyed(timeline: Timeline, name: Str) -> Wait? {
   // No command that a person has overridden is waited for.
-  claim if result is some(awaited) {
+  claim if result?.command is some(awaited) {
     told = timeline.steps[awaited].event
     told.kind is :command and told.name == name and every step in timeline.steps[awaited..] {
       if step.event.kind is :press and step.event.name == name { step.event.value == told.value }
@@ -35,7 +39,7 @@ fn unobeyed(timeline: Timeline, name: Str) -> Size? {
   }
 
   // Nor is a command for the very value that the device last reported.
-  claim if result is some(awaited) {
+  claim if result?.command is some(awaited) {
     value = timeline.steps[awaited].event.value
     value == toggle or last_value(timeline.steps, :state, name) != value
   }
@@ -45,8 +49,9 @@ fn unobeyed(timeline: Timeline, name: Str) -> Size? {
   if timeline.is_overridden(command) { return none }
 
   wanted = steps[command].event.value
+  wait = Wait { command, is_certain: true }
   if wanted == toggle {
-    return if timeline.latest_change(name) is some(at) and at > command { none } else { command }
+    return if timeline.latest_change(name) is some(at) and at > command { none } else { wait }
   }
 
   prove timeline.value_of(:state, name) == last_value(steps, :state, name)
@@ -60,10 +65,16 @@ fn unobeyed(timeline: Timeline, name: Str) -> Size? {
     timeline.latest_report_saying(name, wanted) is some(found) and found >= latest
   }
 
-  obeyed = last_obeyed(timeline, command) else return command
+  obeyed = last_obeyed(timeline, command) else return wait
 
   // It may have moved on since, unless it left to carry out a command that this one had replaced.
-  if timeline.latest_late_change(name) is some(at) and at > obeyed { command } else { none }
+  for is_certain in [true, false] {
+    if timeline.latest_late_change(name, is_certain) is some(at) and at > obeyed {
+      return Wait { command, is_certain }
+    }
+  }
+
+  none
 }
 
 // The latest report since a command that gave its value, or else the command itself, if the device

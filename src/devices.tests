@@ -10,7 +10,7 @@ fn awaited(events: Str, devices: Str = "") -> Text? {
   }
 
   home.add(samples.events(script))
-  home.timeline.steps[try home.devices()[0].unobeyed].event.value
+  home.timeline.steps[try home.devices()[0].unobeyed?.command].event.value
 }
 
 test "a device is waited for until it reports what it was told" {
@@ -45,7 +45,7 @@ test "a lamp that carries out an older command is waiting, also if its report na
     2 command lamp on
     3 state lamp off {each("by=eco", "cause=e")}
     """))
-  expect home.devices()[0].unobeyed == 4
+  expect home.devices()[0].unobeyed?.command == 4
 }
 
 test "a lamp that has obeyed isn't waiting if the same rule is credited with its next change" {
@@ -136,7 +136,7 @@ test "a lamp is waiting just until it does as it's told, and its command gets th
     command = home.timeline.steps.size
     repeat = if turn.repeats_first { "{at} state lamp {state} {field}" } else { "" }
     home.add(samples.events("{at} command lamp {turn.order.name} id=c\n{repeat}"))
-    expect (home.devices()[0].unobeyed == command) == (wanted != state)
+    expect (home.devices()[0].unobeyed?.command == command) == (wanted != state)
 
     home.add(samples.events("{at + turn.delay} state lamp {wanted} {field}", log: 1))
     lamp = home.devices()[0]
@@ -167,7 +167,7 @@ test "a lamp that never answers is waiting from each command until a person over
     if request is :command(order) { pending = (at + 1, order) }
     if request is :press(order) and pending?.1 != order { pending = none }
     home.add(samples.events("{(at + 1) * 100} {line}"))
-    expect home.devices()[0].unobeyed == pending?.0
+    expect home.devices()[0].unobeyed?.command == pending?.0
   }
 }
 
@@ -254,7 +254,7 @@ test "a wait lasts until the lamp obeys, is overridden or gets a newer command" 
   var home = Home.new(5m, samples.profiles_of(away.devices)), awaited: Size? = none
   for at, event in unruly_lamp(happenings) {
     home.add([event])
-    now = home.devices()[0].unobeyed
+    now = home.devices()[0].unobeyed?.command
     if awaited is some(command) and event.kind is not :command {
       wanted = home.timeline.steps[command].event.value
       has_ended = match event.kind {

@@ -229,18 +229,18 @@ pub fn Home.findings(self) -> List<Finding> {
 }
 
 fn Home.waiting(self, device: Device) -> Finding? {
-  last = try device.unobeyed
-  command = @timeline.steps[last]
+  wait = try device.unobeyed
+  command = @timeline.steps[wait.command]
   span = command.event.time - @timeline.steps[command.root].event.time
   Finding {
     pattern: :waiting(device.name),
     count: 1,
     latest: command.event.time,
-    is_certain: true,
+    is_certain: wait.is_certain,
     shortest: Sighting {
-      last,
+      last: wait.command,
       length: Length { events: command.depth + 1, span },
-      is_certain: true,
+      is_certain: wait.is_certain,
     },
   }
 }

@@ -408,8 +408,8 @@ fn Model.reports(self, device: Str) -> List<Int> {
   found
 }
 
-// The command that a device hasn't obeyed yet.
-fn Model.unobeyed(self, device: Str) -> Int? {
+// The command that a device hasn't obeyed yet, and whether that's certain.
+fn Model.unobeyed(self, device: Str) -> (Int, Bool)? {
   command = try @events.find_last_where(event => event.kind is :command and event.name == device)
   wanted = @events[command].value
   presses = @events[command..].filter(event => event.kind is :press and event.name == device)
@@ -418,20 +418,20 @@ fn Model.unobeyed(self, device: Str) -> Int? {
   changes = @changes(device)
   since = changes.filter(change => change > command)
   if wanted == "toggle" {
-    return if since.is_empty() { command } else { none }
+    return if since.is_empty() { (command, true) } else { none }
   }
 
   reports = @reports(device)
   current = reports.last_items(reports.count(report => report > command) + 1)
   obeying = current.filter(report => @events[report].value == wanted)
-  if obeying.is_empty() { return command }
+  if obeying.is_empty() { return (command, true) }
   late = since.filter(change => {
     cause = @causes[change] else return false
     is_order = @events[cause].kind is :command or @stands_for_command(cause, @events[change])
     cause < command and is_order and obeying.all(report => report < change)
   })
 
-  if late.is_empty() { none } else { command }
+  if late.is_empty() { none } else { (command, late.any(change => @is_certain(change))) }
 }
 
 // Whether this is a rule, and the last command for the change's state, or the last toggle, came
@@ -652,7 +652,7 @@ fn compare_doubts(events: [Event], habits: Habits) {
     expect wording.label(finding) == match finding.pattern {
       :fight(_) => "Fight{mark}"
       :self_trigger(_) => "Loop{mark}"
-      :waiting(_) => "Waiting"
+      :waiting(device) => if model.unobeyed(device)?.1 == true { "Waiting" } else { "Waiting?" }
     }
   }
 }
@@ -664,7 +664,8 @@ test "waiting devices agree with the model" (scenes: List<Scene>) {
 fn compare_waits(events: [Event], habits: Habits) {
   model = Model.new(events, habits)
   for device in home_of(events, habits).devices() {
-    expect device.unobeyed == model.unobeyed(device.name)
+    expect device.unobeyed.map(wait => (Int(wait.command), wait.is_certain))
+      == model.unobeyed(device.name)
   }
 }
 

@@ -65,7 +65,7 @@ type Latest =
   | marked(Text, Text)            // by device and value
   | by_person(Size, Text)         // by the press, and the device that it changed
   | overriding(command: Size)     // a press that asked for something else
-  | late(device: Text)            // a change that carried out a command after a newer one was sent
+  | late(Text, is_certain: Bool)  // a change that carried out a command after a newer one was sent
   | any_press
   | calm_press  // one that begins a rush, or is by itself
   | trigger     // what may fire a rule
@@ -387,7 +387,10 @@ pub fn Timeline.push(edit self, take event: Event) {
   step.is_by_person = @is_by_person(step)
   var keys = keys_for(step)
   if @overridden_by(step.event) is some(command) { keys.push(:overriding(command)) }
-  if @is_late(step) { keys.push(:late(step.event.name)) }
+  if link is some(found) and @is_late(step, found.cause) {
+    keys.push(:late(step.event.name, found.is_certain))
+  }
+
   @latest.mark_all(keys, at)
   @steps.push(step)
 }
@@ -450,9 +453,8 @@ fn Timeline.overridden_by(self, event: Event) -> Size? {
 }
 
 // Whether this is a change that carried out an older command than its device's latest.
-fn Timeline.is_late(self, step: Step) -> Bool {
+fn Timeline.is_late(self, step: Step, cause: Size) -> Bool {
   if not step.is_change() { return false }
-  cause = step.link?.cause else return false
   command = @latest_of(:command, step.event.name) else return false
   cause < command and @is_order(cause, step.event)
 }
@@ -618,8 +620,11 @@ fn later_of(one: Size?, other: Size?) -> Size? {
   if (one, other) is (some(a), some(b)) { max(a, b) } else { one else other }
 }
 
-// The latest change that carried out a command after a newer one had been sent.
-pub fn Timeline.latest_late_change(self, device: Str) -> Size? { @latest.get(:late(device)) }
+// The latest change that carried out a command after a newer one had been sent, of those whose link
+// is certain, or of the rest.
+pub fn Timeline.latest_late_change(self, device: Str, is_certain: Bool) -> Size? {
+  @latest.get(:late(device, is_certain))
+}
 
 // The value that a sensor or a device last reported.
 pub fn Timeline.value_of(self, kind: Kind, name: Str) -> Str? {

@@ -73,12 +73,16 @@ fn link_style(step: Step) -> Style {
   if step.link is some(link) and link.is_certain { Style {} } else { doubtful }
 }
 
-const finding_columns = [
-  ui.TableColumn { title: "Kind", width: :fixed(7) },
-  ui.TableColumn { title: "What" },
-  ui.TableColumn { title: "Seen", width: :fit, align: :right },
-  ui.TableColumn { title: "Latest", width: :fixed(12) },
-]
+// The first grows by one while a `Waiting?` is listed.
+fn finding_columns(findings: [Finding]) -> [ui.TableColumn; 4] {
+  is_wide = findings.any(finding => finding.pattern is :waiting(_) and not finding.is_certain)
+  [
+    ui.TableColumn { title: "Kind", width: :fixed(if is_wide { 8 } else { 7 }) },
+    ui.TableColumn { title: "What" },
+    ui.TableColumn { title: "Seen", width: :fit, align: :right },
+    ui.TableColumn { title: "Latest", width: :fixed(12) },
+  ]
+}
 
 table finding_style(pattern: Pattern) -> Style {
   :fight(_)        => alarm
@@ -96,7 +100,8 @@ fn finding_panel(edit app: App) {
 
   ui.panel(title, () => {
     row = app.row_among(findings)
-    selected = ui.table_list("findings", finding_columns, findings.size, row, (at, column) => {
+    columns = finding_columns(findings)
+    selected = ui.table_list("findings", columns, findings.size, row, (at, column) => {
       finding = findings[at]
       match column {
         0 => ui.label(wording.label(finding), style: finding_style(finding.pattern))
@@ -160,7 +165,7 @@ fn device_panel(edit app: App) {
     device = devices.get(selected) else return
     app.selected_device = device.name
     if ui.is_pressed(:enter, help: "open chain") {
-      app.open_chain(device.change else device.unobeyed else device.interim else return)
+      app.open_chain(device.change else device.unobeyed?.command else device.interim else return)
     }
   })
 }
@@ -173,7 +178,7 @@ fn device_cell(device: Device, column: Size, timeline: Timeline) {
     (1, none, _) => ui.label(wording.state(device, timeline), style: quiet)
     (2, some(change), _) => ui.label(wording.clock(steps[change].event.time), style: quiet)
     (3, some(change), _) => ui.label(wording.author(change, timeline))
-    (4, _, some(command)) => ui.label(steps[command].event.value, style: doubtful)
+    (4, _, some(wait)) => ui.label(wording.unobeyed(wait, timeline), style: doubtful)
     else => ui.label("")
   }
 }

@@ -1,7 +1,7 @@
 // How events, links and findings are put into words.
 import time
 import ./chains { certainly_leads_to, first_trigger, nearest_rule }
-import ./devices { Device }
+import ./devices { Device, Wait }
 import ./event { Event, Source }
 import ./excerpt { Row }
 import ./home { Finding, Pattern }
@@ -67,6 +67,12 @@ pub fn state(device: Device, timeline: Timeline) -> Text {
   steps = timeline.steps
   settled: Str = if device.change is some(at) { steps[at].event.value } else { "unknown" }
   if device.interim is some(at) { "{settled} ({steps[at].event.value})" } else { settled }
+}
+
+// What a device hasn't obeyed, with a mark if the wait is uncertain.
+pub fn unobeyed(wait: Wait, timeline: Timeline) -> Text {
+  wanted = timeline.steps[wait.command].event.value
+  if wait.is_certain { wanted } else { "? {wanted}" }
 }
 
 // Who changed a device, with a mark if that rests on an uncertain link.
