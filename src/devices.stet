@@ -68,13 +68,9 @@ fn unobeyed(timeline: Timeline, name: Str) -> Wait? {
   obeyed = last_obeyed(timeline, command) else return wait
 
   // It may have moved on since, unless it left to carry out a command that this one had replaced.
-  for is_certain in [true, false] {
-    if timeline.latest_late_change(name, is_certain) is some(at) and at > obeyed {
-      return Wait { command, is_certain }
-    }
-  }
-
-  none
+  if timeline.latest_late_change(name, is_certain: true) is some(at) and at > obeyed { return wait }
+  guessed = try timeline.latest_late_change(name, is_certain: false)
+  if guessed > obeyed { Wait { command, is_certain: false } } else { none }
 }
 
 // The latest report since a command that gave its value, or else the command itself, if the device

@@ -187,6 +187,11 @@ pub type Timeline {
     }
   }
   claim every at, step in @steps {
+    every device: Text, is_certain: Bool {
+      if @latest.has(:late(device, is_certain), at) { step.changes(device) }
+    }
+  }
+  claim every at, step in @steps {
     if step.reports(step.event.name) {
       @latest.has(:with_value(:state, step.event.name, step.event.value), at)
         or @latest.has(:marked(step.event.name, step.event.value), at)
@@ -454,6 +459,8 @@ fn Timeline.overridden_by(self, event: Event) -> Size? {
 
 // Whether this is a change that carried out an older command than its device's latest.
 fn Timeline.is_late(self, step: Step, cause: Size) -> Bool {
+  claim if result { step.changes(step.event.name) }
+
   if not step.is_change() { return false }
   command = @latest_of(:command, step.event.name) else return false
   cause < command and @is_order(cause, step.event)
@@ -553,6 +560,7 @@ fn keys_for(step: Step) -> List<Latest> {
     if result.has(:with_value(:state, device, value)) { step.changes(device) }
   }
 
+  claim every device: Text, is_certain: Bool { not result.has(:late(device, is_certain)) }
   claim if step.reports(step.event.name) {
     result.has(:with_value(:state, step.event.name, step.event.value))
       or result.has(:marked(step.event.name, step.event.value))
@@ -623,6 +631,8 @@ fn later_of(one: Size?, other: Size?) -> Size? {
 // The latest change that carried out a command after a newer one had been sent, of those whose link
 // is certain, or of the rest.
 pub fn Timeline.latest_late_change(self, device: Str, is_certain: Bool) -> Size? {
+  claim if result is some(at) { at < @steps.size and @steps[at].changes(device) }
+
   @latest.get(:late(device, is_certain))
 }
 
