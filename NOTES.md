@@ -99,6 +99,8 @@ None.
   Checking for an edit just before replacing the example is enough.
 - A crash, or a disk that keeps failing, may leave a spare copy of an example as an old file. After
   "Not saved" for a failing disk, the example may have been replaced all the same, and the old one kept.
+- A dismissal goes by the finding's name alone, so it hides any loop that has that name now, whichever
+  version of the panel saved it.
 - Dismissing a waiting device hides its later waits too, but the list of devices still shows them.
 - A panel picks up other panels' dismissals when it starts, and when it dismisses or restores one.
 - A line isn't read until its line break is written, and one with an unknown field is skipped.

@@ -105,7 +105,9 @@ fight with guessed links can be hidden altogether.
 
 The whole history stays in memory. A million events take about 2 s to load and 700 MB. A late line
 has everything after it worked out again, so one that's very late pauses the panel for as long. Memory
-also grows with the square of the number of different rules in one chain: 20,000 take 1.6 GB.
+also grows with the square of the number of different rules in one chain: 20,000 take 1.6 GB. Time can
+grow with the square of the lines that share both a time and an id in a chain from a press: 2,000 take
+0.5 s, and 20,000 take 50 s.
 
 ## Following a log and its rotated files
 You can follow `hub.log.1` as well as `hub.log`. When one is rotated into the other's name, by renaming or
@@ -236,7 +238,7 @@ The proofs don't rule out a crash. Given all that, these hold for any events:
   which loops count as the same one, and that each detected loop is listed are only tested.
 - **Waiting.** A command isn't waited for once a press of its device has asked for anything else, or while
   the device's latest report says what it was told, unless that's `toggle`. That a device which hasn't
-  obeyed is listed as waiting is only tested.
+  obeyed is listed as waiting, that it stays so, and which waits have a `?` are only tested.
 - **Changed by** says `a person` for a person's change, and otherwise names the nearest rule in the
   change's chain. It has a `?` just if a link back to that press or rule is uncertain. That it's given
   for the device's latest change is only tested.

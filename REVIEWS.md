@@ -10,6 +10,8 @@ and a million events with guessed links.
 Times below are in seconds after 2027-01-06T10:00:00Z.
 
 ### Bugs, worst first
+Bugs 1, 2 and 3 were fixed on 2027-01-08.
+
 **1. A person's presses are a certain fight, though every link is stated, once a log's ids start again.**
 Run on `hub.log dev.log`. dev.log begins with `sensor lux N id=sN` for N from 1 to 4, at 0, 1, 2 and 3.
 An hour later it counts from 1 again. Four turns begin at 3600, 3610, 3620 and 3630, N counts them from
@@ -136,6 +138,8 @@ unreadable lines; and a log with a 1970 clock that grows beside a million events
 Times are in seconds, as above.
 
 ### Bugs, worst first
+Bugs 1 and 2 were fixed on 2027-01-08.
+
 **1. A device stops waiting though it never obeyed.** With no devices file, these lines rightly give
 `Waiting lamp`:
 

@@ -19,7 +19,7 @@ type Lead = line(Size) | lines_with(id: Text, outside: Size)
 data Id {
   lines: List<Size> = [],
   is_new: Bool,         // whether no line that has gone so far had it
-  is_from_press: Bool,  // whether the latest that had it was
+  is_from_press: Bool,  // whether the latest that had it is a press, or ids link it to one
 }
 
 // The events of one time, which come just after the timeline's.
