@@ -103,7 +103,11 @@ def shorter_example():
             panel.expect(END, "4 events")
         os.write(second.terminal, b"s")
         first.expect("s", "Saved ours/loop-a-")
-        second.expect(REDRAW + "s", "Saved ours/loop-a-")
+        second.expect("", "Saved ours/loop-a-")
+
+        # Each save is answered before the next, so that no panel is killed in the middle of one.
+        second.expect(REDRAW, "4 events")
+        second.expect("s", "Saved ours/loop-a-")
 
     old = saved.with_suffix(".old1.txt")
     assert set(saved.parent.iterdir()) == {saved, old} and b"in 1.000000" in saved.read_bytes()
