@@ -39,7 +39,7 @@ class Panel:
         self.process.kill()
         self.process.wait()
 
-    def expect(self, keys, *texts):
+    def expect(self, keys, *texts, redraws=True):
         """Types the keys, and waits until each of the texts has been drawn."""
         os.write(self.terminal, keys.encode())
         output, start = b"", time.monotonic()
@@ -47,16 +47,20 @@ class Panel:
             assert time.monotonic() - start < 100, f"{texts} weren't in {words(output)[-3000:]}"
             if select.select([self.terminal], [], [], 0.2)[0]:
                 output += os.read(self.terminal, 1 << 16)
-            elif output or keys:
+            elif redraws and (output or keys):
                 os.write(self.terminal, REDRAW.encode())  # Otherwise only changes are sent.
         print(f"{time.monotonic() - start:5.2f} s  {texts[0]}")
+
+    def expect_saved(self, keys, path):
+        """Any key takes a notice away, so this waits for it without asking for a redraw."""
+        self.expect(keys, f"Saved {path}", redraws=False)
 
 
 def sample_home():
     with Panel(EXAMPLES / "hub.log", EXAMPLES / "devices.log") as panel:
         panel.expect("", "Findings (4)", "thermostat: comfort ⇄ eco", "lamp: daylight ⇄ dusk",
                      "daylight → dusk → daylight", "blinds: hasn't obeyed yet")
-        panel.expect(DOWN + "s", "Saved fight-notes/fight-lamp-daylight-dusk-")
+        panel.expect_saved(DOWN + "s", "fight-notes/fight-lamp-daylight-dusk-")
         panel.expect("d", "Findings (3, and 1 dismissed)")
     [saved] = pathlib.Path("fight-notes").glob("*.txt")
     assert "Length: 16 events in 8.350000 seconds" in saved.read_text(encoding="utf-8")
@@ -92,7 +96,7 @@ def shorter_example():
     arguments = "loop.log", "--notes", "ours"
     with Panel(*arguments) as first, Panel(*arguments) as second:
         first.expect("", "Findings (1)")
-        first.expect("s", "Saved ours/loop-a-")
+        first.expect_saved("s", "ours/loop-a-")
         [saved] = pathlib.Path("ours").iterdir()
         remarked = saved.read_bytes() + b"Seen on firmware 2.1 only.\r\n\xff"
         saved.write_bytes(remarked)
@@ -102,12 +106,12 @@ def shorter_example():
         for panel in first, second:
             panel.expect(END, "4 events")
         os.write(second.terminal, b"s")
-        first.expect("s", "Saved ours/loop-a-")
-        second.expect("", "Saved ours/loop-a-")
+        first.expect_saved("s", "ours/loop-a-")
+        second.expect_saved("", "ours/loop-a-")
 
         # Each save is answered before the next, so that no panel is killed in the middle of one.
         second.expect(REDRAW, "4 events")
-        second.expect("s", "Saved ours/loop-a-")
+        second.expect_saved("s", "ours/loop-a-")
 
     old = saved.with_suffix(".old1.txt")
     assert set(saved.parent.iterdir()) == {saved, old} and b"in 1.000000" in saved.read_bytes()
@@ -130,7 +134,7 @@ def million_events():
 
     with Panel("big-hub.log", "big-lamp.log") as panel:
         panel.expect("", "1,000,000 events", "249997×", "249998×")
-        panel.expect("s", "Saved fight-notes/fight-lamp-eco-wake-")
+        panel.expect_saved("s", "fight-notes/fight-lamp-eco-wake-")
         append(line(249_998, "sensor door open"))
         panel.expect(END, "1,000,001 events")
         append(line(-1, "sensor door shut"))  # All the rest has to be worked out again.
