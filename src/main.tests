@@ -1,9 +1,10 @@
 // These tests run the real main on a simulated machine, where waiting takes no time.
+import io
 import extra/tui
 import server/scenarios { HostProcess, becomes_true, run_command, start_command, write_file }
 import ./fights { Fight }
 import ./report
-import ./samples
+import ./samples { ten_o_clock }
 
 fn screen(panel: HostProcess) -> Text {
   var pane = tui.Pane.new(80, 24, 0)
@@ -13,6 +14,14 @@ fn screen(panel: HostProcess) -> Text {
 
 fn shows(panel: HostProcess, text: Str) -> Bool {
   becomes_true(2s, () => screen(panel).contains(text))
+}
+
+fn write_log(path: Str, script: Str) { write_file(path, samples.log_text(script, ten_o_clock)) }
+
+// Renames hub.log to hub.log.1, and begins a new one with this script.
+fn rotate_hub_log(script: Str) {
+  scenarios.main_host().run_function(() => io.rename("hub.log", "hub.log.1"))
+  write_log("hub.log", script)
 }
 
 test "the events of every log are shown, and q quits" with scenarios {
@@ -52,6 +61,22 @@ test "a log whose bad line is taken out isn't counted twice" with scenarios {
   })
 }
 
+test "a log that's removed is warned of, until another is rotated into its name" with scenarios {
+  scenarios.run(main, autostart: false, () => {
+    write_log("hub.log.1", "0 sensor door open")
+    write_log("hub.log", "10 sensor door shut")
+    panel = start_command("hub.log.1 hub.log", has_terminal: true)
+    expect shows(panel, "2 events")
+    scenarios.remove_file("hub.log.1")
+    expect shows(panel, "Can't follow hub.log.1: no such file or folder")
+    expect shows(panel, "2 events")
+
+    rotate_hub_log("20 sensor door open")
+    scenarios.wait(1s)
+    expect shows(panel, "3 events") and not screen(panel).contains("Can't follow")
+  })
+}
+
 test "a dismissal outlasts a power cut" with scenarios {
   scenarios.run(main, autostart: false, () => {
     write_file("hub.log", "2027-01-07T19:00:00Z command lamp on\n")
@@ -77,6 +102,24 @@ test "two panels that share their notes keep each other's dismissals" with scena
     panels[1].type_text("\x1b[Bd")
     expect shows(panels[0], "You dismissed fan") and shows(panels[1], "You dismissed lamp")
     expect shows(start_command("hub.log", has_terminal: true), "Findings (0, and 2 dismissed)")
+  })
+}
+
+test "a panel picks up another's dismissals when it dismisses or restores one" with scenarios {
+  scenarios.run(main, autostart: false, () => {
+    write_log("hub.log", "0 command fan on\n0 command lamp on")
+    first = start_command("hub.log", has_terminal: true)
+    second = start_command("hub.log", has_terminal: true)
+    expect shows(first, "Findings (2)") and shows(second, "Findings (2)")
+    first.type_text("d")
+    expect shows(first, "You dismissed fan")
+    scenarios.wait(1s)
+    expect shows(second, "Findings (2)")
+
+    second.type_text("\x1b[Bd")
+    expect shows(second, "Findings (0, and 2 dismissed)")
+    first.type_text("hrh")
+    expect shows(first, "Findings (1, and 1 dismissed)") and shows(first, "fan: hasn't obeyed yet")
   })
 }
 
@@ -157,8 +200,6 @@ fn lamp_turns(turns: [Int], lag: F64) -> (Text, Text) {
   (samples.log_text(hub, ten_o_clock), samples.log_text(dev, ten_o_clock))
 }
 
-const ten_o_clock = Moment.from_seconds(1_799_229_600)  // on 2027-01-06
-
 fn write_fight(lag: F64) {
   (hub, dev) = lamp_turns([1, 2, 3, 4], lag)
   write_file("hub.log", hub)
@@ -213,6 +254,30 @@ test "a log is still shifted after it's rotated" with scenarios {
     write_file("dev.log", lamp_turns([5], lag: -1.6).1)
     write_file("hub.log", lamp_turns([1, 2, 3, 4, 5], lag: -1.6).0)
     expect shows_row(panel, "Fight lamp: a ⇄ b 2× 10:00:50.400") and shows(panel, "15 events")
+  })
+}
+
+test "a rotated file's new event is its first log's, but a bad line goes by its new name"
+    with scenarios {
+  scenarios.run(main, autostart: false, () => {
+    write_log("hub.log.1", "")
+    write_log("hub.log", "10 command lamp on id=c")
+    panel = start_command("hub.log.1 hub.log --shift hub.log=+2s", has_terminal: true)
+    expect shows(panel, "1 event")
+    rotate_hub_log("30 sensor door open")
+    scenarios.wait(1s)
+    gained = "junk\n" + samples.log_text("11 state lamp on cause=c", ten_o_clock)
+    scenarios.main_host().run_function(() => io.append_lines("hub.log.1", gained))
+    expect shows(panel, "3 events") and shows(panel, "1 line skipped")
+    expect shows(panel, "Findings (0)") and shows_row(panel, "lamp on 10:00:13.000")
+
+    panel.type_text("\t\r")
+    expect shows_row(panel, "2 10:00:11.000 +2s lamp reports on ← step 1")
+    expect shows(panel, "at hub.log:3")
+    panel.type_text("\x1b")
+    expect shows(panel, "Findings (0)")
+    panel.type_text("l")
+    expect shows(panel, "hub.log.1:2: it doesn't begin with a time")
   })
 }
 

@@ -3,6 +3,8 @@ import time
 import ./event { Event, Source }
 import ./profiles { Profiles }
 
+pub const ten_o_clock = Moment.from_seconds(1_799_229_600)  // on 2027-01-06
+
 pub fn moment(seconds: F64) -> Moment {
   Moment.from_ms((seconds * 1000.0).round().to_int() else panic("that isn't a time"))
 }
@@ -18,9 +20,9 @@ pub fn log_text(script: Str, start: Moment = Moment.epoch()) -> Text {
   text
 }
 
-pub fn events(script: Str, log: Size = 0) -> List<Event> {
+pub fn events(script: Str, log: Size = 0, start: Moment = Moment.epoch()) -> List<Event> {
   var found = List<Event>()
-  for at, line in log_text(script).lines() {
+  for at, line in log_text(script, start).lines() {
     parsed = event.parse(line, Source { log, line: at + 1, serial: at + 1 }) catch e {
       panic("{line}: {e.message}")
     }

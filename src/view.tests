@@ -146,6 +146,39 @@ test "the selection and an open example stay put when a late line adds a finding
   expect bench.selection().contains("eco → wake")
 }
 
+test "the findings are listed by how much they matter, and are whole at 80 columns" {
+  var script = """
+    0 rule x
+    1 rule x by=x
+    10 state bulb on
+    11 command bulb on id=b1
+    12 command bulb off id=b2
+    13 state bulb off cause=b2
+    14 state bulb on
+    20 command fan on
+    30 rule y id=y1
+    31 rule y cause=y1
+
+    """
+  for n in 1..=4 {
+    (rule, value) = if n % 2 == 1 { ("a", "on") } else { ("b", "off") }
+    at = 90 + n * 10
+    script.add("{at} rule {rule} id=r{n} by=timer\n{at} command lamp {value} id=c{n} cause=r{n}\n")
+    script.add("{at} state lamp {value} cause=c{n}\n")
+  }
+
+  var bench = Bench.new("", (80, 40))
+  bench.app.add(Batch { events: samples.events(script, start: samples.ten_o_clock) })
+  expect bench.frame("").text().contains("""
+    │Kind     What                                               Seen Latest       │
+    │Fight    lamp: a ⇄ b                                          1× 10:02:10.000 │
+    │Loop     y → y                                                1× 10:00:31.000 │
+    │Waiting? bulb: hasn't obeyed yet                              1× 10:00:12.000 │
+    │Waiting  fan: hasn't obeyed yet                               1× 10:00:20.000 │
+    │Loop?    x → x                                                1× 10:00:01.000 │
+    """)
+}
+
 test "a device shows its state, who set it, and what it hasn't obeyed yet" {
   var bench = Bench.new("{hallway}\n20 rule eco id=e\n21 command lamp off cause=e")
   screen = bench.screen()
@@ -158,6 +191,18 @@ test "a device shows its state, who set it, and what it hasn't obeyed yet" {
   bench.add("22 press lamp off id=p\n23 state lamp off cause=p")
   expect bench.screen(escape).contains("lamp off 00:00:23.000 a person")
   expect not bench.screen().contains("Waiting")
+}
+
+test "a device stays selected when another is listed above it, and Enter opens what it was told" {
+  var bench = Bench.new("0 rule a id=r by=timer\n1 command lamp on cause=r")
+  expect bench.selection("\t") == "lamp unknown on"
+  bench.add("5 state fan off")
+  expect bench.screen().contains("│fan off 00:00:05.000 │\n│lamp unknown on │")
+  expect bench.selection() == "lamp unknown on"
+  page = bench.screen("\r")
+  expect page.contains("What led to: lamp is told on")
+  expect page.contains("1 00:00:00.000 rule a fires no earlier timer")
+  expect page.contains("2 00:00:01.000 lamp is told on ← step 1") and not page.contains("3 00:")
 }
 
 test "a wait that a person ended doesn't come back when they later ask for the same" {
@@ -608,6 +653,16 @@ test "a dismissal that can't be saved says so, and hides nothing" {
   var bench = Bench.new(circle)
   screen = bench.screen("d")
   expect screen.contains("Not dismissed") and screen.contains("Findings (1)")
+}
+
+test "a finding isn't restored if the list of dismissals is damaged, which is left alone" {
+  run_as_written()
+  var bench = Bench.new("0 command fan on")
+  _ = bench.screen("d")
+  Fs.write_file("notes/dismissed.json", "[oops")
+  screen = bench.screen("hr")
+  expect screen.contains(`Not restored: "dismissed.json"`)
+  expect screen.contains("Dismissed findings (1)") and Fs.files["notes/dismissed.json"] == "[oops"
 }
 
 test "s saves the shortest example so far, with its uncertain links marked" {
