@@ -239,12 +239,7 @@ pub fn Timeline.push(edit self, take event: Event) {
 
   step.is_in_rush = @is_in_rush(step)
   step.is_by_person = @is_by_person(step)
-  var keys = keys_for(step)
-  if @overridden_by(step.event) is some(command) { keys.push(:overriding(command)) }
-  if link is some(found) and @is_late(step, found.cause) {
-    keys.push(:late(step.event.name, found.is_certain))
-  }
-
+  keys = @keys_for(step)
   @latest.mark_all(keys, at)
   @steps.push(step)
 }

@@ -16,7 +16,8 @@ type Latest =
   | trigger     // what may fire a rule
   | sender      // what may send a command
 
-fn keys_for(step: Step) -> List<Latest> {
+// All of the bookmarks that the next step gets.
+fn Timeline.keys_for(self, step: Step) -> List<Latest> {
   claim every kind: Kind, name: Text {
     result.has(:of(kind, name))
       == (not step.is_repeat and step.event.kind == kind and step.event.name == name)
@@ -35,7 +36,16 @@ fn keys_for(step: Step) -> List<Latest> {
     if result.has(:with_value(:state, device, value)) { step.changes(device) }
   }
 
-  claim every device: Text, is_certain: Bool { not result.has(:late(device, is_certain)) }
+  claim every device: Text, is_certain: Bool {
+    if result.has(:late(device, is_certain)) { step.changes(device) }
+  }
+
+  claim every command: Size {
+    if not step.is_repeat and overrides(@steps, step.event, command) {
+      result.has(:overriding(command))
+    }
+  }
+
   claim if step.reports(step.event.name) {
     result.has(:with_value(:state, step.event.name, step.event.value))
       or result.has(:marked(step.event.name, step.event.value))
@@ -59,6 +69,11 @@ fn keys_for(step: Step) -> List<Latest> {
   if event.kind is :press { keys.push(:any_press) }
   if event.kind is :press and not step.is_in_rush { keys.push(:calm_press) }
   if event.kind is :rule | :press { keys.push(:sender) }
+  if @overridden_by(event) is some(command) { keys.push(:overriding(command)) }
+  if step.link is some(link) and @is_late(step, link.cause) {
+    keys.push(:late(event.name, link.is_certain))
+  }
+
   keys
 }
 
