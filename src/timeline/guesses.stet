@@ -26,12 +26,11 @@ fn Timeline.prompt(self, key: Latest, now: Moment) -> Size? {
 // If both a person and a rule asked for this state, the rule isn't blamed. Nor is one that only
 // sent a toggle, if the device was just pressed.
 fn Timeline.guess_for_change(self, report: Event) -> Size? {
-  if (@open_request(:press, report) else @open_toggle(:press, report)) is some(press) {
-    return press
-  }
+  pressed = @open_request(:press, :this_state, report) else @open_request(:press, :toggle, report)
+  if pressed is not none { return pressed }
 
-  toggled = @open_toggle(:command, report)
-  command = @open_request(:command, report) else return @own_press(report) else toggled
+  toggled = @open_request(:command, :toggle, report)
+  command = @open_request(:command, :this_state, report) else return @own_press(report) else toggled
   if toggled is some(at) and at > command { at } else { command }
 }
 
@@ -58,25 +57,29 @@ fn Timeline.original(self, repeat: Event) -> Size? {
   if @steps[at].event.says_the_same(repeat) { at } else { none }
 }
 
-// The device's latest command or press, if that's recent and no change has followed.
+// The device's latest command or press, whatever it asked for, if that's still open.
 fn Timeline.current_request(self, report: Event) -> Size? {
-  request = try later_of(
-    @recent(:of(:command, report.name), report.time, obeying_time),
-    @recent(:of(:press, report.name), report.time, obeying_time),
-  )
-  if @latest_change(report.name) is some(at) and at > request { none } else { request }
+  later_of(@open_request(:command, :anything, report), @open_request(:press, :anything, report))
 }
 
-// A recent press or command that asked for this report's state, and hasn't had it since. Only a
-// change answers it, or a marked report could take a later change from its rule or its person.
-fn Timeline.open_request(self, kind: Kind, report: Event) -> Size? {
-  request = try @recent(:with_value(kind, report.name, report.value), report.time, obeying_time)
-  answer = @latest_change_to(report.name, report.value)
+// What a command or a press asked for. `this_state` is the one in the report.
+type Wish = anything | toggle | this_state
+
+// The device's latest such request, if that's recent and no change has answered it. A request for
+// this state waits for a change to it, and any change answers the others. A marked report answers
+// none, or it could take a later change from its rule or its person.
+fn Timeline.open_request(self, kind: Kind, wish: Wish, report: Event) -> Size? {
+  key: Latest = match wish {
+    :anything => :of(kind, report.name)
+    :toggle => :with_value(kind, report.name, toggle)
+    :this_state => :with_value(kind, report.name, report.value)
+  }
+
+  request = try @recent(key, report.time, obeying_time)
+  answer = match wish {
+    :anything | :toggle => @latest_change(report.name)
+    :this_state => @latest_change_to(report.name, report.value)
+  }
+
   if answer is some(at) and at > request { none } else { request }
-}
-
-// A toggle doesn't say which state it wants, so the device's next change answers it.
-fn Timeline.open_toggle(self, kind: Kind, report: Event) -> Size? {
-  request = try @recent(:with_value(kind, report.name, toggle), report.time, obeying_time)
-  if @latest_change(report.name) is some(at) and at > request { none } else { request }
 }
