@@ -114,11 +114,11 @@ test "a device that carries out an older command waits until it reports what it 
   expect awaited_with_marks("{strayed}, state away, state off") is none
 }
 
-type Order = on | off | toggle
+type Wish = on | off | toggle
 type Delay = Int where 0 <= it <= 60
 
 // The lamp does as it's told, `delay` seconds later. Before that it may repeat its old state.
-data Turn { order: Order, delay: Delay, repeats_first: Bool, gives_id: Bool }
+data Turn { wish: Wish, delay: Delay, repeats_first: Bool, gives_id: Bool }
 
 test "a lamp is waiting just until it does as it's told, and its command gets the credit" (
   turns: List<Turn>,
@@ -127,15 +127,15 @@ test "a lamp is waiting just until it does as it's told, and its command gets th
   home.add(samples.events("0 state lamp off"))
   for number, turn in turns.first_items(12) {
     at = (number + 1) * 70
-    wanted = match turn.order {
+    wanted = match turn.wish {
       :toggle => if state == "on" { "off" } else { "on" }
-      else => turn.order.name
+      else => turn.wish.name
     }
 
     field = if turn.gives_id { "cause=c" } else { "" }
     command = home.timeline.steps.size
     repeat = if turn.repeats_first { "{at} state lamp {state} {field}" } else { "" }
-    home.add(samples.events("{at} command lamp {turn.order.name} id=c\n{repeat}"))
+    home.add(samples.events("{at} command lamp {turn.wish.name} id=c\n{repeat}"))
     expect (home.devices()[0].unobeyed?.command == command) == (wanted != state)
 
     home.add(samples.events("{at + turn.delay} state lamp {wanted} {field}", log: 1))
@@ -150,29 +150,29 @@ test "a lamp is waiting just until it does as it's told, and its command gets th
   }
 }
 
-type Request = command(Order) | press(Order) | press_elsewhere(Order)
+type Request = command(Wish) | press(Wish) | press_elsewhere(Wish)
 
 test "a lamp that never answers is waiting from each command until a person overrides it" (
   requests: List<Request>,
 ) {
-  var home = Home.new(longest_gap: 5m), pending: (Int, Order)? = none
+  var home = Home.new(longest_gap: 5m), pending: (Int, Wish)? = none
   home.add(samples.events("0 state lamp dim"))
   for at, request in requests.first_items(16) {
     line = match request {
-      :command(order) => "command lamp {order.name}"
-      :press(order) => "press lamp {order.name}"
-      :press_elsewhere(order) => "press fan {order.name}"
+      :command(wish) => "command lamp {wish.name}"
+      :press(wish) => "press lamp {wish.name}"
+      :press_elsewhere(wish) => "press fan {wish.name}"
     }
 
-    if request is :command(order) { pending = (at + 1, order) }
-    if request is :press(order) and pending?.1 != order { pending = none }
+    if request is :command(wish) { pending = (at + 1, wish) }
+    if request is :press(wish) and pending?.1 != wish { pending = none }
     home.add(samples.events("{(at + 1) * 100} {line}"))
     expect home.devices()[0].unobeyed?.command == pending?.0
   }
 }
 
 type Credit = nothing | command_id | rule_id | rule_name
-data Errand { order: Order, credit: Credit }
+data Errand { wish: Wish, credit: Credit }
 
 // Rules tell the lamp what to do faster than it answers. It then works through their commands.
 test "a lamp that's behind is waiting just while it isn't as last told, whatever its reports name" (
@@ -180,19 +180,19 @@ test "a lamp that's behind is waiting just while it isn't as last told, whatever
   ends_on: Bool,
   is_one_rule: Bool,
 ) {
-  last = Errand { order: if ends_on { :on } else { :off }, credit: :nothing }
+  last = Errand { wish: if ends_on { :on } else { :off }, credit: :nothing }
   queue = errands.first_items(8) + [last]
   names = List.filled_by(queue.size, at => "rule{if is_one_rule { 0 } else { at }}")
   var script = "0 state lamp off\n", state = "off", has_changed = false
   for at, errand in queue {
-    script.add("1 rule {names[at]} id=r{at}\n1 command lamp {errand.order.name} id=c{at}\n")
+    script.add("1 rule {names[at]} id=r{at}\n1 command lamp {errand.wish.name} id=c{at}\n")
   }
 
   for at, errand in queue {
     was = copy state
-    state = match errand.order {
+    state = match errand.wish {
       :toggle => if state == "on" { "off" } else { "on" }
-      else => errand.order.name
+      else => errand.wish.name
     }
 
     // Timing alone can only match a command to the first change that could be its answer.
@@ -207,7 +207,7 @@ test "a lamp that's behind is waiting just while it isn't as last told, whatever
     script.add("2 state lamp {state} {field}\n")
     var home = Home.new(longest_gap: 5m)
     home.add(samples.events(script))
-    expect (home.devices()[0].unobeyed is none) == (state == last.order.name)
+    expect (home.devices()[0].unobeyed is none) == (state == last.wish.name)
   }
 }
 

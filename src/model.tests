@@ -427,8 +427,8 @@ fn Model.unobeyed(self, device: Str) -> (Int, Bool)? {
   if obeying.is_empty() { return (command, true) }
   late = since.filter(change => {
     cause = @causes[change] else return false
-    is_order = @events[cause].kind is :command or @stands_for_command(cause, @events[change])
-    cause < command and is_order and obeying.all(report => report < change)
+    is_commanded = @events[cause].kind is :command or @stands_for_command(cause, @events[change])
+    cause < command and is_commanded and obeying.all(report => report < change)
   })
 
   if late.is_empty() { none } else { (command, late.any(change => @is_certain(change))) }

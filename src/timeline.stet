@@ -19,11 +19,14 @@ pub data Step {
   previous_report: Size?,      // the last change or marked report before it of that name
   previous_change: Size?,      // the last change before it of the device that it names
   root: Size,                  // the first trigger in its chain, which may be itself
-  shortcut: Size,              // a step further back in its chain, or itself if it's the root
   depth: Size = 0,             // how many links lead back to the root
   guesses: Size = 0,           // how many of those are uncertain
   firing: Size? = none,        // the nearest rule in its chain, which may be itself
   is_by_person: Bool = false,  // a change that a person made, directly or through rules
+
+  // A step further back in its chain, or itself if it's the root. Naming a loop jumps along these,
+  // since one loop may go around a chain of any length.
+  shortcut: Size,
 
   // Whether it's a press, or ids alone link it to one, even if the logs differ on them.
   is_from_press: Bool,

@@ -21,12 +21,12 @@ fn Timeline.is_late(self, step: Step, cause: Size) -> Bool {
 
   if not step.is_change() { return false }
   command = @latest_of(:command, step.event.name) else return false
-  cause < command and @is_order(cause, step.event)
+  cause < command and @stands_for_command(cause, step.event)
 }
 
-// Whether a change's cause is a command, or a rule that stands for one. A report that names a rule
-// is linked to its latest firing, so an earlier one may have sent the command.
-fn Timeline.is_order(self, cause: Size, change: Event) -> Bool {
+// Whether a change's cause is a command, or a rule that may have sent one. A report that names a
+// rule is linked to its latest firing, so an earlier one may have sent the command.
+fn Timeline.stands_for_command(self, cause: Size, change: Event) -> Bool {
   if @steps[cause].event.kind is not :rule { return @steps[cause].event.kind is :command }
   [change.value[..], toggle].any(value => {
     sent = @latest.get(:with_value(:command, change.name, value)) else return false
