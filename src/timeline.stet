@@ -81,19 +81,10 @@ pub type Timeline {
     }
   }
 
-  // Nothing makes a person press a switch, and a change that a press caused is that person's.
+  // Nothing makes a person press a switch.
   claim every at, step in @steps {
     if step.event.kind is :press {
       step.link is none and step.root == at and step.firing is none
-    }
-  }
-  claim every step in @steps {
-    if step.event.kind is :state
-        and not step.is_repeat
-        and step.mark is none
-        and step.link is some(link)
-        and @steps[link.cause].event.kind is :press {
-      step.is_by_person
     }
   }
 
