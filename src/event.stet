@@ -31,6 +31,14 @@ pub data Event {
   source: Source,
 }
 
+// What a line says by itself. It becomes an event once it's known which log it belongs to.
+pub data Entry { time: Moment, kind: Kind, name: Text, value: Text, id: Text?, hint: Hint }
+
+pub fn Event.of(take entry: Entry, source: Source) -> Event {
+  Entry { time: logged, kind, name, value, id, hint } = take entry
+  Event { time: logged, kind, name, value, id, hint, source }
+}
+
 // This tells events apart, and orders them until ties.stet interleaves those of the same time.
 pub type Place = (Moment, Size, Size)
 
@@ -92,7 +100,7 @@ pub fn words_in(line: [u8]) -> List<Str>? {
 }
 
 // Returns none for a line that's ignored.
-pub fn parse(line: [u8], source: Source) -> Event? {
+pub fn parse(line: [u8]) -> Entry? {
   if is_ignored(line) { return none }
   words = words_in(line) else fail Problem.not_text
   moment = time.parse(words[0]) else fail Problem.bad_time
@@ -100,18 +108,17 @@ pub fn parse(line: [u8], source: Source) -> Event? {
   name = plain_word(words, 2) else fail Problem.no_name
   value = if kind.has_value { plain_word(words, 3) else fail Problem.no_value } else { "" }
 
-  var event = Event {
+  var entry = Entry {
     time: moment,
     kind,
     name,
     value: value.lower_ascii(),
     id: none,
     hint: :nothing,
-    source,
   }
 
-  for field in words[if kind.has_value { 4 } else { 3 }..] { event.add_field(field) }
-  event
+  for field in words[if kind.has_value { 4 } else { 3 }..] { entry.add_field(field) }
+  entry
 }
 
 // Returns the word at this position, unless it's missing or is a field.
@@ -120,7 +127,7 @@ fn plain_word(words: [Str], at: Size) -> Str? {
   if word.has('=') { none } else { word }
 }
 
-fn Event.add_field(edit self, field: Str) {
+fn Entry.add_field(edit self, field: Str) {
   (key, some(value)) = field.cut('=') else fail Problem.bad_field
   if value.is_empty() { fail Problem.bad_field }
   match key {

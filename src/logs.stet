@@ -1,10 +1,10 @@
 // Follows the logs as they grow, and as they're rotated.
 import io
 import ./copies { Copies, Reader }
-import ./event { Event, Source }
+import ./event { Entry, Event, Problem, Source }
 import ./ledger { Ledger }
 
-pub data SkippedLine { source: Source, problem: event.Problem }
+pub data SkippedLine { source: Source, problem: Problem }
 
 // What one look at the logs has found. `warnings` are about how the logs stand now.
 pub data Batch {
@@ -44,10 +44,10 @@ pub fn Logs.new(take all: List<Log>) -> Logs { Logs { all, copies: Copies.new() 
 
 // What was read from one file at one go, before it's compared with the other logs.
 data Passage { reader: Reader, opening: u64?, lines: List<Line> }
-data Line { fingerprint: u64, content: Content }
+data Line { number: Size, fingerprint: u64, content: Content }
 
 // A line is `known` if this log has had it before its file was rewritten.
-type Content = event(Event) | skipped(SkippedLine) | known
+type Content = entry(Entry) | unreadable(Problem) | known
 
 // Reading a pipe would hold up the screen.
 fn open_plain_file(path: Path) -> io.File {
@@ -79,12 +79,15 @@ fn Logs.count(edit self, take passage: Passage, edit batch: Batch) {
   for line in take passage.lines {
     if @copies.is_copied(line.fingerprint, passage.reader) { continue }
     match take line.content {
-      :event(found) => {
+      :entry(entry) => {
         opening = passage.opening else panic("a file with an event has an opening")
         owner = @copies.owner(passage.reader.log, opening, log => @all[log].has(opening))
-        @all[owner].count(found, edit batch)
+        @all[owner].count(entry, line.number, edit batch)
       }
-      :skipped(skipped) => batch.skipped.push(skipped)
+      :unreadable(problem) => {
+        source = @all[passage.reader.log].source(line.number)
+        batch.skipped.push(SkippedLine { source, problem })
+      }
       :known => {}
     }
   }
@@ -93,15 +96,17 @@ fn Logs.count(edit self, take passage: Passage, edit batch: Batch) {
 fn Log.has(self, opening: u64) -> Bool { not @has_left and @opening == opening }
 
 // Makes an event this log's next, whichever name its file was read under.
-fn Log.count(edit self, take found: Event, edit batch: Batch) {
+fn Log.count(edit self, take entry: Entry, line: Size, edit batch: Batch) {
   @serial += 1
-  found.source = Source { log: @reader.log, line: found.source.line, serial: @serial }
+  var found = Event.of(entry, @source(line))
   found.shift_by(@shift) catch problem {
     return batch.skipped.push(SkippedLine { source: found.source, problem })
   }
 
   batch.events.push(found)
 }
+
+fn Log.source(self, line: Size) -> Source { Source { log: @reader.log, line, serial: @serial } }
 
 fn Log.catch_up(edit self, edit passages: List<Passage>) {
   current = open_plain_file(@path) catch e {
@@ -129,7 +134,7 @@ fn Log.carries_on_in(self, file: io.File) -> Bool {
 fn Log.start_again(edit self, edit passages: List<Passage>) {
   if not @unfinished.is_empty() {
     // It mustn't pass for the whole line, which the file may yet get under another name.
-    cut = @skip(concat([@unfinished, "\n..."]), :cut_short)
+    cut = @line_with(concat([@unfinished, "\n..."]), :unreadable(:cut_short))
     passages.push(Passage { reader: @reader, opening: @opening, lines: [cut] })
   }
 
@@ -173,19 +178,12 @@ fn Log.take_lines(edit self, chunk: [u8]) -> List<Line> {
 // Returns none for a line that's ignored.
 fn Log.finish_line(edit self) -> Line? {
   text = @unfinished.strip_prefix("\u{feff}") else @unfinished
-  found = try (event.parse(text, @source()) catch problem { return @skip(text, problem) })
+  entry = try (event.parse(text) catch problem { return @line_with(text, :unreadable(problem)) })
   if @opening is none { @opening = copies.opening_of(text) }
-  Line {
-    fingerprint: copies.fingerprint(text, @line, @opening),
-    content: if @ledger.note(text, found.time) { :event(found) } else { :known },
-  }
+  content: Content = if @ledger.note(text, entry.time) { :entry(entry) } else { :known }
+  @line_with(text, content)
 }
 
-fn Log.skip(self, text: [u8], problem: event.Problem) -> Line {
-  Line {
-    fingerprint: copies.fingerprint(text, @line, @opening),
-    content: :skipped(SkippedLine { source: @source(), problem }),
-  }
+fn Log.line_with(self, text: [u8], take content: Content) -> Line {
+  Line { number: @line, fingerprint: copies.fingerprint(text, @line, @opening), content }
 }
-
-fn Log.source(self) -> Source { Source { log: @reader.log, line: @line, serial: @serial } }

@@ -23,11 +23,9 @@ pub fn log_text(script: Str, start: Moment = Moment.epoch()) -> Text {
 pub fn events(script: Str, log: Size = 0, start: Moment = Moment.epoch()) -> List<Event> {
   var found = List<Event>()
   for at, line in log_text(script, start).lines() {
-    parsed = event.parse(line, Source { log, line: at + 1, serial: at + 1 }) catch e {
-      panic("{line}: {e.message}")
-    }
-
-    found.push(parsed else panic("a blank line"))
+    entry = event.parse(line) catch e { panic("{line}: {e.message}") }
+    source = Source { log, line: at + 1, serial: at + 1 }
+    found.push(Event.of(entry else panic("a blank line"), source))
   }
 
   found
