@@ -1,5 +1,6 @@
 // Tells when a log's file is one that another log has had, as after a rotation. Renamed or copied,
-// a file is known by its opening, which is the hash of its first event's line.
+// a file is known by its opening, which is the hash of its first event's line. A line that one log
+// reads twice is left to ledger.stet.
 import xxh
 
 // `is_from_start` is whether it has had this file, with an event in it, since the panel started.
@@ -20,20 +21,27 @@ pub fn fingerprint(line: [u8], number: Size, opening: u64?) -> u64 {
   xxh.xxh64(line.trim(), seed: (opening else 0) +% u64(number))
 }
 
-// Notes that a log has read this line, and returns whether another had it first.
-pub fn Copies.is_copied(edit self, fingerprint: u64, reader: Reader) -> Bool {
+// Notes that a log has read this line, and returns whether it's new, or was first this log's. Files
+// that were both there from the start are taken for separate logs, whatever they say.
+pub fn Copies.note_line(edit self, fingerprint: u64, reader: Reader) -> Bool {
   first = @first_readers.get_or_insert(fingerprint, reader)
-  first.log != reader.log and not (first.is_from_start and reader.is_from_start)
+  first.log == reader.log or (first.is_from_start and reader.is_from_start)
 }
 
 pub fn Copies.note_file(edit self, log: Size, opening: u64) {
   if not @origins.has(opening) { @origins[opening] = log }
 }
 
-// Sorts a file before the one that replaced it, and before any copy of it.
-pub fn Copies.seniority(self, log: Size, opening: u64?) -> (Int, Bool) {
-  position = @origins.position(opening else return (@origins.size, false))
-  (position else @origins.size, position is some(at) and @origins.value_at(at) != log)
+// Sorts a file before the one that replaced it, and before any copy of it. `arrival` counts the
+// files that were seen before it was.
+pub data Seniority is Ordered { arrival: Size, is_copy: Bool }
+
+pub fn Copies.seniority(self, log: Size, opening: u64?) -> Seniority {
+  if opening is some(known) and @origins.position(known) is some(arrival) {
+    Seniority { arrival, is_copy: @origins.value_at(arrival) != log }
+  } else {
+    Seniority { arrival: @origins.size, is_copy: false }
+  }
 }
 
 // The log that a file's new events belong to, which is the first that had it. But if that log still

@@ -1,5 +1,5 @@
 // Tells a log's new lines from those that were read before its file was edited, trimmed or copied
-// over. A line is known by its hash.
+// over. A line is known by its hash. This knows nothing of other logs, which copies.stet compares.
 import xxh
 
 // Each line that has been read is counted in just one of `in_file` and `elsewhere`.
@@ -7,7 +7,7 @@ pub type Ledger {
   in_file: List<u64> = [],
   elsewhere: Map<u64, Int> = Map(),
   latest: Moment? = none,
-  is_copy: Bool = false,  // whether this file has repeated an earlier one
+  is_rewrite: Bool = false,  // whether this file has had a line of the log's earlier files
 }
 
 pub fn Ledger.new() -> Ledger { Ledger {} }
@@ -15,19 +15,19 @@ pub fn Ledger.new() -> Ledger { Ledger {} }
 pub fn Ledger.start_file(edit self) {
   for hash in @in_file { @elsewhere.increment(hash) }
   @in_file.clear()
-  @is_copy = false
+  @is_rewrite = false
 }
 
 // Notes the file's next line, and returns whether it's new.
-pub fn Ledger.note(edit self, line: [u8], time: Moment) -> Bool {
+pub fn Ledger.note_line(edit self, line: [u8], time: Moment) -> Bool {
   hash = xxh.xxh64(line.trim())
   @in_file.push(hash)
 
   // A log may be rotated between two events of one instant that read the same.
-  may_be_old = @is_copy or @latest != time
+  may_be_old = @is_rewrite or @latest != time
   if may_be_old and edit @elsewhere.get(hash) is some(count) and count > 0 {
     count -= 1
-    @is_copy = true
+    @is_rewrite = true
     return false
   }
 

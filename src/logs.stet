@@ -1,4 +1,11 @@
 // Follows the logs as they grow, and as they're rotated.
+//
+// A line can come round again in two ways, and each has its own record. It only counts if both
+// records say that it's new.
+// - A log's own file is edited, trimmed or copied over. The log's Ledger notices that as the line
+//   is read. It goes by the line's text alone, since an edit moves lines.
+// - A file is rotated into another log's name. Copies, which all the logs share, notices that once
+//   each has been read. It also goes by where the line is, since two logs may say the same thing.
 import io
 import ./copies { Copies, Reader }
 import ./event { Entry, Event, Problem, Source }
@@ -46,8 +53,8 @@ pub fn Logs.new(take all: List<Log>) -> Logs { Logs { all, copies: Copies.new() 
 data Passage { reader: Reader, opening: u64?, lines: List<Line> }
 data Line { number: Size, fingerprint: u64, content: Content }
 
-// A line is `known` if this log has had it before its file was rewritten.
-type Content = entry(Entry) | unreadable(Problem) | known
+// A line is `reread` if its log's ledger has had it. Copies still has to note where it is now.
+type Content = entry(Entry) | unreadable(Problem) | reread
 
 // Reading a pipe would hold up the screen.
 fn open_plain_file(path: Path) -> io.File {
@@ -70,33 +77,35 @@ pub fn Logs.read_news(edit self) -> Batch {
   }
 
   passages.sort_by(passage => @copies.seniority(passage.reader.log, passage.opening))
-  for passage in take passages { @count(passage, edit batch) }
+  for passage in take passages { @add_new_lines(passage, edit batch) }
   batch
 }
 
-fn Logs.count(edit self, take passage: Passage, edit batch: Batch) {
+// Adds the lines that no log has had to the batch.
+fn Logs.add_new_lines(edit self, take passage: Passage, edit batch: Batch) {
   if passage.opening is some(opening) { @copies.note_file(passage.reader.log, opening) }
   for line in take passage.lines {
-    if @copies.is_copied(line.fingerprint, passage.reader) { continue }
+    if not @copies.note_line(line.fingerprint, passage.reader) { continue }
     match take line.content {
       :entry(entry) => {
         opening = passage.opening else panic("a file with an event has an opening")
-        owner = @copies.owner(passage.reader.log, opening, log => @all[log].has(opening))
-        @all[owner].count(entry, line.number, edit batch)
+        owner = @copies.owner(passage.reader.log, opening, log => @all[log].still_has_file(opening))
+        @all[owner].add_event(entry, line.number, edit batch)
       }
       :unreadable(problem) => {
         source = @all[passage.reader.log].source(line.number)
         batch.skipped.push(SkippedLine { source, problem })
       }
-      :known => {}
+      :reread => {}
     }
   }
 }
 
-fn Log.has(self, opening: u64) -> Bool { not @has_left and @opening == opening }
+// Whether the file with this opening is still under this log's name.
+fn Log.still_has_file(self, opening: u64) -> Bool { not @has_left and @opening == opening }
 
-// Makes an event this log's next, whichever name its file was read under.
-fn Log.count(edit self, take entry: Entry, line: Size, edit batch: Batch) {
+// Makes an entry this log's next event, whichever name its file was read under.
+fn Log.add_event(edit self, take entry: Entry, line: Size, edit batch: Batch) {
   @serial += 1
   var found = Event.of(entry, @source(line))
   found.shift_by(@shift) catch problem {
@@ -180,7 +189,7 @@ fn Log.finish_line(edit self) -> Line? {
   text = @unfinished.strip_prefix("\u{feff}") else @unfinished
   entry = try (event.parse(text) catch problem { return @line_with(text, :unreadable(problem)) })
   if @opening is none { @opening = copies.opening_of(text) }
-  content: Content = if @ledger.note(text, entry.time) { :entry(entry) } else { :known }
+  content: Content = if @ledger.note_line(text, entry.time) { :entry(entry) } else { :reread }
   @line_with(text, content)
 }
 
