@@ -26,8 +26,8 @@ const tail_size = 512
 pub type Log {
   path: Path,
   name: Text,
-  shift: Duration,  // what's added to each line's time
-  reader: Reader,
+  shift: Duration,   // what's added to each line's time
+  number: Size,      // its position on the command line
   serial: Size = 0,  // of its latest event
   file: io.File,
   has_left: Bool = false,  // whether its name has no file, or an empty one
@@ -37,11 +37,16 @@ pub type Log {
   tail: List<u8> = [],        // the bytes just before `offset`
   unfinished: List<u8> = [],  // the start of a line whose end hasn't been written
   ledger: Ledger = Ledger.new(),
+  has_been_empty: Bool = false,     // whether a look has ended with no event in its file
+  has_been_replaced: Bool = false,  // whether it has left the file that it began with, or reread it
 }
 
 pub fn Log.open(path: Path, name: Str, number: Size, shift: Duration = 0s) -> Log {
-  reader = Reader { log: number, is_from_start: true }
-  Log { path, name, shift, reader, file: open_plain_file(path) }
+  Log { path, name, shift, number, file: open_plain_file(path) }
+}
+
+fn Log.reader(self) -> Reader {
+  Reader { log: @number, is_from_start: not @has_been_empty and not @has_been_replaced }
 }
 
 // Each log is at the position that its number gives.
@@ -70,7 +75,7 @@ pub fn Logs.read_news(edit self) -> Batch {
   var batch = Batch {}, passages = List<Passage>()
   for edit log in @all {
     log.catch_up(edit passages) catch e { batch.warnings.push("Can't follow {e.unquoted()}") }
-    if log.opening is none { log.reader.is_from_start = false }
+    if log.opening is none { log.has_been_empty = true }
     if not log.unfinished.is_empty() {
       batch.warnings.push("Waiting for the end of line {log.line} of {log.name}")
     }
@@ -115,7 +120,7 @@ fn Log.add_event(edit self, take entry: Entry, line: Size, edit batch: Batch) {
   batch.events.push(found)
 }
 
-fn Log.source(self, line: Size) -> Source { Source { log: @reader.log, line, serial: @serial } }
+fn Log.source(self, line: Size) -> Source { Source { log: @number, line, serial: @serial } }
 
 fn Log.catch_up(edit self, edit passages: List<Passage>) {
   current = open_plain_file(@path) catch e {
@@ -129,8 +134,10 @@ fn Log.catch_up(edit self, edit passages: List<Passage>) {
   @has_left = current.size() == 0
   @read_to_end(edit passages)
   if @has_left { return }
-  if not @carries_on_in(current) { @start_again(edit passages) }
-  if not current.stat().is_same_file(@file.stat()) { @reader.is_from_start = false }
+
+  carries_on = @carries_on_in(current)
+  if not carries_on { @start_again(edit passages) }
+  if not carries_on or not current.stat().is_same_file(@file.stat()) { @has_been_replaced = true }
   @file = current
   @read_to_end(edit passages)
 }
@@ -144,10 +151,9 @@ fn Log.start_again(edit self, edit passages: List<Passage>) {
   if not @unfinished.is_empty() {
     // It mustn't pass for the whole line, which the file may yet get under another name.
     cut = @line_with(concat([@unfinished, "\n..."]), :unreadable(:cut_short))
-    passages.push(Passage { reader: @reader, opening: @opening, lines: [cut] })
+    passages.push(Passage { reader: @reader(), opening: @opening, lines: [cut] })
   }
 
-  @reader.is_from_start = false
   @opening = none
   @line = 1
   @offset = 0
@@ -165,7 +171,7 @@ fn Log.read_to_end(edit self, edit passages: List<Passage>) {
     @offset += chunk.size
     @tail = concat([@tail, chunk.last_items(tail_size)]).last_items(tail_size)
     lines = @take_lines(chunk)
-    passages.push(Passage { reader: @reader, opening: @opening, lines })
+    passages.push(Passage { reader: @reader(), opening: @opening, lines })
     bytes.clear()
   }
 }
