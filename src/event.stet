@@ -68,6 +68,12 @@ pub fn Event.cause_id(self) -> Str? {
   if @kind is not :press and @hint is :id(id) { id } else { none }
 }
 
+// Whether it's a press, or ids alone link it to one, even if the logs differ on them.
+// `leads_to_press` says the same of the line that an id means.
+pub fn Event.is_from_press(self, leads_to_press: fn(Str) -> Bool) -> Bool {
+  @kind is :press or (@cause_id() is some(id) and leads_to_press(id))
+}
+
 pub fn Event.says_the_same(self, other: Event) -> Bool {
   @kind == other.kind and @name == other.name and @value == other.value
 }

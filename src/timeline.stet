@@ -28,7 +28,7 @@ pub data Step {
   // since one loop may go around a chain of any length.
   shortcut: Size,
 
-  // Whether it's a press, or ids alone link it to one, even if the logs differ on them.
+  // What `Event.is_from_press` said of it, which ties.stet needs for the lines that give its id.
   is_from_press: Bool,
 
   // A rush is a run of presses, each within 2 s of the last. This is true of all but its first, and
@@ -37,7 +37,7 @@ pub data Step {
 
   // If its chain begins with a press and the switch's report, the last press just before that
   // report. This may be later than the root, which is the press that the report's value matched.
-  last_press: Size? = none,
+  reported_press: Size? = none,
 
   // For a rule, the nearest firing of each rule in its chain, in order, so that finding a loop
   // doesn't take a walk along a chain that may be hours long.
@@ -105,7 +105,7 @@ pub type Timeline {
 
   // Each change is fairly put down to a person, or not.
   claim every at, step in @steps { is_fair(@steps[..at], step, step.is_by_person) }
-  claim every step in @steps { step.last_press is none or step.guesses > 0 }
+  claim every step in @steps { step.reported_press is none or step.guesses > 0 }
 
   // A reading or a report is a repeat just if the last one of that name had the same value.
   claim every at, step in @steps {
@@ -194,6 +194,7 @@ pub fn Timeline.push(edit self, take event: Event) {
   link = @link_for(event, is_repeat, mark)
   at = @steps.size
   namesakes = @namesakes_of(event)
+  is_from_press = event.is_from_press(_ => link is some(to) and @steps[to.cause].is_from_press)
   var step = Step {
     event,
     link,
@@ -203,7 +204,7 @@ pub fn Timeline.push(edit self, take event: Event) {
     previous_change,
     root: at,
     shortcut: at,
-    is_from_press: event.kind is :press,
+    is_from_press,
     namesakes,
   }
 
@@ -214,10 +215,9 @@ pub fn Timeline.push(edit self, take event: Event) {
     step.depth = cause.depth + 1
     step.guesses = cause.guesses + if found.is_certain { 0 } else { 1 }
     step.firing = cause.firing
-    step.is_from_press = cause.is_from_press and step.event.hint is :id(_)
-    step.last_press = cause.last_press
+    step.reported_press = cause.reported_press
     if cause.event.kind is :press and step.is_change() and step.event.hint is :nothing {
-      step.last_press = @own_press(step.event)
+      step.reported_press = @own_press(step.event)
     }
   }
 

@@ -53,7 +53,7 @@ fn Timeline.own_press(self, report: Event) -> Size? {
 // A repeat takes over its id, so it has to lead back to the report that had it, or chains would
 // stop here. That's only a guess, since a device may use one id for all of its reports.
 fn Timeline.original(self, repeat: Event) -> Size? {
-  at = try @latest.get(:with_id(try repeat.id))
+  at = try @latest_with_id(try repeat.id)
   if @steps[at].event.says_the_same(repeat) { at } else { none }
 }
 

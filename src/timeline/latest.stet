@@ -82,12 +82,7 @@ fn Timeline.recent(self, key: Latest, now: Moment, limit: Duration) -> Size? {
   if now - @steps[at].event.time <= limit { at } else { none }
 }
 
-pub fn Timeline.has_id(self, id: Str) -> Bool { @latest.get(:with_id(id)) is not none }
-
-// This is about the latest step with the id.
-pub fn Timeline.is_from_press(self, id: Str) -> Bool {
-  @latest.get(:with_id(id)) is some(at) and @steps[at].is_from_press
-}
+pub fn Timeline.latest_with_id(self, id: Str) -> Size? { @latest.get(:with_id(id)) }
 
 // All of these pass over repeats.
 pub fn Timeline.latest_of(self, kind: Kind, name: Str) -> Size? { @latest.get(:of(kind, name)) }

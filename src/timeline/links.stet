@@ -13,7 +13,7 @@ fn Timeline.link_for(self, event: Event, is_repeat: Bool, mark: Mark?) -> Link? 
 
   // If the log names a cause that can't be found, a guess would only contradict it.
   cause = try match event.hint {
-    :id(id) => @latest.get(:with_id(id))
+    :id(id) => @latest_with_id(id)
     :name(name) => @latest.get(:named(name))
     :nothing if is_repeat => @own_press(event) else @original(event)
     :nothing if mark is some(found) => @own_press(event) else @guess_for_marked(event, found)
@@ -36,7 +36,7 @@ fn Timeline.namesakes_of(self, event: Event) -> List<Size> {
   claim are_namesakes(@steps, event, result)
 
   id = event.id else return []
-  last = @latest.get(:with_id(id)) else return []
+  last = @latest_with_id(id) else return []
   proof last_uses_are_noted(self, id, last)
   (@steps[last].namesakes + [last]).filter(at => @steps[at].event.source.log != event.source.log)
 }

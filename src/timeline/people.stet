@@ -9,14 +9,14 @@ fn Timeline.is_by_person(self, step: Step) -> Bool {
     @steps.get(rule)?.root == step.root
   }
 
-  proved require step.last_press is none or step.guesses > 0
+  proved require step.reported_press is none or step.guesses > 0
   claim is_fair(@steps, step, result)
 
   if not step.is_change() or step.link is none { return false }
   if @steps[step.root].event.kind is not :press { return false }
   firing = step.firing else return true
   credited = @latest.get(:by_person(step.root, step.event.name)) else return true
-  if step.last_press is some(press) and press > credited { return true }
+  if step.reported_press is some(press) and press > credited { return true }
 
   // A guess can't use up a change that the log states.
   if step.guesses == 0 and @steps[credited].guesses > 0 { return true }
@@ -35,5 +35,5 @@ fn Timeline.is_in_rush(self, step: Step) -> Bool {
   if step.event.kind is :press { return true }
   @steps[press].is_in_rush
     and @latest.get(:calm_press) is some(first)
-    and (step.last_press else step.root) >= first
+    and (step.reported_press else step.root) >= first
 }
