@@ -221,20 +221,19 @@ fn skipped_dialog(edit app: App) {
   })
 }
 
-const page_columns = [
-  ui.TableColumn { title: "#", width: :fit, align: :right },
-  ui.TableColumn { title: "Time", width: :fixed(12) },
-  ui.TableColumn { title: "Event", width: :weighted(5) },
-  ui.TableColumn { title: "Cause", width: :weighted(2) },
-]
+// These go by name and not by number, since only a page that has a shifted step has `shift`.
+type PageColumn = number | time | shift | event | cause
 
-const shifted_page_columns = [
-  ui.TableColumn { title: "#", width: :fit, align: :right },
-  ui.TableColumn { title: "Logged", width: :fixed(12) },
-  ui.TableColumn { title: "Shift", width: :fit },
-  ui.TableColumn { title: "Event" },
-  ui.TableColumn { title: "Cause", width: :at_most(16) },
-]
+table page_heading(column: PageColumn, is_shifted: Bool) -> ui.TableColumn {
+  :number | _     => ui.TableColumn { title: "#", width: :fit, align: :right }
+  :time   | false => ui.TableColumn { title: "Time", width: :fixed(12) }
+  :time   | true  => ui.TableColumn { title: "Logged", width: :fixed(12) }
+  :shift  | _     => ui.TableColumn { title: "Shift", width: :fit }
+  :event  | false => ui.TableColumn { title: "Event", width: :weighted(5) }
+  :event  | true  => ui.TableColumn { title: "Event" }
+  :cause  | false => ui.TableColumn { title: "Cause", width: :weighted(2) }
+  :cause  | true  => ui.TableColumn { title: "Cause", width: :at_most(16) }
+}
 
 // A dialog leaves the panels behind it with their focus and their scroll positions.
 fn page_dialog(edit app: App, at: Size) {
@@ -255,15 +254,16 @@ fn page_dialog(edit app: App, at: Size) {
 fn page_steps(edit page: Page, log_names: [Text]) {
   rows = page.excerpt.rows
   is_shifted = page.excerpt.has_shifted_step
-  columns = if is_shifted { shifted_page_columns[..] } else { page_columns[..] }
-  page.selected = ui.table_list("steps", columns, rows.size, page.selected, (at, column) => {
+  columns = PageColumn.all.filter(column => is_shifted or column is not :shift)
+  headings = columns.map(column => page_heading(column, is_shifted))
+  page.selected = ui.table_list("steps", headings, rows.size, page.selected, (at, column) => {
     row = rows[at]
-    match columns[column].title {
-      "#" => ui.label("{at + 1}", align: :right)
-      "Time" | "Logged" => ui.label(wording.clock(row.step.event.logged_time()), style: quiet)
-      "Shift" => ui.label(wording.shift(row.step.event.shift), style: quiet)
-      "Event" => ui.label(wording.step_text(row.step), style: step_style(row.step))
-      else => ui.label(wording.cause_in_excerpt(row), style: link_style(row.step))
+    match columns[column] {
+      :number => ui.label("{at + 1}", align: :right)
+      :time => ui.label(wording.clock(row.step.event.logged_time()), style: quiet)
+      :shift => ui.label(wording.shift(row.step.event.shift), style: quiet)
+      :event => ui.label(wording.step_text(row.step), style: step_style(row.step))
+      :cause => ui.label(wording.cause_in_excerpt(row), style: link_style(row.step))
     }
   })
 
