@@ -73,11 +73,9 @@ fn link_style(step: Step) -> Style {
   if step.link is some(link) and link.is_certain { Style {} } else { doubtful }
 }
 
-// The first grows by one while a `Waiting?` is listed.
 fn finding_columns(findings: [Finding]) -> [ui.TableColumn; 4] {
-  is_wide = findings.any(finding => finding.pattern is :waiting(_) and not finding.is_certain)
   [
-    ui.TableColumn { title: "Kind", width: :fixed(if is_wide { 8 } else { 7 }) },
+    ui.TableColumn { title: "Kind", width: :fixed(wording.label_width(findings)) },
     ui.TableColumn { title: "What" },
     ui.TableColumn { title: "Seen", width: :fit, align: :right },
     ui.TableColumn { title: "Latest", width: :fixed(12) },

@@ -100,16 +100,34 @@ pub fn author(at: Size, timeline: Timeline) -> Text {
   if change.guesses == source.guesses { who } else { "? {who}" }
 }
 
+table Label    | word: Str {
+  fight        | "Fight"
+  self_trigger | "Loop"
+  waiting      | "Waiting"
+}
+
+table label_of(pattern: Pattern) -> Label {
+  :fight(_)        => :fight
+  :self_trigger(_) => :self_trigger
+  :waiting(_)      => :waiting
+}
+
 pub fn label(finding: Finding) -> Text {
   claim result.ends_with("?") == not finding.is_certain
 
-  word = match finding.pattern {
-    :fight(_) => "Fight"
-    :self_trigger(_) => "Loop"
-    :waiting(_) => "Waiting"
+  word = label_of(finding.pattern).word
+  if finding.is_certain { word } else { "{word}?" }
+}
+
+// Room for any label's word, so that the list seldom shifts, and for the ? of any of these.
+pub fn label_width(findings: [Finding]) -> Size {
+  var width: Size = 0
+  for kind in Label.all {
+    has_mark = findings.any(each => label_of(each.pattern) == kind and not each.is_certain)
+    width = max(width, kind.word.char_count() + if has_mark { 1 } else { 0 })
   }
 
-  if finding.is_certain { word } else { "{word}?" }
+  width
 }
 
 pub fn summary(pattern: Pattern) -> Text {
