@@ -1,5 +1,6 @@
 // Tells a log's new lines from those that were read before its file was edited, trimmed or copied
 // over. A line is known by its hash. This knows nothing of other logs, which copies.stet compares.
+// It's only given the lines that are events.
 import xxh
 
 // Each line that has been read is counted in just one of `in_file` and `elsewhere`.
