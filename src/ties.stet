@@ -8,6 +8,7 @@ import ./timeline { Timeline }
 // The events of one time. The numbers in this module are positions among them.
 type Tie {
   events: [Event],
+  timeline: read Timeline,
   ids: Map<Str, Id>,
   reuses_an_id: Bool,  // If not, every id is waited for anyway, and presses needn't be traced.
   has_gone: List<Bool>,
@@ -16,34 +17,29 @@ type Tie {
 // An id that some of the events have.
 data Id {
   lines: List<Size> = [],
-  is_new: Bool,  // whether no line that has gone so far had it
+  is_new: Bool,          // whether no line that has gone so far had it
+  leads_to_press: Bool,  // whether the latest that had it is from a press
 }
 
 // The part of one log that's left.
-data Queue {
-  next: Size,
-  end: Size,
-  last_press: Size?,
-  awaited: List<Size> = [],  // the lines from a press whose id the next line gives
-}
+data Queue { next: Size, end: Size, last_press: Size?, search: PressSearch = PressSearch {} }
 
 // `events` are in the order of their logs and lines, and come just after the timeline's.
 pub fn in_order(take events: List<Event>, timeline: Timeline) -> List<Event> {
   claim every event in result { (old events).has(event) }
 
   if events.first()?.source.log == events.last()?.source.log { return events }
-  var tie = Tie.new(events, timeline), search = PressSearch { timeline }
-  var queues = queues_of(events), ordered = List<Event>()
-  for edit queue in queues { queue.awaited = search.awaited_by(queue.next, tie) }
+  var tie = Tie.new(events, timeline), queues = queues_of(events), ordered = List<Event>()
+  for edit queue in queues { queue.search.find_awaited(queue.next, tie) }
 
   while queues.find_min_by(queue => queue.reluctance(tie)) is some(chosen) {
     edit queue = queues[chosen]
     ordered.push(events[queue.next])
     tie.let_go(queue.next)
-    search.note_gone(queue.next, tie)
+    queue.search.note_gone(queue.next, edit tie)
     queue.next += 1
     if queue.next < queue.end {
-      queue.awaited = search.awaited_by(queue.next, tie)
+      queue.search.find_awaited(queue.next, tie)
     } else {
       queues.remove(chosen)
     }
@@ -56,12 +52,16 @@ fn Tie.new(events: [Event], timeline: Timeline) -> Tie {
   var ids = Map<Str, Id>()
   for at, event in events {
     id = event.id else continue
-    edit known = ids.get_or_insert_by(id, () => Id { is_new: timeline.latest_with_id(id) is none })
+    edit known = ids.get_or_insert_by(id, () => {
+      last = timeline.latest_with_id(id) else return Id { is_new: true, leads_to_press: false }
+      Id { is_new: false, leads_to_press: timeline.steps[last].is_from_press }
+    })
+
     known.lines.push(at)
   }
 
   reuses_an_id = ids.any((_, known) => not known.is_new or known.lines.size > 1)
-  Tie { events, ids, reuses_an_id, has_gone: List.filled(events.size, false) }
+  Tie { events, timeline, ids, reuses_an_id, has_gone: List.filled(events.size, false) }
 }
 
 fn Tie.let_go(edit self, at: Size) {
@@ -97,7 +97,7 @@ fn Queue.reluctance(self, tie: Tie) -> (Int, Int) { (Int(@wait(tie)), Int(@hurry
 
 fn Queue.wait(self, tie: Tie) -> Wait {
   if tie.events[@next].cause_id() is some(id) and tie.ids.get(id)?.is_new == true { return :new_id }
-  if @awaited.any(at => not tie.has_gone[at]) { :reused_id } else { :nothing }
+  if @search.awaited.any(at => not tie.has_gone[at]) { :reused_id } else { :nothing }
 }
 
 fn Queue.hurry(self) -> Hurry {

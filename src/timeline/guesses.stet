@@ -69,13 +69,13 @@ type Wish = anything | toggle | this_state
 // this state waits for a change to it, and any change answers the others. A marked report answers
 // none, or it could take a later change from its rule or its person.
 fn Timeline.open_request(self, kind: Kind, wish: Wish, report: Event) -> Size? {
-  key: Latest = match wish {
-    :anything => :of(kind, report.name)
-    :toggle => :with_value(kind, report.name, toggle)
-    :this_state => :with_value(kind, report.name, report.value)
+  // Each key is made in its call, since one that's stored would copy its texts.
+  request = try match wish {
+    :anything => @recent(:of(kind, report.name), report.time, obeying_time)
+    :toggle => @recent(:with_value(kind, report.name, toggle), report.time, obeying_time)
+    :this_state => @recent(:with_value(kind, report.name, report.value), report.time, obeying_time)
   }
 
-  request = try @recent(key, report.time, obeying_time)
   answer = match wish {
     :anything | :toggle => @latest_change(report.name)
     :this_state => @latest_change_to(report.name, report.value)

@@ -1,4 +1,5 @@
-// Which steps are bookmarked, and the lookups that go by those bookmarks.
+// Which steps are bookmarked, and the lookups that go by those bookmarks. Those that run for
+// each line take a Text, since a key would have to copy a Str.
 part of timeline
 
 // The kinds of step whose latest is worth remembering. A repeat is only remembered by its id.
@@ -82,25 +83,25 @@ fn Timeline.recent(self, key: Latest, now: Moment, limit: Duration) -> Size? {
   if now - @steps[at].event.time <= limit { at } else { none }
 }
 
-pub fn Timeline.latest_with_id(self, id: Str) -> Size? { @latest.get(:with_id(id)) }
+pub fn Timeline.latest_with_id(self, id: Text) -> Size? { @latest.get(:with_id(id)) }
 
 // All of these pass over repeats.
-pub fn Timeline.latest_of(self, kind: Kind, name: Str) -> Size? { @latest.get(:of(kind, name)) }
+pub fn Timeline.latest_of(self, kind: Kind, name: Text) -> Size? { @latest.get(:of(kind, name)) }
 
 // The value that a sensor or a device last reported.
-pub fn Timeline.value_of(self, kind: Kind, name: Str) -> Str? {
+pub fn Timeline.value_of(self, kind: Kind, name: Text) -> Str? {
   claim result == last_value(@steps, kind, name)
 
   @steps[try @latest_of(kind, name)].event.value
 }
 
-pub fn Timeline.latest_report(self, device: Str) -> Size? {
+pub fn Timeline.latest_report(self, device: Text) -> Size? {
   claim is_last_report(@steps, device, result)
 
   @latest_of(:state, device)
 }
 
-pub fn Timeline.latest_change(self, device: Str) -> Size? { @change_as_of(@latest_report(device)) }
+pub fn Timeline.latest_change(self, device: Text) -> Size? { @change_as_of(@latest_report(device)) }
 
 // A device's latest change, given its latest report that isn't a repeat.
 fn Timeline.change_as_of(self, report: Size?) -> Size? {
