@@ -4,12 +4,12 @@ import ./samples
 
 // The state that the lamp has yet to go to after these events, which are a second apart.
 fn awaited(events: Str, devices: Str = "") -> Text? {
-  var script = "", home = Home.new(5m, samples.profiles_of(devices))
+  var script = ""
   for second, event in events.split(',').list() {
     script.add("{second} {event.trim().replace(" ", " lamp ")}\n")
   }
 
-  home.add(samples.events(script))
+  home = samples.home_of(script, devices)
   home.timeline.steps[try home.devices()[0].unobeyed?.command].event.value
 }
 
@@ -36,23 +36,19 @@ test "a command replaces the one before it" {
 }
 
 test "a lamp that carries out an older command is waiting, also if its report names the rule" {
-  var home = Home.new(longest_gap: 5m)
-  home.add(samples.events("""
+  home = samples.home_of("""
     0 state lamp on
     1 rule eco id=e
     1 command lamp off
     2 rule wake
     2 command lamp on
     3 state lamp off {each("by=eco", "cause=e")}
-    """))
+    """)
   expect home.devices()[0].unobeyed?.command == 4
 }
 
 test "a lamp that has obeyed isn't waiting if the same rule is credited with its next change" {
-  var home = Home.new(longest_gap: 5m)
-  home.add(
-    samples.events("1 rule a\n1 command lamp on\n2 state lamp on by=a\n9 state lamp off by=a")
-  )
+  home = samples.home_of("1 rule a\n1 command lamp on\n2 state lamp on by=a\n9 state lamp off by=a")
   expect home.devices()[0].unobeyed is none
 }
 
@@ -123,8 +119,7 @@ data Turn { wish: Wish, delay: Delay, repeats_first: Bool, gives_id: Bool }
 test "a lamp is waiting just until it does as it's told, and its command gets the credit" (
   turns: List<Turn>,
 ) {
-  var home = Home.new(longest_gap: 5m), state = "off"
-  home.add(samples.events("0 state lamp off"))
+  var home = samples.home_of("0 state lamp off"), state = "off"
   for number, turn in turns.first_items(12) {
     at = (number + 1) * 70
     wanted = match turn.wish {
@@ -155,8 +150,7 @@ type Request = command(Wish) | press(Wish) | press_elsewhere(Wish)
 test "a lamp that never answers is waiting from each command until a person overrides it" (
   requests: List<Request>,
 ) {
-  var home = Home.new(longest_gap: 5m), pending: (Int, Wish)? = none
-  home.add(samples.events("0 state lamp dim"))
+  var home = samples.home_of("0 state lamp dim"), pending: (Int, Wish)? = none
   for at, request in requests.first_items(16) {
     line = match request {
       :command(wish) => "command lamp {wish.name}"
@@ -205,8 +199,7 @@ test "a lamp that's behind is waiting just while it isn't as last told, whatever
 
     if state != was { has_changed = true }
     script.add("2 state lamp {state} {field}\n")
-    var home = Home.new(longest_gap: 5m)
-    home.add(samples.events(script))
+    home = samples.home_of(script)
     expect (home.devices()[0].unobeyed is none) == (state == last.wish.name)
   }
 }
@@ -251,7 +244,7 @@ test "a wait lasts until the lamp obeys, is overridden or gets a newer command" 
   happenings: List<Happening>,
   away: Away,
 ) {
-  var home = Home.new(5m, samples.profiles_of(away.devices)), awaited: Size? = none
+  var home = samples.home_of("", away.devices), awaited: Size? = none
   for at, event in unruly_lamp(happenings) {
     home.add([event])
     now = home.devices()[0].unobeyed?.command
@@ -280,7 +273,7 @@ test "a wait is certain just if it's still there once the reports' uncertain lin
   happenings: List<Happening>,
   away: Away,
 ) {
-  var home = Home.new(5m, samples.profiles_of(away.devices)), unguessed = copy home
+  var home = samples.home_of("", away.devices), unguessed = copy home
   for at, event in unruly_lamp(happenings) {
     home.add([event])
     is_cut = event.kind is :state and home.timeline.steps[at].link?.is_certain == false
@@ -290,7 +283,6 @@ test "a wait is certain just if it's still there once the reports' uncertain lin
 }
 
 test "devices are listed by name, and sensors and switches aren't among them" {
-  var home = Home.new(longest_gap: 5m)
-  home.add(samples.events("0 state lamp on\n0 command fan on\n0 sensor lux 3\n0 press wall on"))
+  home = samples.home_of("0 state lamp on\n0 command fan on\n0 sensor lux 3\n0 press wall on")
   expect home.devices().map(device => device.name) == ["fan", "lamp"]
 }

@@ -1,10 +1,8 @@
-import ./home { Home }
 import ./samples
 
 // Each fight's device and rules, how often it was seen, and its shortest example's steps.
 fn fights_in(script: Str, devices: Str = "") -> List<Text> {
-  var home = Home.new(5m, samples.profiles_of(devices))
-  home.add(samples.events(script))
+  home = samples.home_of(script, devices)
   home.findings().filter_map(finding => {
     :fight(found) = finding.pattern else return none
     mark = if finding.is_certain { "" } else { "?" }
@@ -127,8 +125,7 @@ fn visits_script(visits: [Visit]) -> Text {
 
 test "what a person does at a switch is theirs, however it's logged" (visits: [Visit; 6]) {
   script = visits_script(visits)
-  var home = Home.new(longest_gap: 5m)
-  home.add(samples.events(script))
+  home = samples.home_of(script)
   for step in home.timeline.steps {
     if step.is_change() and step.event.name == "lamp" {
       expect step.is_by_person == (step.event.value == "on")
@@ -329,16 +326,18 @@ test "a lamp that's behind may drop off and come back at any point of a fight" {
 }
 
 test "a press keeps its first change, even if a passing report had the value that it asked for" {
-  var home = Home.new(5m, samples.profiles_of(samples.devices))
-  home.add(samples.events("""
-    0 state dimmer 10
-    1 press dimmer 50
-    4 command dimmer 100
-    {each("", "5 state dimmer 50\n6 state dimmer 70")}
-    7 rule movie by=timer
-    7 command dimmer 50
-    8 state dimmer 50
-    """))
+  home = samples.home_of(
+    """
+      0 state dimmer 10
+      1 press dimmer 50
+      4 command dimmer 100
+      {each("", "5 state dimmer 50\n6 state dimmer 70")}
+      7 rule movie by=timer
+      7 command dimmer 50
+      8 state dimmer 50
+      """,
+    samples.devices,
+  )
   expect home.timeline.steps.last()?.is_by_person == true
 }
 
@@ -371,7 +370,7 @@ test "a person isn't a side when two logs only give whole seconds, whichever is 
 
   (hub_log, device_log) = each((Size(0), Size(1)), (1, 0))
   for (trigger, count) in [("press", 0), ("sensor", 1)] {
-    var home = Home.new(longest_gap: 5m)
+    var home = samples.home_of()
     home.add(samples.events(hub, hub_log))
     home.add(samples.events(devices.replace("press", trigger), device_log))
     expect home.findings().size == count

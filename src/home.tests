@@ -1,7 +1,7 @@
 import ./samples
 
 test "a cause that's read after its effect is linked to it" {
-  var home = Home.new(longest_gap: 5m)
+  var home = samples.home_of()
   home.add(samples.events("2 state lamp on cause=c\n3 state lamp on", log: 1))
   expect home.timeline.steps[0].link is none
   home.add(samples.events("1 command lamp on id=c"))
@@ -9,21 +9,20 @@ test "a cause that's read after its effect is linked to it" {
 }
 
 test "a late report can turn a repeat into a change" {
-  var home = Home.new(longest_gap: 5m)
-  home.add(samples.events("1 state lamp on\n3 state lamp on"))
+  var home = samples.home_of("1 state lamp on\n3 state lamp on")
   home.add(samples.events("2 state lamp off", log: 1))
   expect home.timeline.steps.all(step => not step.is_repeat)
 }
 
 test "events with the same time go in the order of their logs, and then of their lines" {
-  var home = Home.new(longest_gap: 5m)
+  var home = samples.home_of()
   home.add(samples.events("1 rule d\n1 rule c", log: 1))
   home.add(samples.events("1 rule b\n1 rule a", log: 0))
   expect home.timeline.steps.map(step => step.event.name).join("") == "badc"
 }
 
 test "an id is in doubt until each log's latest use of it says the same" {
-  var home = Home.new(longest_gap: 5m)
+  var home = samples.home_of()
   for second, (log, name, is_certain) in [
     (Size(0), "a", true),
     (1, "b", false),
@@ -40,7 +39,7 @@ test "an id is in doubt until each log's latest use of it says the same" {
 
 // The names of two logs' events, which all have the same time, in the order that they're put in.
 fn merged(first: Str, second: Str, earlier: Str = "") -> Text {
-  var home = Home.new(longest_gap: 5m)
+  var home = samples.home_of()
   home.add(samples.events(earlier, log: 2))
   for log, lines in [first, second] {
     home.add(samples.events("1 {lines.replace(", ", "\n1 ")}", log))
@@ -82,8 +81,7 @@ test "at the same time, presses come as early as their log allows" {
 }
 
 test "a loop that may be a coincidence is listed last, until it's seen again" {
-  var home = Home.new(longest_gap: 5m)
-  home.add(samples.events("0 rule a\n1 rule a by=a\n2 command fan on"))
+  var home = samples.home_of("0 rule a\n1 rule a by=a\n2 command fan on")
   expect home.findings()[0].pattern == :waiting("fan")
   home.add(samples.events("3 rule a by=a"))
   expect home.findings()[0].pattern is :self_trigger(_)

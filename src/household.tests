@@ -192,16 +192,12 @@ fn Day.fights(self) -> Map<Fight, Int> {
   counts
 }
 
-fn Day.home(self) -> Home {
-  var home = Home.new(1h, samples.profiles_of(@devices_file))
-  home.add(samples.events(@script))
-  home
-}
+fn Day.home(self) -> Home { samples.home_of(@script, @devices_file, longest_gap: 1h) }
 
 // The hub logs rules and commands, and the radio logs the rest. Both only give whole seconds.
 // `reused` says, round and round, whether a line's log had used its id before a reboot.
 fn Day.home_of_two_logs(self, is_hub_first: Bool, reused: [Bool] = [false]) -> Home {
-  var home = Home.new(longest_gap: 1h), events = samples.events(@script)
+  var home = samples.home_of(longest_gap: 1h), events = samples.events(@script)
   for edit event in events {
     event.time = Moment.from_seconds(event.time.seconds())
     event.source.log = if (event.kind is :rule | :command) == is_hub_first { 0 } else { 1 }
@@ -377,7 +373,7 @@ test "when each log counts from 1, a link that's shown as certain is right" (
     if event.hint is :id(id) and numbers.get(id) is some(cause) { event.hint = :id(cause) }
   }
 
-  var home = Home.new(longest_gap: 1h)
+  var home = samples.home_of(longest_gap: 1h)
   home.add(logged)
   for at, step in home.timeline.steps {
     if step.link is some(link) and link.is_certain {

@@ -1,10 +1,8 @@
-import ./home { Home }
 import ./samples
 
 // Each loop's rules, how often it was seen, and the steps of its shortest example.
 fn loops_in(script: Str) -> List<Text> {
-  var home = Home.new(longest_gap: 5m)
-  home.add(samples.events(script))
+  home = samples.home_of(script)
   home.seen.filter_map((pattern, seen) => {
     :self_trigger(found) = pattern else return none
     mark = if seen.is_certain { "" } else { "?" }
@@ -79,8 +77,7 @@ test "a loop may have any number of certain links, but only 24 uncertain ones" {
 }
 
 test "a late line can take a loop away" {
-  var home = Home.new(longest_gap: 5m)
-  home.add(samples.events("0 rule a\n1 state lamp on by=a\n2 rule a"))
+  var home = samples.home_of("0 rule a\n1 state lamp on by=a\n2 rule a")
   expect home.seen.size == 1
   home.add(samples.events("1.5 sensor door open", log: 1))
   expect home.seen.is_empty()
@@ -92,14 +89,14 @@ type Name = a | b | c | d | e
 data Firing { rule: Name?, branches_back: u8 }
 
 test "each arrow in a loop's name is a trigger that its example shows" (firings: List<Firing>) {
-  var script = "", home = Home.new(longest_gap: 5m)
+  var script = ""
   for at, firing in firings.first_items(60) {
     what = if firing.rule is some(name) { "rule {name.name}" } else { "state lamp {at}" }
     back = if firing.branches_back > 200 { firing.branches_back % 8 } else { 0 }
     script.add("{at} {what} id={at} cause={at - 1 - back}\n")
   }
 
-  home.add(samples.events(script))
+  home = samples.home_of(script)
   for pattern, seen in home.seen {
     :self_trigger(found) = pattern else continue
     expect Set.of(found.rules).size == found.rules.size

@@ -574,7 +574,7 @@ fn Model.fight_in(self, changes: [Int]) -> Seen? {
 }
 
 fn home_of(events: [Event], habits: Habits = Habits {}) -> Home {
-  var home = Home.new(longest_gap, samples.profiles_of(habits.file()))
+  var home = samples.home_of("", habits.file(), longest_gap)
   home.add(events)
   home
 }

@@ -17,7 +17,7 @@ fn Panel.start(names: [Text], hub_shift: Duration = 0s) -> Panel {
     followed.push(Log.open("./{name}", name, number, shift))
   }
 
-  var panel = Panel { followed: Logs.new(followed), home: Home.new(longest_gap: 5m) }
+  var panel = Panel { followed: Logs.new(followed), home: samples.home_of() }
   panel.look()
   panel
 }

@@ -1,6 +1,7 @@
 // Logs for tests. A line of a script is a log's line, with a number of seconds for its time.
 import time
 import ./event { Event, Source }
+import ./home { Home }
 import ./profiles { Profiles }
 
 pub const ten_o_clock = Moment.from_seconds(1_799_229_600)  // on 2027-01-06
@@ -40,4 +41,11 @@ pub const devices = """
 
 pub fn profiles_of(file: Str) -> Profiles {
   profiles.parse(file) catch bad { panic("line {bad.line}: {bad.problem.message}") }
+}
+
+// A home that has read this script as its first log, and was given this devices file.
+pub fn home_of(script: Str = "", devices_file: Str = "", longest_gap: Duration = 5m) -> Home {
+  var home = Home.new(longest_gap, profiles_of(devices_file))
+  home.add(events(script))
+  home
 }

@@ -2,7 +2,6 @@
 import system { FakeDisk }
 import extra/tui { Frame }
 import ./fights { Fight }
-import ./home { Home }
 import ./logs { Batch }
 import ./loops { Loop }
 import ./report
@@ -20,11 +19,8 @@ type Bench { app: App, session: ui.Session }
 
 fn Bench.new(script: Str, size: (Int, Int) = (80, 24), devices: Str = "") -> Bench {
   log_names: List<Text> = ["home.log", "other.log"]
-  home = Home.new(5m, samples.profiles_of(devices))
-  app = App { log_names, notes_folder: "notes", home }
-  var bench = Bench { app, session: ui.Session.new(size) }
-  bench.add(script)
-  bench
+  app = App { log_names, notes_folder: "notes", home: samples.home_of(script, devices) }
+  Bench { app, session: ui.Session.new(size) }
 }
 
 fn Bench.add(edit self, script: Str, log: Size = 0, shift: Duration = 0s) {
