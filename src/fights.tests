@@ -1,3 +1,4 @@
+import ./duels { each_turn, turns }
 import ./samples
 
 // Each fight's device and rules, how often it was seen, and its shortest example's steps.
@@ -11,27 +12,6 @@ fn fights_in(script: Str, devices: Str = "") -> List<Text> {
   })
 }
 
-// A script in which the lamp changes every `gap` seconds. A turn such as a:on says who sets it to
-// what. That's a rule, or else `hand` for a press, `relay` for a rule that a press sets off, or
-// `nobody`.
-fn turns(words: Str, gap: F64 = 10.0) -> Text {
-  var script = ""
-  for turn, word in words.words().list() {
-    (who, some(value)) = word.cut(':') else panic("a turn has a colon")
-    at = F64(turn) * gap
-    script.add(match who {
-      "nobody" => ""
-      "hand" => "{at} press lamp {value} id={turn}\n"
-      "relay" => "{at} press wall up\n{at} state wall {value} by=wall\n{at} rule relay id={turn}\n"
-      else => "{at} rule {who} id={turn} by=timer\n"
-    })
-
-    script.add("{at} state lamp {value} cause={turn}\n")
-  }
-
-  script
-}
-
 test "two rules that each undo the other twice are fighting" {
   expect fights_in(turns("b:on a:off b:on")) == []
   expect fights_in(turns("b:on a:off b:on a:off")) == ["lamp a/b x1 8 steps"]
@@ -39,17 +19,17 @@ test "two rules that each undo the other twice are fighting" {
 }
 
 test "one guess between a rule and any of the four changes makes a fight uncertain" {
-  turn = each(0..4)
-  rule = if turn % 2 == 0 { "b" } else { "a" }
-  script = turns("b:on a:off b:on a:off").replace("cause={turn}", "by={rule}")
+  turn = each(1..=4)
+  rule = if turn % 2 == 1 { "b" } else { "a" }
+  script = turns("b:on a:off b:on a:off").replace("cause=r{turn}", "by={rule}")
   expect fights_in(script) == ["lamp a/b? x1 8 steps"]
 }
 
 test "a fight is certain once one sighting is, whatever set its rules off" {
   script = turns("b:on a:off b:on a:off b:on")
-  expect fights_in(script.replace("cause=0", "by=b")) == ["lamp a/b x2 8 steps"]
-  expect fights_in(script.replace("cause=4", "by=b")) == ["lamp a/b x2 8 steps"]
-  expect fights_in(script.replace("cause=2", "by=b")) == ["lamp a/b? x2 8 steps"]
+  expect fights_in(script.replace("cause=r1", "by=b")) == ["lamp a/b x2 8 steps"]
+  expect fights_in(script.replace("cause=r5", "by=b")) == ["lamp a/b x2 8 steps"]
+  expect fights_in(script.replace("cause=r3", "by=b")) == ["lamp a/b? x2 8 steps"]
   expect fights_in(script.replace("by=timer", "by=lamp")) == ["lamp a/b x2 8 steps"]
 }
 
@@ -69,8 +49,8 @@ test "changes that aren't a pair's reversals are no fight" {
 }
 
 test "each change has to follow the last within the longest gap" {
-  expect fights_in(turns("a:on b:off a:on b:off", 300.0)).size == 1
-  expect fights_in(turns("a:on b:off a:on b:off", 300.001)) == []
+  expect fights_in(turns("a:on b:off a:on b:off", gap: 300.0)).size == 1
+  expect fights_in(turns("a:on b:off a:on b:off", gap: 300.001)) == []
 }
 
 test "a person is never a side, even through a rule that passes the press on" {
@@ -162,11 +142,13 @@ test "a press is the person's even if the switch's report matches an earlier pre
 // Someone presses up and down in turn, `gap` seconds apart, and the hub is 1.5 s behind.
 fn drumming(gap: F64, field: Str) -> Text {
   var script = ""
-  for turn in 0..5 {
-    (button, value) = if turn % 2 == 0 { ("up", "on") } else { ("down", "off") }
-    at = F64(turn) * gap
-    script.add("{at} press wall {button}\n{at + 1.5} rule {button} id=r{turn} {field}\n")
-    script.add("{at + 1.5} state lamp {value} cause=r{turn}\n")
+  for turn in each_turn("up:on down:off up:on down:off up:on", gap: gap) {
+    script.add("""
+      {turn.at} press wall {turn.who}
+      {turn.at + 1.5} rule {turn.who} id=r{turn.number} {field}
+      {turn.at + 1.5} state lamp {turn.value} cause=r{turn.number}
+
+      """)
   }
 
   script
@@ -192,8 +174,9 @@ test "a rule that one person's quick presses set off isn't fighting a timer" {
 // After these presses, the lamp comes on at 5 s, and two rules take turns from `start`.
 fn duel_after(presses: Str, start: F64, field: Str) -> Text {
   var script = "{presses} id=s\n5 state lamp on id=s cause=s\n"
-  for (rule, value) in [("eco", "off"), ("wake", "on"), ("eco", "off"), ("wake", "on")] {
-    script.add("{start} rule {rule} id=r {field}\n{start} state lamp {value} id=s cause=r\n")
+  for turn in each_turn("eco:off wake:on eco:off wake:on") {
+    script.add("{start} rule {turn.who} id=r {field}\n")
+    script.add("{start} state lamp {turn.value} id=s cause=r\n")
   }
 
   script
@@ -213,25 +196,19 @@ test "a rush of presses doesn't excuse a fight that an earlier press started" {
 }
 
 test "steady presses of another switch hide a fight with guessed links, but not one with ids" {
-  var presses = "", stated = "", guessed = ""
-  for turn in 0..12 {
-    (rule, value) = if turn % 2 == 0 { ("a", "on") } else { ("b", "off") }
-    at = turn * 2
-    presses.add("{at} press door up\n")
-    guessed.add("{at}.5 rule {rule}\n{at}.6 command lamp {value}\n{at}.9 state lamp {value}\n")
-    stated.add("{at}.5 rule {rule} id=r by=timer\n{at}.9 state lamp {value} cause=r\n")
-  }
-
+  words = "a:on b:off ".repeat(6)
+  presses = each_turn(words, gap: 2.0).map(turn => "{turn.at} press door up\n").join("")
+  guessed = turns(words, start: 0.5, gap: 2.0, telling: duels.by_timing).replace("by=timer", "")
+  stated = turns(words, start: 0.5, gap: 2.0, telling: duels.Telling { report_lag: 0.4 })
   expect fights_in(guessed).size == 1 and fights_in(presses + guessed) == []
   expect fights_in(presses + stated) == ["lamp a/b x9 8 steps"]
 }
 
 test "a person isn't fighting when a slow lamp names the rules that their presses set off" {
   var script = ""
-  for turn in 0..6 {
-    (button, value) = if turn % 2 == 0 { ("up", "on") } else { ("down", "off") }
-    script.add("{turn * 3} press wall {button}\n{turn * 3} rule {button}\n")
-    script.add("{turn * 3 + 20} state lamp {value} by={button}\n")
+  for turn in each_turn("up:on down:off ".repeat(3), gap: 3.0) {
+    script.add("{turn.at} press wall {turn.who}\n{turn.at} rule {turn.who}\n")
+    script.add("{turn.at + 20.0} state lamp {turn.value} by={turn.who}\n")
   }
 
   expect fights_in(script) == []

@@ -2,6 +2,7 @@
 import io
 import extra/tui
 import server/scenarios { HostProcess, becomes_true, run_command, start_command, write_file }
+import ./duels { Telling }
 import ./fights { Fight }
 import ./report
 import ./samples { ten_o_clock }
@@ -92,7 +93,7 @@ test "a dismissal outlasts a power cut" with scenarios {
 
 test "two panels that share their notes keep each other's dismissals" with scenarios {
   scenarios.run(main, autostart: false, () => {
-    write_file("hub.log", samples.log_text("0 command fan on\n0 command lamp on"))
+    write_log("hub.log", "0 command fan on\n0 command lamp on")
     panels = [
       start_command("hub.log", has_terminal: true),
       start_command("hub.log", has_terminal: true),
@@ -125,14 +126,11 @@ test "a panel picks up another's dismissals when it dismisses or restores one" w
 
 test "--within sets how slow a fight may be" with scenarios {
   scenarios.run(main, autostart: false, () => {
-    var script = ""
-    for turn in 0..4 {
-      script.add(
-        "{turn * 600} rule r{turn % 2}\n{turn * 600} state heater {turn % 2} by=r{turn % 2}\n"
-      )
-    }
+    turns = duels.each_turn("r0:0 r1:1 r0:0 r1:1", gap: 600.0).map(turn => {
+      "{turn.at} rule {turn.who}\n{turn.at} state heater {turn.value} by={turn.who}"
+    })
 
-    write_file("hub.log", samples.log_text(script))
+    write_log("hub.log", turns.join("\n"))
     expect shows(start_command("hub.log", has_terminal: true), "Findings (0)")
     expect shows(start_command("hub.log --within 10m", has_terminal: true), "heater: r0 ⇄ r1")
     expect run_command("hub.log --within 0s").exit_code == 2
@@ -141,7 +139,7 @@ test "--within sets how slow a fight may be" with scenarios {
 
 test "--devices says how devices report, and an empty file says nothing" with scenarios {
   scenarios.run(main, autostart: false, () => {
-    write_file("hub.log", samples.log_text("1 command heat 21\n2 state heat 21.0"))
+    write_log("hub.log", "1 command heat 21\n2 state heat 21.0")
     write_file("home.txt", samples.devices)
     write_file("empty.txt", "")
     expect shows(start_command("hub.log --devices home.txt", has_terminal: true), "Findings (0)")
@@ -152,7 +150,7 @@ test "--devices says how devices report, and an empty file says nothing" with sc
 
 test "a dismissal and an example from a run without --devices still count with it" with scenarios {
   scenarios.run(main, autostart: false, () => {
-    write_file("hub.log", samples.log_text("1 command heat 21.0"))
+    write_log("hub.log", "1 command heat 21.0")
     write_file("home.txt", samples.devices)
     before = start_command("hub.log", has_terminal: true)
     expect shows(before, "Findings (1)")
@@ -186,24 +184,13 @@ test "it doesn't start with a bad devices file, and names the line" with scenari
   })
 }
 
-// The lines of hub.log and dev.log for these turns of a fight, which begin at 10, 20 and so on.
-// Each report is logged `lag` seconds after its turn begins.
-fn lamp_turns(turns: [Int], lag: F64) -> (Text, Text) {
-  var hub = "", dev = ""
-  for turn in turns {
-    (rule, value) = if turn % 2 == 1 { ("a", "on") } else { ("b", "off") }
-    hub.add("{turn * 10} rule {rule} id=r{turn} by=timer\n")
-    hub.add("{turn * 10}.1 command lamp {value} id=c{turn} cause=r{turn}\n")
-    dev.add("{F64(turn * 10) + lag} state lamp {value} cause=c{turn}\n")
-  }
-
-  (samples.log_text(hub, ten_o_clock), samples.log_text(dev, ten_o_clock))
-}
-
-fn write_fight(lag: F64) {
-  (hub, dev) = lamp_turns([1, 2, 3, 4], lag)
-  write_file("hub.log", hub)
-  write_file("dev.log", dev)
+// Writes a fight whose turns begin at 10, 20 and so on. Its reports are in dev.log, `lag` seconds
+// after each turn begins, and the rest is in hub.log.
+fn write_fight(lag: F64, words: Str = duels.four_turns, reports_dropped: Size = 0) {
+  script = duels.turns(words, start: 10.0, telling: Telling { command_lag: 0.1, report_lag: lag })
+  reports = script.lines().filter(line => line.contains(" state "))
+  write_log("dev.log", reports[reports_dropped..].join("\n"))
+  write_log("hub.log", script.lines().filter(line => not reports.has(line)).join("\n"))
 }
 
 // Whether one row has these words, however they're spaced.
@@ -251,8 +238,7 @@ test "a log is still shifted after it's rotated" with scenarios {
     write_fight(lag: -1.6)
     panel = start_command("hub.log dev.log --shift dev.log=+2s", has_terminal: true)
     expect shows(panel, "1× 10:00:40.400")
-    write_file("dev.log", lamp_turns([5], lag: -1.6).1)
-    write_file("hub.log", lamp_turns([1, 2, 3, 4, 5], lag: -1.6).0)
+    write_fight(lag: -1.6, words: "{duels.four_turns} a:on", reports_dropped: 4)
     expect shows_row(panel, "Fight lamp: a ⇄ b 2× 10:00:50.400") and shows(panel, "15 events")
   })
 }
@@ -285,8 +271,8 @@ test "the 2 s after a press go by its shifted time" with scenarios {
   (pressed, author) = each(("3608", "? a person"), ("3607.999", "? follow"))
   scenarios.run(main, autostart: false, () => {
     hub = "10 rule follow\n10.1 command lamp on\n10.4 state lamp on"
-    write_file("hub.log", samples.log_text(hub, ten_o_clock))
-    write_file("dev.log", samples.log_text("{pressed} press wall up", ten_o_clock))
+    write_log("hub.log", hub)
+    write_log("dev.log", "{pressed} press wall up")
     panel = start_command("hub.log dev.log --shift dev.log=-1h", has_terminal: true)
     expect shows_row(panel, "lamp on 10:00:10.400 {author}")
   })

@@ -1,6 +1,7 @@
 // A Session runs the view with no terminal.
 import system { FakeDisk }
 import extra/tui { Frame }
+import ./duels { Telling, Turn, by_timing, each_turn, turns }
 import ./fights { Fight }
 import ./logs { Batch }
 import ./loops { Loop }
@@ -143,7 +144,7 @@ test "the selection and an open example stay put when a late line adds a finding
 }
 
 test "the findings are listed by how much they matter, and are whole at 80 columns" {
-  var script = """
+  others = """
     0 rule x
     1 rule x by=x
     10 state bulb on
@@ -156,13 +157,7 @@ test "the findings are listed by how much they matter, and are whole at 80 colum
     31 rule y cause=y1
 
     """
-  for n in 1..=4 {
-    (rule, value) = if n % 2 == 1 { ("a", "on") } else { ("b", "off") }
-    at = 90 + n * 10
-    script.add("{at} rule {rule} id=r{n} by=timer\n{at} command lamp {value} id=c{n} cause=r{n}\n")
-    script.add("{at} state lamp {value} cause=c{n}\n")
-  }
-
+  script = others + turns(start: 100.0, telling: Telling { command_lag: 0.0 })
   var bench = Bench.new("", (80, 40))
   bench.app.add(Batch { events: samples.events(script, start: samples.ten_o_clock) })
   expect bench.frame("").text().contains("""
@@ -257,15 +252,14 @@ fn screen_of_both(hub: Str, dev: Str, is_hub_first: Bool) -> Text {
 }
 
 test "presses aren't a fight when a log's ids start again, and times are in whole seconds" {
-  lead = each(0, 1)
+  lead = each(0.0, 1.0)
   var hub = "", dev = ""
   for n in 1..=4 { dev.add("{n - 1} sensor lux {n} id=s{n}\n") }
-  for n in 1..=4 {
-    at = 3590 + n * 10
-    (rule, value) = if n % 2 == 1 { ("a", "on") } else { ("b", "off") }
-    dev.add("{at - lead} press wall {value} id=p{n}\n")
-    dev.add("{at} state wall {value} id=s{n} cause=p{n}\n{at + 1} state lamp {value} cause=c{n}\n")
-    hub.add("{at} rule {rule} id=r{n} cause=s{n}\n{at} command lamp {value} id=c{n} cause=r{n}\n")
+  for turn in each_turn(start: 3600.0) {
+    Turn { number: n, at, who, value } = turn
+    dev.add("{at - lead} press wall {value} id=p{n}\n{at} state wall {value} id=s{n} cause=p{n}\n")
+    dev.add("{at + 1.0} state lamp {value} cause=c{n}\n")
+    hub.add("{at} rule {who} id=r{n} cause=s{n}\n{at} command lamp {value} id=c{n} cause=r{n}\n")
   }
 
   screen = screen_of_both(hub, dev, each(true, false))
@@ -315,16 +309,13 @@ test "a change obeys a toggle however late it is, but is only linked to it for a
 }
 
 test "two rules that toggle a lamp back and forth are fighting" {
-  var script = "0 state lamp off\n"
-  for turn in 1..=8 {
-    (rule, value) = if turn % 2 == 1 { ("a", "on") } else { ("b", "off") }
-    at = turn * 10
-    script.add(
-      "{at} rule {rule} by=timer\n{at}.05 command lamp toggle\n{at}.4 state lamp {value}\n"
-    )
+  var script =
+    turns("a:on b:off ".repeat(4), start: 10.0, telling: Telling { ..by_timing, command_lag: 0.05 })
+  for value in ["on", "off"] {
+    script = script.replace("command lamp {value}", "command lamp toggle")
   }
 
-  screen = whole_screen(script)
+  screen = whole_screen("0 state lamp off\n{script}")
   expect screen.contains("Findings (1)") and screen.contains("Fight? lamp: a ⇄ b 5×")
 }
 
@@ -362,15 +353,18 @@ test "an id that two logs give to the same thing stays certain" {
 }
 
 test "another hub's rules aren't blamed for certain because they have the same ids" {
-  var hub = "", other = ""
-  for turn in 0..4 {
-    (rule, bystander, value) = if turn % 2 == 0 { ("a", "x", "on") } else { ("b", "y", "off") }
-    at = turn * 10
-    hub.add("{at} rule {rule} id=1 by=timer\n{at}.1 command lamp {value} id=2 cause=1\n")
-    hub.add("{at}.4 state lamp {value} cause=2\n")
-    other.add("{at}.05 rule {bystander} id=1 by=timer\n")
+  var hub = ""
+  for turn in each_turn() {
+    hub.add("""
+      {turn.at} rule {turn.who} id=1 by=timer
+      {turn.at + 0.1} command lamp {turn.value} id=2 cause=1
+      {turn.at + 0.4} state lamp {turn.value} cause=2
+
+      """)
   }
 
+  bystanders = each_turn("x:on y:off x:on y:off", start: 0.05)
+  other = bystanders.map(turn => "{turn.at} rule {turn.who} id=1 by=timer\n").join("")
   (id, fight, author) =
     each(("id=1", "Fight? lamp: x ⇄ y 1×", "? y"), ("id=b1", "Fight lamp: a ⇄ b 1×", "b"))
   screen = whole_screen(hub, other.replace("id=1", id))
@@ -473,18 +467,12 @@ test "a press in another spelling overrides nothing, and a sensor's numbers stay
 // Four turns in which two rules open and close the blinds.
 fn traveling(has_ids: Bool) -> Text {
   var script = ""
-  for at in [0, 40, 80, 120] {
-    (rule, value, passing) = if at % 80 == 0 {
-      ("sun", "open", "opening")
-    } else {
-      ("shade", "closed", "closing")
-    }
-
+  for turn in each_turn("sun:open shade:closed sun:open shade:closed", gap: 40.0) {
     script.add("""
-      {at} rule {rule} id=r by=timer
-      {at}.1 command blinds {value} id=c cause=r
-      {at}.5 state blinds {passing} cause=c
-      {at + 15} state blinds {value} cause=c
+      {turn.at} rule {turn.who} id=r by=timer
+      {turn.at + 0.1} command blinds {turn.value} id=c cause=r
+      {turn.at + 0.5} state blinds {if turn.value == "open" { "opening" } else { "closing" }} cause=c
+      {turn.at + 15.0} state blinds {turn.value} cause=c
 
       """)
   }
@@ -512,7 +500,7 @@ test "rules fight over blinds that travel, and the example has no passing report
 }
 
 test "a lamp that drops off the network is still fought over, if it comes back as it was" {
-  script = round(0, 30)
+  script = turns(gap: 30.0, telling: by_timing)
     + "40 state lamp UNAVAILABLE\n41 state lamp unavailable\n45 state lamp off\n45.1 rule greet"
   screen = screen_with_devices(script)
   expect screen.contains("00:00:40.000 lamp reports unavailable (offline) │")
@@ -596,10 +584,14 @@ test "Enter opens the report of a device that has only been offline" {
 
 test "rules fight over a dimmer that fades, if it's said to ramp" {
   var script = "0 state dimmer 10\n"
-  for at in [10, 20, 30, 40] {
-    (rule, level) = if at % 20 == 10 { ("bright", 100) } else { ("movie", 10) }
-    script.add("{at} rule {rule} by=timer\n{at}.1 command dimmer {level}\n")
-    script.add("{at}.5 state dimmer 55\n{at + 1} state dimmer {level}.0\n")
+  for turn in each_turn("bright:100 movie:10 bright:100 movie:10", start: 10.0) {
+    script.add("""
+      {turn.at} rule {turn.who} by=timer
+      {turn.at + 0.1} command dimmer {turn.value}
+      {turn.at + 0.5} state dimmer 55
+      {turn.at + 1.0} state dimmer {turn.value}.0
+
+      """)
   }
 
   screen = screen_with_devices(script)
@@ -687,20 +679,6 @@ test "s saves the shortest example so far, with its uncertain links marked" {
   expect next_day.screen("s").contains("already") and Fs.files[path].utf8() == expected
 }
 
-// Four turns of a fight over the lamp, `gap` seconds apart.
-fn round(start: Int, gap: Int) -> Text {
-  var script = ""
-  for turn in 0..4 {
-    (rule, value) = if turn % 2 == 0 { ("a", "on") } else { ("b", "off") }
-    at = start + turn * gap
-    script.add(
-      "{at} rule {rule} by=timer\n{at}.1 command lamp {value}\n{at}.4 state lamp {value}\n"
-    )
-  }
-
-  script
-}
-
 fn lamp_file(ending: Str) -> Text {
   name = report.file_name(:fight(Fight { device: "lamp", rules: ("a", "b") }))
   "notes/{name.trim_suffix(".txt")}{ending}"
@@ -709,21 +687,21 @@ fn lamp_file(ending: Str) -> Text {
 test "a replaced example is kept with its remarks, and the notice names both files" {
   run_as_written()
   (path, old1, old2) = (lamp_file(".txt"), lamp_file(".old1.txt"), lamp_file(".old2.txt"))
-  var bench = Bench.new(round(0, 30))
+  var bench = Bench.new(turns(gap: 30.0, telling: by_timing))
   _ = bench.screen(each("s", "\rs"))
   remarked = concat([Fs.files[path], "Seen on firmware 2.1 only.\n"])
   Fs.write_file(path, remarked)
   expect bench.screen("s").contains("already")
   expect Fs.files.keys() == [path] and Fs.files[path] == remarked
 
-  bench.add(round(1000, 10))
+  bench.add(turns(start: 1000.0, gap: 10.0, telling: by_timing))
   screen = bench.screen("s")
   second = copy Fs.files[path]
   expect second.contains("Length: 12 events in 30.400000 seconds")
   expect Fs.files.get(old1) == remarked
   expect screen.contains("Saved {path}") and screen.contains(old1)
 
-  bench.add(round(2000, 5))
+  bench.add(turns(start: 2000.0, gap: 5.0, telling: by_timing))
   expect bench.screen("s").contains(old2)
   expect Fs.files[path].contains("Length: 12 events in 15.400000 seconds")
   expect Fs.files[old2] == second and Fs.files[old1] == remarked
@@ -732,13 +710,13 @@ test "a replaced example is kept with its remarks, and the notice names both fil
 
 test "an example isn't replaced if there's no room to keep it" {
   run_as_written()
-  var bench = Bench.new(round(0, 30))
+  var bench = Bench.new(turns(gap: 30.0, telling: by_timing))
   _ = bench.screen("s")
   path = lamp_file(".txt")
   Fs.write_file(path, concat([Fs.files[path], "A long remark.\n".repeat(2000)]))
   before = copy Fs.files
   Fs.free_bytes = 10_000
-  bench.add(round(1000, 10))
+  bench.add(turns(start: 1000.0, gap: 10.0, telling: by_timing))
   screen = bench.screen("s")
   expect screen.contains("Not saved") and screen.contains("full") and Fs.files == before
 }
