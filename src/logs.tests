@@ -1,16 +1,11 @@
 import system { FakeDisk }
 import tasks
-import ./samples
+import ./samples { append }
 
 with Fs, Disk, FileInfo, FileControl = FakeDisk.new()
 
 fn rules(names: Str) -> Text {
   samples.log_text(names.words().map(name => "0 rule {name}").join("\n"))
-}
-
-fn append(path: Path, bytes: [u8]) {
-  file = io.open_to_write(path)
-  file.write_at(file.size(), bytes)
 }
 
 fn follow(text: Str, shift: Duration = 0s) -> Logs {

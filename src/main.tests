@@ -6,6 +6,7 @@ import ./duels { Telling }
 import ./fights { Fight }
 import ./report
 import ./samples { ten_o_clock }
+import ./screens { squeezed }
 
 fn screen(panel: HostProcess) -> Text {
   var pane = tui.Pane.new(80, 24, 0)
@@ -15,6 +16,11 @@ fn screen(panel: HostProcess) -> Text {
 
 fn shows(panel: HostProcess, text: Str) -> Bool {
   becomes_true(2s, () => screen(panel).contains(text))
+}
+
+// Whether one row has these words, however they're spaced.
+fn shows_row(panel: HostProcess, words: Str) -> Bool {
+  becomes_true(2s, () => squeezed(screen(panel)).contains(words))
 }
 
 fn write_log(path: Str, script: Str) { write_file(path, samples.log_text(script, ten_o_clock)) }
@@ -191,14 +197,6 @@ fn write_fight(lag: F64, words: Str = duels.four_turns, reports_dropped: Size = 
   reports = script.lines().filter(line => line.contains(" state "))
   write_log("dev.log", reports[reports_dropped..].join("\n"))
   write_log("hub.log", script.lines().filter(line => not reports.has(line)).join("\n"))
-}
-
-// Whether one row has these words, however they're spaced.
-fn shows_row(panel: HostProcess, words: Str) -> Bool {
-  becomes_true(
-    2s,
-    () => screen(panel).lines().any(row => row.words().list().join(" ").contains(words)),
-  )
 }
 
 test "--shift finds a fight that a slow clock hid, and the lists show shifted times"

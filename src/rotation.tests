@@ -4,7 +4,7 @@ import system { FakeDisk }
 import tasks
 import ./home { Home }
 import ./logs { Log, Logs, SkippedLine }
-import ./samples
+import ./samples { append }
 
 with Fs, Disk, FileInfo, FileControl = FakeDisk.new()
 
@@ -26,11 +26,6 @@ fn Panel.look(edit self) {
   batch = @followed.read_news()
   @home.add(batch.events)
   @skipped.extend(batch.skipped)
-}
-
-fn append(name: Str, bytes: [u8]) {
-  file = io.open_to_write("./{name}")
-  file.write_at(file.size(), bytes)
 }
 
 fn empty(name: Str) { io.open_to_write("./{name}").resize(0) }

@@ -1,4 +1,5 @@
 // Logs for tests. A line of a script is a log's line, with a number of seconds for its time.
+import io
 import time
 import ./event { Event, Source }
 import ./home { Home }
@@ -19,6 +20,12 @@ pub fn log_text(script: Str, start: Moment = Moment.epoch()) -> Text {
   }
 
   text
+}
+
+// Adds to a file in the working folder, as a log's writer does.
+pub fn append(name: Str, bytes: [u8]) {
+  file = io.open_to_write("./{name}")
+  file.write_at(file.size(), bytes)
 }
 
 pub fn events(script: Str, log: Size = 0, start: Moment = Moment.epoch()) -> List<Event> {

@@ -1,53 +1,13 @@
-// A Session runs the view with no terminal.
 import system { FakeDisk }
-import extra/tui { Frame }
 import ./duels { Telling, Turn, by_timing, each_turn, turns }
 import ./fights { Fight }
 import ./logs { Batch }
 import ./loops { Loop }
 import ./report
 import ./samples
+import ./screens { Bench, down, end, escape, shift_tab, squeezed, up, whole_screen }
 
 with Fs, Disk, FileInfo, FileControl = FakeDisk.new()
-
-const up = "\x1b[A"
-const down = "\x1b[B"
-const shift_tab = "\x1b[Z"
-const end = "\x1b[F"
-const escape = "\x1b"
-
-type Bench { app: App, session: ui.Session }
-
-fn Bench.new(script: Str, size: (Int, Int) = (80, 24), devices: Str = "") -> Bench {
-  log_names: List<Text> = ["home.log", "other.log"]
-  app = App { log_names, notes_folder: "notes", home: samples.home_of(script, devices) }
-  Bench { app, session: ui.Session.new(size) }
-}
-
-fn Bench.add(edit self, script: Str, log: Size = 0, shift: Duration = 0s) {
-  var events = samples.events(script, log)
-  for edit event in events {
-    event.shift_by(shift) catch problem { panic("{problem.message}") }
-  }
-
-  @app.add(Batch { events })
-}
-
-fn Bench.frame(edit self, keys: Str) -> Frame {
-  @session.send_keys(keys)
-  @session.render((edit provider) => with ui.View = edit provider { show(edit @app) })
-}
-
-// The screen after these keys, with each run of spaces cut to one.
-fn Bench.screen(edit self, keys: Str = "") -> Text { squeezed(@frame(keys).text()) }
-
-fn Bench.selection(edit self, keys: Str = "") -> Text {
-  squeezed(ui.highlighted_text(@frame(keys)))
-}
-
-fn squeezed(text: Str) -> Text {
-  text.lines().map(line => line.words().list().join(" ")).join("\n")
-}
 
 const hallway = """
   0 sensor motion seen id=m
@@ -226,13 +186,6 @@ fn wall_switch(delay: F64 = 0.02) -> Text {
   script
 }
 
-// A screen that's tall enough for all of the events.
-fn whole_screen(script: Str, other_log: Str = "") -> Text {
-  var bench = Bench.new(script, (100, 120))
-  bench.add(other_log, log: 1)
-  bench.screen()
-}
-
 test "a person isn't fighting when the switch's own report sets off the rule" {
   screen = whole_screen(wall_switch())
   expect screen.contains("Findings (0)") and screen.contains("wall on 00:00:00.000")
@@ -248,7 +201,7 @@ test "a report only tells of a press of the same name, at most 2 s before" {
 
 // The screen for a hub's log and a device's, in either order.
 fn screen_of_both(hub: Str, dev: Str, is_hub_first: Bool) -> Text {
-  if is_hub_first { whole_screen(hub, dev) } else { whole_screen(dev, hub) }
+  if is_hub_first { whole_screen(hub, other_log: dev) } else { whole_screen(dev, other_log: hub) }
 }
 
 test "presses aren't a fight when a log's ids start again, and times are in whole seconds" {
@@ -335,7 +288,8 @@ test "a cause is uncertain if two logs have given its id to different things" {
     ("0", "?← door senses open"),
     ("1.06", "← door senses open"),
   )
-  expect whole_screen(porch, "{at} sensor lux dark id=1").contains("rule porch fires {cause}")
+  expect whole_screen(porch, other_log: "{at} sensor lux dark id=1")
+    .contains("rule porch fires {cause}")
 }
 
 test "an id that's reused within one log stays certain" {
@@ -347,7 +301,7 @@ test "an id that's reused within one log stays certain" {
 test "an id that two logs give to the same thing stays certain" {
   screen = whole_screen(
     "0 rule a id=r by=timer\n0.1 command lamp on id=c cause=r",
-    "0.2 command lamp ON id=c cause=r\n0.4 state lamp on cause=c",
+    other_log: "0.2 command lamp ON id=c cause=r\n0.4 state lamp on cause=c",
   )
   expect screen.contains("lamp on 00:00:00.400 a ") and not screen.contains("?")
 }
@@ -367,7 +321,7 @@ test "another hub's rules aren't blamed for certain because they have the same i
   other = bystanders.map(turn => "{turn.at} rule {turn.who} id=1 by=timer\n").join("")
   (id, fight, author) =
     each(("id=1", "Fight? lamp: x ⇄ y 1×", "? y"), ("id=b1", "Fight lamp: a ⇄ b 1×", "b"))
-  screen = whole_screen(hub, other.replace("id=1", id))
+  screen = whole_screen(hub, other_log: other.replace("id=1", id))
   expect screen.contains("Findings (1)") and screen.contains(fight)
   expect screen.contains("lamp off 00:00:30.400 {author} ")
 }
@@ -375,18 +329,13 @@ test "another hub's rules aren't blamed for certain because they have the same i
 test "a shared id may put a person's rule in a fight, which ids of each log's own cure" {
   var other = ""
   for at in [10, 30, 50, 70] { other.add("{at}.07 rule x id=r by=timer\n") }
-  expect whole_screen(wall_switch(), other).contains("Fight? lamp: eco ⇄ x 5×")
-  expect whole_screen(wall_switch(), other.replace("id=r", "id=b1")).contains("Findings (0)")
+  expect whole_screen(wall_switch(), other_log: other).contains("Fight? lamp: eco ⇄ x 5×")
+  expect whole_screen(wall_switch(), other_log: other.replace("id=r", "id=b1"))
+    .contains("Findings (0)")
 
   // What set a rule off isn't part of the case against it, so doubt about that adds no ?.
   other = other.replace(".07 rule x id=r", ".03 rule x id=w")
-  expect whole_screen(wall_switch(), other).contains("Fight lamp: eco ⇄ follow 5×")
-}
-
-// The whole screen of a panel that was given --devices.
-fn screen_with_devices(script: Str, devices: Str = samples.devices) -> Text {
-  var bench = Bench.new(script, (100, 120), devices)
-  bench.screen()
+  expect whole_screen(wall_switch(), other_log: other).contains("Fight lamp: eco ⇄ follow 5×")
 }
 
 fn heating(told: Str) -> Text {
@@ -394,7 +343,7 @@ fn heating(told: Str) -> Text {
 }
 
 test "a numeric device obeys in any spelling, and is shown in the shortest" {
-  screen = screen_with_devices(heating(each("21", "021.000")))
+  screen = whole_screen(heating(each("21", "021.000")), samples.devices)
   expect screen.contains("Findings (0)") and screen.contains("heat 21 00:00:02.000")
   expect screen.contains("00:00:02.000 heat reports 21 ?← heat is told 21 ")
   expect screen.contains("00:00:03.000 heat reports 21 (no change)")
@@ -416,7 +365,7 @@ test "a device that carried out an old command late is still waiting after other
   expect whole_screen("{outage}30 state lamp on\n40 state lamp dim").contains("Findings (0)")
 
   late_heat = late_lamp.replace("lamp on", "heat 21").replace("lamp off", "heat 17")
-  drifted = screen_with_devices("{late_heat}20 state heat 17.5")
+  drifted = whole_screen("{late_heat}20 state heat 17.5", samples.devices)
   expect drifted.contains("Waiting heat") and drifted.contains("heat 17.5 00:00:20.000 21 ")
 }
 
@@ -454,12 +403,12 @@ test "a late change with a certain link takes the ? off a wait, which stays dism
 test "another number or a text isn't obeyed, and nor is a spelling unless the device is numeric" {
   (told, devices) =
     each(("21.000000000000000000001", samples.devices), ("21.", samples.devices), ("21", ""))
-  expect screen_with_devices(heating(told), devices).contains("Waiting heat")
+  expect whole_screen(heating(told), devices).contains("Waiting heat")
 }
 
 test "a press in another spelling overrides nothing, and a sensor's numbers stay as they are" {
   script = "0 command heat 21\n1 press heat 21.0\n5 sensor heat 21.0\n6 sensor heat 21"
-  screen = screen_with_devices(script, each("heat numeric", "* ramps"))
+  screen = whole_screen(script, each("heat numeric", "* ramps"))
   expect screen.contains("Waiting heat") and screen.contains("a person presses heat 21 ")
   expect screen.contains("heat senses 21.0") and not screen.contains("no change")
 }
@@ -502,14 +451,14 @@ test "rules fight over blinds that travel, and the example has no passing report
 test "a lamp that drops off the network is still fought over, if it comes back as it was" {
   script = turns(gap: 30.0, telling: by_timing)
     + "40 state lamp UNAVAILABLE\n41 state lamp unavailable\n45 state lamp off\n45.1 rule greet"
-  screen = screen_with_devices(script)
+  screen = whole_screen(script, samples.devices)
   expect screen.contains("00:00:40.000 lamp reports unavailable (offline) │")
   expect screen.contains("00:00:41.000 lamp reports unavailable (no change) │")
   expect screen.contains("00:00:45.000 lamp reports off (back) │")
   expect screen.contains("rule greet fires ?← lamp reports off │")
   expect screen.contains("Findings (1)") and screen.contains("Fight? lamp: a ⇄ b 1× 00:01:30.400")
 
-  changed = screen_with_devices(script.replace("45 state lamp off", "45 state lamp dim"))
+  changed = whole_screen(script.replace("45 state lamp off", "45 state lamp dim"), samples.devices)
   expect changed.contains("lamp reports dim │") and changed.contains("Findings (0)")
 }
 
@@ -530,23 +479,23 @@ test "a passing report doesn't use up the change that a press is owed" {
       """)
   }
 
-  expect screen_with_devices(script).contains("Findings (0)")
+  expect whole_screen(script, samples.devices).contains("Findings (0)")
   opened = script.lines()[..5].join("\n")
-  expect screen_with_devices(opened).contains("blinds open 00:00:15.000 a person")
+  expect whole_screen(opened, samples.devices).contains("blinds open 00:00:15.000 a person")
   expect whole_screen(opened).contains("blinds open 00:00:15.000 follow")
 }
 
 test "a command or a press for up needs ids to be linked to a slow device's open" {
   (kind, request) = each(("command", "blinds is told up"), ("press", "a person presses blinds up"))
   script = "0 {kind} blinds up id=u\n0.5 state blinds opening\n15 state blinds open"
-  screen = screen_with_devices(script)
+  screen = whole_screen(script, samples.devices)
   expect screen.contains("opening (passing) ?← {request}") and screen.contains("reports open │")
-  expect screen_with_devices("{script} cause=u").contains("reports open ← {request}")
+  expect whole_screen("{script} cause=u", samples.devices).contains("reports open ← {request}")
 }
 
 test "blinds that are always turned back before they arrive show no fight" {
   script = traveling(true).lines().filter(line => not line.contains("state blinds open "))
-  screen = screen_with_devices("0 state blinds closed\n{script.join("\n")}")
+  screen = whole_screen("0 state blinds closed\n{script.join("\n")}", samples.devices)
   expect screen.contains("Findings (0)") and screen.count("closed (back)") == 2
 }
 
@@ -594,28 +543,29 @@ test "rules fight over a dimmer that fades, if it's said to ramp" {
       """)
   }
 
-  screen = screen_with_devices(script)
+  screen = whole_screen(script, samples.devices)
   expect screen.contains("Findings (1)")
   expect screen.contains("Fight? dimmer: bright ⇄ movie 1× 00:00:41.000")
-  expect screen_with_devices(script, "dimmer numeric").contains("Findings (0)")
+  expect whole_screen(script, "dimmer numeric").contains("Findings (0)")
 }
 
 const fading = "0 state dimmer 10\n1 command dimmer 100\n"
 
 test "a dimmer that stalls is waiting, and its report is only passing for a minute" {
-  stalled = screen_with_devices("{fading}61 state dimmer 55\n90 state dimmer 55")
+  stalled = whole_screen("{fading}61 state dimmer 55\n90 state dimmer 55", samples.devices)
   expect stalled.contains("00:01:01.000 dimmer reports 55 (passing)")
   expect stalled.contains("00:01:30.000 dimmer reports 55 (no change)")
   expect stalled.contains("dimmer 10 (55) 00:00:00.000") and stalled.contains("Waiting dimmer")
 
-  late = screen_with_devices("{fading}61.001 state dimmer 55\n90 state dimmer 55")
+  late = whole_screen("{fading}61.001 state dimmer 55\n90 state dimmer 55", samples.devices)
   expect late.contains("00:01:01.001 dimmer reports 55 │")
   expect late.contains("dimmer 55 00:01:01.001") and late.contains("Waiting dimmer")
 }
 
 test "a dimmer that's turned back on its way has obeyed once it's back" {
-  screen = screen_with_devices(
-    "{fading}2 state dimmer 55\n3 command dimmer 10\n4 state dimmer 30\n5 state dimmer 10"
+  screen = whole_screen(
+    "{fading}2 state dimmer 55\n3 command dimmer 10\n4 state dimmer 30\n5 state dimmer 10",
+    samples.devices,
   )
   expect screen.contains("reports 55 (passing)") and screen.contains("reports 30 (passing)")
   expect screen.contains("dimmer reports 10 (back) ?← dimmer is told 10 ")
