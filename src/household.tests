@@ -228,13 +228,30 @@ fn author_shown(home: Home, change: Change) -> Text {
   wording.author(at else panic("it was logged"), home.timeline)
 }
 
+fn expect_who_did_what(day: Day, home: Home) {
+  for change in day.changes { expect author_shown(home, change) == change.actor }
+  expect fights_shown(home) == day.fights()
+}
+
+fn expect_people_credited(day: Day, home: Home) {
+  for change in day.changes {
+    if change.actor == person { expect author_shown(home, change) == person }
+  }
+}
+
+// All the other rules only act for people.
+fn expect_only_automations_as_sides(home: Home) {
+  for fight, _ in fights_shown(home) {
+    for rule in [fight.rules.0, fight.rules.1] { expect Automation.from_name(rule) is not none }
+  }
+}
+
 fn stated(act: Act) -> Act { Act { ..act, ways: [Way.by_id; 5] } }
 
 test "if every line gives its cause's id, the panel knows just who did what" (acts: List<Act>) {
   day = Day.new(acts.first_items(6).map(act => stated(act)))
   home = day.home()
-  for change in day.changes { expect author_shown(home, change) == change.actor }
-  expect fights_shown(home) == day.fights()
+  expect_who_did_what(day, home)
   expect home.findings().all(finding => finding.is_certain)
 }
 
@@ -264,9 +281,7 @@ test "a rule that only acts for people is never a side, however the lines are lo
   acts: List<Act>,
 ) {
   home = Day.new(acts.first_items(6).map(act => prompt(act))).home()
-  for fight, _ in fights_shown(home) {
-    for rule in [fight.rules.0, fight.rules.1] { expect Automation.from_name(rule) is not none }
-  }
+  expect_only_automations_as_sides(home)
 }
 
 test "people's lines, however they're logged, don't hide a fight that the log states" (
@@ -296,10 +311,7 @@ test "a change that ids link to a press is the person's, however the rest is log
     :automation(_, _, _) | :noise => act
   }))
 
-  home = day.home()
-  for change in day.changes {
-    if change.actor == person { expect author_shown(home, change) == person }
-  }
+  expect_people_credited(day, day.home())
 }
 
 test "with ids, the panel knows who did what when two logs tie in time" (
@@ -307,9 +319,7 @@ test "with ids, the panel knows who did what when two logs tie in time" (
   is_hub_first: Bool,
 ) {
   day = Day.new(acts.first_items(6).map(act => stated(act)))
-  home = day.home_of_two_logs(is_hub_first)
-  for change in day.changes { expect author_shown(home, change) == change.actor }
-  expect fights_shown(home) == day.fights()
+  expect_who_did_what(day, day.home_of_two_logs(is_hub_first))
 }
 
 test "a rule that only acts for people is never a side when two logs tie in time" (
@@ -317,9 +327,7 @@ test "a rule that only acts for people is never a side when two logs tie in time
   is_hub_first: Bool,
 ) {
   home = Day.new(acts.first_items(6).map(act => prompt(act))).home_of_two_logs(is_hub_first)
-  for fight, _ in fights_shown(home) {
-    for rule in [fight.rules.0, fight.rules.1] { expect Automation.from_name(rule) is not none }
-  }
+  expect_only_automations_as_sides(home)
 }
 
 test "with ids, a person's change is theirs when two logs tie in time and reuse any of their ids" (
@@ -328,10 +336,7 @@ test "with ids, a person's change is theirs when two logs tie in time and reuse 
   reused: [Bool; 11],
 ) {
   day = Day.new(acts.first_items(6).map(act => stated(act)))
-  home = day.home_of_two_logs(is_hub_first, reused)
-  for change in day.changes {
-    if change.actor == person { expect author_shown(home, change) == person }
-  }
+  expect_people_credited(day, day.home_of_two_logs(is_hub_first, reused))
 }
 
 test "with ids, the panel knows who did what when devices travel and drop off" (
@@ -339,9 +344,7 @@ test "with ids, the panel knows who did what when devices travel and drop off" (
   detours: List<Detour>,
 ) {
   day = Day.new(acts.first_items(6).map(act => stated(act)), detours.first_items(5))
-  home = day.home()
-  for change in day.changes { expect author_shown(home, change) == change.actor }
-  expect fights_shown(home) == day.fights()
+  expect_who_did_what(day, day.home())
 }
 
 test "a rule that only acts for people is never a side when devices travel and drop off" (
@@ -349,9 +352,7 @@ test "a rule that only acts for people is never a side when devices travel and d
   detours: List<Detour>,
 ) {
   home = Day.new(acts.first_items(6).map(act => prompt(act)), detours.first_items(5)).home()
-  for fight, _ in fights_shown(home) {
-    for rule in [fight.rules.0, fight.rules.1] { expect Automation.from_name(rule) is not none }
-  }
+  expect_only_automations_as_sides(home)
 }
 
 type Hub = Int where 0 <= it <= 2
