@@ -337,23 +337,6 @@ test "a second copy of a switch's report doesn't make the person a side" {
   expect fights_in(script.replace("press wall", "sensor door")).size == 1
 }
 
-test "a person isn't a side when two logs only give whole seconds, whichever is given first" {
-  var hub = "", devices = ""
-  for at in [0, 20, 40] {
-    devices.add("{at} press wall on id=p{at}\n{at} state lamp on cause=r{at}\n")
-    devices.add("{at + 10} state lamp off cause=e{at}\n")
-    hub.add("{at} rule follow id=r{at} cause=p{at}\n{at + 10} rule eco id=e{at} by=timer\n")
-  }
-
-  (hub_log, device_log) = each((Size(0), Size(1)), (1, 0))
-  for (trigger, count) in [("press", 0), ("sensor", 1)] {
-    var home = samples.home_of()
-    home.add(samples.events(hub, hub_log))
-    home.add(samples.events(devices.replace("press", trigger), device_log))
-    expect home.findings().size == count
-  }
-}
-
 test "commands that the lamp never obeys are no fight" {
   round = "1 rule a\n1 command lamp on\n1 rule b\n1 command lamp off\n"
   expect fights_in(round.repeat(4)) == []

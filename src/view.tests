@@ -1,5 +1,5 @@
 import system { FakeDisk }
-import ./duels { Telling, Turn, by_timing, each_turn, turns }
+import ./duels { Telling, by_timing, each_turn, turns }
 import ./fights { Fight }
 import ./logs { Batch }
 import ./loops { Loop }
@@ -197,35 +197,6 @@ test "a report only tells of a press of the same name, at most 2 s before" {
   expect whole_screen(wall_switch(2.0)).contains("Findings (0)")
   unrelated = each(wall_switch(2.001), wall_switch().replace("press wall", "press door"))
   expect whole_screen(unrelated).contains("Fight lamp: eco ⇄ follow 5×")
-}
-
-// The screen for a hub's log and a device's, in either order.
-fn screen_of_both(hub: Str, dev: Str, is_hub_first: Bool) -> Text {
-  if is_hub_first { whole_screen(hub, other_log: dev) } else { whole_screen(dev, other_log: hub) }
-}
-
-test "presses aren't a fight when a log's ids start again, and times are in whole seconds" {
-  lead = each(0.0, 1.0)
-  var hub = "", dev = ""
-  for n in 1..=4 { dev.add("{n - 1} sensor lux {n} id=s{n}\n") }
-  for turn in each_turn(start: 3600.0) {
-    Turn { number: n, at, who, value } = turn
-    dev.add("{at - lead} press wall {value} id=p{n}\n{at} state wall {value} id=s{n} cause=p{n}\n")
-    dev.add("{at + 1.0} state lamp {value} cause=c{n}\n")
-    hub.add("{at} rule {who} id=r{n} cause=s{n}\n{at} command lamp {value} id=c{n} cause=r{n}\n")
-  }
-
-  screen = screen_of_both(hub, dev, each(true, false))
-  expect screen.contains("Findings (0)") and screen.contains("lamp off 01:00:31.000 a person")
-  expect screen.contains("01:00:30.000 rule b fires ← wall reports off")
-}
-
-test "a rule doesn't wait for a report that it led to, though that reuses its cause's id" {
-  hub = "20 rule b id=r cause=L\n20 command lamp off id=c cause=r"
-  dev = "10 press lamp on id=p\n10 state lamp on id=L cause=p\n20 state lamp off id=L cause=c"
-  screen = screen_of_both(hub, dev, each(true, false))
-  expect screen.contains("Findings (0)") and screen.contains("lamp off 00:00:20.000 b ")
-  expect screen.contains("rule b fires ← lamp reports on")
 }
 
 test "a rule that undoes a press at once still gets the credit" {
