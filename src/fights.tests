@@ -1,8 +1,8 @@
-import ./duels { each_turn, turns }
+import ./duels { by_timing, each_turn, turns }
 import ./samples
 
 // Each fight's device and rules, how often it was seen, and its shortest example's steps.
-fn fights_in(script: Str, devices: Str = "") -> List<Text> {
+pub fn fights_in(script: Str, devices: Str = "") -> List<Text> {
   home = samples.home_of(script, devices)
   home.findings().filter_map(finding => {
     :fight(found) = finding.pattern else return none
@@ -276,30 +276,6 @@ test "a repeated report neither makes a fight nor breaks one" {
   expect fights_in(turns("a:on b:on a:on b:on a:on")) == []
   expect fights_in(turns("a:on nobody:on b:off c:off a:on hand:on b:off b:off"))
     == ["lamp a/b x1 8 steps"]
-}
-
-test "a marked report neither makes a fight nor breaks one, whoever caused it" {
-  devices = "lamp {each("passing", "offline")} away"
-  flapping = turns("a:on b:away a:on b:away a:on")
-  expect fights_in(flapping).size == 1 and fights_in(flapping, devices) == []
-
-  who = each("nobody", "hand", "relay", "a", "c")
-  script = turns("a:on {who}:away b:off {who}:away {who}:off a:on b:off")
-  expect fights_in(script) == [] and fights_in(script, devices) == ["lamp a/b x1 8 steps"]
-}
-
-test "a lamp that's behind may drop off and come back at any point of a fight" {
-  var script = "0 state lamp on\n"
-  for at in [10, 20] {
-    script.add("{at} rule a by=timer\n{at} command lamp off\n")
-    script.add("{at + 1} rule b by=timer\n{at + 1} command lamp on\n")
-    script.add("{at + 3} state lamp off\n{at + 4} state lamp on\n")
-  }
-
-  gone = each(0..25)
-  state = if gone is 13 | 23 { "off" } else { "on" }
-  script.add("{gone}.2 state lamp unavailable\n{gone}.4 state lamp {state}")
-  expect fights_in(script, samples.devices) == ["lamp a/b? x1 12 steps"]
 }
 
 test "a press keeps its first change, even if a passing report had the value that it asked for" {

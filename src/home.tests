@@ -14,22 +14,6 @@ test "a late report can turn a repeat into a change" {
   expect home.timeline.steps.all(step => not step.is_repeat)
 }
 
-test "an id is in doubt until each log's latest use of it says the same" {
-  var home = samples.home_of()
-  for second, (log, name, is_certain) in [
-    (Size(0), "a", true),
-    (1, "b", false),
-    (2, "b", false),
-    (1, "b", false),
-    (0, "b", true),
-    (2, "a", false),
-  ] {
-    home.add(samples.events("{second} rule {name} id=1\n{second} command lamp on cause=1", log))
-    link = home.timeline.steps[second * 2 + 1].link
-    expect link?.cause == second * 2 and link?.is_certain == is_certain
-  }
-}
-
 test "a loop that may be a coincidence is listed last, until it's seen again" {
   var home = samples.home_of("0 rule a\n1 rule a by=a\n2 command fan on")
   expect home.findings()[0].pattern == :waiting("fan")

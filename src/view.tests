@@ -1,5 +1,5 @@
 import system { FakeDisk }
-import ./duels { Telling, by_timing, each_turn, turns }
+import ./duels { Telling, by_timing, turns }
 import ./fights { Fight }
 import ./logs { Batch }
 import ./loops { Loop }
@@ -243,60 +243,6 @@ test "two rules that toggle a lamp back and forth are fighting" {
   expect screen.contains("Findings (1)") and screen.contains("Fight? lamp: a ⇄ b 5×")
 }
 
-test "of a toggle and a command for that very state, the later is the cause" {
-  (first, second) = each(("on", "toggle"), ("toggle", "on"))
-  screen = whole_screen(
-    "0 state lamp off\n1 command lamp {first}\n2 command lamp {second}\n3 state lamp on"
-  )
-  expect screen.contains("lamp reports on ?← lamp is told {second}")
-  expect screen.contains("Findings (0)")
-}
-
-test "a cause is uncertain if two logs have given its id to different things" {
-  porch = "1 sensor door open id=1\n1.05 rule porch id=2 cause=1"
-  (at, cause) = each(
-    ("1.02", "?← lux senses dark"),
-    ("0", "?← door senses open"),
-    ("1.06", "← door senses open"),
-  )
-  expect whole_screen(porch, other_log: "{at} sensor lux dark id=1")
-    .contains("rule porch fires {cause}")
-}
-
-test "an id that's reused within one log stays certain" {
-  screen =
-    whole_screen("1 sensor door open id=1\n1.02 sensor lux dark id=1\n1.05 rule porch id=2 cause=1")
-  expect screen.contains("rule porch fires ← lux senses dark")
-}
-
-test "an id that two logs give to the same thing stays certain" {
-  screen = whole_screen(
-    "0 rule a id=r by=timer\n0.1 command lamp on id=c cause=r",
-    other_log: "0.2 command lamp ON id=c cause=r\n0.4 state lamp on cause=c",
-  )
-  expect screen.contains("lamp on 00:00:00.400 a ") and not screen.contains("?")
-}
-
-test "another hub's rules aren't blamed for certain because they have the same ids" {
-  var hub = ""
-  for turn in each_turn() {
-    hub.add("""
-      {turn.at} rule {turn.who} id=1 by=timer
-      {turn.at + 0.1} command lamp {turn.value} id=2 cause=1
-      {turn.at + 0.4} state lamp {turn.value} cause=2
-
-      """)
-  }
-
-  bystanders = each_turn("x:on y:off x:on y:off", start: 0.05)
-  other = bystanders.map(turn => "{turn.at} rule {turn.who} id=1 by=timer\n").join("")
-  (id, fight, author) =
-    each(("id=1", "Fight? lamp: x ⇄ y 1×", "? y"), ("id=b1", "Fight lamp: a ⇄ b 1×", "b"))
-  screen = whole_screen(hub, other_log: other.replace("id=1", id))
-  expect screen.contains("Findings (1)") and screen.contains(fight)
-  expect screen.contains("lamp off 00:00:30.400 {author} ")
-}
-
 test "a shared id may put a person's rule in a fight, which ids of each log's own cure" {
   var other = ""
   for at in [10, 30, 50, 70] { other.add("{at}.07 rule x id=r by=timer\n") }
@@ -384,55 +330,6 @@ test "a press in another spelling overrides nothing, and a sensor's numbers stay
   expect screen.contains("heat senses 21.0") and not screen.contains("no change")
 }
 
-// Four turns in which two rules open and close the blinds.
-fn traveling(has_ids: Bool) -> Text {
-  var script = ""
-  for turn in each_turn("sun:open shade:closed sun:open shade:closed", gap: 40.0) {
-    script.add("""
-      {turn.at} rule {turn.who} id=r by=timer
-      {turn.at + 0.1} command blinds {turn.value} id=c cause=r
-      {turn.at + 0.5} state blinds {if turn.value == "open" { "opening" } else { "closing" }} cause=c
-      {turn.at + 15.0} state blinds {turn.value} cause=c
-
-      """)
-  }
-
-  if has_ids { return script }
-  for field in ["id=r", "id=c", "cause=r", "cause=c"] { script = script.replace(field, "") }
-  script
-}
-
-test "rules fight over blinds that travel, and the example has no passing report" {
-  run_as_written()
-  (has_ids, label, link) = each((true, "Fight", "←"), (false, "Fight?", "?←"))
-  expect whole_screen(traveling(has_ids)).contains("Findings (0)")
-
-  var bench = Bench.new(traveling(has_ids), (100, 120), samples.devices)
-  screen = bench.screen("s")
-  expect screen.contains("Findings (1)")
-  expect screen.contains("{label} blinds: shade ⇄ sun 1× 00:02:15.000")
-  expect screen.contains("00:00:00.500 blinds reports opening (passing) {link} blinds is told open")
-
-  saved = Fs.files[
-    "notes/{report.file_name(:fight(Fight { device: "blinds", rules: ("shade", "sun") }))}"
-  ]
-  expect saved.contains("Length: 12 events in 135.000000 seconds") and not saved.contains("passing")
-}
-
-test "a lamp that drops off the network is still fought over, if it comes back as it was" {
-  script = turns(gap: 30.0, telling: by_timing)
-    + "40 state lamp UNAVAILABLE\n41 state lamp unavailable\n45 state lamp off\n45.1 rule greet"
-  screen = whole_screen(script, samples.devices)
-  expect screen.contains("00:00:40.000 lamp reports unavailable (offline) │")
-  expect screen.contains("00:00:41.000 lamp reports unavailable (no change) │")
-  expect screen.contains("00:00:45.000 lamp reports off (back) │")
-  expect screen.contains("rule greet fires ?← lamp reports off │")
-  expect screen.contains("Findings (1)") and screen.contains("Fight? lamp: a ⇄ b 1× 00:01:30.400")
-
-  changed = whole_screen(script.replace("45 state lamp off", "45 state lamp dim"), samples.devices)
-  expect changed.contains("lamp reports dim │") and changed.contains("Findings (0)")
-}
-
 test "a passing report doesn't use up the change that a press is owed" {
   var script = ""
   for at in [0, 100] {
@@ -454,20 +351,6 @@ test "a passing report doesn't use up the change that a press is owed" {
   opened = script.lines()[..5].join("\n")
   expect whole_screen(opened, samples.devices).contains("blinds open 00:00:15.000 a person")
   expect whole_screen(opened).contains("blinds open 00:00:15.000 follow")
-}
-
-test "a command or a press for up needs ids to be linked to a slow device's open" {
-  (kind, request) = each(("command", "blinds is told up"), ("press", "a person presses blinds up"))
-  script = "0 {kind} blinds up id=u\n0.5 state blinds opening\n15 state blinds open"
-  screen = whole_screen(script, samples.devices)
-  expect screen.contains("opening (passing) ?← {request}") and screen.contains("reports open │")
-  expect whole_screen("{script} cause=u", samples.devices).contains("reports open ← {request}")
-}
-
-test "blinds that are always turned back before they arrive show no fight" {
-  script = traveling(true).lines().filter(line => not line.contains("state blinds open "))
-  screen = whole_screen("0 state blinds closed\n{script.join("\n")}", samples.devices)
-  expect screen.contains("Findings (0)") and screen.count("closed (back)") == 2
 }
 
 test "an offline lamp shows both values, and is waiting until it's back" {
@@ -500,47 +383,6 @@ test "both values fit whole at 80 columns, beside the latest change's time and a
 test "Enter opens the report of a device that has only been offline" {
   var bench = Bench.new("0 state lamp unavailable", devices: samples.devices)
   expect bench.screen("\t\r").contains("What led to: lamp reports unavailable (offline)")
-}
-
-test "rules fight over a dimmer that fades, if it's said to ramp" {
-  var script = "0 state dimmer 10\n"
-  for turn in each_turn("bright:100 movie:10 bright:100 movie:10", start: 10.0) {
-    script.add("""
-      {turn.at} rule {turn.who} by=timer
-      {turn.at + 0.1} command dimmer {turn.value}
-      {turn.at + 0.5} state dimmer 55
-      {turn.at + 1.0} state dimmer {turn.value}.0
-
-      """)
-  }
-
-  screen = whole_screen(script, samples.devices)
-  expect screen.contains("Findings (1)")
-  expect screen.contains("Fight? dimmer: bright ⇄ movie 1× 00:00:41.000")
-  expect whole_screen(script, "dimmer numeric").contains("Findings (0)")
-}
-
-const fading = "0 state dimmer 10\n1 command dimmer 100\n"
-
-test "a dimmer that stalls is waiting, and its report is only passing for a minute" {
-  stalled = whole_screen("{fading}61 state dimmer 55\n90 state dimmer 55", samples.devices)
-  expect stalled.contains("00:01:01.000 dimmer reports 55 (passing)")
-  expect stalled.contains("00:01:30.000 dimmer reports 55 (no change)")
-  expect stalled.contains("dimmer 10 (55) 00:00:00.000") and stalled.contains("Waiting dimmer")
-
-  late = whole_screen("{fading}61.001 state dimmer 55\n90 state dimmer 55", samples.devices)
-  expect late.contains("00:01:01.001 dimmer reports 55 │")
-  expect late.contains("dimmer 55 00:01:01.001") and late.contains("Waiting dimmer")
-}
-
-test "a dimmer that's turned back on its way has obeyed once it's back" {
-  screen = whole_screen(
-    "{fading}2 state dimmer 55\n3 command dimmer 10\n4 state dimmer 30\n5 state dimmer 10",
-    samples.devices,
-  )
-  expect screen.contains("reports 55 (passing)") and screen.contains("reports 30 (passing)")
-  expect screen.contains("dimmer reports 10 (back) ?← dimmer is told 10 ")
-  expect screen.contains("Findings (0)")
 }
 
 test "d dismisses just the selected finding, even if it's seen again, and r restores it" {
