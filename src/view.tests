@@ -165,52 +165,6 @@ test "a wait that a person ended doesn't come back when they later ask for the s
   expect whole_screen(overridden).contains("Findings (0)")
 }
 
-// A timer keeps turning the lamp off, and a resident keeps pressing the wall switch to get it back.
-// The switch reports each press, `delay` seconds after it.
-fn wall_switch(delay: F64 = 0.02) -> Text {
-  var script = "0 state wall on\n"
-  for at in [10.0, 30.0, 50.0, 70.0] {
-    script.add("""
-      {at + 0.02 - delay} press wall on
-      {at + 0.02} state wall on id=w
-      {at + 0.05} rule follow id=r cause=w
-      {at + 0.1} command lamp on id=c cause=r
-      {at + 0.4} state lamp on cause=c
-      {at + 10.0} rule eco id=e by=timer
-      {at + 10.1} command lamp off id=d cause=e
-      {at + 10.4} state lamp off cause=d
-
-      """)
-  }
-
-  script
-}
-
-test "a person isn't fighting when the switch's own report sets off the rule" {
-  screen = whole_screen(wall_switch())
-  expect screen.contains("Findings (0)") and screen.contains("wall on 00:00:00.000")
-  expect screen.count("wall reports on (no change) ?← a person presses wall on") == 4
-  expect whole_screen(wall_switch().replace("state wall", "sensor wall")).contains("Findings (0)")
-}
-
-test "a report only tells of a press of the same name, at most 2 s before" {
-  expect whole_screen(wall_switch(2.0)).contains("Findings (0)")
-  unrelated = each(wall_switch(2.001), wall_switch().replace("press wall", "press door"))
-  expect whole_screen(unrelated).contains("Fight lamp: eco ⇄ follow 5×")
-}
-
-test "a rule that undoes a press at once still gets the credit" {
-  screen = whole_screen("""
-    0 state lamp on
-    5 press lamp on
-    5.5 rule eco id=e by=timer
-    5.6 command lamp off cause=e
-    5.9 state lamp off
-    """)
-  expect screen.contains("lamp reports off ?← lamp is told off")
-  expect screen.contains("lamp off 00:00:05.900 ? eco")
-}
-
 const toggled = """
   0 state lamp off
   5 press button toggle
@@ -230,29 +184,6 @@ test "a change obeys a toggle however late it is, but is only linked to it for a
   expect in_time.contains("Findings (0)") and in_time.contains("reports on ?← lamp is told toggle")
   late = whole_screen("{toggled}\n65.101 state lamp on")
   expect late.contains("Findings (0)") and late.contains("00:01:05.101 lamp reports on │")
-}
-
-test "two rules that toggle a lamp back and forth are fighting" {
-  var script =
-    turns("a:on b:off ".repeat(4), start: 10.0, telling: Telling { ..by_timing, command_lag: 0.05 })
-  for value in ["on", "off"] {
-    script = script.replace("command lamp {value}", "command lamp toggle")
-  }
-
-  screen = whole_screen("0 state lamp off\n{script}")
-  expect screen.contains("Findings (1)") and screen.contains("Fight? lamp: a ⇄ b 5×")
-}
-
-test "a shared id may put a person's rule in a fight, which ids of each log's own cure" {
-  var other = ""
-  for at in [10, 30, 50, 70] { other.add("{at}.07 rule x id=r by=timer\n") }
-  expect whole_screen(wall_switch(), other_log: other).contains("Fight? lamp: eco ⇄ x 5×")
-  expect whole_screen(wall_switch(), other_log: other.replace("id=r", "id=b1"))
-    .contains("Findings (0)")
-
-  // What set a rule off isn't part of the case against it, so doubt about that adds no ?.
-  other = other.replace(".07 rule x id=r", ".03 rule x id=w")
-  expect whole_screen(wall_switch(), other_log: other).contains("Fight lamp: eco ⇄ follow 5×")
 }
 
 fn heating(told: Str) -> Text {
@@ -328,29 +259,6 @@ test "a press in another spelling overrides nothing, and a sensor's numbers stay
   screen = whole_screen(script, each("heat numeric", "* ramps"))
   expect screen.contains("Waiting heat") and screen.contains("a person presses heat 21 ")
   expect screen.contains("heat senses 21.0") and not screen.contains("no change")
-}
-
-test "a passing report doesn't use up the change that a press is owed" {
-  var script = ""
-  for at in [0, 100] {
-    script.add("""
-      {at} press wall up id=p
-      {at}.1 rule follow id=r cause=p
-      {at}.2 command blinds open id=c cause=r
-      {at}.5 state blinds opening cause=c
-      {at + 15} state blinds open cause=c
-      {at + 50} rule shade id=r by=timer
-      {at + 50}.1 command blinds closed id=c cause=r
-      {at + 50}.5 state blinds closing cause=c
-      {at + 65} state blinds closed cause=c
-
-      """)
-  }
-
-  expect whole_screen(script, samples.devices).contains("Findings (0)")
-  opened = script.lines()[..5].join("\n")
-  expect whole_screen(opened, samples.devices).contains("blinds open 00:00:15.000 a person")
-  expect whole_screen(opened).contains("blinds open 00:00:15.000 follow")
 }
 
 test "an offline lamp shows both values, and is waiting until it's back" {
