@@ -1,3 +1,6 @@
+import ./samples
+import ./screens { whole_screen }
+
 test "lines add up in any order, and * covers every device" {
   var lines = [
     "blinds passing opening",
@@ -58,4 +61,28 @@ test "a word can't be both passing and offline for one device" {
 test "words only clash for the same device, and as it compares them" {
   expect refusal("lamp passing gone\nfan offline gone") is none
   expect refusal("lamp passing 1.0\nlamp offline 1\nheat numeric") is none
+}
+
+fn heating(told: Str) -> Text {
+  "0 state heat 18\n1 command heat {told}\n2 state heat 21.0\n3 state heat 021.00"
+}
+
+test "a numeric device obeys in any spelling, and is shown in the shortest" {
+  screen = whole_screen(heating(each("21", "021.000")), samples.devices)
+  expect screen.contains("Findings (0)") and screen.contains("heat 21 00:00:02.000")
+  expect screen.contains("00:00:02.000 heat reports 21 ?← heat is told 21 ")
+  expect screen.contains("00:00:03.000 heat reports 21 (no change)")
+}
+
+test "another number or a text isn't obeyed, and nor is a spelling unless the device is numeric" {
+  (told, devices) =
+    each(("21.000000000000000000001", samples.devices), ("21.", samples.devices), ("21", ""))
+  expect whole_screen(heating(told), devices).contains("Waiting heat")
+}
+
+test "a press in another spelling overrides nothing, and a sensor's numbers stay as they are" {
+  script = "0 command heat 21\n1 press heat 21.0\n5 sensor heat 21.0\n6 sensor heat 21"
+  screen = whole_screen(script, each("heat numeric", "* ramps"))
+  expect screen.contains("Waiting heat") and screen.contains("a person presses heat 21 ")
+  expect screen.contains("heat senses 21.0") and not screen.contains("no change")
 }

@@ -46,6 +46,22 @@ pub const devices = """
   dimmer ramps
   """
 
+pub const hallway = """
+  0 sensor motion seen id=m
+  1 rule light cause=m
+  2 command lamp on
+  3 state lamp on
+  9 state lamp on
+  9 rule night by=timer
+  """
+
+pub const circle = """
+  20 sensor door open id=d
+  21 rule wake id=w cause=d
+  22 rule eco id=e cause=w
+  23 rule wake cause=e
+  """
+
 pub fn profiles_of(file: Str) -> Profiles {
   profiles.parse(file) catch bad { panic("line {bad.line}: {bad.problem.message}") }
 }

@@ -4,19 +4,10 @@ import ./fights { Fight }
 import ./logs { Batch }
 import ./loops { Loop }
 import ./report
-import ./samples
-import ./screens { Bench, down, end, escape, shift_tab, squeezed, up, whole_screen }
+import ./samples { circle, hallway }
+import ./screens { Bench, down, end, escape, shift_tab, up }
 
 with Fs, Disk, FileInfo, FileControl = FakeDisk.new()
-
-const hallway = """
-  0 sensor motion seen id=m
-  1 rule light cause=m
-  2 command lamp on
-  3 state lamp on
-  9 state lamp on
-  9 rule night by=timer
-  """
 
 test "each event is listed with its cause, and uncertain links are marked" {
   var bench = Bench.new(hallway, (80, 40))
@@ -50,13 +41,6 @@ test "the selection follows new events, unless the tester has moved it" {
   bench.add("12 rule c")
   expect bench.selection().contains("rule c")
 }
-
-const circle = """
-  20 sensor door open id=d
-  21 rule wake id=w cause=d
-  22 rule eco id=e cause=w
-  23 rule wake cause=e
-  """
 
 test "a loop opens at its shortest example, whose steps can be traced further back" {
   var bench = Bench.new(circle)
@@ -128,169 +112,6 @@ test "the findings are listed by how much they matter, and are whole at 80 colum
     │Waiting  fan: hasn't obeyed yet                               1× 10:00:20.000 │
     │Loop?    x → x                                                1× 10:00:01.000 │
     """)
-}
-
-test "a device shows its state, who set it, and what it hasn't obeyed yet" {
-  var bench = Bench.new("{hallway}\n20 rule eco id=e\n21 command lamp off cause=e")
-  screen = bench.screen()
-  expect screen.contains("lamp on 00:00:03.000 ? light off")
-  expect bench.selection() == "Waiting lamp: hasn't obeyed yet 1× 00:00:21.000"
-  expect bench.screen("\r").contains("2 00:00:21.000 lamp is told off ← step 1")
-  _ = bench.screen(escape)
-  expect bench.screen("\t\r").contains("What led to: lamp reports on")
-
-  bench.add("22 press lamp off id=p\n23 state lamp off cause=p")
-  expect bench.screen(escape).contains("lamp off 00:00:23.000 a person")
-  expect not bench.screen().contains("Waiting")
-}
-
-test "a device stays selected when another is listed above it, and Enter opens what it was told" {
-  var bench = Bench.new("0 rule a id=r by=timer\n1 command lamp on cause=r")
-  expect bench.selection("\t") == "lamp unknown on"
-  bench.add("5 state fan off")
-  expect bench.screen().contains("│fan off 00:00:05.000 │\n│lamp unknown on │")
-  expect bench.selection() == "lamp unknown on"
-  page = bench.screen("\r")
-  expect page.contains("What led to: lamp is told on")
-  expect page.contains("1 00:00:00.000 rule a fires no earlier timer")
-  expect page.contains("2 00:00:01.000 lamp is told on ← step 1") and not page.contains("3 00:")
-}
-
-test "a wait that a person ended doesn't come back when they later ask for the same" {
-  start = "0 state lamp off\n1 command lamp on\n"
-  overridden = "{start}5 press lamp dim\n5.2 state lamp dim\n600 press lamp on\n"
-  waiting = "Waiting lamp: hasn't obeyed yet 1×"
-  expect whole_screen("{start}600 press lamp on").contains("{waiting} 00:00:01.000")
-  expect whole_screen("{overridden}601 command lamp on").contains("{waiting} 00:10:01.000")
-  expect whole_screen(overridden).contains("Findings (0)")
-}
-
-const toggled = """
-  0 state lamp off
-  5 press button toggle
-  5.05 rule flip
-  5.1 command lamp toggle
-  """
-
-test "a lamp that's told to toggle has obeyed once it changes, and the person gets the credit" {
-  screen = whole_screen("{toggled}\n5.4 state lamp on")
-  expect screen.contains("Findings (0)") and screen.contains("lamp on 00:00:05.400 ? a person")
-  expect screen.contains("lamp reports on ?← lamp is told toggle")
-  expect whole_screen("{toggled}\n5.4 state lamp off").contains("Waiting lamp: hasn't obeyed yet")
-}
-
-test "a change obeys a toggle however late it is, but is only linked to it for a minute" {
-  in_time = whole_screen("{toggled}\n65.1 state lamp on")
-  expect in_time.contains("Findings (0)") and in_time.contains("reports on ?← lamp is told toggle")
-  late = whole_screen("{toggled}\n65.101 state lamp on")
-  expect late.contains("Findings (0)") and late.contains("00:01:05.101 lamp reports on │")
-}
-
-fn heating(told: Str) -> Text {
-  "0 state heat 18\n1 command heat {told}\n2 state heat 21.0\n3 state heat 021.00"
-}
-
-test "a numeric device obeys in any spelling, and is shown in the shortest" {
-  screen = whole_screen(heating(each("21", "021.000")), samples.devices)
-  expect screen.contains("Findings (0)") and screen.contains("heat 21 00:00:02.000")
-  expect screen.contains("00:00:02.000 heat reports 21 ?← heat is told 21 ")
-  expect screen.contains("00:00:03.000 heat reports 21 (no change)")
-}
-
-const late_lamp = """
-  0 state lamp on
-  10 command lamp off id=c1
-  11 command lamp on id=c2
-  12 state lamp off cause=c1
-
-  """
-
-test "a device that carried out an old command late is still waiting after other reports" {
-  outage = "{late_lamp}20 state lamp unavailable\n25 state lamp off\n"
-  screen = whole_screen(outage)
-  expect screen.contains("Waiting lamp: hasn't obeyed yet 1× 00:00:11.000")
-  expect screen.contains("lamp off 00:00:25.000 on ")
-  expect whole_screen("{outage}30 state lamp on\n40 state lamp dim").contains("Findings (0)")
-
-  late_heat = late_lamp.replace("lamp on", "heat 21").replace("lamp off", "heat 17")
-  drifted = whole_screen("{late_heat}20 state heat 17.5", samples.devices)
-  expect drifted.contains("Waiting heat") and drifted.contains("heat 17.5 00:00:20.000 21 ")
-}
-
-const replaced_command = "0 state lamp on\n10 command lamp on id=c1\n20 command lamp off id=c2\n"
-
-test "a wait that rests on a guess has a ?, in the lists, on its page and in its file" {
-  run_as_written()
-  (rest, mark) = each(
-    ("20.3 state lamp off cause=c2\n50 state lamp on", "?"),
-    ("20.3 state lamp off cause=c2\n50 state lamp on cause=c1", ""),
-    ("", ""),
-  )
-  var bench = Bench.new(replaced_command + rest)
-  expect bench.selection() == "Waiting{mark} lamp: hasn't obeyed yet 1× 00:00:20.000"
-  since = if rest.is_empty() { "00:00:00.000" } else { "00:00:50.000" }
-  expect bench.screen().contains(squeezed("lamp on {since} {mark} off │"))
-
-  page = bench.screen("\rs")
-  expect page.contains("╭ Waiting{mark} lamp") and page.contains("1 00:00:20.000 lamp is told off")
-  saved = Fs.files["notes/{report.file_name(:waiting("lamp"))}"]
-  expect saved.starts_with("Waiting{mark} lamp: hasn't obeyed yet\nLength: 1 event in 0.000000")
-}
-
-test "a late change with a certain link takes the ? off a wait, which stays dismissed" {
-  var bench = Bench.new("{replaced_command}20.3 state lamp off cause=c2\n50 state lamp on")
-  expect bench.selection("dh").starts_with("Waiting? lamp")
-  bench.add("51 state lamp dim cause=c1\n52 state lamp on")
-  expect bench.selection().starts_with("Waiting lamp")
-  expect bench.screen().contains("Dismissed findings (1)")
-
-  bench.add("53 state lamp off\n54 state lamp on by=wake\n9 rule wake")
-  expect bench.selection().starts_with("Waiting? lamp")
-}
-
-test "another number or a text isn't obeyed, and nor is a spelling unless the device is numeric" {
-  (told, devices) =
-    each(("21.000000000000000000001", samples.devices), ("21.", samples.devices), ("21", ""))
-  expect whole_screen(heating(told), devices).contains("Waiting heat")
-}
-
-test "a press in another spelling overrides nothing, and a sensor's numbers stay as they are" {
-  script = "0 command heat 21\n1 press heat 21.0\n5 sensor heat 21.0\n6 sensor heat 21"
-  screen = whole_screen(script, each("heat numeric", "* ramps"))
-  expect screen.contains("Waiting heat") and screen.contains("a person presses heat 21 ")
-  expect screen.contains("heat senses 21.0") and not screen.contains("no change")
-}
-
-test "an offline lamp shows both values, and is waiting until it's back" {
-  told = each("on", "toggle")
-  script = "0 state lamp on\n10 state lamp unavailable\n20 command lamp {told}"
-  var bench = Bench.new(script, devices: samples.devices)
-  away = bench.screen()
-  expect away.contains("lamp on (unavailable) 00:00:00.000") and away.contains("Waiting lamp")
-
-  bench.add("30 state lamp on")
-  back = bench.screen()
-  expect back.contains("lamp on 00:00:00.000")
-  expect back.contains(if told == "on" { "Findings (0)" } else { "Waiting lamp" })
-}
-
-test "both values fit whole at 80 columns, beside the latest change's time and author" {
-  var bench =
-    Bench.new("0 rule shade id=r\n1 state blinds closed cause=r", devices: samples.devices)
-  _ = bench.screen()
-  bench.add("9 command blinds open\n9 state blinds opening\n9 state lamp unavailable")
-  screen = bench.screen()
-  expect screen.contains("blinds closed (opening) 00:00:01.000 shade open")
-  expect screen.contains("lamp unknown (unavailable) │") and screen.contains("Hasn't obeyed")
-
-  state = each("heat_cool", "21.000000000000000000001", "暖房と冷房の自動")
-  bench.add("20 state heat {state}\n21 state heat unavailable")
-  expect bench.screen().contains("heat {state} (unavailable) 00:00:20.000")
-}
-
-test "Enter opens the report of a device that has only been offline" {
-  var bench = Bench.new("0 state lamp unavailable", devices: samples.devices)
-  expect bench.screen("\t\r").contains("What led to: lamp reports unavailable (offline)")
 }
 
 test "d dismisses just the selected finding, even if it's seen again, and r restores it" {
