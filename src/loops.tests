@@ -1,4 +1,8 @@
+import system { FakeDisk }
 import ./samples
+import ./screens { Bench, down, escape }
+
+with Fs, Disk, FileInfo, FileControl = FakeDisk.new()
 
 // Each loop's rules, how often it was seen, and the steps of its shortest example.
 fn loops_in(script: Str) -> List<Text> {
@@ -54,6 +58,30 @@ test "after each rule of a loop comes the one that follows its last firing" {
 
   expect loops_in(script)
     == ["b>c x1 [1, 2, 3]", "b>d>c x1 [2, 3, 4, 5]", "a>b>d>c x1 [0, 1, 2, 3, 4, 5, 6]"]
+}
+
+test "a loop around another is named by its own links, and dismissing it hides no other" {
+  var bench = Bench.new("""
+    0 rule a id=1
+    1 rule b id=2 cause=1
+    2 rule c id=3 cause=2
+    3 rule b id=4 cause=3
+    4 rule a id=5 cause=4
+    """)
+  expect bench.selection() == "Loop b → c → b 1× 00:00:03.000"
+  expect bench.selection(down) == "Loop a → b → a 1× 00:00:04.000"
+  expect bench.screen("\r").contains("5 00:00:04.000 rule a fires ← step 4")
+  _ = bench.screen(escape)
+  expect bench.screen("d").contains("Findings (1, and 1 dismissed)")
+
+  bench.add("""
+    10 rule a id=11
+    11 rule c id=12 cause=11
+    12 rule b id=13 cause=12
+    13 rule a cause=13
+    """)
+  expect bench.screen().contains("Loop a → c → b → a 1× 00:00:13.000")
+  expect bench.selection("h") == "Loop a → b → a 1× 00:00:04.000"
 }
 
 test "the shortest example has the fewest events, and then takes the least time" {
