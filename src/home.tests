@@ -1,3 +1,6 @@
+import ./event { Event }
+import ./histories { Scene, Stray, dimmer_history, history, home_of }
+import ./model { Habits, every_habit }
 import ./samples
 
 test "a cause that's read after its effect is linked to it" {
@@ -19,4 +22,29 @@ test "a loop that may be a coincidence is listed last, until it's seen again" {
   expect home.findings()[0].pattern == :waiting("fan")
   home.add(samples.events("3 rule a by=a"))
   expect home.findings()[0].pattern is :self_trigger(_)
+}
+
+test "it makes no difference when each line arrives" (scenes: List<Scene>, rounds: [u8; 23]) {
+  compare_arrivals(history(scenes), Habits {}, rounds)
+}
+
+test "with a devices file, late lines still change nothing" (
+  scenes: List<Scene>,
+  strays: List<Stray>,
+  rounds: [u8; 23],
+) {
+  compare_arrivals(dimmer_history(scenes, strays), every_habit, rounds)
+}
+
+fn compare_arrivals(events: [Event], habits: Habits, rounds: [u8; 23]) {
+  var home = home_of([], habits)
+  var arrived = List<Event>()
+  for round in 0..6 {
+    batch = events.filter(event => rounds[event.source.serial % 23] % 6 == round)
+    home.add(batch)
+    arrived.extend(batch)
+    on_time = home_of(arrived, habits)
+    expect home.timeline.steps == on_time.timeline.steps
+    expect home.findings() == on_time.findings() and home.devices() == on_time.devices()
+  }
 }

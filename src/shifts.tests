@@ -1,5 +1,12 @@
+import io
 import system { FakeDisk }
+import ./event { Event }
+import ./excerpt { Excerpt }
+import ./histories { Log, Pause, Scene, Stray, dimmer_history, home_of, pause_time }
+import ./home { Home }
+import ./logs
 import ./loops { Loop }
+import ./model { Habits, every_habit }
 import ./report
 import ./samples
 import ./screens { Bench, down, escape, shift_tab, up }
@@ -103,4 +110,83 @@ test "a saved example with a shifted step gives both times, and says which is wh
     4  1970-01-01T00:00:11.000Z  1970-01-01T00:00:11.000Z  rule a fires     ← step 3          home.log:3
 
     """
+}
+
+// How far a log's clock is behind. These are the sizes that would break a tie or cross a limit.
+data Lag { pause: Pause, micros: u8, is_a_day: Bool, is_ahead: Bool }
+
+fn Lag.shift(self) -> Duration {
+  size = if @is_a_day { 24h } else { pause_time(@pause) + 1us * (@micros % 2) }
+  if @is_ahead { -size } else { size }
+}
+
+// The lines that a log has for these events, if its clock is `behind`.
+fn lines_of(events: [Event], log: Int, behind: Duration) -> List<Text> {
+  events.filter(event => event.source.log == log).map(event => {
+    id = if event.id is some(own) { "id={own}" } else { "" }
+    cause = match event.hint {
+      :nothing => ""
+      :id(named) => "cause={named}"
+      :name(named) => "by={named}"
+    }
+
+    "{event.time - behind} {event.kind.name} {event.name} {event.value} {id} {cause}\n"
+  })
+}
+
+// Writes each log by its own clock, and reads it with the shift that makes up for that.
+fn home_of_files(events: [Event], shifts: [Duration], habits: Habits) -> Home {
+  var opened = List<logs.Log>()
+  for log, shift in shifts {
+    io.save("./{log}.log", lines_of(events, log, behind: shift).join(""))
+    opened.push(logs.Log.open("./{log}.log", "{log}.log", log, shift))
+  }
+
+  var followed = logs.Logs.new(opened)
+  home_of(followed.read_news().events, habits)
+}
+
+// A history that begins with a fight, with its lines dealt out to three logs.
+fn scattered(scenes: [Scene], strays: [Stray], deal: [Log; 7]) -> List<Event> {
+  var events = dimmer_history(scenes, strays)
+  for at, edit event in events { event.source.log = deal[at % 7] }
+  events
+}
+
+test "shifted logs give the same links and findings as with their times rewritten" (
+  scenes: List<Scene>,
+  strays: List<Stray>,
+  deal: [Log; 7],
+  lags: [Lag; 3],
+  habits: Habits,
+) {
+  run_as_written()
+  events = scattered(scenes, strays, deal)
+  shifted = home_of_files(events, lags.map(lag => lag.shift()), habits)
+  rewritten = home_of_files(events, [0s, 0s, 0s], habits)
+  expect shifted.findings() == rewritten.findings() and shifted.devices() == rewritten.devices()
+
+  var steps = copy shifted.timeline.steps
+  for edit step in steps { step.event.shift = 0s }
+  expect steps == rewritten.timeline.steps and steps.size >= 12
+}
+
+test "each step of a saved example has the time of the line that it names" (
+  scenes: List<Scene>,
+  deal: [Log; 7],
+  lags: [Lag; 3],
+) {
+  run_as_written()
+  events = scattered(scenes, [], deal)
+  home = home_of_files(events, lags.map(lag => lag.shift()), every_habit)
+  files = [0, 1, 2].map(log => lines_of(events, log, behind: lags[log].shift()))
+  for finding in home.findings() {
+    example = Excerpt.of("", home.timeline, home.example(finding))
+    saved = report.text(example, finding.shortest.length, ["0", "1", "2"])
+    for at, row in saved.lines().last_items(example.rows.size) {
+      source = example.rows[at].step.event.source
+      expect row.ends_with(" {source.log}:{source.line}")
+      expect row.words().get(1) == files[source.log][source.line - 1].words().first()
+    }
+  }
 }
