@@ -1,10 +1,17 @@
 # Fight Finder
 
-A terminal panel that follows a home's logs, traces changes back to their triggers, and spots
-automations that keep undoing each other. Build it, and try it on the sample home:
+Fight Finder is a terminal panel for people who test home automations. It follows a home's logs and
+traces each change back to its trigger. It shows you rules that keep undoing each other, rules that
+trigger themselves, and devices that haven't obeyed yet.
+
+## From the logs to a saved example
+Build the panel, and start it on a fresh copy of the sample home's logs:
 
     stet build
-    tmp/main examples/hub.log examples/devices.log
+    rm -rf tmp/demo && mkdir tmp/demo && cp examples/hub.log examples/devices.log tmp/demo
+    tmp/main tmp/demo/hub.log tmp/demo/devices.log --notes tmp/demo/notes
+
+The findings are at the top, above the devices and the events. A `?` means that the panel isn't sure.
 
 ```text
 ╭ Findings (4) ────────────────────────────────────────────────────────────────╮
@@ -16,45 +23,27 @@ automations that keep undoing each other. Build it, and try it on the sample hom
 ╰──────────────────────────────────────────────────────────────────────────────╯
 ```
 
-Below the findings are the devices and the events. The panel is live, so if you run this in another
-terminal, the blinds stop waiting:
+The panel is live. Run this in another terminal, and the blinds stop waiting:
 
-    echo '2027-01-06T19:00:20Z state blinds closed' >> examples/devices.log
+    echo '2027-01-06T19:00:20Z state blinds closed' >> tmp/demo/devices.log
 
-- A **fight** is four changes of a device in a row, in which two rules take turns and each puts back
-  its own state. Each change has to follow the last within 5 minutes, or what you give as
-  `--within 30s`. A person is never a side, and a repeated report is no change.
-- A **loop** is a rule that fires with an earlier firing of itself among its causes. At most 24 of
-  the links between them may be uncertain. Its name leaves out any loops inside it.
-- A device is **waiting** until it obeys its latest command. It has obeyed a `toggle` once it reports
-  any change after it, however late and whatever the cause. Once a press of it asks for anything else,
-  that command is never waited for again. If it obeys and then carries out an older command, it's
-  waiting again until it reports what it was last told, whatever else it reports. If only uncertain
-  links say that it did so, it's shown as `Waiting?`, and as `? off` under "Hasn't obeyed".
-- A `?` marks a link that's uncertain, or a finding that has only been seen through such links.
+Press Enter to open the shortest example of the thermostat's fight, `s` to save it, and `q` to quit. The
+saved file gives each step's time, cause and line:
+
+    cat tmp/demo/notes/fight-thermostat-*.txt
 
 | Key | What it does |
 |-|-|
 | Tab, arrows, Page Up, Page Down, Home, End | Move between the panels and in them |
-| Enter | Opens a finding's shortest example, or the chain behind a device's state, an event or a step of an example |
-| s | Saves the finding's shortest example as a text file |
+| Enter | Opens a finding's shortest example, or the chain behind a device's state, an event or a step |
+| s | Saves the finding's shortest example |
 | d, h, r | Dismisses a finding, shows the dismissed ones or goes back, and restores one |
 | l | Lists the lines that couldn't be read, if there are any |
 | Esc, q | Goes back, and quits |
 
-Dismissals and examples are kept in the folder fight-notes, or the one that you give as
-`--notes DIR`. Several panels can share it.
-
-A finding has one example file, in which you can write remarks. When a shorter example replaces it, the
-old file is kept beside it, byte for byte. Its name ends in `.old1.txt`, `.old2.txt` or the first such
-ending that's free, and the panel names both files. If it can't be kept, it isn't replaced, and the
-panel says "Not saved" and why. The panel checks for your edits just before it replaces the file, so
-only one that's written in the instant after that check is lost.
-
 ## The logs
-Each line is an event, and begins with an RFC 3339 time. The logs are merged by time, and may be
-rotated. Give the hub's log first, since equal times mostly go in the order of the logs. Blank lines
-and lines that begin with `#` are ignored.
+Your hub's log has to be converted to this format. Each line is an event, and begins with an RFC 3339
+time. Blank lines and lines that begin with `#` are ignored.
 
     2027-01-06T19:00:00.000Z sensor  lux dark  id=s1
     2027-01-06T19:00:00.040Z rule    dusk      id=r1 cause=s1
@@ -62,75 +51,32 @@ and lines that begin with `#` are ignored.
     2027-01-06T19:00:00.350Z state   lamp on
     2027-01-06T19:00:09.000Z press   lamp off
 
-A `state` is what a device reports, and a `press` is a person asking for a state. A press or a
-command may also ask for `toggle`. Names and values are single words. The fields at the end are
-optional:
+A `state` is what a device reports, and a `press` is a person asking for a state. A press or a command may
+also ask for `toggle`. Names and values are single words, and the fields at the end are optional.
 
-| The line has | Its cause is | Shown as |
-|-|-|-|
-| `cause=ID` | the latest earlier line with `id=ID`, in any log | `←`, or `?←` if the logs differ on that id |
-| `by=NAME` | the latest change, marked report, firing or press of that name. If there's none, as with `by=timer`, it has no cause | `?←` |
-| neither, and is a rule | the latest change, marked report or press in the last 2 s | `?←` |
-| neither, and is a command | the latest rule or press in the last 2 s | `?←` |
-| neither, and is a change of state | the first of the four below that there is | `?←` |
-| neither, and is a [marked report](#how-devices-report) | the latest press of that name in the last 2 s. Failing that, the device's request, if the report is passing or is back in the requested state | `?←` |
-| neither, and is a sensor or a repeated report | the latest press of that name in the last 2 s, whatever its value. For a repeat, failing that, the last line with its id, if that says the same | `?←` |
+The logs are merged by time. Give the hub's log first, since equal times mostly go in the order of the
+logs. NOTES.md has the exceptions.
 
-1. An unanswered press in the last minute, for that state or else for `toggle`.
-2. An unanswered command for that state in the last minute, or an unanswered `toggle` if that's later.
-3. The latest press of that name in the last 2 s, whatever its value.
-4. An unanswered `toggle` command in the last minute.
+Logs may be rotated, by renaming or by copying and emptying, and you can follow `hub.log.1` as well as
+`hub.log`. A rotated file stays part of the log that first had it, so all of its lines keep that log's
+shift and order. In a file that turns up after the start, a line is a copy, and doesn't count, if another
+log has had it at the same line number in a file with the same first event.
 
-Any change answers a toggle. So of two toggles that are sent before the device reports, only the later
-is linked.
+## The options
+| Option | What it sets |
+|-|-|
+| `--within 30s` | The longest time between two changes of a fight, in place of 5 minutes |
+| `--notes DIR` | The folder for dismissals and examples, in place of fight-notes. Several panels can share it |
+| `--devices FILE` | A file that says how devices report, which is read at the start |
+| `--shift LOG=+TIME` | How much later a log's lines really happened, or with `-` how much earlier |
 
-The logs differ on an id if their latest earlier lines with it differ in kind, name or value, as when
-two hubs each count from 1. Such a link may be wrong, and may even put a person's rule in a `Fight?`.
-If it's only the link to what set the rule off, the fight has no `?`. The cure is to give each log its
-own ids. An id that's reused within one log, or that two logs give to the same thing, stays certain.
-
-A line waits for another log's line of the same time whose id it gives. If that id was used before, as
-when ids start again after a reboot, the logs can't settle which line is meant. It then only waits if the
-other line is a press, or ids link it to one without going through the waiting line. So with reused ids,
-other lines of the same time can still be linked to the wrong one, with no `?`.
-
-The log can't settle whether a switch's line tells of a press, so the rule of 2 s has limits. A line
-that's in time is put down to the person, even if something else caused it. One that comes later, has
-another name than the press, or matches an unanswered command isn't, so the rule that it sets off may
-be shown as fighting. So may a rule whose links are guessed, if the press takes more than 2 s to reach
-its device. To be sure, give the press an `id=`, and each line from there to the change a `cause=`.
-
-Doubt goes the person's way. So while presses of any switch keep coming within 2 s of each other, a
-fight with guessed links can be hidden altogether.
-
-The whole history stays in memory. A million events take about 2 s to load and 700 MB. A late line
-has everything after it worked out again, so one that's very late pauses the panel for as long. Memory
-also grows with the square of the number of different rules in one chain: 20,000 take 1.6 GB. Time can
-grow with the square of the lines that share both a time and an id in a chain from a press: 2,000 take
-0.5 s, and 20,000 take 50 s.
-
-## Following a log and its rotated files
-You can follow `hub.log.1` as well as `hub.log`. When one is rotated into the other's name, by renaming or
-by copying and emptying, each of its lines counts once. The file stays part of the log that first had
-it, so its lines keep that log's shift and order, and so do any that it gains afterwards.
-
-The files can't always show which is a copy, so there's one rule. In a file that turns up after the start,
-a line is a copy if another log has had the same line, at the same line number, in a file with the same
-first event. That has limits:
-
-- If two separate logs begin new files with the very same event, the lines that match count only once.
-- If an edit moves a log's lines or changes its first event, and it's rotated before the panel has
-  noticed, those lines count twice.
-- Logs that overlap at the start still count twice.
-
-## How devices report
-Blinds travel, dimmers fade and lamps drop off the network. Say how yours do in a file, which is read at
-the start:
+### How devices report
+Blinds travel, dimmers fade and lamps drop off the network. The sample lounge only shows its fight,
+`blinds: shade ⇄ sun`, if the panel is told so:
 
     tmp/main examples/lounge.log --devices examples/lounge.txt
 
-That shows `Fight blinds: shade ⇄ sun`. Without the option the fight is missed, and the heat seems to
-be waiting. The file has these lines:
+That file has these lines:
 
     blinds passing opening closing
     * offline unavailable
@@ -142,60 +88,112 @@ one or more words, which are compared as that device's values are. Blank lines a
 `#` are ignored. The panel doesn't start if the file can't be read, has any other line, or makes a word
 both passing and offline for a device. Sensors aren't affected.
 
-For a `numeric` or `ramps` device, a number in a report, a command or a press is compared exactly,
-however long it is, and is shown in its shortest form, so `021.50` is `21.5`. A number is an optional
-`-`, digits, and optionally `.` and digits. Anything else stays text.
+A `numeric` or `ramps` device's numbers are compared exactly, however long they are, and are shown in
+their shortest form, so `021.50` is `21.5`. A number is an optional `-`, digits, and optionally `.` and
+digits. Anything else stays text.
 
+### A log whose clock is off
+If a log's clock is slow, its reports can seem to come before their commands, and show `no earlier c1`.
+The sample porch only shows its fight, `lamp: curfew ⇄ welcome`, with a shift:
+
+    tmp/main examples/porch-hub.log examples/porch-lamp.log --shift examples/porch-lamp.log=+2s
+
+Each log may have one shift. LOG is all before the last `=`, and is spelled as among the logs. TIME is
+written as for `--within`, and is from 0 to 24 hours. With anything else, the panel exits with 2. A line
+that's shifted out of the years 0000 to 9999 is skipped.
+
+The rules and the lists all go by the shifted times. But each step that you open or save gives its own
+line's time, in UTC, so that you can search its log. If an example has a shifted step, the screen adds
+each step's shift and the selected step's shifted time, and a saved file adds each shifted time.
+
+## The rules
+### Findings
+- A **fight** is four changes of a device in a row, in which two rules take turns and each puts back
+  its own state, with no gap longer than `--within`. A person is never a side.
+- A **loop** is a rule that fires with an earlier firing of itself among its causes. At most 24 of
+  the links between them may be uncertain. Its name leaves out any loops inside it.
+- A device is **waiting** until it obeys its latest command, or a press of it asks for anything else. Any
+  later change obeys a `toggle`, however late and whatever the cause. If a device obeys and then carries
+  out an older command, it's waiting again until it reports what it was last told. If only uncertain
+  links say that it did so, it's shown as `Waiting?`, and as `? off` under "Hasn't obeyed".
+- A `?` marks a link that's uncertain, or a finding that has only been seen through such links.
+
+### Reports
 A device's **state** is its latest change. Its **request** is its latest command or press, if that's at
 most 60 s old and no change has followed. A report is the first of these that fits:
 
 | It's shown with | If it's |
 |-|-|
-| `(no change)` | what the device's previous report said |
+| `(no change)` | a repeat of the device's previous report |
 | `(offline)` | an offline word |
 | `(passing)` | a passing word, or a `ramps` device's number that's strictly between the requested number and either its state or its previous report |
 | `(back)` | the device's state |
 | nothing, and is a change | anything else |
 
-The middle three are **marked reports**. They're no change, whether for fights, toggles or a press's
-first change, but they can be a cause, and they obey a command for their own value. A device is only
-already as it's told if its latest report says so. While it's passing or offline, the list of devices
-shows that too, as in `closed (opening)`.
+The middle three are **marked reports**. They're no change, but they can be a cause, and they obey a
+command for their own value. A device is only already as it's told if its latest report says so. While
+it's passing or offline, the list of devices shows that too, as in `closed (opening)`.
 
-A device that always stops or is turned back before it arrives makes no change, so it shows no fight.
+### Links
+| The line has | Its cause is | Shown as |
+|-|-|-|
+| `cause=ID` | the latest earlier line with `id=ID`, in any log | `←`, or `?←` if the logs differ on that id |
+| `by=NAME` | the latest change, marked report, firing or press of that name. If there's none, as with `by=timer`, it has no cause | `?←` |
+| neither, and is a rule | the latest change, marked report or press in the last 2 s | `?←` |
+| neither, and is a command | the latest rule or press in the last 2 s | `?←` |
+| neither, and is a change | the first of the four below that there is | `?←` |
+| neither, and is a marked report | the latest press of that name in the last 2 s. Failing that, the device's request, if the report is passing or is back in the requested state | `?←` |
+| neither, and is a sensor or a repeat | the latest press of that name in the last 2 s, whatever its value. For a repeat, failing that, the last line with its id, if that says the same | `?←` |
 
-A change doesn't take the cause of the passing reports before it. So a command or a press for `up` needs
-ids to be linked to a slow device's `open`: give it an `id=`, and that report a `cause=`.
+1. An unanswered press in the last minute, for that state or else for `toggle`.
+2. An unanswered command for that state in the last minute, or an unanswered `toggle` if that's later.
+3. The latest press of that name in the last 2 s, whatever its value.
+4. An unanswered `toggle` command in the last minute.
 
-## A log whose clock is off
-If a log's clock is slow, its reports can seem to come before their commands, and show `no earlier c1`.
-Say how much later its lines really happened, or with `-` how much earlier:
+Any change answers a toggle, so of two that are sent before the device reports, only the later is linked.
+The logs differ on an id if their latest earlier lines with it differ in kind, name or value. An id that's
+reused within one log stays certain.
 
-    tmp/main examples/porch-hub.log examples/porch-lamp.log --shift examples/porch-lamp.log=+2s
+### Saved examples
+A finding has one example file, in which you can write remarks. When a shorter example replaces it, the
+old file is kept beside it, byte for byte, under the first free ending of `.old1.txt`, `.old2.txt` and so
+on. The panel names both files. If the old one can't be kept, it isn't replaced, and the panel says "Not
+saved" and why.
 
-That shows `Fight lamp: curfew ⇄ welcome`, which is missed without the option.
+## Limits
+### Who gets the blame
+- Any line of a switch within 2 s of its press is put down to the person. One that's later, has another
+  name or matches an unanswered command isn't, so a person's rule may be shown in a `Fight`. So may one
+  whose links are guessed, if the press takes over 2 s to reach its device. To be sure, give the press an
+  `id=`, and each line from there to the change a `cause=`.
+- Presses of any switch that keep coming within 2 s of each other can hide a `Fight?`. Ids cure that.
+- If two hubs use the same ids, a link may be wrong, and put a person's rule in a `Fight?`. If only the
+  rule's trigger is in doubt, the fight has no `?`. Give each log its own ids.
+- If ids are reused, as after a reboot, a line may be linked with no `?` to an old line, in place of
+  another log's line of the same time.
+- One shift can't mend a clock that drifts or jumps.
 
-`--shift LOG=+TIME` or `--shift LOG=-TIME` may be given once for each log. LOG is all before the last
-`=`, and is spelled as among the logs. TIME is written as for `--within`, and is from 0 to 24 hours.
-With anything else, the panel exits with 2.
+### Slow devices
+- A device that always stops or is turned back before it arrives makes no change, so it shows no fight.
+- A change doesn't take the cause of the passing reports before it, so a request for `up` is only linked
+  to a slow device's `open` by ids.
 
-The order of events, links, marks, limits of time and an example's length all go by the shifted times,
-and the lists of findings, devices and events show them. A line that's shifted out of the years 0000 to
-9999 is skipped, and listed under `l`.
+### Edited and rotated logs
+- If two separate logs begin new files with the very same event, the lines that match count only once.
+- If an edit moves a log's lines or changes its first event, and the log is rotated before the panel has
+  noticed, those lines count twice.
+- Logs that overlap at the start count their shared lines twice.
 
-Each step that you open or save gives the time that its own line has, in UTC, so that you can search its
-log. On the screen, any shift comes next, and the selected step's shifted time is below the list:
+### Saving and dismissing
+- An edit of an example is lost if it's written in the instant between the panel's last check of that file
+  and its replacing it.
 
-```text
- # Logged       Shift Event                                 Cause
- 1 10:00:10.000       rule welcome fires                    no earlier timer
- 2 10:00:10.100       lamp is told on                       ← step 1
- 3 10:00:08.400 +2s   lamp reports on                       ← step 2
-```
-
-A saved example that has a shifted step gives both times on each row, with the log's own first.
-
-One shift can't mend a clock that drifts or jumps.
+### Time and memory
+- The whole history stays in memory. A million events take about 2 s to load and 700 MB, and a very late
+  line pauses the panel for as long.
+- Memory grows with the square of the number of different rules in one chain, and 20,000 take 1.6 GB.
+- Time can grow with the square of the lines that share a time and an id in a chain from a press, and
+  20,000 take 50 s.
 
 ## What's proved
 The proofs are about the events that the panel holds, and the links that it has made between them. So
@@ -250,27 +248,14 @@ The proofs don't rule out a crash. Given all that, these hold for any events:
   tested.
 
 ## What's only tested
-- Links, waiting devices, examples and all of the findings and their marks are compared with a slow
-  model on generated histories, with and without a devices file. These also check that no line is lost
-  and no finding changed by when it arrives, and that repeated reports change no finding, whatever
-  causes they give. A repeat whose id a later line names is tried as a second copy. With the same
-  `cause=`, it makes or hides no finding. With no cause, it cuts no chain, but may hand one to a press.
-- A generated household, with two switches, two devices, three automations and overlapping acts, knows
-  who really made each change. With ids, the panel has to agree exactly. With any mix of ids, names and
-  timing, a rule that only acts for people is never a side, as long as each act is over in 2 s. Both
-  are also tried with devices that travel and drop off the network, and with the lines split between
-  two logs that only give whole seconds. There a person's change has to stay theirs, whichever ids were
-  used before. If three logs each count from 1, a cause that's shown as certain has to read like the
-  real one.
-- Generated logs with clocks that are off have to give the same links and findings when they're shifted
-  as with their times rewritten. Each step of their saved examples has to have its own line's time.
-- In generated chains of rules, each arrow in a loop's name has to be a trigger that its example shows.
-- Generated uses of a wall switch are never a fight, and a generated lamp waits just until it obeys,
-  also when it's several commands behind, or until a person overrides it. No other line may end a wait,
-  but for a newer command, and a wait has no `?` just if it stands without the reports' uncertain links.
-- Saving, and keeping the example that it replaces, are tested with failing disks, crashes, power cuts
-  and testers acting at once.
-- A generated log is rotated, trimmed and rewritten, and each event has to be read once. Another is
-  rotated through three followed names, and each line has to count once, with its own log's shift.
-- Reading lines and the screen have example tests, and the built program is run on the sample home and on
+- Links, waits, findings and examples are compared with a slow model on generated histories, with and
+  without a devices file. Late lines, repeated reports and shifted clocks are tried on those too.
+- A generated household knows who really made each change. With ids, the panel has to agree exactly.
+  Without them, a rule that only acts for people is never a side, if each act is over in 2 s. Both are
+  also tried with devices that travel and drop off, and with two logs that only give whole seconds.
+- Generated chains check each arrow in a loop's name, and generated lamps check how long a wait lasts and
+  whether it has a `?`.
+- Generated logs are rotated, trimmed and rewritten, and each line has to count once.
+- Saving is tested with failing disks, crashes, power cuts and testers acting at once.
+- Reading lines and the screen have example tests, and the built program is run on the sample logs and on
   a million events.
