@@ -170,23 +170,61 @@ saved" and why.
 - If two hubs use the same ids, a link may be wrong, and put a person's rule in a `Fight?`. If only the
   rule's trigger is in doubt, the fight has no `?`. Give each log its own ids.
 - If ids are reused, as after a reboot, a line may be linked with no `?` to an old line, in place of
-  another log's line of the same time.
+  another log's line of the same time. So may a report whose clock is slow, which can make presses a
+  `Fight`. Don't reuse ids, and shift a slow log.
+- If logs only give whole seconds, an unrelated press can move a report before its command, which hides a
+  `Fight?` and leaves the device waiting. Finer times or ids cure that.
+
+### Clocks
 - One shift can't mend a clock that drifts or jumps.
+- A report that's dated years ahead fixes its device's state and can hide its waits, and the lists only
+  give the time of day. Its chain gives the date. Remove the line and restart.
+- A leap second is read as the next day's first, so its lines may come after their effects, unlinked.
 
 ### Slow devices
 - A device that always stops or is turned back before it arrives makes no change, so it shows no fight.
 - A change doesn't take the cause of the passing reports before it, so a request for `up` is only linked
   to a slow device's `open` by ids.
+- Blinds that are told `down` and report `closed` stay waiting, even with ids. Log one word for both.
+- Rules that fade a `ramps` dimmer between `off` and `100` show no fight. Log `off` as `0`.
 
 ### Edited and rotated logs
 - If two separate logs begin new files with the very same event, the lines that match count only once.
 - If an edit moves a log's lines or changes its first event, and the log is rotated before the panel has
   noticed, those lines count twice.
-- Logs that overlap at the start count their shared lines twice.
+- Logs that overlap at the start, such as a log and its copy, count their shared lines twice, which can
+  make a false `Fight`. Give only one of them.
+- Lines can be lost with no warning, and leave a device waiting, if they're written to a rotated file
+  after the new one has anything in it, or within 200 ms before a copy and emptying, or if two rotations
+  pass unseen. Follow the rotated names too.
+
+Restart the panel after you edit or copy over a log. Until then:
+
+- A corrected line may go unnoticed, or be added beside the wrong one, and a mended line goes after the
+  others of its time. Each can hide a fight.
+- A log that's trimmed to its last instant counts that instant twice, which can make a false `Fight`.
+- A bad line is listed as skipped again after an edit, and a half-written line may be listed though it was
+  read in the end.
 
 ### Saving and dismissing
 - An edit of an example is lost if it's written in the instant between the panel's last check of that file
   and its replacing it.
+- A remark that begins with `Length: ` is taken for the example's length if it's above the panel's own
+  line. A longer example may then replace a shorter one, or a save be refused. Write remarks below it.
+- `s` on an open wait saves the device's current wait, which may not be the one on the screen. Open it
+  again first.
+- An example that was saved under a wrong shift, or for a device's earlier wait, can block the right one
+  with "One at least as short is already in …". Move that file away.
+- A certain fight's example may only have guessed links, if that was its shortest. You can still open each
+  change's chain from the events.
+- Dismissing a wait hides all of that device's later waits, until you restore it. The list of devices
+  still shows them.
+- Two homes share their dismissals and examples if you start in one folder. Give each its own `--notes`.
+
+### The screen
+- Each log with a warning takes a row, so 20 of them hide the lists on 24 rows. Use a taller terminal.
+- At 80 columns, long names are cut, so that two fights may read the same and events lose their values.
+  Use a wider terminal.
 
 ### Time and memory
 - The whole history stays in memory. A million events take about 2 s to load and 700 MB, and a very late
@@ -194,6 +232,12 @@ saved" and why.
 - Memory grows with the square of the number of different rules in one chain, and 20,000 take 1.6 GB.
 - Time can grow with the square of the lines that share a time and an id in a chain from a press, and
   20,000 take 50 s.
+- A long fight in which each command gives an earlier one as its cause takes over a minute to load 160,000
+  events.
+- A million events take 1.7 GB in 200 logs that each count ids from 1, and 6 GB in 900. Give each log its
+  own ids.
+- A busy home whose rules' causes are guessed can show over 100,000 findings, which slows each key and
+  keeps a core busy. Give the rules a `cause=`.
 
 ## What's proved
 The proofs are about the events that the panel holds, and the links that it has made between them. So
