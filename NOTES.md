@@ -62,10 +62,10 @@ README.md's limits say where the panel can't yet keep one of these.
   after each rule comes the one that follows its last firing in that chain, so a, b, c, b, a is
   `a → b → a`. The name is then turned to begin alphabetically. One name is one finding, and its example
   is the whole chain. An uncertain loop that was only seen once is listed last.
-- **Waits.** A device that was last told to toggle is never waiting again. Any other is, if a change since
-  it obeyed carried out an older command, even a toggle. The change may name that command or the rule
-  that sent it. That wait is certain if one such change has a certain link, and every other wait is
-  certain. A `?` doesn't alter a wait's steps, file or dismissal.
+- **Waits.** A device is waiting again if a change since it obeyed carried out an older command, even a
+  toggle, unless it was last told to toggle. The change may name that command or the rule that sent it.
+  Only such a wait can have a `?`, which it has unless one of those changes has a certain link. Its steps,
+  its file and its dismissal are the same either way.
 - **The list of devices.** The State column grows to fit two values, up to 44 columns. If a device has no
   change, Enter opens the chain behind its wait, or else behind its latest report.
 

@@ -167,6 +167,7 @@ saved" and why.
   whose links are guessed, if the press takes over 2 s to reach its device. To be sure, give the press an
   `id=`, and each line from there to the change a `cause=`.
 - Presses of any switch that keep coming within 2 s of each other can hide a `Fight?`. Ids cure that.
+- A loop through the room itself, as from a lamp to its light sensor, needs `by=` or `cause=` to be seen.
 - If two hubs use the same ids, a link may be wrong, and put a person's rule in a `Fight?`. If only the
   rule's trigger is in doubt, the fight has no `?`. Give each log its own ids.
 - If ids are reused, as after a reboot, a line may be linked with no `?` to an old line, in place of
