@@ -1,8 +1,11 @@
 // Moving about the screen. What it shows of each subject is tested with that subject.
+import system { FakeDisk }
 import ./duels { Telling, turns }
 import ./logs { Batch }
 import ./samples { circle, hallway }
 import ./screens { Bench, down, end, escape, shift_tab, up }
+
+with Fs, Disk, FileInfo, FileControl = FakeDisk.new()
 
 test "each event is listed with its cause, and uncertain links are marked" {
   var bench = Bench.new(hallway, (80, 40))
