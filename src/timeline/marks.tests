@@ -139,10 +139,11 @@ test "a lamp that drops off the network is still fought over, if it comes back a
 fn traveling(has_ids: Bool) -> Text {
   var script = ""
   for turn in each_turn("sun:open shade:closed sun:open shade:closed", gap: 40.0) {
+    passing = if turn.value == "open" { "opening" } else { "closing" }
     script.add("""
       {turn.at} rule {turn.who} id=r by=timer
       {turn.at + 0.1} command blinds {turn.value} id=c cause=r
-      {turn.at + 0.5} state blinds {if turn.value == "open" { "opening" } else { "closing" }} cause=c
+      {turn.at + 0.5} state blinds {passing} cause=c
       {turn.at + 15.0} state blinds {turn.value} cause=c
 
       """)
